@@ -1,0 +1,76 @@
+// Tensions, stretch and depths in still water. Parts are always listed from the top down.
+import ./parts { Force, Meters, Part }
+
+// The net buoyancy of some parts, which is negative if they'd sink.
+pub spec fn lift(parts: [Part]) -> Force { -parts.sum(part => part.wet_weight()) }
+
+// Returns the pull on the top of each part, and then the pull under the last one.
+pub fn tensions(parts: [Part]) -> List<Force> {
+  claim result.size == parts.size + 1
+  claim every at in 0..=parts.size { result[at] == lift(parts[..at]) }
+
+  var pulls: List<Force> = [0]
+  for at, part in parts { pulls.push(pulls[at] - part.wet_weight()) }
+
+  pulls
+}
+
+// Stretch is in proportion to the mean of the tensions at the two ends. A line can't push, and
+// can't carry more than its strength, so each end's tension is held within those.
+pub fn stretch(part: Part, above: Force, below: Force) -> Meters {
+  claim result >= 0
+  claim if part.stretch == 0 or (above <= 0 and below <= 0) { result == 0 }
+
+  limit = part.breaking_load().units
+  both_ends = above.units.clamp(0, limit) + below.units.clamp(0, limit)
+  numerator = i128(part.length.units) * part.stretch.units * both_ends
+  denominator = i128(limit) * 2 * 1000  // A stretch is counted in thousandths.
+  Meters.units(Int((numerator + denominator / 2) / denominator))
+}
+
+// How one part stands in the water. `top` and `bottom` are depths.
+pub data Stance { above: Force, below: Force, stretch: Meters, top: Meters, bottom: Meters }
+
+// A part's depth is that of its middle.
+pub fn Stance.depth(self) -> Meters { @top + (@bottom - @top).div(2, :down) }
+
+spec fn Stance.fits(self, part: Part) -> Bool {
+  @stretch == stretch(part, @above, @below) and @bottom - @top == part.length + @stretch
+}
+
+// Stands the parts on the seabed, one on another.
+pub fn stand(parts: [Part], water_depth: Meters) -> List<Stance> {
+  claim result.size == parts.size
+
+  // Each joint's tension includes every part above it.
+  claim every at, stance in result {
+    stance.above == lift(parts[..at]) and stance.below == lift(parts[..at + 1])
+  }
+
+  // Each part takes up its stretched length, with no gaps, and the last ends at the seabed.
+  claim every at, stance in result { stance.fits(parts[at]) }
+  claim every at in 1..result.size { result[at].top == result[at - 1].bottom }
+  claim if result.last() is some(lowest) { lowest.bottom == water_depth }
+
+  pulls = tensions(parts)
+  var stances = List<Stance>(), bottom = water_depth
+  for at, part in reverse parts {
+    invariant stances.size == parts.size - at
+    invariant bottom == (stances.first()?.top else water_depth)
+    invariant (stances.last()?.bottom else water_depth) == water_depth
+    invariant every done in 1..stances.size { stances[done].top == stances[done - 1].bottom }
+    invariant every done, stance in stances {
+      stance.above == pulls[at + done]
+        and stance.below == pulls[at + done + 1]
+        and stance.fits(parts[at + done])
+    }
+
+    (above, below) = (pulls[at], pulls[at + 1])
+    extra = stretch(part, above, below)
+    top = bottom - part.length - extra
+    stances.insert(0, Stance { above, below, stretch: extra, top, bottom })
+    bottom = top
+  }
+
+  stances
+}
