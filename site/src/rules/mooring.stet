@@ -1,0 +1,66 @@
+// The whole sheet, as it's saved, and the cutting of its lines to its desired depths.
+import json { Json }
+import ./cutting { Cut, Request }
+import ./packing { Lot }
+import ./parts { Meters, Part, max_length }
+import ./safety { Margins }
+import ./stack { Entry, Stack }
+
+pub type WaterDepth = Meters where 1 <= it <= max_length, "must be from 1 to 12,000 m"
+
+pub data Mooring {
+  name: Text,
+  water_depth: WaterDepth,
+  stack: Stack,
+  margins: Margins = Margins {},
+  packed: List<Lot> = [],  // Whole lots are kept, so a tick lapses if a count or a length changes.
+}
+
+pub Mooring is Json
+
+// Returns the cut that an instrument needs, or none if it has no desired depth or no line below it.
+pub fn Mooring.cut_needed(self, instrument: Size) -> Cut? {
+  require instrument < @stack.entries.size
+
+  desired = try @stack.entries[instrument].desired
+  line = try @stack.line_for(instrument)
+  Request { parts: @stack.parts(), water_depth: @water_depth, instrument, line }.cut_for(desired)
+}
+
+// Makes that cut, if the depth is in reach.
+pub fn Mooring.recut(edit self, instrument: Size) {
+  require instrument < @stack.entries.size
+
+  // Nothing changes but the length of the instrument's own line.
+  claim identical(self, Mooring { ..old self, stack: @stack })
+  claim @stack.entries.size == old @stack.entries.size
+  claim every at, before in old @stack.entries {
+    if at == (old @stack).line_for(instrument) {
+      differ_only_in_length(before, @stack.entries[at])
+    } else {
+      @stack.entries[at] == before
+    }
+  }
+
+  line = @stack.line_for(instrument) else return
+  some(:length(length)) = @cut_needed(instrument) else return
+  entry = copy @stack.entries[line]
+  @stack.set_part(entry.id, Part { ..entry.part, length })
+}
+
+spec fn differ_only_in_length(before: Entry, after: Entry) -> Bool {
+  after == Entry { ..before, part: Part { ..before.part, length: after.part.length } }
+}
+
+const max_passes = 8
+
+// A cut moves everything above it, so this works upward. A cut also changes the weight on the lines
+// below it, and so their stretch, which is why it may take a few passes to settle.
+pub fn Mooring.recut_all(edit self) {
+  for _ in 0..max_passes {
+    before = copy @stack
+    for at in reverse 0..before.entries.size { @recut(at) }
+
+    if @stack == before { return }
+  }
+}

@@ -1,0 +1,90 @@
+// The rows of the table, from the top down.
+import json { Json }
+import ./parts { Length, Part }
+
+// An instrument may have a desired depth, and the id of the line that was chosen to be cut for it.
+pub data Entry { key id: Int, part: Part, desired: Length? = none, line_id: Int? = none }
+
+pub Entry is Json
+
+// No id is ever used twice, so a chosen line can't be mistaken for another.
+pub type Stack { pub readonly entries: List<Entry> = [], next_id: Int = 1 }
+  claim every entry in @entries { entry.id < @next_id }
+  claim every later in 0..@entries.size {
+    every earlier in 0..later { @entries[earlier].id != @entries[later].id }
+  }
+
+pub Stack is Json
+
+pub fn Stack.new(parts: [Part]) -> Stack {
+  var stack = Stack {}
+  for part in parts { _ = stack.insert(stack.entries.size, part) }
+
+  stack
+}
+
+pub fn Stack.parts(self) -> List<Part> { @entries.map(entry => entry.part) }
+
+pub fn Stack.position(self, id: Int) -> Size? { @entries.find_where(entry => entry.id == id) }
+
+// Returns the new row's id.
+pub fn Stack.insert(edit self, at: Size, part: Part) -> Int {
+  require at <= @entries.size
+
+  @entries.insert(at, Entry { id: @next_id, part })
+  @next_id += 1
+  @next_id - 1
+}
+
+// The changes from here on do nothing if the row has gone, as it may have in another tab.
+pub fn Stack.remove(edit self, id: Int) {
+  if @position(id) is some(at) { _ = @entries.remove(at) }
+}
+
+pub fn Stack.move(edit self, id: Int, to: Int) {
+  from = @position(id) else return
+  if not 0 <= to < @entries.size { return }
+  entry = @entries.remove(from)
+  @entries.insert(to, entry)
+}
+
+pub fn Stack.set_part(edit self, id: Int, part: Part) {
+  if @position(id) is some(at) { @entries[at].part = part }
+}
+
+pub fn Stack.set_desired(edit self, id: Int, desired: Length?) {
+  if @position(id) is some(at) { @entries[at].desired = desired }
+}
+
+pub fn Stack.choose_line(edit self, id: Int, line_id: Int) {
+  if @position(id) is some(at) { @entries[at].line_id = line_id }
+}
+
+// The mooring stands on the seabed, so only the lines below a part can set its depth.
+pub fn Stack.lines_below(self, above: Size) -> List<Size> {
+  claim every at in result {
+    above < at < @entries.size and @entries[at].part.kind.is_line
+  }
+
+  var lines = List<Size>()
+  for at, entry in @entries {
+    if at > above and entry.part.kind.is_line { lines.push(at) }
+  }
+
+  lines
+}
+
+// Returns the line to cut for an instrument. That's the chosen one, for as long as it's below the
+// instrument, or else the nearest rope, or else the nearest chain.
+pub fn Stack.line_for(self, instrument: Size) -> Size? {
+  require instrument < @entries.size
+  claim if result is some(at) {
+    instrument < at < @entries.size and @entries[at].part.kind.is_line
+  }
+
+  lines = @lines_below(instrument)
+  chosen = @entries[instrument].line_id
+  if lines.first_where(at => @entries[at].id == chosen) is some(at) { return at }
+  if lines.first_where(at => @entries[at].part.kind == :rope) is some(at) { return at }
+  lines.first()
+}
