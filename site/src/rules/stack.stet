@@ -10,6 +10,7 @@ pub Entry is Json
 // No id is ever used twice, so a chosen line can't be mistaken for another.
 pub type Stack { pub readonly entries: List<Entry> = [], next_id: Int = 1 }
   claim every entry in @entries { entry.id < @next_id }
+  // allow(slow-guard): A mooring has a few hundred parts at most.
   claim every later in 0..@entries.size {
     every earlier in 0..later { @entries[earlier].id != @entries[later].id }
   }

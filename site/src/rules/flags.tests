@@ -1,0 +1,78 @@
+import ./mooring { Mooring }
+import ./parts { Kilograms, Part }
+import ./samples { plain_stack, rope, solid }
+import ./stack { Stack }
+
+fn flags_for(parts: [Part]) -> List<Flag> {
+  flags_of(Survey(Mooring { name: "Test", water_depth: 500, stack: Stack(parts) }))
+}
+
+fn titles(parts: [Part]) -> List<Text> { flags_for(parts).map(flag => flag.title) }
+
+expect titles([]).is_empty()
+expect titles([solid(:float, -90), solid(:release, 30), solid(:anchor, 90)]).is_empty()
+
+test "the joints that a float could save are counted" {
+  [flag] = flags_for(plain_stack()) else panic("there's one flag")
+  expect flag.detail.starts_with("There's too little lift left below 3 joints.")
+}
+
+test "each slack section has its own flag, with the lift that it lacks" {
+  parts = [
+    solid(:instrument, 5),
+    rope(100, weight: 0.2),
+    solid(:float, -30),
+    solid(:release, 40),
+    solid(:anchor, 90),
+  ]
+
+  expect titles(parts)[..2] == ["Slack under parts 1 to 2", "Slack under 4. Release"]
+  expect flags_for(parts)[0].detail.contains("more than 25.0 kg")
+  expect flags_for(parts)[1].detail.contains("more than 35.0 kg")
+}
+
+test "the grave flags come first" {
+  parts = [
+    solid(:float, -400, strength: 1199),
+    solid(:release, 0, strength: 400),
+    solid(:anchor, 400),
+  ]
+  expect titles(parts)
+    == ["2. Release would break", "The anchor is too light to hold", "1. Float is overloaded"]
+  expect flags_for(parts)[1].detail.ends_with("A margin of 1.5× needs 600 kg.")
+  expect flags_for(parts)[2].detail.ends_with("A margin of 3× needs 1,200 kg.")
+}
+
+test "stretch alone can bring a mooring to the surface" {
+  parts = [solid(:float, -400), rope(490), solid(:anchor, 900)]
+  expect flags_for(parts)[0].detail.starts_with("It's 1.8 m taller")
+}
+
+test "likely slips are pointed out" {
+  expect titles([solid(:float, 400), solid(:anchor, 900), solid(:fitting, 1)]) == [
+    "Slack under parts 1 to 3",
+    "Nothing holds the mooring down",
+    "There's no release",
+    "1. Float doesn't float",
+    "2. Anchor isn't on the seabed",
+  ]
+}
+
+test "slack, overload and a light anchor are flagged just when a plain tally finds them" (
+  drawn: List<(i8, u8)>,
+  anchor_weight: u8,
+) {
+  hanging = drawn.map(
+    ((weight, strength)) => solid(:fitting, Kilograms(weight), strength: Int(strength) + 1)
+  )
+  faults = flags_for(hanging + [solid(:anchor, Kilograms(anchor_weight))]).map(flag => flag.fault)
+  var pull = 0
+  for at, (weight, strength) in drawn {
+    load = max(pull.abs(), (pull - weight).abs())
+    pull -= weight
+    expect faults.any(it => it is :slack(first, last) and first <= at <= last) == (pull <= 0)
+    expect faults.has(:overloaded(at)) == (load * 3 > Int(strength) + 1)
+  }
+
+  expect faults.has(:light_anchor) == (anchor_weight == 0 or pull * 3 > Int(anchor_weight) * 2)
+}
