@@ -20,6 +20,9 @@ pub data Row {
 // Parts may share a name, so the page always gives the number too.
 pub fn Row.title(self) -> Text { "{@at + 1}. {@part.name}" }
 
+// How much of its strength it uses. This rounds up, so that it never flatters a part.
+pub fn Row.load_percent(self) -> Int { @loading.load.units.ceil_div(@part.strength * 1000) }
+
 // A cut is made to the centimeter, and then stretches, so it may miss by a little.
 const depth_tolerance: Meters = 0.05
 

@@ -1,0 +1,22 @@
+.bar {
+  display: flex;
+  align-items: center;
+  gap: 0.25rem;
+  padding: 0.5rem 1rem;
+  border-bottom: 1px solid var(--border);
+}
+
+h1 { display: flex; align-items: center; gap: 0.6rem; margin: 0 auto 0 0; font-size: 1.05rem; }
+h1 img { width: 1.8rem; }
+
+main {
+  display: flex;
+  align-items: start;
+  gap: 1.5rem;
+  max-width: 96rem;
+  margin: 0 auto;
+  padding: 1rem;
+}
+
+.work, .panel { display: grid; grid-template-columns: minmax(0, 1fr); gap: 0.7rem; }
+.work { flex: 1; min-width: 0; }

@@ -1,0 +1,28 @@
+// The sheet that's open, which is saved in the browser, and all that follows from it.
+import storage
+import extra/undo
+import ./rules/examples { Example }
+import ./rules/mooring { Mooring }
+import ./rules/survey { Survey }
+
+var history = undo.History<Mooring>.new(max_steps: 200)
+
+// Undo would erase another tab's work, so a change from there ends the history.
+live saved = storage.slot(
+  "mooring",
+  Example.deep.mooring(),
+  area: :unsent,
+  on.outside_change: @history.clear(),
+)
+
+pub live current = @saved.value
+pub live results = Survey(@current)
+pub live can_stand = @results.can_stand()
+pub live is_unreadable = @saved.is_unreadable
+
+// Every change goes through here, as one step for Undo.
+pub fn change(make_change: fn(edit Mooring)) {
+  var changed = copy @current
+  @history.change(edit changed, make_change)
+  if changed != @current { @saved.set(changed) }
+}

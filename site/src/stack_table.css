@@ -1,0 +1,17 @@
+.parts :global(:is(th, td)) { padding-inline: 0.5rem; }
+.parts :global(td.worked-out) { background-image: linear-gradient(#5a8cb412, #5a8cb412); }
+
+.part { display: flex; align-items: center; gap: 0.45rem; }
+.part small { flex: none; min-width: 1.1rem; text-align: end; }
+.name { overflow: hidden; text-overflow: ellipsis; }
+.entered { color: var(--primary-text); }
+
+.depth, .stretched { color: var(--muted-foreground); }
+.depth.measured { color: var(--foreground); font-weight: 700; }
+.depth.doubtful { color: var(--muted-foreground); text-decoration: line-through; }
+
+.load { display: block; --mark: var(--success-mark); }
+.over { color: var(--warning); font-weight: 700; --mark: var(--warning-mark); }
+.failing, .parts .failing small { color: var(--destructive); font-weight: 700; --mark: var(--destructive); }
+.gauge { display: block; height: 3px; border-radius: 2px; background: var(--accent); overflow: hidden; }
+.gauge span { display: block; height: 100%; background: var(--mark); }

@@ -1,0 +1,98 @@
+// The state of the table of parts: its cells, its cursor, and what an edit does.
+import fields
+import unicode
+import extra/data_table { Column, Width }
+import extra/data_table/grid
+import ./rules/parts { Force, Length, Meters, Part, Strength, Stretch, Weight }
+import ./rules/survey { Row }
+import ./sheet
+
+type Name = Text where not unicode.trim(it).is_empty(), "can't be blank"
+
+// A row as the grid edits and copies it.
+pub data Cells {
+  id: Int,
+  at: Size,
+  name: Name,
+  length: Length,
+  weight: Weight,
+  strength: Strength,
+  stretch: Stretch?,  // Only a line has one.
+  stretched: Meters,
+  tension: Force?,
+  load: Int,
+  depth: Meters,
+}
+
+pub Cells is fields.Fields
+
+fn Cells.new(row: Row) -> Cells {
+  part = row.part
+  Cells {
+    id: row.id,
+    at: row.at,
+    name: Name.of(part.name) else part.kind.label,
+    length: part.length,
+    weight: part.weight,
+    strength: part.strength,
+    stretch: if part.kind.is_line { part.stretch } else { none },
+    stretched: row.stance.stretch,
+    tension: if row.is_on_seabed { none } else { row.stance.below },
+    load: row.load_percent(),
+    depth: row.stance.depth(),
+  }
+}
+
+fn typed(field: Str, label: Str, width: Width) -> Column {
+  data_table.column(field, label, sortable: false, width: width, cell_class: "typed")
+}
+
+fn worked_out(field: Str, label: Str, width: Width) -> Column {
+  data_table.column(field, label, sortable: false, width: width, cell_class: "worked-out")
+}
+
+live columns = [
+  typed("name", "Part", 220),
+  typed("length", "Length, m", 80),
+  typed("weight", "Weight in water, kg", 84),
+  typed("strength", "Breaking load, kg", 80),
+  typed("stretch", "Stretch at break, %", 82),
+  worked_out("stretched", "Stretches by, m", 82),
+  worked_out("tension", "Tension below, kg", 104),
+  worked_out("load", "Strength used", 76),
+  worked_out("depth", "Depth of middle, m", 84),
+]
+
+fn can_edit(cells: Cells, field: Text) -> Bool {
+  field is "name" | "length" | "weight" | "strength"
+    or (field == "stretch" and cells.stretch is not none)
+}
+
+live rows = sheet.results.rows.map(row => Cells(row))
+pub live state = data_table.table(@rows, cells => "{cells.id}", @columns, is_paged: false)
+pub live cursor = grid.cursor(@state, can_edit: can_edit, on.edit: save(value))
+
+// Only the cells that were edited are taken, since another tab may have changed the rest.
+fn save(edits: [grid.Edit<Cells>]) {
+  sheet.change(mooring => {
+    for change in edits {
+      at = mooring.stack.position(change.after.id) else continue
+      var part = copy mooring.stack.entries[at].part
+      for field in change.fields { take_cell(edit part, change.after, field) }
+
+      mooring.stack.set_part(change.after.id, part)
+    }
+  })
+}
+
+fn take_cell(edit part: Part, cells: Cells, field: Str) {
+  match field {
+    // A stray space would keep two parts that look alike apart on the packing list.
+    "name" => part.name = unicode.trim(cells.name).words().list().join(" ")
+    "length" => part.length = cells.length
+    "weight" => part.weight = cells.weight
+    "strength" => part.strength = cells.strength
+    "stretch" if part.kind.is_line => part.stretch = cells.stretch else 0
+    else => {}
+  }
+}
