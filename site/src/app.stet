@@ -1,5 +1,6 @@
 import ./sheet
 import ./stack_table { StackTable }
+import ./summary { Flags, Site, Totals }
 
 view Page() {
   <div class="app">
@@ -13,6 +14,9 @@ view Page() {
             "The sheet that was saved here can't be read, so this is an example."
           </p>
         }
+        <Site/>
+        <Totals/>
+        <Flags/>
         <StackTable/>
       </div>
     </main>

@@ -37,3 +37,5 @@ pub fn fill_in(tab: BrowserTab, target: Str, text: Str) {
   tab.type(target, text)
   tab.press("enter")
 }
+
+pub fn flags(tab: BrowserTab) -> List<Text> { tab.texts(css(".flag strong")) }

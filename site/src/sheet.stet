@@ -2,6 +2,7 @@
 import storage
 import extra/undo
 import ./rules/examples { Example }
+import ./rules/flags { flags_of }
 import ./rules/mooring { Mooring }
 import ./rules/survey { Survey }
 
@@ -17,6 +18,7 @@ live saved = storage.slot(
 
 pub live current = @saved.value
 pub live results = Survey(@current)
+pub live raised = flags_of(@results)
 pub live can_stand = @results.can_stand()
 pub live is_unreadable = @saved.is_unreadable
 

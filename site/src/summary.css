@@ -1,0 +1,39 @@
+.site { display: flex; flex-wrap: wrap; align-items: center; gap: 0.5rem 0.75rem; }
+
+.title {
+  flex: 1 1 14rem;
+  margin-inline-start: -0.4rem;
+  padding-inline: 0.4rem;
+  border-color: transparent;
+  background: none;
+  box-shadow: none;
+  font-size: 1.45rem;
+  font-weight: 700;
+}
+.title:hover { border-color: var(--border); }
+
+.water { display: flex; align-items: center; gap: 0.5rem; white-space: nowrap; }
+.water .input { width: 7.5rem; }
+
+.totals { display: grid; grid-template-columns: repeat(auto-fit, minmax(10rem, 1fr)); gap: 0.6rem; margin: 0; }
+.totals > div { padding-inline-start: 0.7rem; border-inline-start: 2px solid var(--border); }
+.totals dd { margin: 0; }
+.totals dt, .note { color: var(--muted-foreground); font-size: 0.8rem; }
+.note { overflow: hidden; text-overflow: ellipsis; }
+.figure { font-size: 1.3rem; font-weight: 700; line-height: 1.25; }
+
+.flags { display: grid; gap: 0.25rem; }
+
+.flag {
+  display: flex;
+  gap: 0.5rem;
+  margin: 0;
+  padding: 0.4rem 0.7rem;
+  border-radius: var(--radius);
+  background: var(--warning-soft);
+  color: var(--warning);
+  overflow-wrap: anywhere;
+}
+.flag :global(svg) { flex: none; margin-top: 0.15rem; }
+.flag.grave { background: var(--destructive-soft); color: var(--destructive); }
+.flag.clear { background: var(--success-soft); color: var(--success); }

@@ -1,0 +1,132 @@
+// The head of the sheet: the site, the margins, the main figures and the flags.
+import icons { Icon }
+import widgets/menus
+import ./rules/figures { exact, kg, meters }
+import ./rules/flags { Flag }
+import ./sheet
+
+pub view Site() {
+  mooring = sheet.current
+
+  <div class="site">
+    <input
+      class="title"
+      aria-label="Mooring's name"
+      placeholder="Name this mooring"
+      value={mooring.name}
+      on.change={sheet.change(it => it.name = copy value)}
+    />
+    <label class="water">
+      "Water depth"
+      <span class="input">
+        <input
+          aria-label="Water depth"
+          inputmode="decimal"
+          value={mooring.water_depth}
+          on.change={sheet.change(it => it.water_depth = value)}
+        />
+        "m"
+      </span>
+    </label>
+    <menus.Popover popup_label="Safety margins">
+      view label() { <Icon name={icons.sliders_horizontal}/>"Margins" }
+      <Margins/>
+    </menus.Popover>
+  </div>
+}
+
+view Margins() {
+  margins = sheet.current.margins
+
+  <div class="stack">
+    <label>
+      "Strength factor"
+      <input
+        id="strength-factor"
+        inputmode="decimal"
+        value={margins.strength}
+        on.change={sheet.change(it => it.margins.strength = value)}
+      />
+      <small>"Each part has to be this many times as strong as its load."</small>
+    </label>
+    <label>
+      "Anchor factor"
+      <input
+        id="anchor-factor"
+        inputmode="decimal"
+        value={margins.anchor}
+        on.change={sheet.change(it => it.margins.anchor = value)}
+      />
+      <small>"The anchor has to weigh this many times the pull on it."</small>
+    </label>
+    <label>
+      "Reserve lift, kg"
+      <input
+        id="reserve"
+        inputmode="numeric"
+        value={margins.reserve}
+        on.change={sheet.change(it => it.margins.reserve = value)}
+      />
+      <small>"What's left after a break should have this much lift."</small>
+    </label>
+  </div>
+}
+
+pub view Totals() {
+  rows = sheet.results.rows
+  top = rows.first() else return
+  busiest = rows.max_by(row => row.load_percent()) else return
+  recovered = rows.count(row => row.if_broken is some(:rises(_) | :marginal(_)))
+
+  <dl class="totals">
+    <Total
+      label="Depth of the top"
+      figure={if sheet.can_stand { meters(top.stance.top) } else { "Unknown" }}
+    >
+      if sheet.can_stand {
+        "{meters(sheet.results.water_depth - top.stance.top)} above the seabed"
+      } else {
+        "It wouldn't stand as listed"
+      }
+    </Total>
+    <Total label="Most strength used" figure="{busiest.load_percent()}%">{busiest.title()}</Total>
+    if sheet.results.hold is some(hold) {
+      <Total label="Pull on the anchor" figure={kg(hold.pull)}>
+        "It weighs {kg(hold.weight)} in water"
+      </Total>
+    }
+    if sheet.results.release is some(joints) and joints > 0 {
+      <Total label="Breaks that float back" figure="{recovered} of {joints}">
+        "At the joints above the release"
+      </Total>
+    }
+  </dl>
+}
+
+view Total(label: Str, figure: Str, children: view()) {
+  <div><dt>{label}</dt><dd class="figure">{figure}</dd><dd class="note">children()</dd></div>
+}
+
+pub view Flags() {
+  margins = sheet.current.margins
+
+  <div class="flags" role="status">
+    for flag in sheet.raised key flag.fault { <Raised flag={flag}/> }
+    if sheet.raised.is_empty() and not sheet.results.rows.is_empty() {
+      <p class="flag clear">
+        <Icon name={icons.circle_check}/>
+        <span>
+          <strong>"Taut, strong enough and anchored"</strong>
+          " with margins of {exact(margins.strength)}× on strength and {exact(margins.anchor)}× on the anchor, in still water."
+        </span>
+      </p>
+    }
+  </div>
+}
+
+view Raised(flag: Flag) {
+  <p class="flag" class.grave={flag.is_grave}>
+    <Icon name={if flag.is_grave { icons.octagon_alert } else { icons.triangle_alert }}/>
+    <span><strong>"{flag.title}."</strong>" {flag.detail}"</span>
+  </p>
+}

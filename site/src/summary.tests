@@ -1,0 +1,53 @@
+import test_tabs { css }
+import ./driver { column, enter, fill_in, flags, open_plain, open_with }
+import ./rules/samples { rope, solid }
+
+with test_tabs
+
+test "the totals are those of the table" {
+  tab = open_plain()
+  expect tab.texts(css(".totals dd")) == [
+    "188.9 m",
+    "311.2 m above the seabed",
+    "21%",
+    "5. Rope",
+    "390.0 kg",
+    "It weighs 800.0 kg in water",
+    "2 of 5",
+    "At the joints above the release",
+  ]
+}
+
+test "flags come and go with the edits that cause them" {
+  tab = open_with([solid(:float, -400), solid(:release, 30), rope(100), solid(:anchor, 800)])
+  expect flags(tab) == ["Taut, strong enough and anchored"]
+  enter(tab, 4, "weight", "370")
+  enter(tab, 3, "strength", "1000")
+  expect flags(tab) == ["The anchor is too light to hold.", "3. Rope is overloaded."]
+  expect tab.texts(css(".totals .figure"))[0] == "Unknown"
+  enter(tab, 1, "weight", "-30")
+  expect flags(tab) == ["Slack under parts 2 to 3."]
+}
+
+test "the water's depth moves every part, and an impossible one is refused" {
+  tab = open_plain()
+  fill_in(tab, "Water depth", "600")
+  expect column(tab, "depth")[2] == "392.3"
+  fill_in(tab, "Water depth", "0")
+  expect column(tab, "depth")[2] == "392.3"
+  fill_in(tab, "Water depth", "300")
+  expect flags(tab)[0] == "The mooring would go slack at the surface."
+}
+
+test "each margin governs its own check" {
+  tab = open_plain()
+  tab.click("Margins")
+  fill_in(tab, css("#strength-factor"), "5")
+  expect flags(tab) == ["5. Rope is overloaded.", "A break could leave gear on the seabed."]
+  fill_in(tab, css("#anchor-factor"), "2.1")
+  expect flags(tab)[1] == "The anchor is too light for its margin."
+  fill_in(tab, css("#reserve"), "31")
+  expect tab.has_text(css(".flags"), "below 4 joints")
+}
+
+test "an empty sheet isn't called sound" { expect flags(open_with([])).is_empty() }
