@@ -7,7 +7,6 @@
   --instrument: #4fd6c4;
   --release: #c9a2ff;
   --steel: #c5d3de;
-  --abyss: #071c30;
 }
 
 .hint { margin: 0; color: var(--muted-foreground); font-size: 0.82rem; }

@@ -18,5 +18,14 @@ main {
   padding: 1rem;
 }
 
+aside {
+  position: sticky;
+  top: 1rem;
+  flex: 0 0 clamp(15rem, 23.5vw, 21rem);
+  max-height: calc(100dvh - 2rem);
+  overflow-y: auto;
+  border-radius: 0.8rem;
+}
+
 .work, .panel { display: grid; grid-template-columns: minmax(0, 1fr); gap: 0.7rem; }
 .work { flex: 1; min-width: 0; }

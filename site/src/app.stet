@@ -1,3 +1,4 @@
+import ./drawing { Drawing }
 import ./sheet
 import ./stack_table { StackTable }
 import ./summary { Flags, Site, Totals }
@@ -8,6 +9,7 @@ view Page() {
       <h1><img src="/icon.svg" alt=""/>"Mooring Stack Sheet"</h1>
     </header>
     <main>
+      <aside><Drawing/></aside>
       <div class="work">
         if sheet.is_unreadable {
           <p class="alert warning">

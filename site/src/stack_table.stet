@@ -1,5 +1,6 @@
 // The table of parts, from the top of the mooring down.
 import extra/data_table/grid
+import ./glyphs { Badge }
 import ./rules/figures { exact, rounded }
 import ./rules/survey { Row }
 import ./sheet
@@ -28,7 +29,7 @@ view Cell(row: Row, field: Str) {
 
   match field {
     "name" => <span class="part">
-      <small>"{row.at + 1}"</small><span class="name">{part.name}</span>
+      <small>"{row.at + 1}"</small><Badge kind={part.kind}/><span class="name">{part.name}</span>
     </span>
     "length" => <span class="entered length">{exact(part.length)}</span>
     "weight" => <span class="entered weight">

@@ -25,7 +25,7 @@ pub view Site() {
           value={mooring.water_depth}
           on.change={sheet.change(it => it.water_depth = value)}
         />
-        "m"
+        <span>"m"</span>
       </span>
     </label>
     <menus.Popover popup_label="Safety margins">

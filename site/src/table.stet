@@ -2,6 +2,7 @@
 import fields
 import unicode
 import extra/data_table { Column, Width }
+import extra/data_table/cells { Cell }
 import extra/data_table/grid
 import ./rules/parts { Force, Length, Meters, Part, Strength, Stretch, Weight }
 import ./rules/survey { Row }
@@ -58,9 +59,9 @@ live columns = [
   typed("strength", "Breaking load, kg", 80),
   typed("stretch", "Stretch at break, %", 82),
   worked_out("stretched", "Stretches by, m", 82),
-  worked_out("tension", "Tension below, kg", 104),
+  worked_out("tension", "Tension below,\u{a0}kg", 104),
   worked_out("load", "Strength used", 76),
-  worked_out("depth", "Depth of middle, m", 84),
+  worked_out("depth", "Depth of middle,\u{a0}m", 84),
 ]
 
 fn can_edit(cells: Cells, field: Text) -> Bool {
@@ -71,6 +72,13 @@ fn can_edit(cells: Cells, field: Text) -> Bool {
 live rows = sheet.results.rows.map(row => Cells(row))
 pub live state = data_table.table(@rows, cells => "{cells.id}", @columns, is_paged: false)
 pub live cursor = grid.cursor(@state, can_edit: can_edit, on.edit: save(value))
+
+// The row that the cursor is in.
+pub live selected: Row? = sheet.results.rows.get(@cursor.cell?.line else 0)
+
+pub fn select(at: Size) {
+  @cursor.go_to(Cell { line: at, column: @cursor.cell?.column else 0 })
+}
 
 // Only the cells that were edited are taken, since another tab may have changed the rest.
 fn save(edits: [grid.Edit<Cells>]) {

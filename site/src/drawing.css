@@ -1,0 +1,25 @@
+.drawing { display: block; width: 100%; font-size: 11.5px; user-select: none; }
+text { fill: #f2f8fc; dominant-baseline: central; }
+
+.sky { fill: light-dark(#dff1fb, #2a3b4d); }
+.sand { fill: #4b4336; }
+.seabed { fill: #eadfc6; }
+
+.ruler path { fill: none; stroke: #fff5; }
+.ruler text { fill: #cfe3f1; font-size: 10px; text-anchor: end; }
+.ruler .leader { stroke: var(--instrument); opacity: 0.55; }
+.ruler circle { fill: var(--instrument); }
+
+.piece { cursor: pointer; }
+.band { fill: transparent; }
+.piece:hover .band { fill: #ffffff12; }
+@media screen { .piece.selected .band { fill: #ffffff1c; stroke: #fff6; } }
+
+.line { fill: none; stroke: var(--alarm, #f3e6c8); stroke-width: 1.8; }
+.line.chain { stroke: var(--alarm, var(--steel)); stroke-width: 4; stroke-dasharray: 1 4.5; stroke-linecap: round; }
+
+.caption.minor { fill: #cfe3f1; font-size: 10.5px; }
+.remark { fill: var(--alarm, #cfe3f1); font-size: 10.5px; text-anchor: end; }
+.remark.depth { fill: var(--alarm, #9bf5e8); font-weight: 700; }
+.over { --alarm: #ffd166; }
+.failing { --alarm: #ffa79e; }

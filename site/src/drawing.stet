@@ -1,0 +1,121 @@
+// The mooring as it stands in the water.
+import ./glyphs { Glyph }
+import ./layout { Layout, Span, width }
+import ./rules/figures { exact, meters }
+import ./rules/parts { Meters }
+import ./rules/survey { Row }
+import ./sheet
+import ./table
+
+const axis = 98.0
+
+pub view Drawing() {
+  live plan = Layout(sheet.results)
+
+  <svg
+    class="drawing"
+    viewBox="0 0 {width} {@plan.height()}"
+    role="img"
+    aria-label="The mooring, from the surface to the seabed"
+  >
+    <Sea plan={@plan}/>
+    <Ruler plan={@plan}/>
+    <g transform="translate({axis} 0)">
+      for row in sheet.results.rows {
+        if @plan.spans.get(row.at) is some(span) { <Piece row={row} span={span}/> }
+      }
+    </g>
+  </svg>
+}
+
+view Sea(plan: Layout) {
+  (surface, seabed) = (plan.sea.top, plan.sea.bottom)
+
+  <linearGradient id="water" x2="0" y2="1">
+    <stop offset="0" stop-color="#1b7fae"/>
+    <stop offset="0.2" stop-color="#0f527f"/>
+    <stop offset="1" stop-color="#071c30"/>
+  </linearGradient>
+  <rect class="sky" width={width} height={surface + 6.0}/>
+  <path
+    fill="url(#water)"
+    d="M0 {surface}q15 -5 30 0t30 0 30 0 30 0 30 0 30 0 30 0 30 0 30 0 30 0V{plan.height()}H0z"
+  />
+  <path class="sand" d="M0 {seabed + 3.0}q30 -5 70 -3h60q50 0 90 7t80 -2V{plan.height()}H0z"/>
+  <text class="seabed" x="10" y={seabed + 22.0}>"Seabed, {exact(plan.water_depth)} m"</text>
+}
+
+// The ruler is true to scale, and a line joins each instrument to its place on it.
+view Ruler(plan: Layout) {
+  <g class="ruler">
+    for depth in plan.ticks() {
+      y = plan.on_ruler(Meters(depth))
+      <path d="M40 {y}h6"/>
+      <text x="37" y={y}>{depth.with_commas()}</text>
+    }
+    <path d="M46 {plan.sea.top + 3.0}V{plan.sea.bottom}"/>
+    for row in sheet.results.rows {
+      if row.part.kind != :instrument or not sheet.can_stand { continue }
+      span = plan.spans.get(row.at) else continue
+      y = plan.on_ruler(row.stance.depth())
+      <path class="leader" d="M46 {y}h6L{axis - 20.0} {span.middle()}h8"/>
+      <circle cx="46" cy={y} r="2.5"/>
+    }
+  </g>
+}
+
+view Piece(row: Row, span: Span) {
+  <g
+    class="piece"
+    class.selected={table.selected?.id == row.id}
+    class.failing={row.is_slack or row.loading.grade == :failing}
+    class.over={row.loading.grade == :under_margin}
+    on.click={table.select(row.at)}
+  >
+    <rect
+      class="band"
+      x="-20"
+      y={span.top}
+      width={width - axis + 16.0}
+      height={span.bottom - span.top}
+      rx="6"
+    />
+    <Line row={row} span={span}/>
+    <g transform="translate(0 {span.middle()})">
+      if not row.part.kind.is_line { <Glyph kind={row.part.kind}/> }
+      <Caption row={row}/>
+    </g>
+  </g>
+}
+
+view Line(row: Row, span: Span) {
+  bend = (span.bottom - span.top) / 4.0
+  sway = if row.is_slack { min(bend, 20.0) } else { 0.0 }
+
+  <path
+    class="line {row.part.kind.name}"
+    d="M0 {span.top}q{sway} {bend / 2.0} 0 {bend}t0 {bend} 0 {bend} 0 {bend}"
+  />
+}
+
+view Caption(row: Row) {
+  <text class="caption" class.minor={row.part.kind.is_line} x="22">{shortened(row.part.name)}</text>
+  <text class="remark" class.depth={row.part.kind == :instrument} x={width - axis - 10.0}>
+    {remark(row)}
+  </text>
+}
+
+fn remark(row: Row) -> Text {
+  if row.is_slack { return "slack" }
+  if row.loading.grade != :sound { return "{row.load_percent()}% load" }
+  if row.part.kind.is_line { return "{exact(row.part.length)} m" }
+  if row.part.kind == :instrument and sheet.can_stand {
+    "at {meters(row.stance.depth())}"
+  } else {
+    ""
+  }
+}
+
+fn shortened(name: Str) -> Text {
+  if name.size <= 19 { name } else { "{name.first_bytes(17)}…" }
+}

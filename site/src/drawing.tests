@@ -1,0 +1,29 @@
+import test_tabs { css }
+import ./driver { cell, enter, open_plain }
+
+with test_tabs
+
+test "the drawing has every part in order, with cut lengths and depths" {
+  tab = open_plain()
+  expect tab.texts(css(".caption"))
+    == ["Float", "Rope", "Instrument", "Float", "Rope", "Release", "Anchor"]
+  expect tab.texts(css(".remark")).filter(it => it != "") == ["100 m", "at 292.3 m", "200 m"]
+  expect tab.texts(css(".ruler text")).join(" ") == "50 100 150 200 250 300 350 400 450"
+
+  // The sea runs from 30 to 680, and the instrument is 292.3 m down in 500 m.
+  mark = tab.attribute(css(".ruler circle"), "cy")?.to_float() else 0.0
+  expect (mark - 409.99).abs() < 0.01
+
+  // The joints now carry 10, −10, −30, 30, 30 and 0 kg.
+  enter(tab, 1, "weight", "-10")
+  expect tab.texts(css(".piece.failing .caption")) == ["Rope", "Instrument", "Release"]
+  expect tab.count(css(".ruler circle")) == 0
+}
+
+test "the drawing and the table share their selection" {
+  tab = open_plain()
+  tab.click(cell(3, "name"))
+  expect tab.texts(css(".piece.selected .caption")) == ["Instrument"]
+  tab.click(css(".caption", text: "Release"))
+  expect tab.texts(css("td[aria-selected=true] .name")) == ["Release"]
+}
