@@ -14,6 +14,8 @@
 .toolbar { display: flex; flex-wrap: wrap; align-items: center; gap: 0.4rem; }
 .toolbar > p { flex: 1 1 18rem; }
 
+.row-buttons { position: sticky; top: 0; z-index: 5; padding-block: 0.25rem; background: var(--background); }
+
 /* Every table on the page. */
 .figures { font-variant-numeric: tabular-nums; }
 .figures th, .figures th * { white-space: normal; line-height: 1.2; vertical-align: bottom; }

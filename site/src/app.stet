@@ -1,12 +1,25 @@
+import widgets/shortcuts
+import widgets/tooltips
+import ./buttons { HistoryButtons, RowButtons }
+import ./commands
+import ./picker { Picker }
 import ./drawing { Drawing }
 import ./sheet
 import ./stack_table { StackTable }
 import ./summary { Flags, Site, Totals }
 
 view Page() {
-  <div class="app">
+  var listener = shortcuts.Listener()
+
+  <div
+    class="app"
+    on.keydown={
+      if @listener.press(event, commands.with_keys) is some(action) { commands.run(action) }
+    }
+  >
     <header class="bar">
       <h1><img src="/icon.svg" alt=""/>"Mooring Stack Sheet"</h1>
+      <HistoryButtons/>
     </header>
     <main>
       <aside><Drawing/></aside>
@@ -19,8 +32,11 @@ view Page() {
         <Site/>
         <Totals/>
         <Flags/>
+        <RowButtons/>
         <StackTable/>
       </div>
     </main>
+    if commands.is_adding { <Picker/> }
+    <tooltips.Tooltips/>
   </div>
 }

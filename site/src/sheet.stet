@@ -20,6 +20,8 @@ pub live current = @saved.value
 pub live results = Survey(@current)
 pub live raised = flags_of(@results)
 pub live can_stand = @results.can_stand()
+pub live can_undo = @history.can_undo()
+pub live can_redo = @history.can_redo()
 pub live is_unreadable = @saved.is_unreadable
 
 // Every change goes through here, as one step for Undo.
@@ -27,4 +29,14 @@ pub fn change(make_change: fn(edit Mooring)) {
   var changed = copy @current
   @history.change(edit changed, make_change)
   if changed != @current { @saved.set(changed) }
+}
+
+pub fn step_back() {
+  var earlier = copy @current
+  if @history.undo(edit earlier) { @saved.set(earlier) }
+}
+
+pub fn step_forward() {
+  var later = copy @current
+  if @history.redo(edit later) { @saved.set(later) }
 }

@@ -1,5 +1,5 @@
 // Numbers as the page writes them.
-import ./parts { Force, Meters }
+import ./parts { Force, Meters, Part }
 
 // Rounds to a number of places, with commas and a true minus sign, as in "−1,204.5".
 pub fn rounded<D: Decimal>(value: D, places: Int) -> Text {
@@ -23,6 +23,14 @@ pub fn exact<D: Decimal>(value: D) -> Text {
 pub fn kg(force: Force) -> Text { "{rounded(force, 1)} kg" }
 
 pub fn meters(length: Meters) -> Text { "{rounded(length, 1)} m" }
+
+pub fn weight_of(part: Part) -> Text {
+  "{exact(part.weight)} {if part.kind.is_line { "kg/m" } else { "kg" }}"
+}
+
+pub fn describe(part: Part) -> Text {
+  "{exact(part.length)} m · {weight_of(part)} · breaks at {part.strength.with_commas()} kg"
+}
 
 expect kg(-1204.45) == "−1,204.5 kg"
 expect kg(999.96) == "1,000.0 kg"

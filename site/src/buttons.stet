@@ -1,0 +1,34 @@
+// The buttons that run the commands.
+import icons { Icon }
+import ./commands { Action }
+import ./table
+
+pub view RowButtons() {
+  <div class="toolbar row-buttons screen-only">
+    <button class="primary" on.click={commands.run(:add)}>
+      <Icon name={icons.plus}/>{Action.add.label}
+    </button>
+    <IconButton action={:move_up}><Icon name={icons.arrow_up}/></IconButton>
+    <IconButton action={:move_down}><Icon name={icons.arrow_down}/></IconButton>
+    <IconButton action={:duplicate}><Icon name={icons.copy_plus}/></IconButton>
+    <IconButton action={:remove}><Icon name={icons.trash}/></IconButton>
+    if table.selected is some(row) { <span class="hint wide-only">{row.title()}</span> }
+  </div>
+}
+
+pub view HistoryButtons() {
+  <IconButton action={:undo}><Icon name={icons.undo_2}/></IconButton>
+  <IconButton action={:redo}><Icon name={icons.redo_2}/></IconButton>
+}
+
+view IconButton(action: Action, children: view()) {
+  <button
+    class="ghost icon"
+    aria-label={action.label}
+    data-tip={action.label}
+    disabled={not commands.can_run(action)}
+    on.click={commands.run(action)}
+  >
+    children()
+  </button>
+}
