@@ -1,5 +1,9 @@
 import widgets/shortcuts
+import widgets/tabs
+import widgets/toasts
 import widgets/tooltips
+import ./depths { Depths }
+import ./panels { Panel }
 import ./buttons { HistoryButtons, RowButtons }
 import ./commands
 import ./picker { Picker }
@@ -32,11 +36,32 @@ view Page() {
         <Site/>
         <Totals/>
         <Flags/>
-        <RowButtons/>
-        <StackTable/>
+        <Panels/>
       </div>
     </main>
     if commands.is_adding { <Picker/> }
+    <toasts.ToastList/>
     <tooltips.Tooltips/>
   </div>
+}
+
+view Panels() {
+  <tabs.Tabs
+    id="panels"
+    aria-label="Sheets"
+    items={Panel.all}
+    selected={panels.shown}
+    on.select={panels.show(value)}
+  >
+    view label(panel) { {panel.label} }
+  </tabs.Tabs>
+  <tabs.Panel id="panels" class="panel">
+    match panels.shown {
+      :parts => {
+        <RowButtons/>
+        <StackTable/>
+      }
+      :depths => <Depths/>
+    }
+  </tabs.Panel>
 }

@@ -1,5 +1,6 @@
 // What can be done to the rows, by a button or by the keys.
 import widgets/shortcuts { Command }
+import ./panels
 import ./rules/parts { Part }
 import ./rules/safety { base_of }
 import ./sheet
@@ -22,6 +23,8 @@ pub const with_keys: List<Command<Action>> = Action.all
 pub var is_adding = false
 
 pub fn can_run(action: Action) -> Bool {
+  // A key mustn't change rows that can't be seen.
+  if panels.shown != :parts and action is not :undo | :redo { return false }
   at = table.selected?.at
   match action {
     :add => true

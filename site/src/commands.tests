@@ -1,5 +1,5 @@
 import test_tabs { BrowserTab, css, open_tab }
-import ./driver { cell, column, enter, fill_in, flags, open_plain, open_with }
+import ./driver { cell, read_column, enter, fill_in, flags, open_plain, open_with }
 
 with test_tabs
 
@@ -13,9 +13,9 @@ test "a mooring is built from nothing, and new parts stay above the anchor" {
   expect tab.is_disabled("Remove")
   for search in ["steel", "one wheel", "wire", "acoustic"] { add_part(tab, search) }
 
-  expect column(tab, "name")
+  expect read_column(tab, "name")
     == ["Steel sphere, 28 in", "Wire rope, 5 mm", "Acoustic release", "One train wheel"]
-  expect column(tab, "tension") == ["135.0", "128.0", "106.0", "seabed"]
+  expect read_column(tab, "tension") == ["135.0", "128.0", "106.0", "seabed"]
   expect flags(tab) == ["A break could leave gear on the seabed."]  // It has only a top float.
 }
 
@@ -26,7 +26,7 @@ test "the picker offers the crew's own parts, and adds nothing if it's left" {
   tab.click("Cancel")
   tab.click(cell(1, "name"))
   add_part(tab, "camera")
-  expect column(tab, "name")
+  expect read_column(tab, "name")
     == ["Float", "Camera", "Rope", "Camera", "Float", "Rope", "Release", "Anchor"]
 }
 
@@ -36,10 +36,10 @@ test "the selection follows a part that's moved, by a button or the keys" {
   tab.click(cell(4, "weight"))
   tab.press("alt+up")
   tab.press("alt+up")
-  expect column(tab, "weight")[..4] == ["−400", "−60", "0.2/m", "20"]
+  expect read_column(tab, "weight")[..4] == ["−400", "−60", "0.2/m", "20"]
   for _ in 0..3 { tab.click("Move down") }
 
-  expect column(tab, "weight") == ["−400", "0.2/m", "20", "0/m", "−60", "30", "800"]
+  expect read_column(tab, "weight") == ["−400", "0.2/m", "20", "0/m", "−60", "30", "800"]
 }
 
 test "duplicating and removing can be undone and redone" {
@@ -47,15 +47,15 @@ test "duplicating and removing can be undone and redone" {
   expect tab.is_disabled("Undo")
   tab.click(cell(2, "name"))
   tab.click("Duplicate")
-  expect column(tab, "tension")[..4] == ["400.0", "380.0", "360.0", "340.0"]
+  expect read_column(tab, "tension")[..4] == ["400.0", "380.0", "360.0", "340.0"]
   tab.click("Remove")
   tab.click("Remove")
-  expect column(tab, "name")[..3] == ["Float", "Rope", "Float"]
+  expect read_column(tab, "name")[..3] == ["Float", "Rope", "Float"]
   tab.click("Undo")
   tab.press("ctrl+z")
-  expect column(tab, "name")[..4] == ["Float", "Rope", "Rope", "Instrument"]
+  expect read_column(tab, "name")[..4] == ["Float", "Rope", "Rope", "Instrument"]
   tab.click("Redo")
-  expect column(tab, "name")[..3] == ["Float", "Rope", "Instrument"]
+  expect read_column(tab, "name")[..3] == ["Float", "Rope", "Instrument"]
 }
 
 test "an edit that's half done is kept with its own part when the rows move" {
@@ -63,7 +63,7 @@ test "an edit that's half done is kept with its own part when the rows move" {
   tab.double_click(cell(2, "length"))
   tab.type(css(".parts td input"), "77")
   tab.click("Move down")
-  expect column(tab, "length")[..3] == ["1", "1", "77"]
+  expect read_column(tab, "length")[..3] == ["1", "1", "77"]
 }
 
 test "Undo can't erase another tab's work" {

@@ -64,9 +64,11 @@ view Ruler(plan: Layout) {
   </g>
 }
 
+// A click here is only a shortcut. The tables select the same rows by the keys.
 view Piece(row: Row, span: Span) {
   <g
     class="piece"
+    role="presentation"
     class.selected={table.selected?.id == row.id}
     class.failing={row.is_slack or row.loading.grade == :failing}
     class.over={row.loading.grade == :under_margin}

@@ -26,7 +26,7 @@ pub fn cell(number: Int, field: Str) -> Text {
   css(".parts tr[aria-rowindex='{number + 1}'] .{field}")
 }
 
-pub fn column(tab: BrowserTab, field: Str) -> List<Text> { tab.texts(css(".parts .{field}")) }
+pub fn read_column(tab: BrowserTab, field: Str) -> List<Text> { tab.texts(css(".parts .{field}")) }
 
 pub fn enter(tab: BrowserTab, number: Int, field: Str, text: Str) {
   tab.double_click(cell(number, field))

@@ -28,9 +28,7 @@ view Cell(row: Row, field: Str) {
   part = row.part
 
   match field {
-    "name" => <span class="part">
-      <small>"{row.at + 1}"</small><Badge kind={part.kind}/><span class="name">{part.name}</span>
-    </span>
+    "name" => <PartName row={row}/>
     "length" => <span class="entered length">{exact(part.length)}</span>
     "weight" => <span class="entered weight">
       {exact(part.weight)} if part.kind.is_line { <small>"/m"</small> }
@@ -50,6 +48,14 @@ view Cell(row: Row, field: Str) {
       {rounded(row.stance.depth(), 1)}
     </span>
   }
+}
+
+pub view PartName(row: Row) {
+  <span class="part">
+    <small>"{row.at + 1}"</small>
+    <Badge kind={row.part.kind}/>
+    <span class="name">{row.part.name}</span>
+  </span>
 }
 
 view Tension(row: Row) {

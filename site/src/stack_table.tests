@@ -1,24 +1,27 @@
 import test_tabs { css, open_tab }
-import ./driver { cell, column, enter, open_plain, open_with }
+import ./driver { cell, read_column, enter, open_plain, open_with }
 
 with test_tabs
 
 test "the table shows what was typed, and what follows from it" {
   tab = open_plain()
-  expect column(tab, "length") == ["1", "100", "1", "1", "200", "1", "1"]
-  expect column(tab, "weight") == ["−400", "0.2/m", "20", "−60", "0/m", "30", "800"]
-  expect column(tab, "strength")[..2] == ["9,000", "2,000"]
-  expect column(tab, "stretched") == ["+1.95", "+4.20"]
-  expect column(tab, "tension") == ["400.0", "380.0", "360.0", "420.0", "420.0", "390.0", "seabed"]
-  expect column(tab, "load") == ["5%", "20%", "5%", "5%", "21%", "5%", "5%"]
-  expect column(tab, "depth") == ["189.4", "240.8", "292.3", "293.3", "395.9", "498.5", "499.5"]
+  expect read_column(tab, "length") == ["1", "100", "1", "1", "200", "1", "1"]
+  expect read_column(tab, "weight") == ["−400", "0.2/m", "20", "−60", "0/m", "30", "800"]
+  expect read_column(tab, "strength")[..2] == ["9,000", "2,000"]
+  expect read_column(tab, "stretched") == ["+1.95", "+4.20"]
+  expect read_column(tab, "tension")
+    == ["400.0", "380.0", "360.0", "420.0", "420.0", "390.0", "seabed"]
+  expect read_column(tab, "load") == ["5%", "20%", "5%", "5%", "21%", "5%", "5%"]
+  expect read_column(tab, "depth")
+    == ["189.4", "240.8", "292.3", "293.3", "395.9", "498.5", "499.5"]
 }
 
 test "a change at the top reaches every joint below, and outlasts a reload" {
   tab = open_plain()
   enter(tab, 1, "weight", "-30")
   tab.reload()
-  expect column(tab, "tension") == ["30.0", "10.0", "slack −10.0", "50.0", "50.0", "20.0", "seabed"]
+  expect read_column(tab, "tension")
+    == ["30.0", "10.0", "slack −10.0", "50.0", "50.0", "20.0", "seabed"]
   expect tab.count(css(".depth.doubtful")) == 7
 }
 
@@ -27,7 +30,7 @@ test "each of a rope's figures changes its stretch" {
   enter(tab, 5, "length", "100")
   enter(tab, 5, "strength", "1000")
   enter(tab, 5, "stretch", "30")
-  expect column(tab, "stretched")[1] == "+12.60"
+  expect read_column(tab, "stretched")[1] == "+12.60"
   expect tab.texts(css(".load.over")) == ["42%"]
 }
 
@@ -46,8 +49,8 @@ test "a block from a spreadsheet fills several rows" {
   tab = open_plain()
   tab.click(cell(3, "name"))
   tab.paste(css("[role=grid]"), "CTD\t0.5\t4\nSphere\t2\t-100")
-  expect column(tab, "name")[2..4] == ["CTD", "Sphere"]
-  expect column(tab, "tension")[2..4] == ["376.0", "476.0"]
+  expect read_column(tab, "name")[2..4] == ["CTD", "Sphere"]
+  expect read_column(tab, "tension")[2..4] == ["376.0", "476.0"]
 }
 
 test "an edit that's under way keeps what another tab changes meanwhile" {
@@ -56,8 +59,8 @@ test "an edit that's under way keeps what another tab changes meanwhile" {
   tab.type(css(".parts td input"), "50")
   enter(other, 2, "weight", "1")
   tab.press("enter")
-  expect column(tab, "tension")[1] == "350.0"
-  expect column(other, "tension")[1] == "350.0"
+  expect read_column(tab, "tension")[1] == "350.0"
+  expect read_column(other, "tension")[1] == "350.0"
 }
 
 test "an empty sheet says how to begin" {

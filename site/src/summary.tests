@@ -1,5 +1,5 @@
 import test_tabs { css }
-import ./driver { column, enter, fill_in, flags, open_plain, open_with }
+import ./driver { read_column, enter, fill_in, flags, open_plain, open_with }
 import ./rules/samples { rope, solid }
 
 with test_tabs
@@ -32,9 +32,9 @@ test "flags come and go with the edits that cause them" {
 test "the water's depth moves every part, and an impossible one is refused" {
   tab = open_plain()
   fill_in(tab, "Water depth", "600")
-  expect column(tab, "depth")[2] == "392.3"
+  expect read_column(tab, "depth")[2] == "392.3"
   fill_in(tab, "Water depth", "0")
-  expect column(tab, "depth")[2] == "392.3"
+  expect read_column(tab, "depth")[2] == "392.3"
   fill_in(tab, "Water depth", "300")
   expect flags(tab)[0] == "The mooring would go slack at the surface."
 }

@@ -27,7 +27,7 @@ pub data Cells {
 
 pub Cells is fields.Fields
 
-fn Cells.new(row: Row) -> Cells {
+pub fn Cells.new(row: Row) -> Cells {
   part = row.part
   Cells {
     id: row.id,

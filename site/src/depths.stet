@@ -1,0 +1,143 @@
+// The tab where a desired depth is typed, and a line is cut to suit it.
+import icons { Icon }
+import extra/data_table { column }
+import widgets/toasts
+import ./rules/figures { exact, meters }
+import ./rules/mooring { Mooring }
+import ./rules/parts { Length }
+import ./rules/survey { Row }
+import ./sheet
+import ./stack_table { PartName }
+import ./table
+
+// Makes a change that may cut some lines, and says which it did.
+fn change_cuts(make_change: fn(edit Mooring)) {
+  before = sheet.current.stack.parts()
+  sheet.change(make_change)
+  news = sheet.results.rows
+    .filter(row => row.part.length != before[row.at].length)
+    .map(
+      row => "{row.title()} goes from {exact(before[row.at].length)} m to {exact(row.part.length)} m."
+    )
+  if not news.is_empty() { toasts.show(news.join(" ")) }
+}
+
+fn aim(id: Int, desired: Length?) {
+  change_cuts(mooring => {
+    mooring.stack.set_desired(id, desired)
+    if mooring.stack.position(id) is some(at) { mooring.recut(at) }
+  })
+}
+
+fn recut_all() {
+  change_cuts(mooring => mooring.recut_all())
+  if is_any_off() {
+    toasts.show(
+      "Not every depth can be met. Each instrument needs a line of its own that reaches.",
+      kind: :warning,
+    )
+  }
+}
+
+fn is_any_off() -> Bool { sheet.results.rows.any(row => row.miss() is not none) }
+
+pub view Depths() {
+  live columns = [
+    column("name", "Instrument", sortable: false),
+    column("line", "Line to cut", has_data: false),
+    column("desired", "Desired depth, m", has_data: false),
+    column("cut", "Cut length", numeric: true, has_data: false),
+    column("depth", "Depth now", sortable: false),
+    column("result", "Result", cell_class: "wrap", has_data: false),
+  ]
+  live instruments =
+    sheet.results.rows.filter(row => row.part.kind == :instrument).map(row => table.Cells(row))
+  live listed = data_table.table(@instruments, cells => "{cells.id}", @columns, is_paged: false)
+
+  <div class="toolbar screen-only">
+    <p class="hint">
+      "Choose a line below an instrument and type a depth. The line's cut length is set to suit, "
+      "allowing for its stretch. That moves everything above it too."
+    </p>
+    <button class="primary" disabled={not is_any_off()} on.click={recut_all()}>
+      <Icon name={icons.scissors}/>"Recut all"
+    </button>
+  </div>
+  <data_table.Table
+    table={@listed}
+    label="Instruments' depths"
+    empty="There are no instruments in this mooring yet."
+    class="figures"
+  >
+    view cell(cells, field) {
+      if sheet.results.rows.get(cells.at) is some(row) { <Cell row={row} field={field}/> }
+    }
+  </data_table.Table>
+}
+
+view Cell(row: Row, field: Str) {
+  line = sheet.current.stack.line_for(row.at).map(at => sheet.results.rows[at])
+
+  match field {
+    "name" => <PartName row={row}/>
+    "line" => if line is some(chosen) {
+      <LineChoice row={row} line_id={chosen.id}/>
+    } else {
+      <span class="muted">"No line is below it"</span>
+    }
+    "desired" => <input
+      class="desired"
+      inputmode="decimal"
+      aria-label="Desired depth of {row.title()}"
+      value={row.desired}
+      on.change={aim(row.id, value)}
+    />
+    "cut" => if line is some(chosen) { <span class="cut">"{exact(chosen.part.length)} m"</span> }
+    "depth" => <strong class="now">
+      if sheet.can_stand { {meters(row.stance.depth())} } else { "Unknown" }
+    </strong>
+    else => if row.desired is not none { <span class="result"><Result row={row}/></span> }
+  }
+}
+
+view LineChoice(row: Row, line_id: Int) {
+  <select
+    aria-label="Line to cut for {row.title()}"
+    value={line_id}
+    on.change={sheet.change(it => it.stack.choose_line(row.id, value))}
+  >
+    for line in sheet.current.stack.lines_below(row.at).map(at => sheet.results.rows[at]) {
+      <option value={line.id}>{line.title()}</option>
+    }
+  </select>
+}
+
+view Result(row: Row) {
+  if row.miss() is some(miss) {
+    match sheet.current.cut_needed(row.at) {
+      some(:too_deep(limit)) => <span class="danger">
+        "This line can't take it below {meters(limit)}"
+      </span>
+      some(:too_shallow(limit)) => <span class="danger">
+        "This line can't take it above {meters(limit)}"
+      </span>
+      some(:length(_)) => {
+        <span class="status warning">
+          "{meters(miss.abs())} too {if miss > 0 { "deep" } else { "shallow" }}"
+        </span>
+        <button
+          class="small screen-only"
+          aria-label="Recut for {row.title()}"
+          on.click={aim(row.id, row.desired)}
+        >
+          "Recut"
+        </button>
+      }
+      none => <span class="danger">"There's nothing to cut"</span>
+    }
+  } else if sheet.can_stand {
+    <span class="status success">"On target"</span>
+  } else {
+    <span class="status danger">"Mend the red flags"</span>
+  }
+}

@@ -1,0 +1,71 @@
+import test_tabs { BrowserTab, css, open_tab }
+import ./driver { read_column, enter, fill_in, flags, open_plain, open_with }
+import ./rules/samples { rope, solid }
+
+with test_tabs
+
+fn results(tab: BrowserTab) -> List<Text> { tab.texts(css(".result > span")) }
+
+test "a desired depth cuts the rope below, and one Undo takes that back" {
+  tab = open_plain()
+  tab.click("Depths")
+  fill_in(tab, "Desired depth of 3. Instrument", "200")
+  expect tab.texts(css(".cut, .now, .result")) == ["290.4 m", "200.0 m", "On target"]
+  expect tab.has_text(css(".toast"), "5. Rope goes from 200 m to 290.4 m.")
+  tab.click("Parts")
+  expect read_column(tab, "length") == ["1", "100", "1", "1", "290.4", "1", "1"]
+  tab.click("Undo")
+  expect read_column(tab, "length")[4] == "200"
+}
+
+test "only the chosen rope is cut, and only those below are offered" {
+  tab = open_with([
+    solid(:float, -400), rope(10), solid(:instrument, 0), rope(100), rope(100), solid(:anchor, 800),
+  ])
+  tab.click("Depths")
+  expect tab.texts(css("option")) == ["4. Rope", "5. Rope"]
+  tab.type("Line to cut for 3. Instrument", "5. Rope")
+
+  // Each rope stretches by 2%, so this takes 102 + 204 + 1.5 m.
+  fill_in(tab, "Desired depth of 3. Instrument", "192.5")
+  tab.click("Parts")
+  expect read_column(tab, "length") == ["1", "10", "1", "100", "200", "1"]
+}
+
+test "a depth that's out of reach cuts nothing, says why, and can be cleared" {
+  tab = open_plain()
+  tab.click("Depths")
+  fill_in(tab, "Desired depth of 3. Instrument", "600")
+  expect results(tab) == ["This line can't take it below 496.5 m"]
+  fill_in(tab, "Desired depth of 3. Instrument", "")
+  expect results(tab).is_empty()
+  expect tab.texts(css(".cut")) == ["200 m"]
+}
+
+test "a later edit never recuts a rope by itself, but the drift is flagged" {
+  tab = open_tab("/")
+  fill_in(tab, "Water depth", "2430")
+  expect flags(tab)[0] == "3. Current profiler is 30.0 m too deep."
+  tab.click("Depths")
+  tab.click("Recut for 3. Current profiler")
+  expect results(tab)[0] == "On target" and results(tab)[3].ends_with("too deep")
+  tab.click("Recut all")
+  expect tab.texts(css(".now")) == ["150.0 m", "450.0 m", "950.0 m", "1,550.0 m"]
+  expect tab.is_disabled("Recut all")
+}
+
+test "a cut that lifts the top out of the water isn't called on target" {
+  tab = open_plain()
+  tab.click("Depths")
+  fill_in(tab, "Desired depth of 3. Instrument", "20")
+  expect tab.texts(css(".now, .result")) == ["Unknown", "Mend the red flags"]
+}
+
+test "an instrument with no line below it can't be placed" {
+  tab = open_with([solid(:float, -400), rope(10), solid(:instrument, 0), solid(:anchor, 800)])
+  tab.click("Depths")
+  fill_in(tab, "Desired depth of 3. Instrument", "100")
+  expect results(tab) == ["There's nothing to cut"]
+  tab.click("Recut all")
+  expect tab.has_text(css(".toast"), "Not every depth can be met")
+}

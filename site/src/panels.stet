@@ -1,0 +1,10 @@
+// Which of the page's tabs is open.
+
+pub table Panel | label: Str {
+  parts         | "Parts"
+  depths        | "Depths"
+}
+
+pub var shown = Panel.parts
+
+pub fn show(panel: Panel) { @shown = panel }
