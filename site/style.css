@@ -20,3 +20,4 @@
 .figures { font-variant-numeric: tabular-nums; }
 .figures th, .figures th * { white-space: normal; line-height: 1.2; vertical-align: bottom; }
 .figures small { color: var(--muted-foreground); }
+.figures .pick { display: flex; align-items: center; gap: 0.5rem; font-weight: inherit; cursor: pointer; }

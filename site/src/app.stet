@@ -4,6 +4,7 @@ import widgets/toasts
 import widgets/tooltips
 import ./depths { Depths }
 import ./panels { Panel }
+import ./breaks { Breaks }
 import ./buttons { HistoryButtons, RowButtons }
 import ./commands
 import ./picker { Picker }
@@ -62,6 +63,7 @@ view Panels() {
         <StackTable/>
       }
       :depths => <Depths/>
+      :breaks => <Breaks/>
     }
   </tabs.Panel>
 }

@@ -23,3 +23,17 @@ text { fill: #f2f8fc; dominant-baseline: central; }
 .remark.depth { fill: var(--alarm, #9bf5e8); font-weight: 700; }
 .over { --alarm: #ffd166; }
 .failing { --alarm: #ffa79e; }
+
+/* After a break. */
+.piece { transition: translate 0.4s, opacity 0.4s; }
+.parted { translate: 0 -22px; opacity: 0.45; }
+.rising { translate: 0 -9px; }
+.left-behind { opacity: 0.45; }
+.burst { fill: #ff7a6b; }
+.parting { stroke: #ff7a6b; stroke-dasharray: 4 3; }
+.bracket { fill: none; stroke: #ffa79e; stroke-width: 2.5; stroke-linecap: round; stroke-linejoin: round; }
+.bracket.success { stroke: #6ff0a6; }
+.bracket.warning { stroke: #ffd166; }
+.headline { fill: light-dark(#0b2a40, #f2f8fc); font-size: 13px; font-weight: 700; text-anchor: middle; }
+
+@media (prefers-reduced-motion: reduce) { .piece { transition: none; } }

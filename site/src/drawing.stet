@@ -1,4 +1,6 @@
 // The mooring as it stands in the water.
+import ./breaks
+import ./panels
 import ./glyphs { Glyph }
 import ./layout { Layout, Span, width }
 import ./rules/figures { exact, meters }
@@ -8,6 +10,9 @@ import ./sheet
 import ./table
 
 const axis = 98.0
+
+// The row above the break, while one is being tried.
+live broken: Row? = if panels.shown == :breaks { breaks.tried } else { none }
 
 pub view Drawing() {
   live plan = Layout(sheet.results)
@@ -24,6 +29,7 @@ pub view Drawing() {
       for row in sheet.results.rows {
         if @plan.spans.get(row.at) is some(span) { <Piece row={row} span={span}/> }
       }
+      if @broken is some(row) { <Break above={row} plan={@plan}/> }
     </g>
   </svg>
 }
@@ -55,7 +61,7 @@ view Ruler(plan: Layout) {
     }
     <path d="M46 {plan.sea.top + 3.0}V{plan.sea.bottom}"/>
     for row in sheet.results.rows {
-      if row.part.kind != :instrument or not sheet.can_stand { continue }
+      if row.part.kind != :instrument or not sheet.can_stand or @broken is not none { continue }
       span = plan.spans.get(row.at) else continue
       y = plan.on_ruler(row.stance.depth())
       <path class="leader" d="M46 {y}h6L{axis - 20.0} {span.middle()}h8"/>
@@ -64,10 +70,45 @@ view Ruler(plan: Layout) {
   </g>
 }
 
+fn fate(row: Row) -> Literal {
+  above = @broken else return ""
+  if row.at <= above.at { return "parted" }
+  if row.at > (sheet.results.release else 0) { return "left-behind" }
+  if above.if_broken?.floats() == true { "rising" } else { "" }
+}
+
+// Marks the break, and brackets the lower section.
+view Break(above: Row, plan: Layout) {
+  outcome = above.if_broken else return
+  joint = plan.spans.get(above.at)?.bottom else return
+
+  <text class="headline" x={width / 2.0 - axis} y="14">
+    "Lower section: {breaks.verdict(outcome).lower_ascii()}"
+  </text>
+  <g class="break" transform="translate(0 {if outcome.floats() { -9 } else { 0 }})">
+    <path class="parting" d="M14 {joint - 7.0}H{width - axis - 8.0}"/>
+    <path
+      class="burst"
+      d="M0 {joint - 14.0}l2 4l7 -2l-4 5l4 5l-7 -2l-2 4l-2 -4l-7 2l4 -5l-4 -5l7 2z"
+    />
+    if sheet.results.release is some(release) and release > above.at {
+      end = plan.spans.get(release)?.bottom else joint
+      <g class="bracket {breaks.tone(outcome)}">
+        <path d="M-28 {joint}V{end}"/>
+        if outcome.floats() {
+          <path d="M-34 {joint + 8.0}l6 -8l6 8M-28 {end}h7"/>
+        } else {
+          <path d="M-34 {end - 8.0}l6 8l6 -8M-28 {joint}h7"/>
+        }
+      </g>
+    }
+  </g>
+}
+
 // A click here is only a shortcut. The tables select the same rows by the keys.
 view Piece(row: Row, span: Span) {
   <g
-    class="piece"
+    class="piece {fate(row)}"
     role="presentation"
     class.selected={table.selected?.id == row.id}
     class.failing={row.is_slack or row.loading.grade == :failing}

@@ -3,6 +3,7 @@
 pub table Panel | label: Str {
   parts         | "Parts"
   depths        | "Depths"
+  breaks        | "Break check"
 }
 
 pub var shown = Panel.parts

@@ -76,7 +76,7 @@ pub view Totals() {
   rows = sheet.results.rows
   top = rows.first() else return
   busiest = rows.max_by(row => row.load_percent()) else return
-  recovered = rows.count(row => row.if_broken is some(:rises(_) | :marginal(_)))
+  recovered = rows.count(row => row.if_broken?.floats() == true)
 
   <dl class="totals">
     <Total

@@ -11,6 +11,8 @@ pub type Outcome =
   | below_release  // The release goes adrift with the upper section.
   | no_release
 
+pub fn Outcome.floats(self) -> Bool { self is :rises(_) | :marginal(_) }
+
 // Returns the release that lets go of the anchor, which is the lowest.
 pub fn release_of(parts: [Part]) -> Size? {
   claim (result is none) == not parts.any(part => part.kind == :release)

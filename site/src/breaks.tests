@@ -1,0 +1,42 @@
+import test_tabs { css }
+import ./driver { open_plain, open_with }
+import ./rules/samples { rope, solid }
+
+with test_tabs
+
+test "each joint has its lift and its verdict" {
+  tab = open_plain()
+  tab.click("Break check")
+  expect tab.texts(css(".tension"))
+    == ["400.0 kg", "380.0 kg", "360.0 kg", "420.0 kg", "420.0 kg", "390.0 kg"]
+  expect tab.texts(css(".lift")) == ["−10.0 kg", "10.0 kg", "30.0 kg", "−30.0 kg", "−30.0 kg"]
+  expect tab.texts(css(".verdict")) == [
+    "Stays down", "Barely floats", "Floats back", "Stays down", "Stays down", "Below the release",
+  ]
+}
+
+test "the drawing parts at the joint that's picked, and lifts only what would come back" {
+  tab = open_plain()
+  tab.click("Break check")
+  expect tab.texts(css(".headline")) == ["Lower section: stays down"]
+  expect tab.count(css(".rising")) == 0
+  tab.click("Break under 3. Instrument")
+  expect tab.texts(css(".headline")) == ["Lower section: floats back"]
+  expect tab.texts(css(".parted .caption")) == ["Float", "Rope", "Instrument"]
+  expect tab.texts(css(".rising .caption")) == ["Float", "Rope", "Release"]
+  tab.click("Parts")
+  expect tab.count(css(".parted, .rising, .headline")) == 0
+}
+
+test "nothing comes back without a release" {
+  tab = open_with([solid(:instrument, 5), solid(:float, -400), rope(10), solid(:anchor, 800)])
+  tab.click("Break check")
+  expect tab.texts(css(".verdict")) == ["No release", "No release", "No release"]
+  expect tab.texts(css(".upper")) == ["Doesn't float", "Surfaces, adrift", "Surfaces, adrift"]
+}
+
+test "one part has no joints" {
+  tab = open_with([rope(10)])
+  tab.click("Break check")
+  expect tab.is_visible("It takes two parts to make a joint.")
+}
