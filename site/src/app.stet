@@ -6,6 +6,7 @@ import ./depths { Depths }
 import ./panels { Panel }
 import ./breaks { Breaks }
 import ./buttons { HistoryButtons, RowButtons }
+import ./checklist { Checklist }
 import ./commands
 import ./picker { Picker }
 import ./drawing { Drawing }
@@ -64,6 +65,7 @@ view Panels() {
       }
       :depths => <Depths/>
       :breaks => <Breaks/>
+      :packing => <Checklist/>
     }
   </tabs.Panel>
 }

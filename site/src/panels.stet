@@ -4,6 +4,7 @@ pub table Panel | label: Str {
   parts         | "Parts"
   depths        | "Depths"
   breaks        | "Break check"
+  packing       | "Packing list"
 }
 
 pub var shown = Panel.parts

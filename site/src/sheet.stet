@@ -4,6 +4,7 @@ import extra/undo
 import ./rules/examples { Example }
 import ./rules/flags { flags_of }
 import ./rules/mooring { Mooring }
+import ./rules/packing { packing_list }
 import ./rules/survey { Survey }
 
 var history = undo.History<Mooring>.new(max_steps: 200)
@@ -19,6 +20,7 @@ live saved = storage.slot(
 pub live current = @saved.value
 pub live results = Survey(@current)
 pub live raised = flags_of(@results)
+pub live lots = packing_list(@current.stack.parts()).sorted_by(lot => Int(lot.part.kind))
 pub live can_stand = @results.can_stand()
 pub live can_undo = @history.can_undo()
 pub live can_redo = @history.can_redo()

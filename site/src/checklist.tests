@@ -1,0 +1,57 @@
+import test_tabs { BrowserTab, css }
+import ./driver { enter, open_with }
+import ./rules/samples { rope, solid }
+
+with test_tabs
+
+fn open_repeats() -> BrowserTab {
+  float = solid(:float, -25)
+  open_with([
+    float,
+    rope(50, weight: 0.1),
+    solid(:instrument, 5),
+    float,
+    rope(50, weight: 0.1),
+    rope(20),
+    float,
+  ])
+}
+
+test "the list has each lot once, by kind, with its count and its figures" {
+  tab = open_repeats()
+  tab.click("Packing list")
+  expect tab.texts(css(".name")) == ["Float", "Instrument", "Rope", "Rope"]
+  expect tab.texts(css("td .count")) == ["3", "1", "2", "1"]
+  expect tab.texts(css(".length")) == ["1 m", "1 m", "50 m", "20 m"]
+  expect tab.texts(css(".weight")) == ["−25 kg", "5 kg", "0.1 kg/m", "0 kg/m"]
+  expect tab.texts(css(".strength")) == ["9,000 kg", "9,000 kg", "2,000 kg", "2,000 kg"]
+  expect tab.texts(css(".stretch")) == ["10%", "10%"]
+}
+
+test "stray spaces in a name don't split a lot" {
+  tab = open_repeats()
+  enter(tab, 1, "name", " Glass  ball ")
+  enter(tab, 4, "name", "Glass ball")
+  tab.click("Packing list")
+  expect tab.texts(css("td .count"))[..2] == ["2", "1"]
+}
+
+test "a tick is kept, until its lot changes" {
+  tab = open_repeats()
+  tab.click("Packing list")
+  tab.click("Packed Float, 1 m")
+  tab.click("Packed Rope, 20 m")
+  expect tab.is_visible("4 of 7 parts packed")
+  tab.reload()
+  tab.click("Duplicate")
+  tab.click("Packing list")
+  expect tab.is_visible("1 of 8 parts packed") and not tab.is_checked("Packed Float, 1 m")
+  tab.click("Packed Rope, 20 m")
+  expect tab.is_visible("0 of 8 parts packed")
+}
+
+test "an empty sheet has nothing to pack" {
+  tab = open_with([])
+  tab.click("Packing list")
+  expect tab.is_visible("There's nothing to pack yet.")
+}
