@@ -9,6 +9,7 @@ import ./buttons { HistoryButtons, RowButtons }
 import ./checklist { Checklist }
 import ./commands
 import ./picker { Picker }
+import ./documents { DocumentButtons }
 import ./drawing { Drawing }
 import ./sheet
 import ./stack_table { StackTable }
@@ -26,6 +27,7 @@ view Page() {
     <header class="bar">
       <h1><img src="/icon.svg" alt=""/>"Mooring Stack Sheet"</h1>
       <HistoryButtons/>
+      <DocumentButtons/>
     </header>
     <main>
       <aside><Drawing/></aside>

@@ -11,14 +11,6 @@ import ./table
 pub live tried: Row? =
   sheet.results.rows.get(min(table.selected?.at else 0, sheet.results.rows.size - 2))
 
-pub table verdict(outcome: Outcome) -> Str {
-  :rises(_)      => "Floats back"
-  :marginal(_)   => "Barely floats"
-  :stays_down(_) => "Stays down"
-  :below_release => "Below the release"
-  :no_release    => "No release"
-}
-
 pub table tone(outcome: Outcome) -> Literal {
   :rises(_)      => "success"
   :marginal(_)   => "warning"
@@ -79,6 +71,6 @@ view Cell(row: Row, field: Str) {
     "lift" => if outcome is :rises(lift) | :marginal(lift) | :stays_down(lift) {
       <strong class="lift">{kg(lift)}</strong>
     }
-    else => <span class="verdict badge {tone(outcome)}">{verdict(outcome)}</span>
+    else => <span class="verdict badge {tone(outcome)}">{outcome.label()}</span>
   }
 }

@@ -83,7 +83,7 @@ view Break(above: Row, plan: Layout) {
   joint = plan.spans.get(above.at)?.bottom else return
 
   <text class="headline" x={width / 2.0 - axis} y="14">
-    "Lower section: {breaks.verdict(outcome).lower_ascii()}"
+    "Lower section: {outcome.label().lower_ascii()}"
   </text>
   <g class="break" transform="translate(0 {if outcome.floats() { -9 } else { 0 }})">
     <path class="parting" d="M14 {joint - 7.0}H{width - axis - 8.0}"/>

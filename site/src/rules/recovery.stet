@@ -11,6 +11,16 @@ pub type Outcome =
   | below_release  // The release goes adrift with the upper section.
   | no_release
 
+pub fn Outcome.label(self) -> Literal {
+  match self {
+    :rises(_) => "Floats back"
+    :marginal(_) => "Barely floats"
+    :stays_down(_) => "Stays down"
+    :below_release => "Below the release"
+    :no_release => "No release"
+  }
+}
+
 pub fn Outcome.floats(self) -> Bool { self is :rises(_) | :marginal(_) }
 
 // Returns the release that lets go of the anchor, which is the lowest.

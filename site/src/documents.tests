@@ -1,0 +1,59 @@
+import csv
+import test_tabs { BrowserTab, TestFile, css }
+import ./driver { flags, open_plain, open_with, read_column }
+import ./rules/samples { rope, solid }
+
+with test_tabs
+
+fn save(tab: BrowserTab, item: Str) -> TestFile {
+  tab.click("Save")
+  tab.click(item)
+  tab.downloads().last() else panic("something was saved")
+}
+
+fn choose_file(tab: BrowserTab, name: Str, contents: [u8]) {
+  tab.add_file(name, "application/json", contents)
+  tab.type(css("input[type=file]"), name)
+}
+
+test "a saved sheet opens again" {
+  tab = open_plain()
+  file = save(tab, "Sheet, to open again")
+  expect file.name == "Test.json"
+  tab.click("New")
+  tab.click("Empty sheet")
+  expect read_column(tab, "name").is_empty()
+  choose_file(tab, file.name, file.body)
+  expect read_column(tab, "depth")[2] == "292.3"
+}
+
+test "a file with an impossible figure changes nothing" {
+  tab = open_plain()
+  text = save(tab, "Sheet, to open again").text().replace(`"strength":2000`, `"strength":0`)
+  choose_file(tab, "bad.json", text)
+  expect tab.has_text(css(".toast"), "nothing was changed") and tab.is_disabled("Undo")
+}
+
+test "Undo brings back the sheet that an example replaced" {
+  tab = open_plain()
+  tab.click("New")
+  tab.click("Example with faults to mend")
+  expect flags(tab)[0] == "Slack under parts 2 to 3."
+  tab.click("Undo")
+  expect tab.value("Mooring's name") == "Test"
+}
+
+test "the table's CSV has the results and the flags" {
+  text = save(open_plain(), "Table as CSV").text()
+  lines = text.lines()
+  expect lines.size == 9
+  expect lines[2]
+    == "2,Rope,Rope,100.00,0.200,kg/m,2000,10.0,1.95,380.00000,20,240.82,Barely floats"
+  expect lines[8].starts_with("Flag,A break could leave gear on the seabed.")
+}
+
+test "the packing list's CSV has the counts" {
+  text = save(open_with([rope(5), solid(:float, -25), rope(5)]), "Packing list as CSV").text()
+  expect csv.rows(text, ',')[1..].map(cells => cells.join(","))
+    == ["1,Float,Float,1.00,-25.000,kg,9000,0.0", "2,Rope,Rope,5.00,0.000,kg/m,2000,10.0"]
+}
