@@ -7,7 +7,12 @@
   --instrument: #4fd6c4;
   --release: #c9a2ff;
   --steel: #c5d3de;
+
+  /* The cursor mustn't scroll under the row's buttons or the flags. */
+  scroll-padding-block: 3rem 25vh;
 }
+
+.toasts { --toasts-inset: auto auto 1rem 1rem; }
 
 .hint { margin: 0; color: var(--muted-foreground); font-size: 0.82rem; }
 
@@ -19,5 +24,12 @@
 /* Every table on the page. */
 .figures { font-variant-numeric: tabular-nums; }
 .figures th, .figures th * { white-space: normal; line-height: 1.2; vertical-align: bottom; }
+.figures thead th { padding-bottom: 0.35rem; }
 .figures small { color: var(--muted-foreground); }
 .figures .pick { display: flex; align-items: center; gap: 0.5rem; font-weight: inherit; cursor: pointer; }
+
+@page { size: landscape; margin: 10mm; }
+
+@media print {
+  .app .screen-only, [role=tab][aria-selected=false] { display: none; }
+}

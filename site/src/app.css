@@ -29,3 +29,19 @@ aside {
 
 .work, .panel { display: grid; grid-template-columns: minmax(0, 1fr); gap: 0.7rem; }
 .work { flex: 1; min-width: 0; }
+
+@media screen and (width < 60rem) {
+  main { flex-direction: column-reverse; align-items: stretch; }
+  aside { position: static; flex: none; align-self: center; width: min(100%, 24rem); max-height: none; }
+}
+
+@media screen and (width < 30rem) {
+  .bar { gap: 0; padding-inline-end: 0.25rem; }
+  h1 { font-size: 0.85rem; line-height: 1.1; }
+}
+
+@media print {
+  .bar { display: none; }
+  main { gap: 1rem; padding: 0; zoom: 0.75; }
+  aside { position: static; flex-basis: 18rem; max-height: none; }
+}

@@ -13,7 +13,7 @@ import ./documents { DocumentButtons }
 import ./drawing { Drawing }
 import ./sheet
 import ./stack_table { StackTable }
-import ./summary { Flags, Site, Totals }
+import ./summary { Flags, Site, Totals, Verdict }
 
 view Page() {
   var listener = shortcuts.Listener()
@@ -39,8 +39,9 @@ view Page() {
         }
         <Site/>
         <Totals/>
-        <Flags/>
+        <Verdict/>
         <Panels/>
+        <Flags/>
       </div>
     </main>
     if commands.is_adding { <Picker/> }

@@ -20,7 +20,7 @@ pub table tone(outcome: Outcome) -> Literal {
 
 pub view Breaks() {
   live columns = [
-    column("name", "A break under", sortable: false),
+    column("name", "A break under", sortable: false, width: 280),
     column("tension", "Tension there", sortable: false),
     column("upper", "Upper section", has_data: false),
     column("lift", "Lift left below", numeric: true, has_data: false),

@@ -19,8 +19,8 @@ fn tick(lot: Lot, is_packed: Bool) {
 
 pub view Checklist() {
   live columns = [
-    column("name", "Part", sortable: false),
-    column("count", "Count", numeric: true, has_data: false),
+    column("name", "Part", sortable: false, width: 300, cell_class: "wrap"),
+    column("count", "Count", width: 70, numeric: true, has_data: false),
     column("length", "Length of each", numeric: true, has_data: false),
     column("weight", "Weight in water", numeric: true, has_data: false),
     column("strength", "Breaking load", numeric: true, has_data: false),

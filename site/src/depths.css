@@ -1,3 +1,3 @@
-.desired { width: 6.5rem; text-align: end; }
-select { width: 11.5rem; }
-.result { display: flex; flex-wrap: wrap; align-items: center; gap: 0.2rem 0.5rem; }
+.desired { width: 5.6rem; text-align: end; }
+select { width: 11rem; }
+.result { display: flex; flex-wrap: wrap; align-items: center; gap: 0.2rem 0.4rem; font-size: 0.82rem; line-height: 1.15; }

@@ -43,12 +43,12 @@ fn is_any_off() -> Bool { sheet.results.rows.any(row => row.miss() is not none) 
 
 pub view Depths() {
   live columns = [
-    column("name", "Instrument", sortable: false),
-    column("line", "Line to cut", has_data: false),
-    column("desired", "Desired depth, m", has_data: false),
-    column("cut", "Cut length", numeric: true, has_data: false),
-    column("depth", "Depth now", sortable: false),
-    column("result", "Result", cell_class: "wrap", has_data: false),
+    column("name", "Instrument", sortable: false, width: 190),
+    column("line", "Line to cut", width: 200, has_data: false),
+    column("desired", "Desired depth,\u{a0}m", width: 116, has_data: false),
+    column("cut", "Cut length", width: 96, numeric: true, has_data: false),
+    column("depth", "Depth now", sortable: false, width: 96),
+    column("result", "Result", width: 220, cell_class: "wrap", has_data: false),
   ]
   live instruments =
     sheet.results.rows.filter(row => row.part.kind == :instrument).map(row => table.Cells(row))
@@ -122,7 +122,7 @@ view Result(row: Row) {
         "This line can't take it above {meters(limit)}"
       </span>
       some(:length(_)) => {
-        <span class="status warning">
+        <span class="warning">
           "{meters(miss.abs())} too {if miss > 0 { "deep" } else { "shallow" }}"
         </span>
         <button
@@ -136,8 +136,8 @@ view Result(row: Row) {
       none => <span class="danger">"There's nothing to cut"</span>
     }
   } else if sheet.can_stand {
-    <span class="status success">"On target"</span>
+    <span class="success">"On target"</span>
   } else {
-    <span class="status danger">"Mend the red flags"</span>
+    <span class="danger">"Mend the red flags"</span>
   }
 }

@@ -38,4 +38,4 @@ pub fn fill_in(tab: BrowserTab, target: Str, text: Str) {
   tab.press("enter")
 }
 
-pub fn flags(tab: BrowserTab) -> List<Text> { tab.texts(css(".flag strong")) }
+pub fn flags(tab: BrowserTab) -> List<Text> { tab.texts(css(".flags strong")) }

@@ -1,7 +1,11 @@
 .parts :global(:is(th, td)) { padding-inline: 0.5rem; }
 .parts :global(td.worked-out) { background-image: linear-gradient(#5a8cb412, #5a8cb412); }
 
-.part { display: flex; align-items: center; gap: 0.45rem; }
+/* Any spare width goes to the names. */
+.parts :global(:is(col, th):first-child) { width: auto !important; }
+.parts :global(:is(col, th):last-child) { width: 5.25rem !important; }
+
+.part { display: flex; align-items: center; gap: 0.45rem; min-width: 0; }
 .part small { flex: none; min-width: 1.1rem; text-align: end; }
 .name { overflow: hidden; text-overflow: ellipsis; }
 .entered { color: var(--primary-text); }
@@ -15,3 +19,8 @@
 .failing, .parts .failing small { color: var(--destructive); font-weight: 700; --mark: var(--destructive); }
 .gauge { display: block; height: 3px; border-radius: 2px; background: var(--accent); overflow: hidden; }
 .gauge span { display: block; height: 100%; background: var(--mark); }
+
+/* The names stay in view as the figures scroll, so on a phone they have to leave those some room. */
+@media screen and (width < 36rem) {
+  .parts :global(table) { min-width: 51rem !important; }
+}

@@ -18,7 +18,7 @@ pub view StackTable() {
       if sheet.results.rows.get(cells.at) is some(row) { <Cell row={row} field={field}/> }
     }
   </grid.Grid>
-  <p class="hint">
+  <p class="hint screen-only">
     "Pick a name or a blue figure and type, or paste a block from a spreadsheet. "
     "A part that floats has a negative weight. Rope and chain are weighed by the meter."
   </p>

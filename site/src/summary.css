@@ -19,10 +19,25 @@
 .totals > div { padding-inline-start: 0.7rem; border-inline-start: 2px solid var(--border); }
 .totals dd { margin: 0; }
 .totals dt, .note { color: var(--muted-foreground); font-size: 0.8rem; }
-.note { overflow: hidden; text-overflow: ellipsis; }
+.note { white-space: nowrap; overflow: hidden; text-overflow: ellipsis; }
 .figure { font-size: 1.3rem; font-weight: 700; line-height: 1.25; }
 
 .flags { display: grid; gap: 0.25rem; }
+.terms { margin-inline-start: auto; overflow: hidden; text-overflow: ellipsis; }
+.overall { white-space: nowrap; }
+
+@media screen and (width >= 60rem) {
+  .flags {
+    position: sticky;
+    bottom: 0;
+    z-index: 5;
+    max-height: 25vh;
+    overflow-y: auto;
+    padding-block: 0.5rem;
+    border-top: 1px solid var(--border);
+    background: var(--background);
+  }
+}
 
 .flag {
   display: flex;

@@ -28,7 +28,7 @@ pub view Site() {
         <span>"m"</span>
       </span>
     </label>
-    <menus.Popover popup_label="Safety margins">
+    <menus.Popover class="screen-only" popup_label="Safety margins">
       view label() { <Icon name={icons.sliders_horizontal}/>"Margins" }
       <Margins/>
     </menus.Popover>
@@ -97,7 +97,7 @@ pub view Totals() {
     }
     if sheet.results.release is some(joints) and joints > 0 {
       <Total label="Breaks that float back" figure="{recovered} of {joints}">
-        "At the joints above the release"
+        "Above the release"
       </Total>
     }
   </dl>
@@ -107,21 +107,44 @@ view Total(label: Str, figure: Str, children: view()) {
   <div><dt>{label}</dt><dd class="figure">{figure}</dd><dd class="note">children()</dd></div>
 }
 
-pub view Flags() {
-  margins = sheet.current.margins
+fn tally(faults: Int, cautions: Int) -> Text {
+  (grave, mild) = (faults.with_noun("fault", "faults"), cautions.with_noun("caution", "cautions"))
+  if faults == 0 { mild } else if cautions == 0 { grave } else { "{grave} and {mild}" }
+}
 
-  <div class="flags" role="status">
-    for flag in sheet.raised key flag.fault { <Raised flag={flag}/> }
-    if sheet.raised.is_empty() and not sheet.results.rows.is_empty() {
-      <p class="flag clear">
-        <Icon name={icons.circle_check}/>
-        <span>
-          <strong>"Taut, strong enough and anchored"</strong>
-          " with margins of {exact(margins.strength)}× on strength and {exact(margins.anchor)}× on the anchor, in still water."
-        </span>
-      </p>
+// This keeps its height, and the flags are listed under the table. If they came above it, an edit
+// would move the page just as the pointer was pressing something.
+pub view Verdict() {
+  if sheet.results.rows.is_empty() { return }
+
+  margins = sheet.current.margins
+  faults = sheet.raised.count(flag => flag.is_grave)
+  cautions = sheet.raised.size - faults
+
+  <p
+    class="flag overall"
+    role="status"
+    class.clear={sheet.raised.is_empty()}
+    class.grave={faults > 0}
+  >
+    if sheet.raised.is_empty() {
+      <Icon name={icons.circle_check}/>
+      <strong>"Taut, strong enough and anchored"</strong>
+    } else {
+      <Icon name={icons.flag}/>
+      <strong>"{tally(faults, cautions)}, listed below"</strong>
     }
-  </div>
+    <span class="terms wide-only">
+      "In still water, with {exact(margins.strength)}× on strength and {exact(margins.anchor)}× on the anchor"
+    </span>
+  </p>
+}
+
+pub view Flags() {
+  if sheet.raised.is_empty() { return }
+  <section class="flags" aria-label="Flags">
+    for flag in sheet.raised key flag.fault { <Raised flag={flag}/> }
+  </section>
 }
 
 view Raised(flag: Flag) {

@@ -1,4 +1,4 @@
-import test_tabs { css }
+import test_tabs { css, open_tab }
 import ./driver { read_column, enter, fill_in, flags, open_plain, open_with }
 import ./rules/samples { rope, solid }
 
@@ -14,16 +14,17 @@ test "the totals are those of the table" {
     "390.0 kg",
     "It weighs 800.0 kg in water",
     "2 of 5",
-    "At the joints above the release",
+    "Above the release",
   ]
 }
 
 test "flags come and go with the edits that cause them" {
   tab = open_with([solid(:float, -400), solid(:release, 30), rope(100), solid(:anchor, 800)])
-  expect flags(tab) == ["Taut, strong enough and anchored"]
+  expect flags(tab).is_empty() and tab.is_visible("Taut, strong enough and anchored")
   enter(tab, 4, "weight", "370")
   enter(tab, 3, "strength", "1000")
   expect flags(tab) == ["The anchor is too light to hold.", "3. Rope is overloaded."]
+  expect tab.texts(css(".overall strong")) == ["1 fault and 1 caution, listed below"]
   expect tab.texts(css(".totals .figure"))[0] == "Unknown"
   enter(tab, 1, "weight", "-30")
   expect flags(tab) == ["Slack under parts 2 to 3."]
@@ -50,4 +51,13 @@ test "each margin governs its own check" {
   expect tab.has_text(css(".flags"), "below 4 joints")
 }
 
-test "an empty sheet isn't called sound" { expect flags(open_with([])).is_empty() }
+test "new flags don't move the tabs from under a click" {
+  tab = open_tab("/")
+  before = tab.bounding_box("Depths")
+  tab.type("Water depth", "2420")
+  tab.click("Depths")
+  expect flags(tab).size == 4 and tab.bounding_box("Depths") == before
+  expect tab.is_enabled("Recut all")
+}
+
+test "an empty sheet isn't called sound" { expect open_with([]).count(css(".flag")) == 0 }

@@ -1,0 +1,39 @@
+import test_tabs { css, open_tab }
+import ./driver { cell, open_with }
+import ./rules/samples { solid }
+
+with test_tabs
+
+test "every tab fits a phone" {
+  tab = open_tab("/")
+  tab.resize(360, 800)
+  for panel in Panel.all {
+    tab.click(panel.label)
+    expect not tab.overflows_horizontally(css("html"))
+  }
+}
+
+test "no column is cut off on a laptop" {
+  tab = open_tab("/")
+  tab.resize(1280, 800)
+  for panel in Panel.all {
+    tab.click(panel.label)
+    expect not tab.overflows_horizontally(css(".figures"))
+  }
+}
+
+test "a long mooring can be read to its end, and is printed whole" {
+  set_time_limit(120s)
+  tab = open_with(List.filled(149, solid(:float, -2)) + [solid(:anchor, 900)])
+  tab.click(cell(1, "name"))
+  tab.press("ctrl+down")
+  expect tab.texts(cell(149, "tension")) == ["298.0"]
+  tab.set_printing(true)
+  expect tab.count(css(".parts .tension")) == 150
+  expect not tab.is_visible("Add a part")
+}
+
+test "clicking and typing at random breaks nothing" {
+  set_time_limit(180s)
+  open_tab("/").run_random_steps(120)
+}
