@@ -7,9 +7,17 @@
   --instrument: #4fd6c4;
   --release: #c9a2ff;
   --steel: #c5d3de;
+}
 
-  /* The cursor mustn't scroll under the row's buttons or the flags. */
-  scroll-padding-block: 3rem 25vh;
+/* The cursor mustn't scroll under the row's buttons or the flags. Any more padding than they cover
+   would make a cell jump when it's clicked. */
+:root { scroll-padding-top: 2.5rem; }
+
+@media (width >= 60rem) {
+  :root:has(.flags) { scroll-padding-bottom: 3rem; }
+  :root:has(.flags > :nth-child(2)) { scroll-padding-bottom: 5.25rem; }
+  :root:has(.flags > :nth-child(3)) { scroll-padding-bottom: 7.5rem; }
+  :root:has(.flags > :nth-child(4)) { scroll-padding-bottom: min(9.75rem, 25vh); }
 }
 
 .toasts { --toasts-inset: auto auto 1rem 1rem; }

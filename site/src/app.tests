@@ -1,5 +1,5 @@
 import test_tabs { css, open_tab }
-import ./driver { cell, open_with }
+import ./driver { cell, enter, open_with }
 import ./rules/samples { solid }
 
 with test_tabs
@@ -36,4 +36,14 @@ test "a long mooring can be read to its end, and is printed whole" {
 test "clicking and typing at random breaks nothing" {
   set_time_limit(180s)
   open_tab("/").run_random_steps(120)
+}
+
+test "editing a cell doesn't scroll a table that runs past the window's edge" {
+  tab = open_tab("/")
+  tab.resize(1280, 800)
+  before = tab.bounding_box(cell(1, "name"))
+  enter(tab, 3, "strength", "4501")
+  enter(tab, 10, "strength", "3001")
+  expect tab.bounding_box(cell(1, "name")) == before
+  expect tab.texts(cell(3, "strength")) + tab.texts(cell(10, "strength")) == ["4,501", "3,001"]
 }

@@ -1,6 +1,10 @@
 .parts :global(:is(th, td)) { padding-inline: 0.5rem; }
 .parts :global(td.worked-out) { background-image: linear-gradient(#5a8cb412, #5a8cb412); }
 
+/* A browser scrolls to what gets the focus, which would move the grid between the two clicks of a
+   double click. It leaves alone a box that already covers the window, as this margin makes it do. */
+.parts :global([role=grid]) { scroll-margin-block: 100vh; }
+
 /* Any spare width goes to the names. */
 .parts :global(:is(col, th):first-child) { width: auto !important; }
 .parts :global(:is(col, th):last-child) { width: 5.25rem !important; }
