@@ -12,7 +12,12 @@ pub view RowButtons() {
     <IconButton action={:move_down}><Icon name={icons.arrow_down}/></IconButton>
     <IconButton action={:duplicate}><Icon name={icons.copy_plus}/></IconButton>
     <IconButton action={:remove}><Icon name={icons.trash}/></IconButton>
-    if table.selected is some(row) { <span class="hint wide-only">{row.title()}</span> }
+    // The grid says this too, but under its last row, which may be out of sight.
+    if table.cursor.editing?.problem is some(problem) {
+      <span class="problem danger">{problem}</span>
+    } else if table.selected is some(row) {
+      <span class="hint wide-only">{row.title()}</span>
+    }
   </div>
 }
 

@@ -87,6 +87,7 @@ view Cell(row: Row, field: Str) {
     }
     "desired" => <input
       class="desired"
+      id="desired-{row.id}"
       inputmode="decimal"
       aria-label="Desired depth of {row.title()}"
       value={row.desired}

@@ -13,6 +13,7 @@ pub view StackTable() {
     label="Parts, from the top down"
     empty="There are no parts yet. Add the top float first, and work down to the anchor."
     class="figures parts pin-first"
+    on.click={if event.touch and table.cursor.editing is none { table.cursor.open() }}
   >
     view cell(cells, field) {
       if sheet.results.rows.get(cells.at) is some(row) { <Cell row={row} field={field}/> }

@@ -1,4 +1,4 @@
-import test_tabs { css, open_tab }
+import test_tabs { css, open_blank_tab, open_tab }
 import ./driver { cell, read_column, enter, open_plain, open_with }
 
 with test_tabs
@@ -37,12 +37,35 @@ test "each of a rope's figures changes its stretch" {
 test "an entry that can't be right is refused" {
   tab = open_plain()
   before = tab.stored(:unsent, "mooring")
-  (field, text) =
-    each(("length", "-5"), ("length", "ten"), ("strength", "0"), ("weight", ""), ("name", " "))
-  enter(tab, 2, field, text)
-  expect tab.attribute(css(".parts td input"), "aria-invalid") == "true"
-  tab.press("escape")
-  expect tab.stored(:unsent, "mooring") == before
+  mistakes = [("length", "-5"), ("length", "ten"), ("strength", "0"), ("weight", ""), ("name", " ")]
+  for (field, text) in mistakes {
+    enter(tab, 2, field, text)
+    expect tab.attribute(css(".parts td input"), "aria-invalid") == "true"
+    expect tab.is_visible(css(".row-buttons .problem"))
+    tab.press("escape")
+    expect tab.stored(:unsent, "mooring") == before
+  }
+}
+
+test "figures can be typed as the table writes them" {
+  tab = open_plain()
+  enter(tab, 1, "weight", "−450")
+  enter(tab, 1, "strength", "4,500")
+  expect read_column(tab, "load")[0] == "10%"
+}
+
+test "one tap of a finger edits a cell" {
+  tab = open_blank_tab()
+  tab.add_touch_screen()
+  tab.visit("/")
+  tab.tap(cell(3, "weight"))
+  expect tab.value(css(".parts td input")) == "28"
+}
+
+test "trying to edit an instrument's depth leads to its desired depth" {
+  tab = open_plain()
+  tab.double_click(cell(3, "depth"))
+  expect tab.is_focused("Desired depth of 3. Instrument")
 }
 
 test "a block from a spreadsheet fills several rows" {

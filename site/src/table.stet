@@ -4,21 +4,36 @@ import unicode
 import extra/data_table { Column, Width }
 import extra/data_table/cells { Cell }
 import extra/data_table/grid
-import ./rules/parts { Force, Length, Meters, Part, Strength, Stretch, Weight }
+import ./rules/parts { Force, Meters, Part }
+import ./rules/figures { exact }
+import ./rules/typing { read_length, read_strength, read_stretch, read_weight }
+import ./panels
 import ./rules/survey { Row }
 import ./sheet
 
 type Name = Text where not unicode.trim(it).is_empty(), "can't be blank"
+
+type TypedLength = Text
+  where read_length(it) is not none, "must be from 0 to 12000, to the centimeter"
+
+type TypedWeight = Text
+  where read_weight(it) is not none, "must be within 100000 of zero, written like 1800 or -0.004"
+
+type TypedStrength = Text
+  where read_strength(it) is not none, "must be a whole number from 1 to 10 million"
+
+type TypedStretch = Text
+  where read_stretch(it) is not none, "must be from 0 to 500, to one decimal place"
 
 // A row as the grid edits and copies it.
 pub data Cells {
   id: Int,
   at: Size,
   name: Name,
-  length: Length,
-  weight: Weight,
-  strength: Strength,
-  stretch: Stretch?,  // Only a line has one.
+  length: TypedLength,
+  weight: TypedWeight,
+  strength: TypedStrength,
+  stretch: TypedStretch?,  // Only a line has one.
   stretched: Meters,
   tension: Force?,
   load: Int,
@@ -27,16 +42,18 @@ pub data Cells {
 
 pub Cells is fields.Fields
 
+fn plain<D: Decimal>(figure: D) -> Text { exact(figure).replace(",", "").replace("−", "-") }
+
 pub fn Cells.new(row: Row) -> Cells {
   part = row.part
   Cells {
     id: row.id,
     at: row.at,
     name: Name.of(part.name) else part.kind.label,
-    length: part.length,
-    weight: part.weight,
-    strength: part.strength,
-    stretch: if part.kind.is_line { part.stretch } else { none },
+    length: plain(part.length),
+    weight: plain(part.weight),
+    strength: "{part.strength}",
+    stretch: if part.kind.is_line { plain(part.stretch) } else { none },
     stretched: row.stance.stretch,
     tension: if row.is_on_seabed { none } else { row.stance.below },
     load: row.load_percent(),
@@ -45,7 +62,7 @@ pub fn Cells.new(row: Row) -> Cells {
 }
 
 fn typed(field: Str, label: Str, width: Width) -> Column {
-  data_table.column(field, label, sortable: false, width: width, cell_class: "typed")
+  data_table.column(field, label, sortable: false, width: width, numeric: field != "name")
 }
 
 fn worked_out(field: Str, label: Str, width: Width) -> Column {
@@ -71,7 +88,17 @@ fn can_edit(cells: Cells, field: Text) -> Bool {
 
 live rows = sheet.results.rows.map(row => Cells(row))
 pub live state = data_table.table(@rows, cells => "{cells.id}", @columns, is_paged: false)
-pub live cursor = grid.cursor(@state, can_edit: can_edit, on.edit: save(value))
+
+pub live cursor =
+  grid.cursor(@state, can_edit: can_edit, on.edit: save(value), on.open: open(value))
+
+// Someone who tries to edit an instrument's depth is taken to where that's done.
+fn open(cells: Cells) {
+  is_on_depth = @cursor.cell is some(cell) and @columns[cell.column].field == "depth"
+  if not is_on_depth or @selected?.part.kind != :instrument { return }
+  panels.show(:depths)
+  Window.focus("desired-{cells.id}")
+}
 
 // The row that the cursor is in.
 pub live selected: Row? = sheet.results.rows.get(@cursor.cell?.line else 0)
@@ -97,10 +124,13 @@ fn take_cell(edit part: Part, cells: Cells, field: Str) {
   match field {
     // A stray space would keep two parts that look alike apart on the packing list.
     "name" => part.name = unicode.trim(cells.name).words().list().join(" ")
-    "length" => part.length = cells.length
-    "weight" => part.weight = cells.weight
-    "strength" => part.strength = cells.strength
-    "stretch" if part.kind.is_line => part.stretch = cells.stretch else 0
+    "length" => part.length = read_length(cells.length) else unchecked()
+    "weight" => part.weight = read_weight(cells.weight) else unchecked()
+    "strength" => part.strength = read_strength(cells.strength) else unchecked()
+    "stretch" if part.kind.is_line =>
+      part.stretch = read_stretch(cells.stretch else "0") else unchecked()
     else => {}
   }
 }
+
+fn unchecked() -> never { panic("a cell's type only lets in text that can be read") }
