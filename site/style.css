@@ -41,3 +41,8 @@
 @media print {
   .app .screen-only, [role=tab][aria-selected=false] { display: none; }
 }
+
+/* A row that's being dragged, and the place where it would land. */
+tr:has(.grip.lifted) { opacity: 0.45; }
+tr:has(.grip.above) > * { box-shadow: inset 0 3px var(--ring); }
+tr:has(.grip.below) > * { box-shadow: inset 0 -3px var(--ring); }

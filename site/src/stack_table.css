@@ -26,5 +26,5 @@
 
 /* The names stay in view as the figures scroll, so on a phone they have to leave those some room. */
 @media screen and (width < 36rem) {
-  .parts :global(table) { min-width: 51rem !important; }
+  .parts :global(table) { min-width: 52rem !important; }
 }

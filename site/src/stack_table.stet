@@ -1,6 +1,7 @@
 // The table of parts, from the top of the mooring down.
 import extra/data_table/grid
 import ./glyphs { Badge }
+import ./grips { Grip }
 import ./rules/figures { exact, rounded }
 import ./rules/survey { Row }
 import ./sheet
@@ -29,7 +30,7 @@ view Cell(row: Row, field: Str) {
   part = row.part
 
   match field {
-    "name" => <PartName row={row}/>
+    "name" => <span class="part"><Grip row={row}/><PartName row={row}/></span>
     "length" => <span class="entered length">{exact(part.length)}</span>
     "weight" => <span class="entered weight">
       {exact(part.weight)} if part.kind.is_line { <small>"/m"</small> }

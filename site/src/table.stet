@@ -70,7 +70,7 @@ fn worked_out(field: Str, label: Str, width: Width) -> Column {
 }
 
 live columns = [
-  typed("name", "Part", 220),
+  typed("name", "Part", 228),
   typed("length", "Length, m", 80),
   typed("weight", "Weight in water, kg", 84),
   typed("strength", "Breaking load, kg", 80),
