@@ -27,7 +27,18 @@
 .toolbar { display: flex; flex-wrap: wrap; align-items: center; gap: 0.4rem; }
 .toolbar > p { flex: 1 1 18rem; }
 
-.row-buttons { position: sticky; top: 0; z-index: 5; padding-block: 0.25rem; background: var(--background); }
+.row-buttons {
+  position: sticky;
+  top: 0;
+  z-index: 5;
+  flex-wrap: nowrap;
+  padding-block: 0.25rem;
+  background: var(--background);
+}
+.row-buttons button { flex: none; }
+.row-buttons .hint { overflow: hidden; white-space: nowrap; text-overflow: ellipsis; }
+
+@media (width < 60rem) { .row-buttons:has(.problem, .news) { flex-wrap: wrap; } }
 
 /* Every table on the page. */
 .figures { font-variant-numeric: tabular-nums; }

@@ -13,7 +13,7 @@ main {
   display: flex;
   align-items: start;
   gap: 1.5rem;
-  max-width: 96rem;
+  max-width: 88rem;
   margin: 0 auto;
   padding: 1rem;
 }

@@ -15,8 +15,11 @@ pub view RowButtons() {
     // The grid says this too, but under its last row, which may be out of sight.
     if table.cursor.editing?.problem is some(problem) {
       <span class="problem danger">{problem}</span>
+    } else if table.cursor.news != "" {
+      <span class="news">{table.cursor.news}</span>
     } else if table.selected is some(row) {
       <span class="hint wide-only">{row.title()}</span>
+      <span class="hint wide-only end">"Pick a name or a blue figure, and type."</span>
     }
   </div>
 }

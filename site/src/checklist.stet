@@ -33,7 +33,8 @@ pub view Checklist() {
 
   <div class="toolbar">
     <p class="hint">
-      "Parts are counted together if their names and figures all match. Lengths are as cut, with no load."
+      "Parts are counted together if their names and figures all match. "
+      "Lengths are as cut, with no load."
     </p>
     <strong class="progress">"{@packed} of {@total.with_noun("part", "parts")} packed"</strong>
   </div>

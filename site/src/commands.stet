@@ -37,6 +37,7 @@ pub fn can_run(action: Action) -> Bool {
 }
 
 pub fn run(action: Action) {
+  if table.cursor.editing is not none and not table.cursor.keep() { table.cursor.cancel() }
   if not can_run(action) { return }
   match action {
     :add => @is_adding = true

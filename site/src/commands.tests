@@ -66,6 +66,14 @@ test "an edit that's half done is kept with its own part when the rows move" {
   expect read_column(tab, "length")[..3] == ["1", "1", "77"]
 }
 
+test "a key that duplicates a part takes in what was being typed" {
+  tab = open_plain()
+  tab.double_click(cell(2, "length"))
+  tab.type(css(".parts td input"), "77")
+  tab.press("ctrl+d")
+  expect read_column(tab, "length")[..3] == ["1", "77", "77"]
+}
+
 test "Undo can't erase another tab's work" {
   (tab, other) = (open_plain(), open_tab("/"))
   enter(tab, 2, "length", "50")

@@ -59,6 +59,8 @@ test "a cut that lifts the top out of the water isn't called on target" {
   tab.click("Depths")
   fill_in(tab, "Desired depth of 3. Instrument", "20")
   expect tab.texts(css(".now, .result")) == ["Unknown", "Mend the red flags"]
+  fill_in(tab, "Water depth", "490")
+  expect not flags(tab).any(title => title.contains("too shallow"))
 }
 
 test "an instrument with no line below it can't be placed" {

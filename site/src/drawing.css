@@ -14,6 +14,7 @@ text { fill: #f2f8fc; dominant-baseline: central; }
 .band { fill: transparent; }
 .piece:hover .band { fill: #ffffff12; }
 @media screen { .piece.selected .band { fill: #ffffff1c; stroke: #fff6; } }
+.drawing .piece.exposed .band { fill: #8c2a2add; }
 
 .line { fill: none; stroke: var(--alarm, #f3e6c8); stroke-width: 1.8; }
 .line.chain { stroke: var(--alarm, var(--steel)); stroke-width: 4; stroke-dasharray: 1 4.5; stroke-linecap: round; }

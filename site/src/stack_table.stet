@@ -21,7 +21,7 @@ pub view StackTable() {
     }
   </grid.Grid>
   <p class="hint screen-only">
-    "Pick a name or a blue figure and type, or paste a block from a spreadsheet. "
+    "You can paste a block from a spreadsheet. "
     "A part that floats has a negative weight. Rope and chain are weighed by the meter."
   </p>
 }

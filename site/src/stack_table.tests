@@ -76,6 +76,13 @@ test "a block from a spreadsheet fills several rows" {
   expect read_column(tab, "tension")[2..4] == ["376.0", "476.0"]
 }
 
+test "a pasted block with a bad figure changes nothing, and says so above the table" {
+  tab = open_plain()
+  tab.click(cell(3, "name"))
+  tab.paste(css("[role=grid]"), "CTD\t0.5\nSphere\tlong")
+  expect tab.is_disabled("Undo") and tab.has_text(css(".row-buttons"), "to the centimeter")
+}
+
 test "an edit that's under way keeps what another tab changes meanwhile" {
   (tab, other) = (open_plain(), open_tab("/"))
   tab.double_click(cell(2, "length"))

@@ -135,7 +135,8 @@ pub view Verdict() {
       <strong>"{tally(faults, cautions)}, listed below"</strong>
     }
     <span class="terms wide-only">
-      "In still water, with {exact(margins.strength)}× on strength and {exact(margins.anchor)}× on the anchor"
+      "In still water, with {exact(margins.strength)}× on strength "
+      "and {exact(margins.anchor)}× on the anchor"
     </span>
   </p>
 }

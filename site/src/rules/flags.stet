@@ -27,7 +27,7 @@ pub fn flags_of(survey: Survey) -> List<Flag> {
     + survey.rows.filter_map(row => load_flag(survey, row))
     + whole.filter_map(flag => flag)
     + survey.rows.filter_map(slip_flag)
-    + survey.rows.filter_map(depth_flag)
+    + if survey.can_stand() { survey.rows.filter_map(depth_flag) } else { [] }
   flags.sorted_by(flag => not flag.is_grave)
 }
 
@@ -76,10 +76,11 @@ fn anchor_flag(survey: Survey) -> Flag? {
 
   if hold.grade == :sound { return none }
   factor = survey.margins.anchor
+  purpose = if hold.grade == :failing { "to hold" } else { "for its margin" }
   Flag {
     fault: :light_anchor,
     is_grave: hold.grade == :failing,
-    title: "The anchor is too light {if hold.grade == :failing { "to hold" } else { "for its margin" }}",
+    title: "The anchor is too light {purpose}",
     detail: "It weighs {kg(hold.weight)} in water, against a pull of {kg(hold.pull)}. "
       + "A margin of {exact(factor)}× needs {exact(least_sound(hold.pull, factor))} kg.",
   }
@@ -142,6 +143,6 @@ fn depth_flag(row: Row) -> Flag? {
     fault: :off_depth(row.at),
     is_grave: false,
     title: "{row.title()} is {meters(miss.abs())} too {if miss > 0 { "deep" } else { "shallow" }}",
-    detail: "Its desired depth is {exact(desired)} m.",
+    detail: "Its desired depth is {exact(desired)} m. The Depths tab can recut its line.",
   }
 }
