@@ -32,6 +32,7 @@ test "each of a rope's figures changes its stretch" {
   enter(tab, 5, "stretch", "30")
   expect read_column(tab, "stretched")[1] == "+12.60"
   expect tab.texts(css(".load.over")) == ["42%"]
+  expect tab.attribute(css(".load.over .gauge span"), "style")?.contains("width: 42%") == true
 }
 
 test "an entry that can't be right is refused" {

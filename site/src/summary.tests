@@ -61,3 +61,10 @@ test "new flags don't move the tabs from under a click" {
 }
 
 test "an empty sheet isn't called sound" { expect open_with([]).count(css(".flag")) == 0 }
+
+test "the mooring's name is kept" {
+  tab = open_plain()
+  fill_in(tab, "Mooring's name", "Ridge R7")
+  tab.reload()
+  expect tab.value("Mooring's name") == "Ridge R7"
+}

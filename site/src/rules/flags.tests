@@ -1,5 +1,5 @@
 import ./mooring { Mooring }
-import ./parts { Kilograms, Part }
+import ./parts { Kilograms, Length, Part }
 import ./samples { plain_stack, rope, solid }
 import ./stack { Stack }
 
@@ -75,4 +75,17 @@ test "slack, overload and a light anchor are flagged just when a plain tally fin
   }
 
   expect faults.has(:light_anchor) == (anchor_weight == 0 or pull * 3 > Int(anchor_weight) * 2)
+}
+
+fn depth_titles(desired: Length) -> List<Text> {
+  var stack = Stack(plain_stack())
+  stack.set_desired(3, desired)
+  flags = flags_of(Survey(Mooring { name: "Test", water_depth: 500, stack }))
+  flags.filter(flag => flag.fault is :off_depth(_)).map(flag => flag.title)
+}
+
+test "an instrument is flagged once it's over 5 cm from its desired depth" {
+  expect depth_titles(292.35).is_empty()
+  expect depth_titles(292.36) == ["3. Instrument is 0.1 m too shallow"]
+  expect depth_titles(290) == ["3. Instrument is 2.3 m too deep"]
 }
