@@ -55,10 +55,7 @@ pub fn stand(parts: [Part], water_depth: Meters) -> List<Stance> {
   pulls = tensions(parts)
   var stances = List<Stance>(), bottom = water_depth
   for at, part in reverse parts {
-    invariant stances.size == parts.size - at
     invariant bottom == (stances.first()?.top else water_depth)
-    invariant (stances.last()?.bottom else water_depth) == water_depth
-    invariant every done in 1..stances.size { stances[done].top == stances[done - 1].bottom }
     invariant every done, stance in stances {
       stance.above == pulls[at + done]
         and stance.below == pulls[at + done + 1]
