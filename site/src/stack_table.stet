@@ -8,18 +8,23 @@ import ./sheet
 import ./table
 
 pub view StackTable() {
-  <grid.Grid
-    table={table.state}
-    cursor={table.cursor}
-    label="Parts, from the top down"
-    empty="There are no parts yet. Add the top float first, and work down to the anchor."
-    class="figures parts pin-first"
+  // The grid begins an edit at a key or a double click, and a finger has neither.
+  <div
+    role="presentation"
     on.click={if event.touch and table.cursor.editing is none { table.cursor.open() }}
   >
-    view cell(cells, field) {
-      if sheet.results.rows.get(cells.at) is some(row) { <Cell row={row} field={field}/> }
-    }
-  </grid.Grid>
+    <grid.Grid
+      table={table.state}
+      cursor={table.cursor}
+      label="Parts, from the top down"
+      empty="There are no parts yet. Add the top float first, and work down to the anchor."
+      class="figures parts pin-first"
+    >
+      view cell(cells, field) {
+        if sheet.results.rows.get(cells.at) is some(row) { <Cell row={row} field={field}/> }
+      }
+    </grid.Grid>
+  </div>
   <p class="hint screen-only">
     "You can paste a block from a spreadsheet. "
     "A part that floats has a negative weight. Rope and chain are weighed by the meter."
