@@ -36,6 +36,7 @@
   background: var(--background);
 }
 .row-buttons button { flex: none; }
+.row-buttons .end { margin-inline-start: auto; }
 .row-buttons .hint { overflow: hidden; white-space: nowrap; text-overflow: ellipsis; }
 
 @media (width < 60rem) { .row-buttons:has(.problem, .news) { flex-wrap: wrap; } }
