@@ -42,8 +42,20 @@ pub Part is Json
 
 // What the whole part weighs in water.
 pub fn Part.wet_weight(self) -> Force {
+  // The units of a weight are grams, and those of a length are centimeters.
+  spec kilogram = Force(1)
+  claim if @kind is :rope | :chain {
+    result * 1000 * 100 == kilogram * @weight.units * @length.units
+  } else {
+    result * 1000 == kilogram * @weight.units
+  }
+
   centimeters = if @kind.is_line { @length.units } else { 100 }
   Force.units(@weight.units * centimeters)
 }
 
-pub fn Part.breaking_load(self) -> Force { Force(@strength) }
+pub fn Part.breaking_load(self) -> Force {
+  claim result == Force(1) * @strength
+
+  Force(@strength)
+}

@@ -21,6 +21,16 @@ pub fn stretch(part: Part, above: Force, below: Force) -> Meters {
   claim result >= 0
   claim if part.stretch == 0 or (above <= 0 and below <= 0) { result == 0 }
 
+  // It's length × stretch at break × mean tension ÷ strength, to the nearest centimeter.
+  claim is_rounding_of(
+    result.units,
+    part.length.units * part.stretch.units * (carried(part, above) + carried(part, below)),
+    1000 * 2 * Force(part.strength).units,
+  )
+
+  // However hard it's pulled, it's never longer than it would be when it broke.
+  claim result.units * 1000 <= part.length.units * part.stretch.units + 500
+
   limit = part.breaking_load().units
   both_ends = above.units.clamp(0, limit) + below.units.clamp(0, limit)
   numerator = i128(part.length.units) * part.stretch.units * both_ends
@@ -28,11 +38,25 @@ pub fn stretch(part: Part, above: Force, below: Force) -> Meters {
   Meters.units(Int((numerator + denominator / 2) / denominator))
 }
 
+spec fn carried(part: Part, tension: Force) -> Int {
+  if tension < 0 { 0 } else { min(tension, Force(part.strength)).units }
+}
+
+// Whether this is the whole number that's nearest to a fraction. A half goes up.
+spec fn is_rounding_of(whole: Int, numerator: Int, denominator: Int) -> Bool {
+  (2 * whole - 1) * denominator <= 2 * numerator < (2 * whole + 1) * denominator
+}
+
 // How one part stands in the water. `top` and `bottom` are depths.
 pub data Stance { above: Force, below: Force, stretch: Meters, top: Meters, bottom: Meters }
 
 // A part's depth is that of its middle.
-pub fn Stance.depth(self) -> Meters { @top + (@bottom - @top).div(2, :down) }
+pub fn Stance.depth(self) -> Meters {
+  // It's as far from one end as from the other, but for an odd centimeter, which goes below it.
+  claim if @top <= @bottom { 0 <= (@bottom - result) - (result - @top) <= 0.01 }
+
+  @top + (@bottom - @top).div(2, :down)
+}
 
 spec fn Stance.fits(self, part: Part) -> Bool {
   @stretch == stretch(part, @above, @below) and @bottom - @top == part.length + @stretch
@@ -51,6 +75,11 @@ pub fn stand(parts: [Part], water_depth: Meters) -> List<Stance> {
   claim every at, stance in result { stance.fits(parts[at]) }
   claim every at in 1..result.size { result[at].top == result[at - 1].bottom }
   claim if result.last() is some(lowest) { lowest.bottom == water_depth }
+
+  // No part reaches above one that's listed before it.
+  claim every lower, stance in result {
+    stance.top <= stance.bottom and every upper in 0..lower { result[upper].bottom <= stance.top }
+  }
 
   pulls = tensions(parts)
   var stances = List<Stance>(), bottom = water_depth

@@ -34,3 +34,24 @@ test "the largest figures that can be typed don't overflow" {
   stances = stand(List.filled(1000, huge) + [solid(:anchor, 100_000)], 12_000)
   expect stances[999].stretch == 60_000
 }
+
+// This works in floats, from README.md's words, and calls nothing that the page does.
+test "tensions and depths agree with a plain calculation" (parts: List<Part>) {
+  stances = stand(parts, 5000)
+  var pull = 0.0, heights = List<F64>()
+  for at, part in parts {
+    (length, strength, above) = (F64(part.length), F64(part.strength), pull)
+    pull -= F64(part.weight) * if part.kind is :rope | :chain { length } else { 1.0 }
+    mean = (above.clamp(0.0, strength) + pull.clamp(0.0, strength)) / 2.0
+    heights.push(length * (1.0 + F64(part.stretch) / 100.0 * mean / strength))
+    expect (F64(stances[at].below) - pull).abs() < 0.001
+  }
+
+  // Each stretch, and then the middle, may be rounded by half a centimeter.
+  var bottom = 5000.0, rounding = 0.0051
+  for at, height in reverse heights {
+    rounding += if parts[at].stretch > 0 { 0.0051 } else { 0.0 }
+    expect (F64(stances[at].depth()) - (bottom - height / 2.0)).abs() < rounding
+    bottom -= height
+  }
+}
