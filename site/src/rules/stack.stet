@@ -18,46 +18,89 @@ pub type Stack { pub readonly entries: List<Entry> = [], next_id: Int = 1 }
 pub Stack is Json
 
 pub fn Stack.new(parts: [Part]) -> Stack {
+  claim result.entries.map(entry => entry.part) == parts
+  claim every entry in result.entries { entry.desired is none and entry.line_id is none }
+
   var stack = Stack {}
   for part in parts { _ = stack.insert(stack.entries.size, part) }
 
   stack
 }
 
-pub fn Stack.parts(self) -> List<Part> { @entries.map(entry => entry.part) }
+pub fn Stack.parts(self) -> List<Part> {
+  claim result.size == @entries.size and every at, part in result { part == @entries[at].part }
 
-pub fn Stack.position(self, id: Int) -> Size? { @entries.find_where(entry => entry.id == id) }
+  @entries.map(entry => entry.part)
+}
+
+pub fn Stack.position(self, id: Int) -> Size? {
+  claim if result is some(at) { at < @entries.size }
+  claim every at, entry in @entries { (result == at) == (entry.id == id) }
+
+  @entries.find_where(entry => entry.id == id)
+}
 
 // Returns the new row's id.
 pub fn Stack.insert(edit self, at: Size, part: Part) -> Int {
   require at <= @entries.size
+  claim @entries == (old @entries)[..at] + [Entry { id: result, part }] + (old @entries)[at..]
+  claim result == old @next_id and @next_id > result
 
   @entries.insert(at, Entry { id: @next_id, part })
   @next_id += 1
   @next_id - 1
 }
 
+// Every row but this one, in order.
+spec fn others(entries: [Entry], id: Int) -> [Entry] { entries.filter(entry => entry.id != id) }
+
 // The changes from here on do nothing if the row has gone, as it may have in another tab.
 pub fn Stack.remove(edit self, id: Int) {
+  claim @entries == others(old @entries, id)
+  claim @next_id == old @next_id
+
   if @position(id) is some(at) { _ = @entries.remove(at) }
 }
 
 pub fn Stack.move(edit self, id: Int, to: Int) {
+  claim if (old self).position(id) is some(from) and 0 <= to < @entries.size {
+    @entries[to] == (old @entries)[from]
+  } else {
+    @entries == old @entries
+  }
+
+  claim @entries.size == old @entries.size and others(@entries, id) == others(old @entries, id)
+  claim @next_id == old @next_id
+
   from = @position(id) else return
   if not 0 <= to < @entries.size { return }
   entry = @entries.remove(from)
+  spec rest = @entries
+  prove rest == others(old @entries, id)
   @entries.insert(to, entry)
+  prove every other in rest { other.id != id }
+  prove @entries == rest[..to] + [(old @entries)[from]] + rest[to..]
+  prove others(@entries, id) == rest
 }
 
 pub fn Stack.set_part(edit self, id: Int, part: Part) {
+  claim @entries == (old @entries).map(it => if it.id == id { Entry { ..it, part } } else { it })
+  claim @next_id == old @next_id
+
   if @position(id) is some(at) { @entries[at].part = part }
 }
 
 pub fn Stack.set_desired(edit self, id: Int, desired: Length?) {
+  claim @entries == (old @entries).map(it => if it.id == id { Entry { ..it, desired } } else { it })
+  claim @next_id == old @next_id
+
   if @position(id) is some(at) { @entries[at].desired = desired }
 }
 
 pub fn Stack.choose_line(edit self, id: Int, line_id: Int) {
+  claim @entries == (old @entries).map(it => if it.id == id { Entry { ..it, line_id } } else { it })
+  claim @next_id == old @next_id
+
   if @position(id) is some(at) { @entries[at].line_id = line_id }
 }
 

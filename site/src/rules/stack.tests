@@ -39,3 +39,14 @@ test "a file with a repeated id isn't read" {
   expect json.try_decode<Stack>(text) is not none
   expect json.try_decode<Stack>(text.replace(`"id":2`, `"id":1`)) is none
 }
+
+test "a change to a row that has gone does nothing" {
+  var stack = Stack([rope(1), rope(2), rope(3)])
+  stack.remove(2)
+  before = copy stack
+  stack.move(2, 0)
+  stack.set_part(2, rope(9))
+  stack.set_desired(2, 9)
+  stack.choose_line(2, 3)
+  expect stack == before
+}
