@@ -1,7 +1,7 @@
 // What's wrong with a mooring, in words, with what would put it right.
 import ./figures { exact, kg, meters }
 import ./parts { Force }
-import ./safety { least_sound }
+import ./safety { Grade, least_sound }
 import ./survey { Row, Survey }
 
 // A Size is the position of the row that's at fault.
@@ -21,20 +21,179 @@ pub data Flag { fault: Fault, is_grave: Bool, title: Text, detail: Text }
 
 // Returns the grave flags first.
 pub fn flags_of(survey: Survey) -> List<Flag> {
+  // Nothing is flagged without cause, and each flag is as grave as its cause.
+  claim are_due(result, survey)
+
+  // Nothing that's wrong is left out.
+  claim every at, row in survey.rows {
+    if row.is_slack { shows_slack(result, at) }
+  }
+
+  claim every fault: Fault { fault is :slack(_, _) or covers(result, fault, survey) }
+
+  claim every at in 1..result.size { result[at - 1].is_grave or not result[at].is_grave }
+
   if survey.rows.is_empty() { return [] }
-  whole = [anchor_flag(survey), surface_flag(survey), recovery_flag(survey)]
-  flags = slack_runs(survey.rows).map(((first, last)) => slack_flag(survey, first, last))
-    + survey.rows.filter_map(row => load_flag(survey, row))
-    + whole.filter_map(flag => flag)
-    + survey.rows.filter_map(slip_flag)
-    + if survey.can_stand() { survey.rows.filter_map(depth_flag) } else { [] }
+  (slack, loads, whole) = (slack_flags(survey), load_flags(survey), whole_mooring_flags(survey))
+  (slips, depths) = (slip_flags(survey), depth_flags(survey))
+  prove every fault: Fault {
+    match fault {
+      :slack(_, _) => true
+      :overloaded(_) => covers(loads, fault, survey)
+      :hanging_anchor(_) | :sinking_float(_) => covers(slips, fault, survey)
+      :off_depth(_) => covers(depths, fault, survey)
+      else => covers(whole, fault, survey)
+    }
+  }
+
+  grave_first(slack + loads + whole + slips + depths)
+}
+
+fn grave_first(flags: [Flag]) -> List<Flag> {
+  claim every flag in result {
+    any other in flags { other == flag }
+  }
+
+  claim every flag in flags {
+    any other in result { other == flag }
+  }
+
+  claim every at in 1..result.size { result[at - 1].is_grave or not result[at].is_grave }
+
   flags.sorted_by(flag => not flag.is_grave)
+}
+
+fn slack_flags(survey: Survey) -> List<Flag> {
+  claim are_due(result, survey)
+  claim every at, row in survey.rows {
+    if row.is_slack { shows_slack(result, at) }
+  }
+
+  slack_runs(survey.rows).map(((first, last)) => slack_flag(survey, first, last))
+}
+
+fn load_flags(survey: Survey) -> List<Flag> {
+  claim are_due(result, survey)
+  claim every at: Size { covers(result, :overloaded(at), survey) }
+
+  survey.rows.filter_map(row => load_flag(survey, row))
+}
+
+fn whole_mooring_flags(survey: Survey) -> List<Flag> {
+  proved require not survey.rows.is_empty()
+  claim are_due(result, survey)
+  claim covers(result, :light_anchor, survey) and covers(result, :no_anchor, survey)
+  claim covers(result, :at_surface, survey)
+  claim covers(result, :no_release, survey) and covers(result, :unrecoverable, survey)
+
+  [anchor_flag(survey), surface_flag(survey), recovery_flag(survey)].filter_map(flag => flag)
+}
+
+fn slip_flags(survey: Survey) -> List<Flag> {
+  claim are_due(result, survey)
+  claim every at: Size { covers(result, :hanging_anchor(at), survey) }
+  claim every at: Size { covers(result, :sinking_float(at), survey) }
+
+  survey.rows.filter_map(slip_flag)
+}
+
+fn depth_flags(survey: Survey) -> List<Flag> {
+  claim are_due(result, survey)
+  claim every at: Size { covers(result, :off_depth(at), survey) }
+
+  if survey.can_stand() { survey.rows.filter_map(depth_flag) } else { [] }
+}
+
+spec fn are_due(flags: [Flag], survey: Survey) -> Bool {
+  every flag in flags { flag.grade() == due(flag.fault, survey) }
+}
+
+spec fn shows_slack(flags: [Flag], at: Int) -> Bool {
+  any flag in flags { flag.fault is :slack(first, last) and first <= at <= last }
+}
+
+spec fn covers(flags: [Flag], fault: Fault, survey: Survey) -> Bool {
+  due(fault, survey) == :sound or any flag in flags { flag.fault == fault }
+}
+
+spec fn Flag.grade(self) -> Grade {
+  if @is_grave { :failing } else { :under_margin }
+}
+
+// Whether a mooring has a fault, and how badly. Failing is red, and under margin is amber.
+spec fn due(fault: Fault, survey: Survey) -> Grade {
+  opaque
+
+  rows = survey.rows
+  if rows.is_empty() { return :sound }
+  match fault {
+    :slack(first, last) => red_if(is_section(rows, first, last))
+    :overloaded(at) => rows.get(at)?.loading.grade else :sound
+    :light_anchor => survey.hold?.grade else :sound
+    :no_anchor => red_if(survey.hold is none)
+    :at_surface => red_if(rows[0].stance.top < 0)
+    :no_release => amber_if(survey.release is none)
+    :hanging_anchor(at) =>
+      amber_if(rows.get(at) is some(row) and row.part.kind == :anchor and not row.is_on_seabed)
+    :sinking_float(at) =>
+      amber_if(rows.get(at) is some(row) and row.part.kind == :float and row.part.weight >= 0)
+    :unrecoverable => amber_if(
+      survey.release is some(release)
+        and any at, row in rows { at + 1 < release and row.if_broken is not some(:rises(_)) }
+    )
+    :off_depth(at) =>
+      amber_if(survey.can_stand() and rows.get(at) is some(row) and row.miss() is not none)
+  }
+}
+
+spec fn red_if(is_so: Bool) -> Grade {
+  if is_so { :failing } else { :sound }
+}
+
+spec fn amber_if(is_so: Bool) -> Grade {
+  if is_so { :under_margin } else { :sound }
+}
+
+// These rows are all slack, and those on either side of them aren't.
+spec fn is_section(rows: [Row], first: Int, last: Int) -> Bool {
+  0 <= first <= last < rows.size
+    and (every at in first..=last { rows[at].is_slack })
+    and (first == 0 or not rows[first - 1].is_slack)
+    and (last + 1 == rows.size or not rows[last + 1].is_slack)
 }
 
 // Returns the first and last row of each slack section.
 fn slack_runs(rows: [Row]) -> List<(Size, Size)> {
+  claim every run in result { is_section(rows, run.0, run.1) }
+  claim every at, row in rows {
+    if row.is_slack {
+      any run in result { run.0 <= at <= run.1 }
+    }
+  }
+
   var runs = List<(Size, Size)>()
   for at, row in rows {
+    invariant every run in runs {
+      run.0 <= run.1 < at
+        and (every inside in run.0..=run.1 { rows[inside].is_slack })
+        and (run.0 == 0 or not rows[run.0 - 1].is_slack)
+        and (run.1 + 1 == at or not rows[run.1 + 1].is_slack)
+    }
+
+    invariant every later in 0..runs.size {
+      every earlier in 0..later { runs[earlier].1 < runs[later].0 }
+    }
+
+    invariant if at > 0 and rows[at - 1].is_slack {
+      runs.size > 0 and runs[runs.size - 1].1 == at - 1
+    }
+
+    invariant every done in 0..at {
+      if rows[done].is_slack {
+        any run in runs { run.0 <= done <= run.1 }
+      }
+    }
+
     if not row.is_slack { continue }
     if at > 0 and rows[at - 1].is_slack { runs[runs.size - 1].1 = at } else { runs.push((at, at)) }
   }
