@@ -1,11 +1,10 @@
 // The sheet that's open, which is saved in the browser, and all that follows from it.
 import storage
 import extra/undo
+import ./rules/assessment { Assessment }
 import ./rules/examples { Example }
-import ./rules/flags { flags_of }
 import ./rules/mooring { Mooring }
 import ./rules/packing { packing_list }
-import ./rules/survey { Survey }
 
 var history = undo.History<Mooring>.new(max_steps: 200)
 
@@ -18,8 +17,9 @@ live saved = storage.slot(
 )
 
 pub live current = @saved.value
-pub live results = Survey(@current)
-pub live raised = flags_of(@results)
+live assessed = Assessment(@current)
+pub live results = @assessed.survey
+pub live raised = @assessed.flags
 pub live lots = packing_list(@current.stack.parts()).sorted_by(lot => Int(lot.part.kind))
 pub live can_stand = @results.can_stand()
 pub live can_undo = @history.can_undo()

@@ -21,16 +21,7 @@ pub data Flag { fault: Fault, is_grave: Bool, title: Text, detail: Text }
 
 // Returns the grave flags first.
 pub fn flags_of(survey: Survey) -> List<Flag> {
-  // Nothing is flagged without cause, and each flag is as grave as its cause.
-  claim are_due(result, survey)
-
-  // Nothing that's wrong is left out.
-  claim every at, row in survey.rows {
-    if row.is_slack { shows_slack(result, at) }
-  }
-
-  claim every fault: Fault { fault is :slack(_, _) or covers(result, fault, survey) }
-
+  claim are_due(result, survey) and are_complete(result, survey)
   claim every at in 1..result.size { result[at - 1].is_grave or not result[at].is_grave }
 
   if survey.rows.is_empty() { return [] }
@@ -46,7 +37,11 @@ pub fn flags_of(survey: Survey) -> List<Flag> {
     }
   }
 
-  grave_first(slack + loads + whole + slips + depths)
+  flags = slack + loads + whole + slips + depths
+
+  // This step keeps the proof quick.
+  prove are_complete(flags, survey)
+  grave_first(flags)
 }
 
 fn grave_first(flags: [Flag]) -> List<Flag> {
@@ -66,7 +61,7 @@ fn grave_first(flags: [Flag]) -> List<Flag> {
 fn slack_flags(survey: Survey) -> List<Flag> {
   claim are_due(result, survey)
   claim every at, row in survey.rows {
-    if row.is_slack { shows_slack(result, at) }
+    if row.is_slack { is_red_slack(result, at) }
   }
 
   slack_runs(survey.rows).map(((first, last)) => slack_flag(survey, first, last))
@@ -104,12 +99,51 @@ fn depth_flags(survey: Survey) -> List<Flag> {
   if survey.can_stand() { survey.rows.filter_map(depth_flag) } else { [] }
 }
 
-spec fn are_due(flags: [Flag], survey: Survey) -> Bool {
+pub spec fn is_flagged(flags: [Flag], fault: Fault) -> Bool {
+  any flag in flags { flag.fault == fault }
+}
+
+pub spec fn is_red(flags: [Flag], fault: Fault) -> Bool {
+  any flag in flags { flag.fault == fault and flag.is_grave }
+}
+
+pub spec fn is_red_slack(flags: [Flag], at: Int) -> Bool {
+  any flag in flags {
+    flag.is_grave and flag.fault is :slack(first, last) and first <= at <= last
+  }
+}
+
+// Nothing is flagged without cause, and each flag is as grave as its cause.
+pub spec fn are_due(flags: [Flag], survey: Survey) -> Bool {
   every flag in flags { flag.grade() == due(flag.fault, survey) }
 }
 
-spec fn shows_slack(flags: [Flag], at: Int) -> Bool {
-  any flag in flags { flag.fault is :slack(first, last) and first <= at <= last }
+// Nothing that's wrong is left out.
+pub spec fn are_complete(flags: [Flag], survey: Survey) -> Bool {
+  (every at, row in survey.rows {
+    if row.is_slack { is_red_slack(flags, at) }
+  }) and every fault: Fault { fault is :slack(_, _) or covers(flags, fault, survey) }
+}
+
+// What such flags say of slack, overload and the anchor, and of whether the mooring stands.
+pub proof fn flags_follow_findings(flags: [Flag], survey: Survey) {
+  require are_due(flags, survey) and are_complete(flags, survey) and survey.rows.size > 0
+  claim every at, row in survey.rows { is_red_slack(flags, at) == row.is_slack }
+  claim every at, row in survey.rows { shows(flags, :overloaded(at), row.loading.grade) }
+  claim if survey.hold is some(hold) {
+    shows(flags, :light_anchor, hold.grade)
+  } else {
+    is_red(flags, :no_anchor)
+  }
+
+  claim if survey.rows[0].stance.top < 0 { is_red(flags, :at_surface) }
+  claim if survey.can_stand() {
+    every flag in flags { not flag.is_grave }
+  }
+}
+
+spec fn shows(flags: [Flag], fault: Fault, grade: Grade) -> Bool {
+  is_flagged(flags, fault) == (grade != :sound) and is_red(flags, fault) == (grade == :failing)
 }
 
 spec fn covers(flags: [Flag], fault: Fault, survey: Survey) -> Bool {
@@ -142,7 +176,7 @@ spec fn due(fault: Fault, survey: Survey) -> Grade {
         and any at, row in rows { at + 1 < release and row.if_broken is not some(:rises(_)) }
     )
     :off_depth(at) =>
-      amber_if(survey.can_stand() and rows.get(at) is some(row) and row.miss() is not none)
+      amber_if(survey.can_stand() and rows.get(at) is some(row) and row.is_off_depth())
   }
 }
 

@@ -60,7 +60,11 @@ pub data Loading { load: Force, grade: Grade }
 // weight.
 spec fn load_on(parts: [Part], at: Int) -> Force {
   (above, below) = (lift(parts[..at]), lift(parts[..at + 1]))
-  if at < base_of(parts) { max(max(above, -above), max(below, -below)) } else { max(above, 0) }
+  if at < base_of(parts) {
+    max(max(above, -above), max(below, -below))
+  } else {
+    max(max(above, below), 0)
+  }
 }
 
 pub fn find_loadings(parts: [Part], factor: Factor) -> List<Loading> {
@@ -77,7 +81,8 @@ pub fn find_loadings(parts: [Part], factor: Factor) -> List<Loading> {
 
   (pulls, base) = (tensions(parts), base_of(parts))
   List.filled_by(parts.size, at => {
-    load = if at < base { max(pulls[at].abs(), pulls[at + 1].abs()) } else { max(pulls[at], 0) }
+    (above, below) = (pulls[at], pulls[at + 1])
+    load = if at < base { max(above.abs(), below.abs()) } else { max(max(above, below), 0) }
     Loading { load, grade: grade(parts[at].breaking_load(), load, factor) }
   })
 }

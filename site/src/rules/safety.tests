@@ -27,6 +27,11 @@ test "a rope is overloaded by a weight that would hang from it" {
   expect find_loadings(parts, 1)[1] == Loading { load: 300, grade: :failing }
 }
 
+test "an anchor that was typed as floating is loaded by its own lift too" {
+  parts = [solid(:float, -100), solid(:anchor, -900, strength: 1000), solid(:anchor, 3000)]
+  expect find_loadings(parts, 3)[1] == Loading { load: 1000, grade: :failing }
+}
+
 test "a load that just meets the margin passes, and one that equals the strength fails" {
   expect grade(900, 300, 3) == :sound
   expect grade(900, 300.00001, 3) == :under_margin

@@ -49,11 +49,12 @@ spec fn is_rounding_of(whole: Int, numerator: Int, denominator: Int) -> Bool {
 
 // How one part stands in the water. `top` and `bottom` are depths.
 pub data Stance { above: Force, below: Force, stretch: Meters, top: Meters, bottom: Meters }
+  where top <= bottom
 
 // A part's depth is that of its middle.
 pub fn Stance.depth(self) -> Meters {
   // It's as far from one end as from the other, but for an odd centimeter, which goes below it.
-  claim if @top <= @bottom { 0 <= (@bottom - result) - (result - @top) <= 0.01 }
+  claim 0 <= (@bottom - result) - (result - @top) <= 0.01
 
   @top + (@bottom - @top).div(2, :down)
 }
@@ -78,7 +79,7 @@ pub fn stand(parts: [Part], water_depth: Meters) -> List<Stance> {
 
   // No part reaches above one that's listed before it.
   claim every lower, stance in result {
-    stance.top <= stance.bottom and every upper in 0..lower { result[upper].bottom <= stance.top }
+    every upper in 0..lower { result[upper].bottom <= stance.top }
   }
 
   pulls = tensions(parts)

@@ -33,14 +33,16 @@ const depth_tolerance: Meters = 0.05
 
 // How much deeper it is than desired, or none if it's near enough or no depth was asked for.
 pub fn Row.miss(self) -> Meters? {
-  claim if @desired is some(desired) and not desired - 0.05 <= @stance.depth() <= desired + 0.05 {
-    result == @stance.depth() - desired
-  } else {
-    result is none
-  }
+  claim (result is not none) == @is_off_depth()
+  claim if result is some(found) { @desired == @stance.depth() - found }
 
   miss = @stance.depth() - try @desired
   if miss.abs() > depth_tolerance { miss } else { none }
+}
+
+pub spec fn Row.is_off_depth(self) -> Bool {
+  middle = (@stance.top + @stance.bottom).units.floor_div(2)
+  @desired is some(desired) and (middle - desired.units).abs() > 5
 }
 
 // Only Survey.new makes one, so the page can't show findings that came from anywhere else.

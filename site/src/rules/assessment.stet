@@ -1,0 +1,85 @@
+// What the page shows of a sheet. The claims go all the way from the parts that were typed to the
+// flags, and speak of lifts and strengths, and not of the findings in between.
+import ./flags { Flag, flags_follow_findings, flags_of, is_flagged, is_red, is_red_slack }
+import ./mooring { Mooring }
+import ./parts { Force, Part }
+import ./safety { base_of }
+import ./statics { lift }
+import ./survey { Survey }
+
+pub data Assessment { survey: Survey, flags: List<Flag> }
+
+pub fn Assessment.new(mooring: Mooring) -> Assessment {
+  spec parts = mooring.stack.parts()
+  spec base = base_of(parts)
+  spec margins = mooring.margins
+
+  // Each joint's tension includes every part above it.
+  claim result.survey.rows.size == parts.size
+  claim every at, row in result.survey.rows {
+    row.part == parts[at] and row.stance.below == pull_under(parts, at)
+  }
+
+  // A part that hangs in the water is in a red slack section just when nothing pulls up under it.
+  claim every at in 0..base {
+    is_red_slack(result.flags, at) == (pull_under(parts, at) <= 0)
+  }
+
+  // The parts on both sides of a joint have to bear its pull. One that can't is red, whatever the
+  // margin, and one that can't with the crew's margin is flagged.
+  claim every at, part in parts {
+    if greater_pull(parts, at) >= Force(part.strength) { is_red(result.flags, :overloaded(at)) }
+  }
+
+  claim every at, part in parts {
+    if greater_pull(parts, at) * margins.strength.units > Force(part.strength) * 10 {
+      is_flagged(result.flags, :overloaded(at))
+    }
+  }
+
+  // A mooring with no anchor is red, and so is one that would float away, anchor and all.
+  claim if 0 < parts.size == base { is_red(result.flags, :no_anchor) }
+  claim if base < parts.size and lift(parts) >= 0 { is_red(result.flags, :light_anchor) }
+  claim if base < parts.size
+      and lift(parts[..base]) > 0
+      and lift(parts[..base]) * margins.anchor.units > (lift(parts[..base]) - lift(parts)) * 10 {
+    is_flagged(result.flags, :light_anchor)
+  }
+
+  // The depths are given as known just when there's no red flag.
+  claim if parts.size > 0 {
+    result.survey.can_stand() == every flag in result.flags { not flag.is_grave }
+  }
+
+  survey = Survey(mooring)
+  prove every at, row in survey.rows { row.is_slack == (at < base and pull_under(parts, at) <= 0) }
+  prove every at, row in survey.rows { row.loading.load >= greater_pull(parts, at) }
+  prove every at, row in survey.rows {
+    if row.loading.load >= Force(parts[at].strength) { row.loading.grade == :failing }
+  }
+
+  prove every at, row in survey.rows {
+    if row.loading.grade == :sound {
+      row.loading.load * margins.strength.units <= Force(parts[at].strength) * 10
+    }
+  }
+
+  prove every at, row in survey.rows {
+    if row.loading.grade == :sound {
+      greater_pull(parts, at) * margins.strength.units <= Force(parts[at].strength) * 10
+    }
+  }
+
+  prove every row in survey.rows { row.stance.top >= survey.rows[0].stance.top }
+  flags = flags_of(survey)
+  proof if parts.size > 0 { flags_follow_findings(flags, survey) }
+  Assessment { survey, flags }
+}
+
+spec fn pull_under(parts: [Part], at: Int) -> Force { lift(parts[..at + 1]) }
+
+// Of the pulls in the joints at a part's two ends. There's no joint under the last part.
+spec fn greater_pull(parts: [Part], at: Int) -> Force {
+  above = pull_under(parts, at - 1)
+  if at + 1 < parts.size { max(above, pull_under(parts, at)) } else { above }
+}
