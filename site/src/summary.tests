@@ -30,6 +30,38 @@ test "flags come and go with the edits that cause them" {
   expect flags(tab) == ["Slack under parts 2 to 3."]
 }
 
+test "a fault is shown in red, and a missed margin in amber" {
+  tab = open_with([solid(:float, -400), solid(:release, 30), rope(100), solid(:anchor, 500)])
+  expect flags(tab) == ["The anchor is too light for its margin."]
+  expect tab.count(css(".flag.grave, .flag.clear")) == 0
+  enter(tab, 3, "strength", "370")
+  expect tab.texts(css(".flag.grave strong"))
+    == ["1 fault and 1 caution, listed below", "3. Rope would break."]
+  expect tab.texts(css(".load.failing")) == ["100%"]
+}
+
+test "every tab lists the flags, on the screen and on paper" {
+  tab = open_with([
+    solid(:instrument, 5),
+    solid(:float, -400),
+    solid(:release, 0, strength: 395),
+    solid(:anchor, 395),
+  ])
+  for is_printing in [false, true] {
+    for panel in ["Depths", "Break check", "Packing list", "Parts"] {
+      tab.click(panel)
+      tab.set_printing(is_printing)
+      expect flags(tab) == [
+        "Slack under 1. Instrument.",
+        "3. Release would break.",
+        "The anchor is too light to hold.",
+      ]
+      expect tab.is_visible("3. Release would break.")
+      tab.set_printing(false)
+    }
+  }
+}
+
 test "the water's depth moves every part, and an impossible one is refused" {
   tab = open_plain()
   fill_in(tab, "Water depth", "600")

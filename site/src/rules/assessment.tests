@@ -1,0 +1,76 @@
+import ./flags { Fault }
+import ./parts { Kilograms, Kind, Meters }
+import ./safety { Margins, Ratio }
+import ./stack { Stack }
+
+// The figures are small and whole, so that a load often ties with a strength.
+type Kilos = Int where -9 <= it <= 9
+type Count = Int where 1 <= it <= 30
+type Tenths = Int where 10 <= it <= 40
+data Drawn { kind: Kind, meters: Count, kilos: Kilos, strength: Count }
+type Anchors = List<(Count, Count)> where it.size <= 3
+
+type Color = clear | amber | red
+
+fn Drawn.part(self) -> Part {
+  Part {
+    kind: @kind,
+    name: "Part",
+    length: Meters(@meters),
+    weight: Kilograms(@kilos),
+    strength: @strength,
+  }
+}
+
+fn color_of(flags: [Flag], is_about: fn(Fault) -> Bool) -> Color {
+  found = flags.filter(flag => is_about(flag.fault))
+  expect found.size <= 1
+  flag = found.first() else return :clear
+  if flag.is_grave { :red } else { :amber }
+}
+
+fn color_for(capacity: Int, demand: Int, tenths: Int) -> Color {
+  if demand >= capacity { :red } else if demand * tenths > capacity * 10 { :amber } else { :clear }
+}
+
+test "at any margins, each flag is red, amber or absent as a plain tally says" (
+  upper: List<Drawn>,
+  anchors: Anchors,
+  strength_tenths: Tenths,
+  anchor_tenths: Tenths,
+) {
+  var parts = upper.map(it => it.part())
+  var weights =
+    upper.map(it => if it.kind is :rope | :chain { it.kilos * it.meters } else { it.kilos })
+  for (kilos, strength) in anchors {
+    parts.push(Part {
+      kind: :anchor,
+      name: "Anchor",
+      length: 1,
+      weight: Kilograms(kilos),
+      strength,
+    })
+
+    weights.push(kilos)
+  }
+
+  if parts.is_empty() { return }
+  margins = Margins { strength: Ratio.units(strength_tenths), anchor: Ratio.units(anchor_tenths) }
+  flags = Assessment(Mooring { name: "Test", water_depth: 500, stack: Stack(parts), margins }).flags
+
+  var hanging = parts.size
+  while hanging > 0 and parts[hanging - 1].kind == :anchor { hanging -= 1 }
+
+  for at, part in parts {
+    (above, below) = (-weights[..at].sum(), -weights[..at + 1].sum())
+    load = if at < hanging { max(above.abs(), below.abs()) } else { max(max(above, below), 0) }
+    slack: Color = if at < hanging and below <= 0 { :red } else { :clear }
+    expect color_of(flags, it => it is :slack(first, last) and first <= at <= last) == slack
+    expect color_of(flags, it => it == :overloaded(at))
+      == color_for(part.strength, load, strength_tenths)
+  }
+
+  hold = color_for(weights[hanging..].sum(), max(-weights[..hanging].sum(), 0), anchor_tenths)
+  expect (color_of(flags, it => it == :no_anchor), color_of(flags, it => it == :light_anchor))
+    == if hanging == parts.size { (Color.red, Color.clear) } else { (Color.clear, hold) }
+}
