@@ -1,3 +1,4 @@
+import ./parts { Kilograms }
 import ./samples { plain_stack, rope, solid }
 
 fn plain_request() -> Request {
@@ -29,9 +30,46 @@ test "a depth that no cut reaches is refused, with the nearest that can be had" 
   expect Request { ..plain_request(), water_depth: 20_000 }.cut_for(0) == :too_shallow(7744.5)
 }
 
+// Each meter of this line takes 3 kg off the rope, and so 1.26 m out of its stretch.
+fn heavy_request() -> Request {
+  parts = [
+    solid(:float, -300),
+    solid(:instrument, 0),
+    rope(5, weight: 3, stretch: 0),
+    rope(2000, strength: 950, stretch: 20),
+    solid(:anchor, 900),
+  ]
+
+  Request { parts, water_depth: 2500, instrument: 1, line: 2 }
+}
+
+test "a depth is reached even if it takes a longer line to go deeper" {
+  // With 50 m, the rope carries 150 kg and stretches by 63.16 m.
+  :length(length) = heavy_request().cut_for(385.34) else panic("it's in reach")
+  expect heavy_request().depth_with(length) == 385.34 and (length - 50).abs() < 0.05
+
+  // At 100 m there's no stretch left to take out.
+  expect heavy_request().cut_for(399) == :too_deep(398.5)
+}
+
 type Reachable = Meters where 0 <= it <= 496.49
 
 test "any depth in reach is met to the centimeter" (desired: Reachable) {
   :length(length) = plain_request().cut_for(desired) else panic("it's in reach")
   expect (plain_request().depth_with(length) - desired).abs() <= 0.01
+}
+
+type Taut = Meters where 0.01 <= it <= 99.99
+type Heavy = Kilograms where 0 <= it <= 3
+
+test "a depth that some cut gives is met, however heavy the line" (length: Taut, weight: Heavy) {
+  var request = heavy_request()
+  request.parts[2].weight = weight
+  desired = request.depth_with(length)
+  reached = match request.cut_for(desired) {
+    :length(found) => request.depth_with(found)
+    :too_deep(limit) | :too_shallow(limit) => limit
+  }
+
+  expect (reached - desired).abs() <= 0.01
 }
