@@ -12,10 +12,19 @@ pub data Request { parts: List<Part>, water_depth: Meters, instrument: Size, lin
 
 // A line's length changes its weight, and so the stretch of every line below it. That's why each
 // try stands the whole mooring up again.
-fn Request.depth_with(self, length: Length) -> Meters {
+pub fn Request.depth_with(self, length: Length) -> Meters {
+  stand(@parts_with(length), @water_depth)[@instrument].depth()
+}
+
+pub fn Request.parts_with(self, length: Length) -> List<Part> {
+  claim result.size == @parts.size
+  claim every at, part in @parts {
+    result[at] == if at == @line { Part { ..part, length } } else { part }
+  }
+
   var parts = copy @parts
   parts[@line].length = length
-  stand(parts, @water_depth)[@instrument].depth()
+  parts
 }
 
 pub fn Request.cut_for(self, desired: Meters) -> Cut {

@@ -5,6 +5,7 @@ import ./packing { Lot }
 import ./parts { Meters, Part, max_length }
 import ./safety { Margins }
 import ./stack { Entry, Stack }
+import ./statics { stand }
 
 pub type WaterDepth = Meters where 1 <= it <= max_length, "must be from 1 to 12,000 m"
 
@@ -21,10 +22,22 @@ pub Mooring is Json
 // Returns the cut that an instrument needs, or none if it has no desired depth or no line below it.
 pub fn Mooring.cut_needed(self, instrument: Size) -> Cut? {
   require instrument < @stack.entries.size
+  claim if @stack.entries[instrument].desired is some(desired)
+      and @stack.line_for(instrument) is some(line) {
+    result is some(cut) and @request(instrument, line).is_answer(cut, desired)
+  } else {
+    result is none
+  }
 
   desired = try @stack.entries[instrument].desired
   line = try @stack.line_for(instrument)
-  Request { parts: @stack.parts(), water_depth: @water_depth, instrument, line }.cut_for(desired)
+  @request(instrument, line).cut_for(desired)
+}
+
+fn Mooring.request(self, instrument: Size, line: Size) -> Request {
+  require instrument < line < @stack.entries.size
+
+  Request { parts: @stack.parts(), water_depth: @water_depth, instrument, line }
 }
 
 // Makes that cut, if the depth is in reach.
@@ -42,10 +55,22 @@ pub fn Mooring.recut(edit self, instrument: Size) {
     }
   }
 
+  // That line gets the cut that's needed, and the instrument then stands where the search put it.
+  claim if (old self).cut_needed(instrument) is some(:length(length)) {
+    (old @stack).line_for(instrument) is some(line)
+      and @stack.entries[line].part.length == length
+      and if (old self).request(instrument, line).depth_with(length) returns depth {
+        stand(@stack.parts(), @water_depth)[instrument].depth() == depth
+      }
+  } else {
+    @stack == old @stack
+  }
+
   line = @stack.line_for(instrument) else return
   some(:length(length)) = @cut_needed(instrument) else return
   entry = copy @stack.entries[line]
   @stack.set_part(entry.id, Part { ..entry.part, length })
+  prove identical(@stack.parts(), (old self).request(instrument, line).parts_with(length))
 }
 
 spec fn differ_only_in_length(before: Entry, after: Entry) -> Bool {

@@ -1,5 +1,4 @@
 import ./samples { rope, solid }
-import ./statics { stand }
 
 fn two_instruments() -> Mooring {
   var stack = Stack([

@@ -110,6 +110,14 @@ pub fn Stack.lines_below(self, above: Size) -> List<Size> {
     above < at < @entries.size and @entries[at].part.kind.is_line
   }
 
+  claim every at in above + 1..@entries.size {
+    if @entries[at].part.kind.is_line { result.has(at) }
+  }
+
+  claim every later in 0..result.size {
+    every earlier in 0..later { result[earlier] < result[later] }
+  }
+
   var lines = List<Size>()
   for at, entry in @entries {
     if at > above and entry.part.kind.is_line { lines.push(at) }
@@ -126,9 +134,21 @@ pub fn Stack.line_for(self, instrument: Size) -> Size? {
     instrument < at < @entries.size and @entries[at].part.kind.is_line
   }
 
+  // No line below the instrument has a better claim to be cut, or as good a one and is nearer.
+  claim every other in instrument + 1..@entries.size {
+    if @entries[other].part.kind.is_line {
+      result is some(at) and (@rank(instrument, at), at) <= (@rank(instrument, other), other)
+    }
+  }
+
   lines = @lines_below(instrument)
   chosen = @entries[instrument].line_id
   if lines.first_where(at => @entries[at].id == chosen) is some(at) { return at }
   if lines.first_where(at => @entries[at].part.kind == :rope) is some(at) { return at }
   lines.first()
+}
+
+spec fn Stack.rank(self, instrument: Int, line: Int) -> Int {
+  if @entries[line].id == @entries[instrument].line_id { return 1 }
+  if @entries[line].part.kind == :rope { 2 } else { 3 }
 }
