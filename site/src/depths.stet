@@ -33,7 +33,8 @@ fn recut_all() {
   change_cuts(mooring => mooring.recut_all())
   if is_any_off() {
     toasts.show(
-      "Not every depth can be met. Each instrument needs a line of its own that reaches.",
+      "Not every depth can be met. "
+        + "Each instrument needs a line of its own that reaches, above the next instrument.",
       kind: :warning,
     )
   }

@@ -4,6 +4,7 @@ import ./cutting { Cut, Request }
 import ./packing { Lot }
 import ./parts { Meters, Part, max_length }
 import ./safety { Margins }
+import ./spacing { is_allowed, spaced_parts }
 import ./stack { Entry, Stack }
 import ./statics { stand }
 
@@ -77,15 +78,28 @@ spec fn differ_only_in_length(before: Entry, after: Entry) -> Bool {
   after == Entry { ..before, part: Part { ..before.part, length: after.part.length } }
 }
 
-const max_passes = 8
-
-// A cut moves everything above it, so this works upward. A cut also changes the weight on the lines
-// below it, and so their stretch, which is why it may take a few passes to settle.
+// Makes every cut that's in reach.
 pub fn Mooring.recut_all(edit self) {
-  for _ in 0..max_passes {
-    before = copy @stack
-    for at in reverse 0..before.entries.size { @recut(at) }
+  // Nothing changes but the lengths of the lines that are cut for desired depths.
+  claim identical(self, Mooring { ..old self, stack: @stack })
+  claim @stack.entries.size == old @stack.entries.size
+  claim every at, entry in @stack.entries {
+    differ_only_in_length((old @stack).entries[at], entry)
+      and is_allowed(old @stack, at, entry.part)
+  }
 
-    if @stack == before { return }
+  parts = spaced_parts(@stack, @water_depth)
+  for at, part in parts {
+    invariant @stack.entries.size == parts.size
+    invariant every index, entry in @stack.entries {
+      entry
+        == if index < at {
+          Entry { ..(old @stack).entries[index], part: parts[index] }
+        } else {
+          (old @stack).entries[index]
+        }
+    }
+
+    @stack.set_part(@stack.entries[at].id, part)
   }
 }

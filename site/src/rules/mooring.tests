@@ -1,4 +1,7 @@
+import ./catalog { Stock }
+import ./parts { Length }
 import ./samples { rope, solid }
+import ./survey { Survey }
 
 fn two_instruments() -> Mooring {
   var stack = Stack([
@@ -19,7 +22,7 @@ fn depths(mooring: Mooring) -> (Meters, Meters) {
   (stances[1].depth(), stances[3].depth())
 }
 
-test "recutting every line settles, though each cut disturbs the other instrument" {
+test "recutting every line meets both depths, though each cut disturbs the other instrument" {
   var mooring = two_instruments()
   mooring.recut_all()
   expect depths(mooring) == (567.5, 968.5)
@@ -31,6 +34,152 @@ test "if two instruments choose the same line, the upper one gets its depth" {
   mooring.stack.choose_line(2, 5)
   mooring.recut_all()
   expect depths(mooring) == (567.5, 578.5)
+}
+
+test "the lower one gets a shared line if the upper one's depth is out of reach" {
+  var mooring = two_instruments()
+  mooring.stack.choose_line(2, 5)
+  mooring.stack.set_desired(2, 2500)
+  mooring.recut_all()
+  expect depths(mooring) == (957.5, 968.5)
+}
+
+test "an instrument gets its depth though the one below it can't" {
+  var mooring = two_instruments()
+  mooring.stack.set_desired(4, 2500)
+  mooring.recut_all()
+  expect depths(mooring).0 == 567.5 and mooring.stack.parts()[4].length == 10
+}
+
+test "two instruments whose lines both move them don't wear those lines away" {
+  var stack = Stack([
+    solid(:float, -400),
+    solid(:instrument, 0),
+    rope(50),
+    solid(:instrument, 0),
+    rope(100),
+    rope(200),
+    solid(:anchor, 900),
+  ])
+  stack.set_desired(2, 87.5)
+  stack.set_desired(4, 150)
+  stack.choose_line(2, 6)
+  var mooring = Mooring { name: "Test", water_depth: 500, stack }
+  mooring.recut_all()
+
+  // The ropes have to span 500 − 87.5 − 2.5 = 410 m, and each stretches by 2%.
+  expect mooring.stack.parts().map(part => part.length) == [1, 1, 50, 1, 100, 251.96, 1]
+}
+
+type Line = wire | polyester | nylon | polypropylene | light_chain | heavy_chain
+type Span = Int where 1 <= it <= 2500
+
+// An instrument and the line under it, with the length that it has and the length that it needs.
+data Section { line: Line, has: Span, needs: Span, has_depth: Bool, choice: u8 }
+type Sections = List<Section> where 1 <= it.size <= 5
+
+fn strung(sections: [Section], length_of: fn(Section) -> Span) -> Mooring {
+  var parts: List<Part> = [Stock.foam_sphere.part(), Stock.foam_sphere.part()]
+  for section in sections {
+    stock = Stock.from_name(section.line.name) else panic("the catalog has each line")
+    parts += [Stock.ctd.part(), stock.cut(Meters(length_of(section)))]
+  }
+
+  Mooring { name: "Test", water_depth: 12_000, stack: Stack(parts + [solid(:anchor, 2000)]) }
+}
+
+// The desired depths are those that the needed lengths give, so they can all be met.
+fn misses_after_recut(sections: [Section]) -> List<Meters> {
+  goal = Survey(strung(sections, it => it.needs))
+  var mooring = strung(sections, it => if it.has_depth { it.has } else { it.needs })
+  for number, section in sections {
+    (instrument, line) = (goal.rows[2 + 2 * number], goal.rows[3 + 2 * number])
+    if section.has_depth {
+      mooring.stack.set_desired(instrument.id, Length.of(instrument.stance.depth()))
+    }
+
+    mooring.stack.choose_line(instrument.id, line.id)
+  }
+
+  mooring.recut_all()
+  Survey(mooring).rows.filter_map(row => row.miss())
+}
+
+test "where each instrument has its own line, Recut all meets depths that can be met" (
+  sections: Sections,
+) {
+  if Survey(strung(sections, it => it.needs)).can_stand() {
+    expect misses_after_recut(sections) == []
+  }
+}
+
+test "a long chain that's far off doesn't stop its own cut from being found" {
+  expect misses_after_recut([
+    Section { line: :light_chain, has: 240, needs: 1, has_depth: true, choice: 0 },
+    Section { line: :wire, has: 1, needs: 275, has_depth: true, choice: 0 },
+  ]) == []
+}
+
+test "the rounding of many cuts doesn't add up" {
+  section = Section { line: :nylon, has: 1, needs: 37, has_depth: true, choice: 0 }
+  var mooring = strung(List.filled(150, section), it => it.has)
+  for number in 0..150 {
+    mooring.stack.set_desired(3 + 2 * number, Length.of(Meters.units(10_000 + 3701 * number)))
+  }
+
+  mooring.recut_all()
+  expect Survey(mooring).rows.filter_map(row => row.miss()) == []
+}
+
+fn with_any_choices(sections: [Section]) -> Mooring {
+  var mooring = strung(sections, it => it.has)
+  for number, section in sections {
+    id = mooring.stack.entries[2 + 2 * number].id
+    if section.has_depth {
+      mooring.stack.set_desired(id, Length.of(Meters(12_000 - section.needs * (5 - number))))
+    }
+
+    mooring.stack.choose_line(id, id + 1 + 2 * (Int(section.choice) % 3))
+  }
+
+  mooring
+}
+
+test "whatever the depths and the chosen lines, a second Recut all cuts nothing" (
+  sections: Sections,
+) {
+  var mooring = with_any_choices(sections)
+  mooring.recut_all()
+  once = copy mooring
+  mooring.recut_all()
+  expect mooring == once
+}
+
+test "no line is cut against a higher instrument whose depth is out of reach" {
+  before = with_any_choices([
+    Section { line: :wire, has: 1, needs: 2, has_depth: true, choice: 1 },
+    Section { line: :wire, has: 1, needs: 2, has_depth: true, choice: 2 },
+    Section { line: :heavy_chain, has: 1, needs: 1, has_depth: false, choice: 0 },
+    Section { line: :polypropylene, has: 4, needs: 1, has_depth: false, choice: 0 },
+  ])
+  var mooring = copy before
+  mooring.recut_all()
+  expect mooring == before
+}
+
+test "Recut all only cuts a line if that puts an instrument at its depth" (sections: Sections) {
+  before = with_any_choices(sections)
+  var mooring = copy before
+  mooring.recut_all()
+  rows = Survey(mooring).rows
+  for line in rows {
+    if line.part == before.stack.entries[line.at].part { continue }
+    expect rows.any(
+      row => row.desired is not none
+        and row.miss() is none
+        and mooring.stack.line_for(row.at) == line.at
+    )
+  }
 }
 
 test "a depth that's out of reach cuts nothing" {

@@ -1,0 +1,93 @@
+// Cuts the lines of a whole mooring to all its desired depths at once.
+import ./cutting { Request }
+import ./parts { Length, Meters, Part }
+import ./stack { Stack }
+
+// An instrument that has a desired depth, and a line to cut for it.
+data Aim { instrument: Size, line: Size, desired: Length } where instrument < line
+
+fn aim_at(stack: Stack, instrument: Size) -> Aim? {
+  desired = try stack.entries.get(instrument)?.desired
+  Aim { instrument, line: try stack.line_for(instrument), desired }
+}
+
+// A higher instrument's line that's below this one moves them both, and the higher one wins. If its
+// depth is out of reach, this one may take over that line, but may not work against it with
+// another.
+fn Aim.is_free(self, aims: [Aim], out_of_reach: [Aim]) -> Bool {
+  not aims.any(other => other.line > @instrument)
+    and not out_of_reach.any(
+      other => other == self
+        or (other.instrument < @instrument < other.line and other.line != @line)
+    )
+}
+
+// Returns the parts with their new lengths.
+//
+// A line's stretch depends only on what's above it. So this works downward, and cuts each line to
+// put the next instrument, or else the seabed, the right distance below the top instrument. No
+// later cut disturbs that. Working upward would take many passes, and needn't settle.
+pub fn spaced_parts(stack: Stack, water_depth: Meters) -> List<Part> {
+  claim result.size == stack.entries.size
+  claim every at, part in result { is_allowed(stack, at, part) }
+
+  var parts = stack.parts(), aims = List<Aim>(), out_of_reach = List<Aim>(), at: Size = 0
+  while at <= parts.size {
+    invariant parts.size == stack.entries.size
+    invariant every index, part in parts { is_allowed(stack, index, part) }
+    invariant every aim in aims { aim.line < parts.size and is_line_to_cut(stack, aim.line) }
+
+    next: Aim? = if aim_at(stack, at) is some(aim) and aim.is_free(aims, out_of_reach) {
+      aim
+    } else {
+      none
+    }
+
+    if next is none and at < parts.size {
+      at += 1
+      continue
+    }
+
+    if aims.last() is some(upper) {
+      line = upper.line
+      if cut_between(aims[0], line, next, parts, water_depth) is some(length) {
+        parts[line].length = length
+      } else {
+        // Go back, and carry on as if it had no desired depth.
+        parts[line].length = stack.entries[line].part.length
+        out_of_reach.push(upper)
+        at = upper.instrument + 1
+        _ = aims.pop()
+        continue
+      }
+    }
+
+    if next is some(aim) { aims.push(aim) }
+    at += 1
+  }
+
+  parts
+}
+
+// Returns the cut that puts the top instrument at its depth when the next is at its own. To hold
+// the next one there, it's stood on a make-believe seabed.
+fn cut_between(top: Aim, line: Size, next: Aim?, parts: [Part], water_depth: Meters) -> Length? {
+  var request = Request { parts, water_depth, instrument: top.instrument, line }
+  if next is some(lower) {
+    height = parts[lower.instrument].length
+    request.parts.truncate(lower.instrument + 1)
+    request.water_depth = lower.desired + height - height.div(2, :down)
+  }
+
+  if request.cut_for(top.desired) is :length(length) { length } else { none }
+}
+
+// A part stays as it was, but for the length of a line that's cut for some desired depth.
+pub spec fn is_allowed(stack: Stack, at: Int, part: Part) -> Bool {
+  before = stack.entries[at].part
+  part == before or (is_line_to_cut(stack, at) and part == Part { ..before, length: part.length })
+}
+
+spec fn is_line_to_cut(stack: Stack, line: Int) -> Bool {
+  any at, entry in stack.entries { entry.desired is not none and stack.line_for(at) == line }
+}
