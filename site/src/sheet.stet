@@ -20,7 +20,7 @@ pub live current = @saved.value
 live assessed = Assessment(@current)
 pub live results = @assessed.survey
 pub live raised = @assessed.flags
-pub live lots = packing_list(@current.stack.parts()).sorted_by(lot => Int(lot.part.kind))
+pub live lots = packing_list(@current.stack.parts())
 pub live can_stand = @results.can_stand()
 pub live can_undo = @history.can_undo()
 pub live can_redo = @history.can_redo()

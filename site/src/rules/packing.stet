@@ -6,7 +6,7 @@ pub data Lot { part: Part, count: Int }
 
 pub Lot is Json
 
-// Returns the lots in the order that their parts first come in the stack.
+// Returns the lots by kind, and then in the order that their parts first come in the stack.
 pub fn packing_list(parts: [Part]) -> List<Lot> {
   // Nothing is left on the dock, nothing extra is packed, and no part is on two lines.
   claim every part in parts {
@@ -32,5 +32,5 @@ pub fn packing_list(parts: [Part]) -> List<Lot> {
     }
   }
 
-  lots
+  lots.sorted_by(lot => Int(lot.part.kind))
 }
