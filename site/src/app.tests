@@ -1,6 +1,6 @@
 import test_tabs { css, open_tab }
 import ./driver { cell, enter, open_with }
-import ./rules/samples { solid }
+import ./rules/samples { rope, solid }
 
 with test_tabs
 
@@ -31,6 +31,30 @@ test "a long mooring can be read to its end, and is printed whole" {
   tab.set_printing(true)
   expect tab.count(css(".parts .tension")) == 150
   expect not tab.is_visible("Add a part")
+}
+
+test "a long packing list and a long break check are printed whole" {
+  set_time_limit(120s)
+  tab = open_with(List.filled_by(150, at => solid(:float, -2, strength: 9000 + at)))
+  for (panel, figure, count) in [
+    ("Packing list", ".count", 150), ("Break check", ".verdict", 149),
+  ] {
+    tab.click(panel)
+    tab.set_printing(true)
+    expect tab.count(css("td {figure}")) == count
+    tab.set_printing(false)
+  }
+}
+
+test "the largest figures that can be typed are flagged on every tab" {
+  set_time_limit(120s)
+  huge = rope(12_000, weight: -100_000, strength: 10_000_000, stretch: 500)
+  tab = open_with([solid(:instrument, -1)] + List.filled(100, huge) + [solid(:anchor, 100_000)])
+  for panel in Panel.all {
+    tab.click(panel.label)
+    expect tab.texts(css(".overall strong")) == ["103 faults and 1 caution, listed below"]
+    expect tab.has_text(css(".flags"), "against a pull of 120,000,000,001.0 kg")
+  }
 }
 
 test "clicking and typing at random breaks nothing" {

@@ -74,6 +74,25 @@ test "a key that duplicates a part takes in what was being typed" {
   expect read_column(tab, "length")[..3] == ["1", "77", "77"]
 }
 
+test "a figure that can't be right is dropped when a key moves its row" {
+  tab = open_plain()
+  tab.double_click(cell(2, "length"))
+  tab.type(css(".parts td input"), "ten")
+  tab.press("ctrl+d")
+  expect read_column(tab, "length") == ["1", "100", "100", "1", "1", "200", "1", "1"]
+}
+
+test "a key doesn't change rows while another tab of the sheet hides them" {
+  tab = open_plain()
+  before = tab.stored(:unsent, "mooring")
+  for panel in ["Depths", "Break check", "Packing list"] {
+    tab.click(panel)
+    for key in ["ctrl+d", "alt+down"] { tab.press(key) }
+
+    expect tab.stored(:unsent, "mooring") == before
+  }
+}
+
 test "Undo can't erase another tab's work" {
   (tab, other) = (open_plain(), open_tab("/"))
   enter(tab, 2, "length", "50")
