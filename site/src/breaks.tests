@@ -13,6 +13,9 @@ test "each joint has its lift and its verdict" {
   expect tab.texts(css(".verdict")) == [
     "Stays down", "Barely floats", "Floats back", "Stays down", "Stays down", "Below the release",
   ]
+  expect tab.texts(css(".verdict.success, .verdict.warning")) == ["Barely floats", "Floats back"]
+  expect tab.texts(css(".verdict.success")) == ["Floats back"]
+  expect tab.count(css(".verdict.danger")) == 3
 }
 
 test "the drawing parts at the joint that's picked, and lifts only what would come back" {
@@ -33,6 +36,12 @@ test "nothing comes back without a release" {
   tab.click("Break check")
   expect tab.texts(css(".verdict")) == ["No release", "No release", "No release"]
   expect tab.texts(css(".upper")) == ["Doesn't float", "Surfaces, adrift", "Surfaces, adrift"]
+}
+
+test "an upper section that's exactly neutral doesn't surface" {
+  tab = open_with([solid(:float, -30), solid(:release, 30), solid(:anchor, 90)])
+  tab.click("Break check")
+  expect tab.texts(css(".upper")) == ["Surfaces, adrift", "Doesn't float"]
 }
 
 test "one part has no joints" {

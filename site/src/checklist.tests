@@ -50,6 +50,16 @@ test "a tick is kept, until its lot changes" {
   expect tab.is_visible("0 of 8 parts packed")
 }
 
+test "a tick lapses if its line is cut to another length" {
+  tab = open_repeats()
+  tab.click("Packing list")
+  tab.click("Packed Rope, 20 m")
+  tab.click("Parts")
+  enter(tab, 6, "length", "21")
+  tab.click("Packing list")
+  expect tab.is_visible("0 of 7 parts packed") and not tab.is_checked("Packed Rope, 21 m")
+}
+
 test "an empty sheet has nothing to pack" {
   tab = open_with([])
   tab.click("Packing list")

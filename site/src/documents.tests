@@ -52,6 +52,13 @@ test "the table's CSV has the results and the flags" {
   expect lines[8].starts_with("Flag,A break could leave gear on the seabed.")
 }
 
+test "the CSV of a mooring that wouldn't stand has its faults, and no depths" {
+  tab = open_with([solid(:float, -400), solid(:release, 30), solid(:anchor, 300)])
+  rows = csv.rows(save(tab, "Table as CSV").text(), ',')
+  expect rows[0][11] == "Depth of middle (m)" and rows[1..4].map(cells => cells[11]) == ["", "", ""]
+  expect rows.size == 5 and rows[4][1].starts_with("The anchor is too light to hold.")
+}
+
 test "the packing list's CSV has the counts" {
   text = save(open_with([rope(5), solid(:float, -25), rope(5)]), "Packing list as CSV").text()
   expect csv.rows(text, ',')[1..].map(cells => cells.join(","))

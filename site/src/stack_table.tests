@@ -23,6 +23,7 @@ test "a change at the top reaches every joint below, and outlasts a reload" {
   expect read_column(tab, "tension")
     == ["30.0", "10.0", "slack −10.0", "50.0", "50.0", "20.0", "seabed"]
   expect tab.count(css(".depth.doubtful")) == 7
+  expect read_column(tab, "tension.failing") == ["slack −10.0"]
 }
 
 test "each of a rope's figures changes its stretch" {
@@ -75,6 +76,15 @@ test "a block from a spreadsheet fills several rows" {
   tab.paste(css("[role=grid]"), "CTD\t0.5\t4\nSphere\t2\t-100")
   expect read_column(tab, "name")[2..4] == ["CTD", "Sphere"]
   expect read_column(tab, "tension")[2..4] == ["376.0", "476.0"]
+}
+
+test "a row is copied with the results that it shows" {
+  tab = open_plain()
+  tab.click(cell(2, "name"))
+  for _ in 0..8 { tab.press("shift+right") }
+
+  tab.press("ctrl+c")
+  expect tab.copied() == "Rope\t100\t0.2\t2000\t10\t1.95\t380.00000\t20\t240.82\r\n"
 }
 
 test "a pasted block with a bad figure changes nothing, and says so above the table" {

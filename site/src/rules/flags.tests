@@ -43,6 +43,12 @@ test "the grave flags come first" {
   expect flags_for(parts)[2].detail.ends_with("A margin of 3× needs 1,200 kg.")
 }
 
+test "an overload is given with the load at the part's worse end" {
+  parts = [solid(:float, -400), solid(:release, 30, strength: 1000), solid(:anchor, 900)]
+  expect flags_for(parts).map(flag => flag.detail)
+    == ["It carries 400.0 kg and breaks at 1,000 kg. A margin of 3× needs 1,200 kg."]
+}
+
 test "stretch alone can bring a mooring to the surface" {
   parts = [solid(:float, -400), rope(490), solid(:anchor, 900)]
   expect flags_for(parts)[0].detail.starts_with("It's 1.8 m taller")

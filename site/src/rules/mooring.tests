@@ -29,6 +29,13 @@ test "recutting every line meets both depths, though each cut disturbs the other
   expect mooring.stack.parts().map(part => part.length) == [1, 1, 400, 1, 1000, 1]
 }
 
+test "an instrument of an odd length is placed to the centimeter" {
+  var mooring = two_instruments()
+  mooring.stack.set_part(4, Part { ..solid(:instrument, 0), length: 0.75 })
+  mooring.recut_all()
+  expect depths(mooring) == (567.5, 968.5)
+}
+
 test "if two instruments choose the same line, the upper one gets its depth" {
   var mooring = two_instruments()
   mooring.stack.choose_line(2, 5)
