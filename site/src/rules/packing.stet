@@ -32,5 +32,10 @@ pub fn packing_list(parts: [Part]) -> List<Lot> {
     }
   }
 
+  // The prover needs this before the sort.
+  prove every lot in lots {
+    lot.count >= 1 and lot.count == parts.count(it => it == lot.part)
+  }
+
   lots.sorted_by(lot => Int(lot.part.kind))
 }
