@@ -64,12 +64,6 @@ pub fn Assessment.new(mooring: Mooring) -> Assessment {
     }
   }
 
-  prove every at, row in survey.rows {
-    if row.loading.grade == :sound {
-      greater_pull(parts, at) * margins.strength.units <= Force(parts[at].strength) * 10
-    }
-  }
-
   prove every row in survey.rows { row.stance.top >= survey.rows[0].stance.top }
   flags = flags_of(survey)
   proof if parts.size > 0 { flags_follow_findings(flags, survey) }

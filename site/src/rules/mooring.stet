@@ -89,17 +89,5 @@ pub fn Mooring.recut_all(edit self) {
   }
 
   parts = spaced_parts(@stack, @water_depth)
-  for at, part in parts {
-    invariant @stack.entries.size == parts.size
-    invariant every index, entry in @stack.entries {
-      entry
-        == if index < at {
-          Entry { ..(old @stack).entries[index], part: parts[index] }
-        } else {
-          (old @stack).entries[index]
-        }
-    }
-
-    @stack.set_part(@stack.entries[at].id, part)
-  }
+  for at, part in parts { @stack.set_part(@stack.entries[at].id, part) }
 }

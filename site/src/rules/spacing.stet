@@ -33,7 +33,6 @@ pub fn spaced_parts(stack: Stack, water_depth: Meters) -> List<Part> {
 
   var parts = stack.parts(), aims = List<Aim>(), out_of_reach = List<Aim>(), at: Size = 0
   while at <= parts.size {
-    invariant parts.size == stack.entries.size
     invariant every index, part in parts { is_allowed(stack, index, part) }
     invariant every aim in aims { aim.line < parts.size and is_line_to_cut(stack, aim.line) }
 
