@@ -64,3 +64,13 @@ test "the packing list's CSV has the counts" {
   expect csv.rows(text, ',')[1..].map(cells => cells.join(","))
     == ["1,Float,Float,1.00,-25.000,kg,9000,0.0", "2,Rope,Rope,5.00,0.000,kg/m,2000,10.0"]
 }
+
+test "a sheet that an example replaced can be brought back after a reload" {
+  tab = open_plain()
+  tab.click("New")
+  tab.click("Shelf example")
+  tab.reload()
+  tab.click("New")
+  tab.click("Bring back “Test”, 7 parts")
+  expect read_column(tab, "length") == ["1", "100", "1", "1", "200", "1", "1"]
+}
