@@ -1,6 +1,7 @@
 import csv
-import test_tabs { BrowserTab, TestFile, css }
-import ./driver { flags, open_plain, open_with, read_column }
+import random
+import test_tabs { BrowserTab, TestFile, css, open_tab }
+import ./driver { fill_in, flags, open_plain, open_with, read_column }
 import ./rules/samples { rope, solid }
 
 with test_tabs
@@ -73,4 +74,41 @@ test "a sheet that an example replaced can be brought back after a reload" {
   tab.click("New")
   tab.click("Bring back “Test”, 7 parts")
   expect read_column(tab, "length") == ["1", "100", "1", "1", "200", "1", "1"]
+}
+
+fn stored_sheet(tab: BrowserTab) -> Mooring {
+  json.decode<Mooring>(tab.stored(:unsent, "mooring") else "")
+}
+
+// Opens an example or a file over what's there.
+fn replace_at_random(tab: BrowserTab, edit rng: random.Rng, number: Int) {
+  example = Example.all[rng.below(Example.all.size)]
+  if rng.below(2) == 0 {
+    tab.click("New")
+    tab.click(example.label)
+  } else {
+    choose_file(tab, "{number}.json", json.encode(example.mooring()))
+  }
+}
+
+test "however sheets are replaced, in either of two tabs, each of the last ten can be had again" {
+  set_time_limit(180s)
+  var rng = random.new(each(1, 2)), made = List<Mooring>()
+  tabs = [open_tab("/"), open_tab("/")]
+  for number in 0..10 {
+    fill_in(tabs[rng.below(2)], "Mooring's name", "Work {number}")
+    made.push(stored_sheet(tabs[0]))
+    for again in 0..=rng.below(2) {
+      replace_at_random(tabs[rng.below(2)], edit rng, 2 * number + again)
+    }
+
+    if rng.below(3) == 0 { tabs[rng.below(2)].reload() }
+  }
+
+  for work in made {
+    tab = tabs[rng.below(2)]
+    tab.click("New")
+    tab.click("Bring back “{work.name}”, {work.stack.entries.size} parts")
+    expect stored_sheet(tab) == work
+  }
 }
