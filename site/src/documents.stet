@@ -16,7 +16,7 @@ fn replace_sheet(opened: Mooring) {
 
   // The new sheet's rows have the same ids, so an unfinished edit would land on one of them.
   table.cursor.cancel()
-  sheet.change(mooring => mooring = copy opened)
+  sheet.replace_with(opened)
   toasts.show("Opened “{opened.name}”. Undo brings back the last sheet.")
 }
 
@@ -43,6 +43,11 @@ pub view DocumentButtons() {
     }
     for example in Example.all {
       <MenuItem on.click={replace_sheet(example.mooring())}>{example.label}</MenuItem>
+    }
+    for at, earlier in sheet.replaced key at {
+      <MenuItem on.click={replace_sheet(earlier)}>
+        "Bring back “{earlier.name}”, {earlier.stack.entries.size.with_noun("part", "parts")}"
+      </MenuItem>
     }
   </Menu>
   <uploads.FileButton

@@ -5,6 +5,7 @@ import ./rules/assessment { Assessment }
 import ./rules/examples { Example }
 import ./rules/mooring { Mooring }
 import ./rules/packing { packing_list }
+import ./rules/shelf { Shelf }
 
 var history = undo.History<Mooring>.new(max_steps: 200)
 
@@ -16,7 +17,10 @@ live saved = storage.slot(
   on.outside_change: @history.clear(),
 )
 
+live shelf = storage.slot("replaced", Shelf {}, area: :unsent)
+
 pub live current = @saved.value
+pub live replaced = @shelf.value.sheets.filter(sheet => sheet != @current)
 live assessed = Assessment(@current)
 pub live results = @assessed.survey
 pub live raised = @assessed.flags
@@ -31,6 +35,13 @@ pub fn change(make_change: fn(edit Mooring)) {
   var changed = copy @current
   @history.change(edit changed, make_change)
   if changed != @current { @saved.set(changed) }
+}
+
+// Puts another sheet in this one's place, and keeps this one to be brought back.
+pub fn replace_with(opened: Mooring) {
+  leaving = copy @current
+  @shelf.change(it => it.keep(leaving))
+  change(mooring => mooring = copy opened)
 }
 
 pub fn step_back() {
