@@ -1,3 +1,4 @@
+import ./catalog { Stock }
 import ./parts { Kilograms }
 import ./samples { plain_stack, rope, solid }
 
@@ -72,4 +73,19 @@ test "a depth that some cut gives is met, however heavy the line" (length: Taut,
   }
 
   expect (reached - desired).abs() <= 0.01
+}
+
+test "of three cuts that give a depth, the one at which the mooring stands is taken" {
+  parts = List.filled(3, Stock.foam_sphere.part()) + [
+    Stock.ctd.part(),
+    Stock.heavy_chain.cut(330),
+    Stock.polypropylene.cut(2000),
+    Stock.three_wheels.part(),
+  ]
+
+  // About 46 m would break the rope, and about 447 m would leave it slack. With 319 m it carries
+  // 304 kg and stretches by 128 m, so the CTD is 0.35 + 319 + 2,128 + 0.8 m above the seabed.
+  request = Request { parts, water_depth: 3000, instrument: 3, line: 4 }
+  :length(length) = request.cut_for(551.85) else panic("it's in reach")
+  expect (length - 319).abs() < 0.05
 }
