@@ -1,5 +1,6 @@
+import random
 import ./catalog { Stock }
-import ./parts { Length }
+import ./parts { Kilograms, Length, Percent }
 import ./samples { rope, solid }
 import ./survey { Survey }
 
@@ -198,4 +199,74 @@ test "a depth that's out of reach cuts nothing" {
 
 test "a sheet reads back from its file" {
   expect json.try_decode<Mooring>(json.encode(two_instruments())) == two_instruments()
+}
+
+type Share = Int where 1 <= it <= 99
+type Stretchy = Int where 1 <= it <= 40
+
+// A heavy line over a long rope that stretches. A short cut may break the rope, and a long one
+// leaves it slack, so several cuts may give the same depth.
+data Rig {
+  lift: Span,
+  grams_per_meter: Span,
+  line_stretch: Stretchy?,
+  rope_length: Span,
+  rope_strength: Span,
+  rope_stretch: Stretchy,
+  lift_used: Share,  // By the weight of the line, in percent.
+}
+
+fn Rig.mooring(self) -> Mooring {
+  grams = 2 * @grams_per_meter
+  centimeters = (@lift * 1000 * @lift_used / grams).clamp(1, 400_000)
+  stack = Stack([
+    solid(:float, Kilograms(-@lift)),
+    solid(:instrument, 0),
+    rope(
+      Meters.units(centimeters),
+      weight: Kilograms.units(grams),
+      strength: 3000,
+      stretch: Percent(@line_stretch else 0),
+    ),
+    rope(Meters(2 * @rope_length), strength: @rope_strength, stretch: Percent(@rope_stretch)),
+    solid(:anchor, 3000),
+  ])
+
+  Mooring { name: "Test", water_depth: 12_000, stack }
+}
+
+fn expect_standing_cut(rig: Rig) {
+  var mooring = rig.mooring()
+  goal = Survey(mooring)
+  if not goal.can_stand() { return }
+  mooring.stack.set_desired(2, Length.of(goal.rows[1].stance.depth()))
+  mooring.stack.set_part(3, Part { ..goal.rows[2].part, length: 1 })
+
+  var one = copy mooring, all = copy mooring
+  one.recut(1)
+  all.recut_all()
+  for survey in [Survey(one), Survey(all)] {
+    expect survey.can_stand() and survey.rows[1].miss() is none
+  }
+}
+
+test "if a mooring can stand with its instrument at a depth, it's cut so that it does" (rig: Rig) {
+  expect_standing_cut(rig)
+}
+
+// Generated figures favor the ends of their ranges, where a line is seldom heavy enough to matter.
+test "so is any of a thousand moorings whose figures are spread evenly" {
+  set_time_limit(120s)
+  var rng = random.new(1)
+  for _ in 0..1000 {
+    expect_standing_cut(Rig {
+      lift: 1 + rng.below(2500),
+      grams_per_meter: 1 + rng.below(2500),
+      line_stretch: Stretchy.of(rng.below(80)),
+      rope_length: 1 + rng.below(2500),
+      rope_strength: 1 + rng.below(2500),
+      rope_stretch: 1 + rng.below(40),
+      lift_used: 1 + rng.below(99),
+    })
+  }
 }
