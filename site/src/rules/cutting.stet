@@ -1,8 +1,13 @@
 // Finds how long to cut a line, so that an instrument above it sits at a desired depth.
 import ./parts { Length, Meters, Part, max_length }
-import ./statics { stand }
+import ./safety { base_of }
+import ./statics { stand, tensions }
 
 pub const shortest_cut: Length = 0.01
+
+// Each stretch is rounded, so a search can miss a depth by this much. It's less than the 5 cm at
+// which a depth is flagged, because Recut all adds the rounding of a second cut.
+const near_enough: Meters = 0.03
 
 // A depth that's out of reach comes with the nearest that was found.
 pub type Cut = length(Length) | too_deep(Meters) | too_shallow(Meters)
@@ -30,26 +35,67 @@ pub fn Request.parts_with(self, length: Length) -> List<Part> {
 pub fn Request.cut_for(self, desired: Meters) -> Cut {
   claim @is_answer(result, desired)
 
-  (deep, shallow) = (@depth_with(shortest_cut), @depth_with(max_length))
-  if desired < shallow { return :too_shallow(shallow) }
-  if desired <= deep { return :length(@search(desired, shortest_cut, max_length)) }
-  deepest = @deepest_cut()
+  // A meter of heavy chain can take more than a meter of stretch out of a long rope below it, so
+  // several cuts may give the same depth. Those at which the mooring stands are tried first.
+  (short, long) = @standing_cuts()
+  if @cut_within(desired, short, long) is some(length) { return :length(length) }
+  turn = @shallowest_cut(short, long)
+  if @cut_within(desired, turn, long) is some(length) { return :length(length) }
+  for length in [short, turn, long] {
+    if (@depth_with(length) - desired).abs() <= near_enough { return :length(length) }
+  }
+
+  deepest = @deeper_cut(shortest_cut, @deeper_cut(short, long))
+  if @cut_within(desired, deepest, max_length) is some(length) { return :length(length) }
   limit = @depth_with(deepest)
-  if desired > limit { :too_deep(limit) } else { :length(@search(desired, deepest, shortest_cut)) }
+  if desired > limit { :too_deep(limit) } else { :too_shallow(@depth_with(max_length)) }
+}
+
+// Returns the shortest and the longest cut at which no joint below the line is slack or would
+// break. If there's no such cut, or the line has no weight to take off them, it returns the limits
+// of any cut.
+fn Request.standing_cuts(self) -> (Length, Length) {
+  claim shortest_cut <= result.0 <= result.1
+
+  // This is in the units of a Force, for each centimeter.
+  weight = @parts[@line].weight.units
+  if weight <= 0 { return (shortest_cut, max_length) }
+  pulls = tensions(@parts_with(0))
+  var short = shortest_cut.units, long = max_length.units
+  for below in @line + 1..min(base_of(@parts) + 1, @parts.size) {
+    strength = min(@parts[below - 1].breaking_load(), @parts[below].breaking_load())
+    short = max(short, (pulls[below] - strength).units.floor_div(weight) + 1)
+    long = min(long, pulls[below].units.ceil_div(weight) - 1)
+  }
+
+  if short <= long { (Meters.units(short), Meters.units(long)) } else { (shortest_cut, max_length) }
+}
+
+fn Request.deeper_cut(self, one: Length, other: Length) -> Length {
+  if @depth_with(other) > @depth_with(one) { other } else { one }
+}
+
+// Returns none unless the desired depth is between those that these two cuts give.
+fn Request.cut_within(self, desired: Meters, one: Length, other: Length) -> Length? {
+  proved require min(one, other) >= shortest_cut
+  claim (result is not none) == @is_between(desired, one, other)
+  claim if result is some(length) { length >= shortest_cut and @is_nearest(length, desired) }
+
+  (at_one, at_other) = (@depth_with(one), @depth_with(other))
+  if at_other <= desired <= at_one { return @search(desired, one, other) }
+  if at_one <= desired <= at_other { @search(desired, other, one) } else { none }
 }
 
 // Searches by halves, between a cut that leaves it too deep and one that leaves it too shallow.
 fn Request.search(self, desired: Meters, too_deep: Length, too_shallow: Length) -> Length {
   proved require @depth_with(too_shallow) <= desired <= @depth_with(too_deep)
-  proved require too_deep != too_shallow
-    and too_deep >= shortest_cut
-    and too_shallow >= shortest_cut
+  proved require min(too_deep, too_shallow) >= shortest_cut
   claim result >= shortest_cut and @is_nearest(result, desired)
 
   var low: Length = too_deep, high: Length = too_shallow
   var deep = @depth_with(low), shallow = @depth_with(high)
   while (high - low).abs() > 0.01 {
-    invariant low != high and min(low, high) >= shortest_cut and shallow <= desired <= deep
+    invariant min(low, high) >= shortest_cut and shallow <= desired <= deep
     invariant deep == @depth_with(low) and shallow == @depth_with(high)
 
     middle: Length = (low + high).div(2, :down)
@@ -60,29 +106,30 @@ fn Request.search(self, desired: Meters, too_deep: Length, too_shallow: Length) 
   if deep - desired <= desired - shallow { low } else { high }
 }
 
-// That's usually the shortest. But a meter of heavy chain can take more than a meter of stretch out
-// of a long rope below it, and then the instrument sinks as the chain is lengthened, up to a point.
-fn Request.deepest_cut(self) -> Length {
-  claim result >= shortest_cut and @depth_with(result) >= @depth_with(shortest_cut)
+// That's one end or the other, unless the line is both heavy and stretchy. Each meter of that
+// stretches less than the one above it, so it may first lift the instrument and then sink it.
+fn Request.shallowest_cut(self, shortest: Length, longest: Length) -> Length {
+  proved require shortest <= longest
+  claim result >= shortest
 
-  var short: Length = shortest_cut, long: Length = max_length
+  var short: Length = shortest, long: Length = longest
   while long - short > 0.02 {
     third = (long - short).div(3, :down)
-    if @depth_with(short + third) < @depth_with(long - third) {
+    if @depth_with(short + third) > @depth_with(long - third) {
       short += third
     } else {
       long -= third
     }
   }
 
-  found = if @depth_with(long) > @depth_with(short) { long } else { short }
-  if @depth_with(found) > @depth_with(shortest_cut) { found } else { shortest_cut }
+  short
 }
 
 // A depth is never refused if it's between those that the shortest and the longest cut give.
 pub spec fn Request.is_answer(self, cut: Cut, desired: Meters) -> Bool {
   match cut {
-    :length(length) => length >= shortest_cut and @is_nearest(length, desired)
+    :length(length) =>
+      length >= shortest_cut and (@is_nearest(length, desired) or @is_near_miss(length, desired))
     :too_deep(limit) => desired > limit >= @depth_with(shortest_cut)
       and any length: Length { limit == @depth_with(length) }
     :too_shallow(limit) => limit == @depth_with(max_length) and desired < limit
@@ -95,6 +142,17 @@ spec fn Request.is_nearest(self, length: Length, desired: Meters) -> Bool {
   depth = @depth_with(length)
   (length < max_length and is_nearer(depth, @depth_with(length + 0.01), desired))
     or (length > 0 and is_nearer(depth, @depth_with(length - 0.01), desired))
+}
+
+// It's within 3 cm of a depth that's outside those of the shortest and longest cuts that stand.
+spec fn Request.is_near_miss(self, length: Length, desired: Meters) -> Bool {
+  (short, long) = @standing_cuts()
+  (@depth_with(length) - desired).abs() <= 0.03 and not @is_between(desired, short, long)
+}
+
+spec fn Request.is_between(self, desired: Meters, one: Length, other: Length) -> Bool {
+  (at_one, at_other) = (@depth_with(one), @depth_with(other))
+  min(at_one, at_other) <= desired <= max(at_one, at_other)
 }
 
 spec fn is_nearer(depth: Meters, other: Meters, desired: Meters) -> Bool {

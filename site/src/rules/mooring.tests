@@ -190,6 +190,18 @@ test "Recut all only cuts a line if that puts an instrument at its depth" (secti
   }
 }
 
+test "a cut that just misses a depth doesn't leave a lower instrument off its own" {
+  before = with_any_choices([
+    Section { line: :polypropylene, has: 1, needs: 1, has_depth: false, choice: 0 },
+    Section { line: :polypropylene, has: 1, needs: 1, has_depth: true, choice: 0 },
+    Section { line: :light_chain, has: 1, needs: 1, has_depth: true, choice: 0 },
+    Section { line: :light_chain, has: 1, needs: 1, has_depth: false, choice: 0 },
+  ])
+  var mooring = copy before
+  mooring.recut_all()
+  expect mooring == before
+}
+
 test "a depth that's out of reach cuts nothing" {
   var mooring = two_instruments()
   mooring.stack.set_desired(4, 2500)
@@ -252,6 +264,28 @@ fn expect_standing_cut(rig: Rig) {
 
 test "if a mooring can stand with its instrument at a depth, it's cut so that it does" (rig: Rig) {
   expect_standing_cut(rig)
+}
+
+test "a standing cut is found though the line's length makes almost no difference" {
+  expect_standing_cut(Rig {
+    lift: 314,
+    grams_per_meter: 1829,
+    line_stretch: 2,
+    rope_length: 483,
+    rope_strength: 353,
+    rope_stretch: 10,
+    lift_used: 22,
+  })
+
+  expect_standing_cut(Rig {
+    lift: 382,
+    grams_per_meter: 1201,
+    line_stretch: 2,
+    rope_length: 1357,
+    rope_strength: 2213,
+    rope_stretch: 34,
+    lift_used: 58,
+  })
 }
 
 // Generated figures favor the ends of their ranges, where a line is seldom heavy enough to matter.
