@@ -71,3 +71,13 @@ test "an instrument with no line below it can't be placed" {
   tab.click("Recut all")
   expect tab.has_text(css(".toast"), "Not every depth can be met")
 }
+
+test "an instrument whose depth is unknown isn't said to be so many meters off, but can be recut" {
+  tab = open_plain()
+  tab.click("Depths")
+  fill_in(tab, "Desired depth of 3. Instrument", "200")
+  fill_in(tab, "Water depth", "350")
+  expect tab.texts(css(".now")) + results(tab) == ["Unknown", "Mend the red flags"]
+  tab.click("Recut for 3. Instrument")
+  expect tab.texts(css(".now")) + results(tab) == ["200.0 m", "On target"]
+}

@@ -114,3 +114,13 @@ test "a saved sheet that's damaged isn't passed off as the crew's own" {
   tab.reload()
   expect tab.has_text(css(".alert"), "can't be read")
 }
+
+test "a depth that's struck through isn't copied" {
+  tab = open_plain()
+  enter(tab, 2, "strength", "400")
+  tab.click(cell(2, "name"))
+  for _ in 0..8 { tab.press("shift+right") }
+
+  tab.press("ctrl+c")
+  expect tab.copied() == "Rope\t100\t0.2\t400\t10\t9.75\t380.00000\t100\t\r\n"
+}
