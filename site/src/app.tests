@@ -1,5 +1,5 @@
-import test_tabs { css, open_tab }
-import ./driver { cell, enter, open_with }
+import test_tabs { BrowserTab, css, open_tab }
+import ./driver { cell, enter, fill_in, open_plain, open_with }
 import ./rules/samples { rope, solid }
 
 with test_tabs
@@ -70,4 +70,44 @@ test "editing a cell doesn't scroll a table that runs past the window's edge" {
   enter(tab, 10, "strength", "3001")
   expect tab.bounding_box(cell(1, "name")) == before
   expect tab.texts(cell(3, "strength")) + tab.texts(cell(10, "strength")) == ["4,501", "3,001"]
+}
+
+// All that the page shows, copies and exports, but for the water's depth and what's struck through.
+fn all_that_is_told(tab: BrowserTab, water_depth: Str) -> List<Text> {
+  fill_in(tab, "Water depth", water_depth)
+  tab.reload()
+  var told = List<Text>()
+  for panel in Panel.all {
+    tab.click(panel.label)
+    var screen = tab.screen().replace(water_depth, "")
+    for struck in tab.texts(css(".doubtful")) { screen = screen.replace(struck, "") }
+
+    told += screen.lines().map(line => "{line}")
+  }
+
+  tab.click("Parts")
+  tab.click(cell(1, "name"))
+  tab.press("ctrl+a")
+  tab.press("ctrl+c")
+  told.push(tab.copied() else panic("the table was copied"))
+  for item in ["Table as CSV", "Packing list as CSV"] {
+    tab.click("Save")
+    tab.click(item)
+    told.push(tab.downloads().last()?.text() else panic("it was saved"))
+  }
+
+  told
+}
+
+// Every depth follows the water's, so one that got out would make the two differ.
+test "whatever keeps a mooring from standing, nothing that's told of it depends on its depths" {
+  set_time_limit(180s)
+  (row, field, figure) = each((1, "weight", "-30"), (2, "strength", "400"), (7, "weight", "390"))
+  tab = open_plain()
+  tab.click("Depths")
+  fill_in(tab, "Desired depth of 3. Instrument", each("200", "900"))
+  tab.click("Parts")
+  enter(tab, row, field, figure)
+  (one, other) = (all_that_is_told(tab, "547"), all_that_is_told(tab, "583"))
+  expect one.filter(line => not other.has(line)) == [] and one.size == other.size
 }
