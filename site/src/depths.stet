@@ -115,31 +115,35 @@ view LineChoice(row: Row, line_id: Int) {
 }
 
 view Result(row: Row) {
-  if row.miss() is some(miss) {
-    match sheet.current.cut_needed(row.at) {
+  cut = if row.miss() is none { none } else { sheet.current.cut_needed(row.at) }
+
+  if not sheet.can_stand {
+    <span class="danger">"Mend the red flags"</span>
+  } else if row.miss() is some(miss) {
+    match cut {
       some(:too_deep(limit)) => <span class="danger">
         "This line can't take it below {meters(limit)}"
       </span>
       some(:too_shallow(limit)) => <span class="danger">
         "This line can't take it above {meters(limit)}"
       </span>
-      some(:length(_)) => {
-        <span class="warning">
-          "{meters(miss.abs())} too {if miss > 0 { "deep" } else { "shallow" }}"
-        </span>
-        <button
-          class="small screen-only"
-          aria-label="Recut for {row.title()}"
-          on.click={aim(row.id, row.desired)}
-        >
-          "Recut"
-        </button>
-      }
+      some(:length(_)) => <span class="warning">
+        "{meters(miss.abs())} too {if miss > 0 { "deep" } else { "shallow" }}"
+      </span>
       none => <span class="danger">"There's nothing to cut"</span>
     }
-  } else if sheet.can_stand {
-    <span class="success">"On target"</span>
   } else {
-    <span class="danger">"Mend the red flags"</span>
+    <span class="success">"On target"</span>
+  }
+
+  // This may be what mends a red flag, as when the mooring is too tall for the water.
+  if cut is some(:length(_)) {
+    <button
+      class="small screen-only"
+      aria-label="Recut for {row.title()}"
+      on.click={aim(row.id, row.desired)}
+    >
+      "Recut"
+    </button>
   }
 }

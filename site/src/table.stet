@@ -37,7 +37,7 @@ pub data Cells {
   stretched: Meters,
   tension: Force?,
   load: Int,
-  depth: Meters,
+  depth: Meters?,  // A copy can't be struck through, so it has none unless the mooring stands.
 }
 
 pub Cells is fields.Fields
@@ -57,7 +57,7 @@ pub fn Cells.new(row: Row) -> Cells {
     stretched: row.stance.stretch,
     tension: if row.is_on_seabed { none } else { row.stance.below },
     load: row.load_percent(),
-    depth: row.stance.depth(),
+    depth: if sheet.can_stand { row.stance.depth() } else { none },
   }
 }
 
