@@ -1,5 +1,6 @@
 import test_tabs { BrowserTab, css }
-import ./driver { enter, open_with }
+import ./driver { cell, enter, fill_in, open_with }
+import ./rules/catalog { Stock }
 import ./rules/samples { rope, solid }
 
 with test_tabs
@@ -64,4 +65,18 @@ test "an empty sheet has nothing to pack" {
   tab = open_with([])
   tab.click("Packing list")
   expect tab.is_visible("There's nothing to pack yet.")
+}
+
+test "a part that's taken out of the mooring, and added again later, isn't already packed" {
+  tab = open_with([solid(:float, -25), Stock.ctd.part()])
+  tab.click("Packing list")
+  tab.click("Packed CTD, 0.7 m")
+  tab.click("Parts")
+  tab.click(cell(2, "name"))
+  tab.click("Remove")
+  tab.reload()
+  tab.click("Add a part")
+  fill_in(tab, "Search the parts", "ctd")
+  tab.click("Packing list")
+  expect tab.texts(css(".progress")) == ["0 of 2 parts packed"]
 }
