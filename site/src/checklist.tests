@@ -80,3 +80,38 @@ test "a part that's taken out of the mooring, and added again later, isn't alrea
   tab.click("Packing list")
   expect tab.texts(css(".progress")) == ["0 of 2 parts packed"]
 }
+
+// Changes the 20 m rope's lot, or changes it back.
+fn alter(tab: BrowserTab, way: Str, is_back: Bool) {
+  tab.click("Parts")
+  match way {
+    "count" => {
+      tab.click(cell(6, "name"))
+      tab.click(if is_back { "Remove" } else { "Duplicate" })
+    }
+    "name" => enter(tab, 6, way, if is_back { "Rope" } else { "Spare" })
+    "length" => enter(tab, 6, way, if is_back { "20" } else { "50" })
+    else => {
+      tab.click("Depths")
+      tab.type("Line to cut for 3. Instrument", "6. Rope")
+      fill_in(tab, "Desired depth of 3. Instrument", if is_back { "427.37" } else { "400" })
+    }
+  }
+
+  tab.click("Packing list")
+}
+
+test "however a lot changes, only Undo brings back its tick, and the others keep theirs" {
+  way = each("count", "name", "length", "recut")
+  tab = open_repeats()
+  tab.click("Packing list")
+  tab.click("Packed Float, 1 m")
+  tab.click("Packed Rope, 20 m")
+  alter(tab, way, false)
+  tab.click("Undo")
+  expect tab.texts(css(".progress")) == ["4 of 7 parts packed"]
+  alter(tab, way, false)
+  alter(tab, way, true)
+  expect not tab.is_checked("Packed Rope, 20 m")
+  expect tab.texts(css(".progress")) == ["3 of 7 parts packed"]
+}
