@@ -33,7 +33,11 @@ pub live is_unreadable = @saved.is_unreadable
 // Every change goes through here, as one step for Undo.
 pub fn change(make_change: fn(edit Mooring)) {
   var changed = copy @current
-  @history.change(edit changed, make_change)
+  @history.change(edit changed, mooring => {
+    make_change(edit mooring)
+    mooring.drop_lapsed_ticks()
+  })
+
   if changed != @current { @saved.set(changed) }
 }
 

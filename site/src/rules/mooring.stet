@@ -1,7 +1,7 @@
 // The whole sheet, as it's saved, and the cutting of its lines to its desired depths.
 import json { Json }
 import ./cutting { Cut, Request }
-import ./packing { Lot }
+import ./packing { Lot, packing_list }
 import ./parts { Meters, Part, max_length }
 import ./safety { Margins }
 import ./spacing { is_allowed, spaced_parts }
@@ -19,6 +19,12 @@ pub data Mooring {
 }
 
 pub Mooring is Json
+
+// A lapsed tick that was kept would count again if its lot came back.
+pub fn Mooring.drop_lapsed_ticks(edit self) {
+  lots = packing_list(@stack.parts())
+  @packed.retain(lot => lots.has(lot))
+}
 
 // Returns the cut that an instrument needs, or none if it has no desired depth or no line below it.
 pub fn Mooring.cut_needed(self, instrument: Size) -> Cut? {
