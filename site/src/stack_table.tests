@@ -124,3 +124,13 @@ test "a depth that's struck through isn't copied" {
   tab.press("ctrl+c")
   expect tab.copied() == "Rope\t100\t0.2\t400\t10\t9.75\t380.00000\t100\t\r\n"
 }
+
+test "an edit that's under way doesn't land on a sheet that another tab opens" {
+  (tab, other) = (open_plain(), open_tab("/"))
+  tab.double_click(cell(2, "length"))
+  tab.type(css(".parts td input"), "77")
+  other.click("New")
+  other.click("Shelf example")
+  tab.press("enter")
+  expect tab.texts(cell(2, "name")) + tab.texts(cell(2, "length")) == ["Swivel", "0.2"]
+}
