@@ -1,5 +1,5 @@
 import test_tabs { css, open_blank_tab, open_tab }
-import ./driver { cell, read_column, enter, open_plain, open_with }
+import ./driver { cell, read_column, enter, fill_in, open_plain, open_with }
 
 with test_tabs
 
@@ -133,4 +133,26 @@ test "an edit that's under way doesn't land on a sheet that another tab opens" {
   other.click("Shelf example")
   tab.press("enter")
   expect tab.texts(cell(2, "name")) + tab.texts(cell(2, "length")) == ["Swivel", "0.2"]
+}
+
+test "whatever gives a row's id to another part, an edit that's under way leaves that part alone" {
+  set_time_limit(120s)
+  (field, is_new_sheet) = (each("name", "weight"), each(true, false))
+  (tab, other) = (open_plain(), open_tab("/"))
+  other.click("Duplicate")
+  tab.double_click(cell(2, field))
+  tab.type(css(".parts td input"), "77")
+  if is_new_sheet {
+    other.click("New")
+    other.click("Deep-water example")
+  } else {
+    other.click("Undo")
+    other.click("Add a part")
+    fill_in(other, "Search the parts", "swivel")
+  }
+
+  before = tab.stored(:unsent, "mooring")
+  tab.press("enter")
+  expect tab.stored(:unsent, "mooring") == before
+  expect tab.has_text(css(".toast"), "Your change to Float wasn't kept")
 }
