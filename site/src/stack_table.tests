@@ -154,5 +154,7 @@ test "whatever gives a row's id to another part, an edit that's under way leaves
   before = tab.stored(:unsent, "mooring")
   tab.press("enter")
   expect tab.stored(:unsent, "mooring") == before
-  expect tab.has_text(css(".toast"), "Your change to Float wasn't kept")
+
+  // After an Undo, the editor has already gone with its row.
+  expect tab.count(css(".toast"), showing: "Your change to Float wasn't kept") == Int(is_new_sheet)
 }

@@ -4,6 +4,7 @@ import unicode
 import extra/data_table { Column, Width }
 import extra/data_table/cells { Cell }
 import extra/data_table/grid
+import widgets/toasts
 import ./rules/parts { Force, Meters, Part }
 import ./rules/figures { exact }
 import ./rules/typing { read_length, read_strength, read_stretch, read_weight }
@@ -109,6 +110,13 @@ pub fn select(at: Size) {
 
 // Only the cells that were edited are taken, since another tab may have changed the rest.
 fn save(edits: [grid.Edit<Cells>]) {
+  if edits.first_where(change => not is_still_listed(change.before)) is some(stale) {
+    return toasts.show(
+      "Your change to {stale.before.name} wasn't kept, since another tab has changed that row.",
+      kind: :warning,
+    )
+  }
+
   sheet.change(mooring => {
     for change in edits {
       at = mooring.stack.position(change.after.id) else continue
@@ -118,6 +126,11 @@ fn save(edits: [grid.Edit<Cells>]) {
       mooring.stack.set_part(change.after.id, part)
     }
   })
+}
+
+// The id isn't enough, since another sheet has the same ids.
+fn is_still_listed(seen: Cells) -> Bool {
+  @rows.any(cells => cells.id == seen.id and cells.name == seen.name)
 }
 
 fn take_cell(edit part: Part, cells: Cells, field: Str) {
