@@ -37,6 +37,15 @@ test "stray spaces in a name don't split a lot" {
   expect tab.texts(css("td .count"))[..2] == ["2", "1"]
 }
 
+test "a pasted name is counted with a typed one that reads the same" {
+  tab = open_repeats()
+  enter(tab, 1, "name", "Bou\u{e9}e 17 in")
+  enter(tab, 4, "name", "Bou\u{e9}e 17\u{a0}in")
+  enter(tab, 7, "name", "Boue\u{301}e 17 in")
+  tab.click("Packing list")
+  expect tab.texts(css("td .count")) == ["3", "1", "2", "1"]
+}
+
 test "a tick is kept, until its lot changes" {
   tab = open_repeats()
   tab.click("Packing list")
