@@ -1,5 +1,6 @@
 import test_tabs { BrowserTab, css, open_tab }
 import ./driver { read_column, enter, fill_in, flags, open_plain, open_with }
+import ./rules/parts { Part }
 import ./rules/samples { rope, solid }
 
 with test_tabs
@@ -80,4 +81,14 @@ test "an instrument whose depth is unknown isn't said to be so many meters off, 
   expect tab.texts(css(".now")) + results(tab) == ["Unknown", "Mend the red flags"]
   tab.click("Recut for 3. Instrument")
   expect tab.texts(css(".now")) + results(tab) == ["200.0 m", "On target"]
+}
+
+test "the limit that's given with a refusal can be typed, and is met" {
+  anchor = Part { ..solid(:anchor, 800), length: 0.43 }
+  tab = open_with([solid(:float, -400), solid(:instrument, 0), rope(100), anchor])
+  tab.click("Depths")
+  fill_in(tab, "Desired depth of 2. Instrument", "600")
+  limit = results(tab)[0].replace("This line can't take it below ", "").replace(" m", "")
+  fill_in(tab, "Desired depth of 2. Instrument", limit)
+  expect results(tab) == ["On target"]
 }
