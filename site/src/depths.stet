@@ -122,10 +122,10 @@ view Result(row: Row) {
   } else if row.miss() is some(miss) {
     match cut {
       some(:too_deep(limit)) => <span class="danger">
-        "This line can't take it below {meters(limit)}"
+        "This line can't take it below {exact(limit)} m"
       </span>
       some(:too_shallow(limit)) => <span class="danger">
-        "This line can't take it above {meters(limit)}"
+        "This line can't take it above {exact(limit)} m"
       </span>
       some(:length(_)) => <span class="warning">
         "{meters(miss.abs())} too {if miss > 0 { "deep" } else { "shallow" }}"

@@ -37,7 +37,7 @@ test "a depth that's out of reach cuts nothing, says why, and can be cleared" {
   tab = open_plain()
   tab.click("Depths")
   fill_in(tab, "Desired depth of 3. Instrument", "600")
-  expect results(tab) == ["This line can't take it below 496.5 m"]
+  expect results(tab) == ["This line can't take it below 496.49 m"]
   fill_in(tab, "Desired depth of 3. Instrument", "")
   expect results(tab).is_empty()
   expect tab.texts(css(".cut")) == ["200 m"]
