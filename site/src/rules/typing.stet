@@ -31,6 +31,7 @@ pub fn read_weight(typed: Str) -> Weight? {
 
 expect read_length(" 1,200.5 ") == 1200.5
 expect read_length("1,5") == 1.5
+expect read_length("+0,500") != 500
 expect read_length("1.200") == 1.2
 expect read_length("1.205") is none
 expect read_length("12,001") is none
