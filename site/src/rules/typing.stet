@@ -42,3 +42,11 @@ expect read_weight("-0,004") == -0.004
 expect read_weight("1,800") is none
 expect read_weight("1,800.0") == 1800
 expect read_weight("") is none
+
+test "a plus sign changes no figure" {
+  text = each("", "0", "1", "12", "100") + each("", ",5", ",500", ".5", ",500.5")
+  expect read_length("+{text}") == read_length(text)
+  expect read_weight("+{text}") == read_weight(text)
+  expect read_strength("+{text}") == read_strength(text)
+  expect read_stretch("+{text}") == read_stretch(text)
+}
