@@ -3,7 +3,7 @@ import ./parts { Kilograms, Length, Meters, Percent, Strength, Stretch, Weight }
 
 // Whether its commas come where those that separate thousands do.
 fn is_grouped(text: Str) -> Bool {
-  groups = text.cut('.').0.replace("-", "").split(',').list()
+  groups = text.cut('.').0.replace("-", "").replace("+", "").split(',').list()
   groups.size > 1
     and 1 <= groups[0].size <= 3
     and not groups[0].starts_with("0")
