@@ -45,7 +45,7 @@ pub view DocumentButtons() {
       <MenuItem on.click={replace_sheet(example.mooring())}>{example.label}</MenuItem>
     }
     for at, earlier in sheet.replaced key at {
-      <MenuItem on.click={replace_sheet(earlier)}>
+      <MenuItem style.white-space="normal" on.click={replace_sheet(earlier)}>
         "Bring back “{earlier.name}”, {earlier.stack.entries.size.with_noun("part", "parts")}"
       </MenuItem>
     }

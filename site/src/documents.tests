@@ -112,3 +112,13 @@ test "however sheets are replaced, in either of two tabs, each of the last ten c
     expect stored_sheet(tab) == work
   }
 }
+
+test "a long name is shown whole in the menu on a phone" {
+  tab = open_plain()
+  tab.resize(360, 800)
+  fill_in(tab, "Mooring's name", "Denmark Strait overflow mooring DS2, as redeployed, second draft")
+  tab.click("New")
+  tab.click("Empty sheet")
+  tab.click("New")
+  expect not tab.overflows_horizontally(css("[role=menu]", showing: "Bring back"))
+}
