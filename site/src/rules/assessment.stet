@@ -14,6 +14,10 @@ pub fn Assessment.new(mooring: Mooring) -> Assessment {
   spec base = base_of(parts)
   spec margins = mooring.margins
 
+  // What's proved of the survey and of its flags is true of these, with nothing left out.
+  claim identical(result.survey, Survey(mooring))
+  claim identical(result.flags, flags_of(result.survey))
+
   // Each joint's tension includes every part above it.
   claim result.survey.rows.size == parts.size
   claim every at, row in result.survey.rows {
