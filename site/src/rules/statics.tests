@@ -35,16 +35,18 @@ test "the largest figures that can be typed don't overflow" {
   expect stances[999].stretch == 60_000
 }
 
-// This works in floats, from README.md's words, and calls nothing that the page does.
+// This works from README.md's words, and calls nothing that the page does. It adds up the pull in
+// hundredths of a gram, since floats would drift over many heavy parts.
 test "tensions and depths agree with a plain calculation" (parts: List<Part>) {
   stances = stand(parts, 5000)
-  var pull = 0.0, heights = List<F64>()
+  var tally = 0, pull = 0.0, heights = List<F64>()
   for at, part in parts {
     (length, strength, above) = (F64(part.length), F64(part.strength), pull)
-    pull -= F64(part.weight) * if part.kind is :rope | :chain { length } else { 1.0 }
+    tally -= part.weight.units * if part.kind is :rope | :chain { part.length.units } else { 100 }
+    pull = F64(tally) / 100_000.0
     mean = (above.clamp(0.0, strength) + pull.clamp(0.0, strength)) / 2.0
     heights.push(length * (1.0 + F64(part.stretch) / 100.0 * mean / strength))
-    expect (F64(stances[at].below) - pull).abs() < 0.001
+    expect stances[at].below.units == tally
   }
 
   // Each stretch, and then the middle, may be rounded by half a centimeter.
