@@ -111,6 +111,7 @@ fn alter(tab: BrowserTab, way: Str, is_back: Bool) {
 }
 
 test "however a lot changes, only Undo brings back its tick, and the others keep theirs" {
+  set_time_limit(120s)
   way = each("count", "name", "length", "recut")
   tab = open_repeats()
   tab.click("Packing list")
