@@ -2,7 +2,9 @@ import csv
 import random
 import test_tabs { BrowserTab, TestFile, css, open_tab }
 import ./driver { fill_in, flags, open_plain, open_with, read_column }
+import ./rules/parts { Part }
 import ./rules/samples { rope, solid }
+import ./rules/stack { Stack }
 
 with test_tabs
 
@@ -121,4 +123,29 @@ test "a long name is shown whole in the menu on a phone" {
   tab.click("Empty sheet")
   tab.click("New")
   expect not tab.overflows_horizontally(css("[role=menu]", showing: "Bring back"))
+}
+
+fn named(name: Str) -> Part { Part { ..solid(:instrument, 10), name } }
+
+fn sheet_of(names: [Text]) -> Mooring {
+  Mooring { name: "Earlier", water_depth: 500, stack: Stack(names.map(name => named(name))) }
+}
+
+// The packing list and its CSV both have these counts and names.
+fn expect_lots(tab: BrowserTab, lots: [(Text, Text)]) {
+  tab.click("Packing list")
+  expect tab.texts(css("td .count")) == lots.map(lot => lot.0)
+  rows = csv.rows(save(tab, "Packing list as CSV").text(), ',')
+  expect rows[1..].map(cells => (cells[0], cells[2])) == lots
+}
+
+test "names in a file that read the same make one line of the packing list" {
+  (name, other) = each(("CTD 37", "CTD\u{a0}37"), ("Sonde \u{e9}", "Sonde e\u{301}"))
+  tab = open_plain()
+  choose_file(tab, "earlier.json", json.encode(sheet_of([other, name])))
+  expect_lots(tab, [("2", name)])
+}
+
+test "so do those in a sheet that the browser saved earlier" {
+  expect_lots(open_with([named("CTD 37"), named("CTD\u{a0}37")]), [("2", "CTD 37")])
 }
