@@ -1,7 +1,7 @@
 import csv
 import random
 import test_tabs { BrowserTab, TestFile, css, open_tab }
-import ./driver { fill_in, flags, open_plain, open_with, read_column }
+import ./driver { cell, enter, fill_in, flags, open_plain, open_with, read_column }
 import ./rules/parts { Part }
 import ./rules/samples { rope, solid }
 import ./rules/stack { Stack }
@@ -148,4 +148,55 @@ test "names in a file that read the same make one line of the packing list" {
 
 test "so do those in a sheet that the browser saved earlier" {
   expect_lots(open_with([named("CTD 37"), named("CTD\u{a0}37")]), [("2", "CTD 37")])
+}
+
+type Route = typed | pasted | file | reload | other_tab | brought_back
+
+// Puts instruments of these names on the sheet.
+fn bring_in(tab: BrowserTab, route: Route, names: [Text]) {
+  text = json.encode(sheet_of(names))
+  match route {
+    :typed | :pasted => {
+      tab.store(:unsent, "mooring", json.encode(sheet_of(names.map(_ => "Plain"))))
+      if route == :typed {
+        for at, name in names { enter(tab, at + 1, "name", name) }
+      } else {
+        tab.click(cell(1, "name"))
+        tab.paste(css("[role=grid]"), names.join("\n"))
+      }
+    }
+    :file => choose_file(tab, "earlier.json", text)
+    :reload | :other_tab => {
+      tab.store(:unsent, "mooring", text)
+      if route == :reload { tab.reload() }
+    }
+    :brought_back => {
+      tab.store(:unsent, "replaced", "\{\"sheets\":[{text}]}")
+      tab.click("New")
+      tab.click("Bring back “Earlier”, {names.size} parts")
+    }
+  }
+}
+
+fn spell_at_random(edit rng: random.Rng, words: Str) -> Text {
+  gaps: List<Text> = ["", " ", "  ", "\u{a0}", "\u{2009}", "\u{202f} ", "\u{3000}"]
+  var name = copy gaps[rng.below(gaps.size)]
+  for word in words.split(' ') {
+    name += if rng.below(2) == 0 { word } else { word.replace("\u{e9}", "e\u{301}") }
+    name += gaps[1 + rng.below(gaps.size - 1)]
+  }
+
+  name
+}
+
+test "however names are spelled, and however they reach the sheet, like ones are counted together" {
+  set_time_limit(120s)
+  route = each(Route.all)
+  var rng = random.new(u64(Int(route)))
+  names = ["Sonde \u{e9} 2", "Sonde \u{e9} 2", "sonde \u{e9} 2", "Sonde e 2", "Sonde \u{e9} 2"].map(
+    words => spell_at_random(edit rng, words)
+  )
+  tab = open_plain()
+  bring_in(tab, route, names)
+  expect_lots(tab, [("3", "Sonde \u{e9} 2"), ("1", "sonde \u{e9} 2"), ("1", "Sonde e 2")])
 }
