@@ -7,7 +7,7 @@ import widgets/menus { Menu, MenuItem }
 import widgets/toasts
 import ./exports { packing_csv, table_csv }
 import ./rules/examples { Example }
-import ./rules/mooring { Mooring }
+import ./rules/mooring { Mooring, read_mooring }
 import ./sheet
 import ./table
 
@@ -24,7 +24,7 @@ action open_file(file: File) {
   queue if running
 
   text = await Files.read_text(file)
-  if text is some(contents) and json.try_decode<Mooring>(contents) is some(opened) {
+  if text is some(contents) and read_mooring(contents) is some(opened) {
     replace_sheet(opened)
   } else {
     toasts.show("That isn't a sheet that this page saved, so nothing was changed.", kind: :error)

@@ -2,6 +2,7 @@ import csv
 import random
 import test_tabs { BrowserTab, TestFile, css, open_tab }
 import ./driver { cell, enter, fill_in, flags, open_plain, open_with, read_column }
+import ./rules/packing { Lot }
 import ./rules/parts { Part }
 import ./rules/samples { rope, solid }
 import ./rules/stack { Stack }
@@ -199,4 +200,28 @@ test "however names are spelled, and however they reach the sheet, like ones are
   tab = open_plain()
   bring_in(tab, route, names)
   expect_lots(tab, [("3", "Sonde \u{e9} 2"), ("1", "sonde \u{e9} 2"), ("1", "Sonde e 2")])
+}
+
+test "a sheet in its old spelling is known for the one that's open" {
+  names: List<Text> = ["CTD\u{a0}37", "CTD 37"]
+  tab = open_plain()
+  bring_in(tab, :brought_back, names)
+  bring_in(tab, :file, names)
+  expect tab.has_text(css("body"), "That's the sheet that's open.")
+  tab.click("New")
+  expect tab.texts(css("[role=menuitem]"))[Example.all.size..] == ["Bring back “Test”, 7 parts"]
+}
+
+test "an old tick outlasts the tidying of its name, unless its lot grows, and then stays lapsed" {
+  packed = ["CTD 37", "Sonde e\u{301}"].map(name => Lot { part: named(name), count: 1 })
+  earlier = Mooring { ..sheet_of(["CTD\u{a0}37", "CTD 37", "Sonde e\u{301}"]), packed }
+  tab = open_plain()
+  tab.store(:unsent, "mooring", json.encode(earlier))
+  tab.click("Packing list")
+  expect tab.texts(css(".progress")) == ["1 of 3 parts packed"]
+  tab.click("Parts")
+  tab.click(cell(1, "name"))
+  tab.click("Remove")
+  tab.click("Packing list")
+  expect tab.is_checked("Packed Sonde \u{e9}, 1 m") and not tab.is_checked("Packed CTD 37, 1 m")
 }

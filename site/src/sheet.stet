@@ -3,9 +3,9 @@ import storage
 import extra/undo
 import ./rules/assessment { Assessment }
 import ./rules/examples { Example }
-import ./rules/mooring { Mooring }
+import ./rules/mooring { Mooring, read_mooring }
 import ./rules/packing { packing_list }
-import ./rules/shelf { Shelf }
+import ./rules/shelf { Shelf, read_shelf }
 
 var history = undo.History<Mooring>.new(max_steps: 200)
 
@@ -13,11 +13,12 @@ var history = undo.History<Mooring>.new(max_steps: 200)
 live saved = storage.slot(
   "mooring",
   Example.deep.mooring(),
+  from_text: read_mooring,
   area: :unsent,
   on.outside_change: @history.clear(),
 )
 
-live shelf = storage.slot("replaced", Shelf {}, area: :unsent)
+live shelf = storage.slot("replaced", Shelf {}, from_text: read_shelf, area: :unsent)
 
 pub live current = @saved.value
 pub live replaced = @shelf.value.sheets.filter(sheet => sheet != @current)
@@ -35,7 +36,7 @@ pub fn change(make_change: fn(edit Mooring)) {
   var changed = copy @current
   @history.change(edit changed, mooring => {
     make_change(edit mooring)
-    mooring.drop_lapsed_ticks()
+    mooring.tidy()
   })
 
   if changed != @current { @saved.set(changed) }

@@ -135,8 +135,7 @@ fn is_still_listed(seen: Cells) -> Bool {
 
 fn take_cell(edit part: Part, cells: Cells, field: Str) {
   match field {
-    // Odd spaces and accents would keep two parts that look alike apart on the packing list.
-    "name" => part.name = unicode.nfc(unicode.words(cells.name).join(" "))
+    "name" => part.name = copy cells.name
     "length" => part.length = read_length(cells.length) else unchecked()
     "weight" => part.weight = read_weight(cells.weight) else unchecked()
     "strength" => part.strength = read_strength(cells.strength) else unchecked()

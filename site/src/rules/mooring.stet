@@ -20,8 +20,19 @@ pub data Mooring {
 
 pub Mooring is Json
 
-// A lapsed tick that was kept would count again if its lot came back.
-pub fn Mooring.drop_lapsed_ticks(edit self) {
+// A sheet in a file or in the browser may be older than the tidying of names.
+pub fn read_mooring(text: Str) -> Mooring? {
+  var mooring = try json.try_decode<Mooring>(text)
+  mooring.tidy()
+  mooring
+}
+
+// Every sheet is tidied as it's read, and after each change.
+pub fn Mooring.tidy(edit self) {
+  @stack.tidy_names()
+  for edit lot in @packed { lot.part = lot.part.tidied() }
+
+  // A lapsed tick that was kept would count again if its lot came back.
   lots = packing_list(@stack.parts())
   @packed.retain(lot => lots.has(lot))
 }

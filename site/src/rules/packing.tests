@@ -21,3 +21,8 @@ test "parts that differ in any one way are listed apart" {
 }
 
 expect packing_list([]).is_empty()
+
+// Otherwise a sheet would change each time that it was read.
+test "a name that's been tidied stays as it is" (part: Part) {
+  expect part.tidied().tidied() == part.tidied()
+}

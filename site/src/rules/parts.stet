@@ -1,5 +1,6 @@
 // What a mooring is made of. Every figure is an exact decimal, so no sum of them is ever rounded.
 import json { Json }
+import unicode
 
 pub type Meters = Decimal(2)
 pub type Kilograms = Decimal(3)
@@ -39,6 +40,13 @@ pub data Part {
 } where kind.is_line or stretch == 0
 
 pub Part is Json
+
+// Odd spaces and accents would keep two parts that look alike apart on the packing list.
+pub fn Part.tidied(self) -> Part {
+  claim result == Part { ..self, name: result.name }
+
+  Part { ..self, name: unicode.nfc(unicode.words(@name).join(" ")) }
+}
 
 // What the whole part weighs in water.
 pub fn Part.wet_weight(self) -> Force {

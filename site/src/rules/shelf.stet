@@ -12,6 +12,13 @@ pub data Shelf { sheets: List<Mooring> = [] }
 
 pub Shelf is Json
 
+pub fn read_shelf(text: Str) -> Shelf? {
+  var shelf = try json.try_decode<Shelf>(text)
+  for edit sheet in shelf.sheets { sheet.tidy() }
+
+  shelf
+}
+
 // An untouched example can be had again anyway, so it never pushes anyone's work off the shelf.
 pub fn Shelf.keep(edit self, replaced: Mooring) {
   if Example.all.any(example => example.mooring() == replaced) { return }

@@ -104,6 +104,15 @@ pub fn Stack.choose_line(edit self, id: Int, line_id: Int) {
   if @position(id) is some(at) { @entries[at].line_id = line_id }
 }
 
+pub fn Stack.tidy_names(edit self) {
+  claim @entries.size == old @entries.size and @next_id == old @next_id
+  claim every at, before in old @entries {
+    @entries[at] == Entry { ..before, part: before.part.tidied() }
+  }
+
+  for edit entry in @entries { entry.part = entry.part.tidied() }
+}
+
 // The mooring stands on the seabed, so only the lines below a part can set its depth.
 pub fn Stack.lines_below(self, above: Size) -> List<Size> {
   claim every at in result {
