@@ -1,6 +1,6 @@
 import test_tabs { css, open_tab }
-import ./driver { read_column, enter, fill_in, flags, open_plain, open_with }
-import ./rules/samples { rope, solid }
+import ./driver { cell, read_column, enter, fill_in, flags, open_plain, open_with }
+import ./rules/samples { around_release, ctd, rope, solid }
 
 with test_tabs
 
@@ -38,6 +38,18 @@ test "a fault is shown in red, and a missed margin in amber" {
   expect tab.texts(css(".flag.grave strong"))
     == ["1 fault and 1 caution, listed below", "3. Rope would break."]
   expect tab.texts(css(".load.failing")) == ["100%"]
+}
+
+test "an instrument below the release gets a caution, and still has its depth" {
+  tab = open_with(around_release([], [ctd()]))
+  expect flags(tab) == ["5. CTD would stay on the seabed."]
+  expect tab.has_text(css(".flags"), "Move it above the release.")
+  expect tab.texts(css(".overall strong")) == ["1 caution, listed below"]
+  expect tab.count(css(".flag.grave, .flag.clear, .doubtful")) == 0
+  expect read_column(tab, "depth")[4] == "498.5"
+  tab.click(cell(4, "name"))
+  tab.click("Remove")
+  expect flags(tab) == ["There's no release."]
 }
 
 test "every tab lists the flags, on the screen and on paper" {

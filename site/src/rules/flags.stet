@@ -12,6 +12,7 @@ pub type Fault =
   | no_anchor
   | at_surface
   | no_release
+  | below_release(Size)
   | hanging_anchor(Size)
   | sinking_float(Size)
   | unrecoverable
@@ -26,18 +27,19 @@ pub fn flags_of(survey: Survey) -> List<Flag> {
 
   if survey.rows.is_empty() { return [] }
   (slack, loads, whole) = (slack_flags(survey), load_flags(survey), whole_mooring_flags(survey))
-  (slips, depths) = (slip_flags(survey), depth_flags(survey))
+  (stranded, slips, depths) = (stranded_flags(survey), slip_flags(survey), depth_flags(survey))
   prove every fault: Fault {
     match fault {
       :slack(_, _) => true
       :overloaded(_) => covers(loads, fault, survey)
+      :below_release(_) => covers(stranded, fault, survey)
       :hanging_anchor(_) | :sinking_float(_) => covers(slips, fault, survey)
       :off_depth(_) => covers(depths, fault, survey)
       else => covers(whole, fault, survey)
     }
   }
 
-  flags = slack + loads + whole + slips + depths
+  flags = slack + loads + whole + stranded + slips + depths
 
   // This step keeps the proof quick.
   prove are_complete(flags, survey)
@@ -82,6 +84,14 @@ fn whole_mooring_flags(survey: Survey) -> List<Flag> {
   claim covers(result, :no_release, survey) and covers(result, :unrecoverable, survey)
 
   [anchor_flag(survey), surface_flag(survey), recovery_flag(survey)].filter_map(flag => flag)
+}
+
+fn stranded_flags(survey: Survey) -> List<Flag> {
+  claim are_due(result, survey)
+  claim every at: Size { covers(result, :below_release(at), survey) }
+
+  release = survey.release else return []
+  survey.rows.filter_map(row => stranded_flag(row, release))
 }
 
 fn slip_flags(survey: Survey) -> List<Flag> {
@@ -167,6 +177,12 @@ spec fn due(fault: Fault, survey: Survey) -> Grade {
     :no_anchor => red_if(survey.hold is none)
     :at_surface => red_if(rows[0].stance.top < 0)
     :no_release => amber_if(survey.release is none)
+    :below_release(at) => amber_if(
+      survey.release is some(release)
+        and at > release
+        and rows.get(at) is some(row)
+        and row.part.kind is :instrument | :float
+    )
     :hanging_anchor(at) =>
       amber_if(rows.get(at) is some(row) and row.part.kind == :anchor and not row.is_on_seabed)
     :sinking_float(at) =>
@@ -307,6 +323,16 @@ fn recovery_flag(survey: Survey) -> Flag? {
     title: "A break could leave gear on the seabed",
     detail: "There's too little lift left below {doubtful.with_noun("joint", "joints")}. "
       + "Add floats just above the release.",
+  }
+}
+
+fn stranded_flag(row: Row, release: Size) -> Flag? {
+  if row.at <= release or row.part.kind is not :instrument | :float { return none }
+  Flag {
+    fault: :below_release(row.at),
+    is_grave: false,
+    title: "{row.title()} would stay on the seabed",
+    detail: "It would be left behind with the anchor. Move it above the release.",
   }
 }
 

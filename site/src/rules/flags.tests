@@ -1,6 +1,6 @@
 import ./mooring { Mooring }
-import ./parts { Kilograms, Length, Part }
-import ./samples { plain_stack, rope, solid }
+import ./parts { Kilograms, Kind, Length, Part }
+import ./samples { around_release, ctd, plain_stack, rope, solid }
 import ./stack { Stack }
 
 fn flags_for(parts: [Part]) -> List<Flag> {
@@ -15,6 +15,19 @@ expect titles([solid(:float, -90), solid(:release, 30), solid(:anchor, 90)]).is_
 test "the joints that a float could save are counted" {
   [flag] = flags_for(plain_stack()) else panic("there's one flag")
   expect flag.detail.starts_with("There's too little lift left below 3 joints.")
+}
+
+test "each instrument and each float below the lowest release has its own caution" {
+  below = Kind.all.filter(kind => kind != :release).map(kind => solid(kind, 1)) + [ctd()]
+  expect titles(around_release([], below)) == [
+    "5. Float would stay on the seabed",
+    "6. Instrument would stay on the seabed",
+    "11. CTD would stay on the seabed",
+    "5. Float doesn't float",
+    "10. Anchor isn't on the seabed",
+  ]
+
+  expect titles(around_release([], [solid(:float, -90), solid(:release, 22)])) == []
 }
 
 test "each slack section has its own flag, with the lift that it lacks" {

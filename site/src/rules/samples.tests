@@ -14,6 +14,15 @@ pub fn rope(
   Part { kind: :rope, name: "Rope", length, weight, strength, stretch }
 }
 
+// Every part breaks at 8,000 kg, and none stretches. Gear may go on either side of the release.
+pub fn around_release(above: [Part], below: [Part]) -> List<Part> {
+  upper: List<Part> = [solid(:float, -400), rope(100, weight: 0.07, stretch: 0), solid(:float, -150)]
+  parts = upper + above + [solid(:release, 22)] + below + [solid(:anchor, 1500)]
+  parts.map(part => Part { ..part, strength: 8000 })
+}
+
+pub fn ctd() -> Part { Part { ..solid(:instrument, 10), name: "CTD" } }
+
 // Its joints carry 400, 380, 360, 420, 420 and 390 kg.
 pub fn plain_stack() -> List<Part> {
   [
