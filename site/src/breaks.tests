@@ -1,6 +1,6 @@
 import test_tabs { css }
-import ./driver { open_plain, open_with }
-import ./rules/samples { rope, solid }
+import ./driver { flags, open_plain, open_with }
+import ./rules/samples { around_release, chain, ctd, rope, solid }
 
 with test_tabs
 
@@ -16,6 +16,20 @@ test "each joint has its lift and its verdict" {
   expect tab.texts(css(".verdict.success, .verdict.warning")) == ["Barely floats", "Floats back"]
   expect tab.texts(css(".verdict.success")) == ["Floats back"]
   expect tab.count(css(".verdict.danger")) == 3
+}
+
+test "a break in the tackle on the release raises no flag, but still has its verdict" {
+  tab = open_with(around_release([solid(:fitting, 0.6), chain(1, 3)], []))
+  expect flags(tab).is_empty() and tab.is_visible("2 of 5")
+  tab.click("Break check")
+  expect tab.texts(css(".lift")) == ["117.4 kg", "124.4 kg", "−25.6 kg", "−25.0 kg", "−22.0 kg"]
+  expect tab.texts(css(".verdict.danger")) == ["Stays down", "Stays down", "Stays down"]
+}
+
+test "a break that would leave an instrument with that tackle is flagged" {
+  tab = open_with(around_release([ctd(), chain(1, 3)], []))
+  expect flags(tab) == ["A break could leave gear on the seabed."]
+  expect tab.has_text(css(".flags"), "lift left below 1 joint.")
 }
 
 test "the drawing parts at the joint that's picked, and lifts only what would come back" {

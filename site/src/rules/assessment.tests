@@ -74,3 +74,31 @@ test "at any margins, each flag is red, amber or absent as a plain tally says" (
   expect (color_of(flags, it => it == :no_anchor), color_of(flags, it => it == :light_anchor))
     == if hanging == parts.size { (Color.red, Color.clear) } else { (Color.clear, hold) }
 }
+
+test "the cautions about recovery are those that a plain tally gives" (
+  upper: List<Drawn>,
+  lower: List<Drawn>,
+  reserve: Count,
+) {
+  release = Drawn { kind: :release, meters: 1, kilos: 2, strength: 1 }
+  drawn = upper + [release] + lower
+  stack = Stack(drawn.map(it => it.part()))
+  margins = Margins { reserve }
+  flags = Assessment(Mooring { name: "Test", water_depth: 500, stack, margins }).flags
+
+  // This climbs from the seabed, and looks at each part and then the joint on top of it.
+  var is_released = false, has_gear = false, left = 0, joints = 0
+  for at, it in reverse drawn {
+    is_released = is_released or it.kind == :release
+    is_lost = not is_released and it.kind is :instrument | :float
+    expect color_of(flags, fault => fault == :below_release(at))
+      == if is_lost { Color.amber } else { Color.clear }
+    if not is_released { continue }
+    left -= if it.kind is :rope | :chain { it.kilos * it.meters } else { it.kilos }
+    has_gear = has_gear or it.kind is :float | :instrument | :rope | :anchor
+    if at > 0 and has_gear and left < reserve { joints += 1 }
+  }
+
+  details = flags.filter(flag => flag.fault == :unrecoverable).map(flag => flag.detail)
+  expect details.size == min(joints, 1) and details.all(it => it.contains("below {joints} joint"))
+}

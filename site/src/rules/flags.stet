@@ -189,10 +189,19 @@ spec fn due(fault: Fault, survey: Survey) -> Grade {
       amber_if(rows.get(at) is some(row) and row.part.kind == :float and row.part.weight >= 0)
     :unrecoverable => amber_if(
       survey.release is some(release)
-        and any at, row in rows { at + 1 < release and row.if_broken is not some(:rises(_)) }
+        and any at, row in rows {
+          row.if_broken is not some(:rises(_)) and not is_only_tackle(rows, at, release)
+        }
     )
     :off_depth(at) =>
       amber_if(survey.can_stand() and rows.get(at) is some(row) and row.is_off_depth())
+  }
+}
+
+// Whether nothing but fittings, chain and other releases lies between these two rows.
+spec fn is_only_tackle(rows: [Row], upper: Int, release: Int) -> Bool {
+  every at, row in rows {
+    if upper < at < release { row.part.kind is :fitting | :chain | :release }
   }
 }
 
@@ -314,8 +323,11 @@ fn recovery_flag(survey: Survey) -> Flag? {
     detail: "Without one, the anchor can't be let go.",
   }
 
-  // No float can be put under the joint that's on the release itself, so that one isn't flagged.
-  doubtful = survey.rows.count(row => row.at + 1 < release and row.if_broken is not some(:rises(_)))
+  // Floats are shackled or chained to their release, and no lift could help a break in that tackle.
+  lowest_gear = try survey.rows.find_last_where(
+    row => row.at < release and row.part.kind is not :fitting | :chain | :release
+  )
+  doubtful = survey.rows.count(row => row.at < lowest_gear and row.if_broken is not some(:rises(_)))
   if doubtful == 0 { return none }
   Flag {
     fault: :unrecoverable,

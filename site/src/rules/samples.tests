@@ -23,6 +23,10 @@ pub fn around_release(above: [Part], below: [Part]) -> List<Part> {
 
 pub fn ctd() -> Part { Part { ..solid(:instrument, 10), name: "CTD" } }
 
+pub fn chain(length: Length, weight: Weight) -> Part {
+  Part { ..rope(length, weight: weight, strength: 8000, stretch: 0), kind: :chain, name: "Chain" }
+}
+
 // Its joints carry 400, 380, 360, 420, 420 and 390 kg.
 pub fn plain_stack() -> List<Part> {
   [
