@@ -31,13 +31,25 @@ fn aim(id: Int, desired: Length?) {
 
 fn recut_all() {
   change_cuts(mooring => mooring.recut_all())
-  if is_any_off() {
+  if sheet.current.first_out_of_order() is some((upper, lower)) {
+    toasts.show(
+      "Nothing was cut, since the depths are out of order. "
+        + "{with_depth(upper)} is listed above {with_depth(lower)}.",
+      kind: :warning,
+    )
+  } else if is_any_off() {
     toasts.show(
       "Not every depth can be met. "
         + "Each instrument needs a line of its own that reaches, above the next instrument.",
       kind: :warning,
     )
   }
+}
+
+fn with_depth(at: Size) -> Text {
+  row = sheet.results.rows[at]
+  desired = row.desired else panic("only a desired depth can be out of order")
+  "{row.title()} at {exact(desired)} m"
 }
 
 fn is_any_off() -> Bool { sheet.results.rows.any(row => row.miss() is not none) }

@@ -92,3 +92,31 @@ test "the limit that's given with a refusal can be typed, and is met" {
   fill_in(tab, "Desired depth of 2. Instrument", limit)
   expect results(tab) == ["On target"]
 }
+
+test "a depth that's out of order is cut and flagged, and then Recut all names it and cuts nothing" {
+  tab = open_tab("/")
+  tab.click("Depths")
+  fill_in(tab, "Desired depth of 8. Current meter", "95")
+  expect tab.has_text(css(".toast"), "9. Polyester, 12 mm goes from 589.38 m to")
+
+  // The longer line's weight also eats into the reserve of lift.
+  expect flags(tab)
+    == ["The mooring would go slack at the surface.", "A break could leave gear on the seabed."]
+  before = tab.stored(:unsent, "mooring")
+  tab.click("Recut all")
+  expect tab.stored(:unsent, "mooring") == before
+  warning = "5. CTD at 450 m is listed above 8. Current meter at 95 m."
+  expect tab.count(css(".toast[data-kind=warning]")) == 1
+  expect tab.has_text(css(".toast[data-kind=warning]"), warning)
+}
+
+test "a depth that's under the seabed doesn't keep Recut all from the others" {
+  tab = open_tab("/")
+  tab.click("Depths")
+  fill_in(tab, "Desired depth of 3. Current profiler", "200")
+  fill_in(tab, "Desired depth of 8. Current meter", "9500")
+  tab.click("Recut all")
+  depths = tab.texts(css(".now"))
+  expect [depths[0], depths[1], depths[3]] == ["200.0 m", "450.0 m", "1,550.0 m"]
+  expect tab.has_text(css(".toast[data-kind=warning]"), "Not every depth can be met")
+}

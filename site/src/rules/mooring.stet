@@ -2,7 +2,7 @@
 import json { Json }
 import ./cutting { Cut, Request }
 import ./packing { Lot, packing_list }
-import ./parts { Meters, Part, max_length }
+import ./parts { Length, Meters, Part, max_length }
 import ./safety { Margins }
 import ./spacing { is_allowed, spaced_parts }
 import ./stack { Entry, Stack }
@@ -95,7 +95,51 @@ spec fn differ_only_in_length(before: Entry, after: Entry) -> Bool {
   after == Entry { ..before, part: Part { ..before.part, length: after.part.length } }
 }
 
-// Makes every cut that's in reach.
+// An instrument's desired depth, unless that's at or under the seabed.
+fn Mooring.depth_in_water(self, at: Size) -> Length? {
+  require at < @stack.entries.size
+
+  entry = @stack.entries[at]
+  desired = try entry.desired
+  if entry.part.kind == :instrument and desired < @water_depth { desired } else { none }
+}
+
+// Returns the first two instruments of which the lower isn't asked to be deeper than the upper.
+pub fn Mooring.first_out_of_order(self) -> (Size, Size)? {
+  claim (result is none) == @is_in_order(@stack.entries.size)
+  claim if result is some((upper, lower)) {
+    upper < lower < @stack.entries.size
+      and @are_out_of_order(upper, lower)
+      and @is_in_order(lower)
+      and every between in upper + 1..lower { not @are_out_of_order(between, lower) }
+  }
+
+  var last: (Size, Length)? = none
+  for lower in 0..@stack.entries.size {
+    desired = @depth_in_water(lower) else continue
+    if last is some((upper, depth)) and desired <= depth { return (upper, lower) }
+    last = (lower, desired)
+  }
+
+  none
+}
+
+spec fn Mooring.is_in_order(self, rows: Int) -> Bool {
+  every lower in 0..rows {
+    every upper in 0..lower { not @are_out_of_order(upper, lower) }
+  }
+}
+
+spec fn Mooring.are_out_of_order(self, upper: Int, lower: Int) -> Bool {
+  (above, below) = (@stack.entries[upper], @stack.entries[lower])
+  above.part.kind == :instrument
+    and below.part.kind == :instrument
+    and above.desired is some(first)
+    and below.desired is some(second)
+    and second <= first < @water_depth
+}
+
+// Makes every cut that's in reach, unless the depths are out of order.
 pub fn Mooring.recut_all(edit self) {
   // Nothing changes but the lengths of the lines that are cut for desired depths.
   claim identical(self, Mooring { ..old self, stack: @stack })
@@ -105,6 +149,10 @@ pub fn Mooring.recut_all(edit self) {
       and is_allowed(old @stack, at, entry.part)
   }
 
+  // There's no telling which of them was mistyped.
+  claim if not (old self).is_in_order(old @stack.entries.size) { identical(self, old self) }
+
+  if @first_out_of_order() is not none { return }
   parts = spaced_parts(@stack, @water_depth)
   for at, part in parts { @stack.set_part(@stack.entries[at].id, part) }
 }

@@ -209,6 +209,32 @@ test "a depth that's out of reach cuts nothing" {
   expect mooring.stack.parts() == two_instruments().stack.parts()
 }
 
+// Five CTDs in 12,000 m of water, each over 100 m of wire. A depth of 0 stands for none.
+fn asked_for(depths: [Length]) -> Mooring {
+  section = Section { line: :wire, has: 100, needs: 100, has_depth: false, choice: 0 }
+  var mooring = strung(List.filled(5, section), it => it.has)
+  for number, depth in depths {
+    if depth > 0 { mooring.stack.set_desired(3 + 2 * number, depth) }
+  }
+
+  mooring
+}
+
+expect asked_for([100, 100.01, 300]).first_out_of_order() is none
+expect asked_for([100, 100]).first_out_of_order() == (2, 4)
+expect asked_for([100, 300, 50, 400, 20]).first_out_of_order() == (4, 6)
+expect asked_for([100, 12_000, 300]).first_out_of_order() is none
+expect asked_for([100, 11_999.99, 300]).first_out_of_order() == (4, 6)
+expect asked_for([300, 12_000, 0, 100]).first_out_of_order() == (2, 8)
+
+test "one instrument is recut though its depth is out of order, but all of them aren't" {
+  var mooring = asked_for([9000, 8000])
+  mooring.recut_all()
+  expect mooring == asked_for([9000, 8000])
+  mooring.recut(4)
+  expect Survey(mooring).rows[4].miss() is none
+}
+
 test "a sheet reads back from its file" {
   expect json.try_decode<Mooring>(json.encode(two_instruments())) == two_instruments()
 }
