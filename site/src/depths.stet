@@ -6,6 +6,7 @@ import ./rules/figures { exact, meters }
 import ./rules/mooring { Mooring }
 import ./rules/parts { Length }
 import ./rules/survey { Row }
+import ./rules/typing { read_length }
 import ./sheet
 import ./stack_table { PartName }
 import ./table
@@ -27,6 +28,15 @@ fn aim(id: Int, desired: Length?) {
     mooring.stack.set_desired(id, desired)
     if mooring.stack.position(id) is some(at) { mooring.recut(at) }
   })
+}
+
+fn enter_desired(id: Int, typed: Str) {
+  desired = read_length(typed)
+  if desired is not none or typed.is_blank() {
+    aim(id, desired)
+  } else {
+    toasts.show("A desired depth must be from 0 to 12,000 m, to the centimeter.", kind: :error)
+  }
 }
 
 fn recut_all() {
@@ -103,8 +113,8 @@ view Cell(row: Row, field: Str) {
       id="desired-{row.id}"
       inputmode="decimal"
       aria-label="Desired depth of {row.title()}"
-      value={row.desired}
-      on.change={aim(row.id, value)}
+      value={row.desired.map(depth => "{depth}") else ""}
+      on.change={enter_desired(row.id, value)}
     />
     "cut" => if line is some(chosen) { <span class="cut">"{exact(chosen.part.length)} m"</span> }
     "depth" => <strong class="now">

@@ -1,4 +1,4 @@
-import test_tabs { BrowserTab, css, open_tab }
+import test_tabs { BrowserTab, css, open_blank_tab, open_tab }
 import ./driver { read_column, enter, fill_in, flags, open_plain, open_with }
 import ./rules/parts { Part }
 import ./rules/samples { rope, solid }
@@ -119,4 +119,46 @@ test "a depth that's under the seabed doesn't keep Recut all from the others" {
   depths = tab.texts(css(".now"))
   expect [depths[0], depths[1], depths[3]] == ["200.0 m", "450.0 m", "1,550.0 m"]
   expect tab.has_text(css(".toast[data-kind=warning]"), "Not every depth can be met")
+}
+
+test "a desired depth may have a decimal comma, or one for thousands" {
+  tab = open_tab("/")
+  tab.click("Depths")
+  fill_in(tab, "Desired depth of 10. Sediment trap", each("1500,5", "1,500.5"))
+  expect tab.texts(css(".now"))[3] == "1,500.5 m"
+}
+
+test "in any language, both kinds of depth are read as the table reads a length" {
+  set_time_limit(120s)
+  tab = open_blank_tab()
+  tab.set_language(each("en", "de"))
+  tab.visit("/")
+  for (typed, length, depth) in [
+    ("1,500", "1,500", "1500.00"), ("1.500", "1.5", "1.50"), (" +1500,5 ", "1,500.5", "1500.50"),
+  ] {
+    tab.click("Parts")
+    enter(tab, 2, "length", typed)
+    expect read_column(tab, "length")[1] == length
+    tab.click("Depths")
+    for field in ["Water depth", "Desired depth of 5. CTD"] {
+      fill_in(tab, field, typed)
+      expect tab.value(field) == depth
+    }
+  }
+}
+
+test "a depth that's refused is told its range, and changes nothing" {
+  set_time_limit(120s)
+  (field, range, kept, too_low) = each(
+    ("Water depth", "from 1 to 12,000 m", "2400.00", "0,99"),
+    ("Desired depth of 5. CTD", "from 0 to 12,000 m", "450.00", "-1"),
+  )
+  tab = open_tab("/")
+  tab.click("Depths")
+  for typed in ["13000", too_low, "deep", "100.005"] {
+    fill_in(tab, field, typed)
+    expect tab.has_text(css(".toast"), range) and not tab.screen().contains("isn't valid")
+    expect tab.value(field) == kept and tab.is_disabled("Undo")
+    tab.click("Dismiss")
+  }
 }

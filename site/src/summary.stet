@@ -1,9 +1,20 @@
 // The head of the sheet: the site, the margins, the main figures and the flags.
 import icons { Icon }
 import widgets/menus
+import widgets/toasts
 import ./rules/figures { exact, kg, meters }
 import ./rules/flags { Flag }
+import ./rules/mooring { WaterDepth }
+import ./rules/typing { read_length }
 import ./sheet
+
+fn enter_water_depth(typed: Str) {
+  if read_length(typed) is some(length) and WaterDepth.of(length) is some(depth) {
+    sheet.change(it => it.water_depth = depth)
+  } else {
+    toasts.show("The water depth must be from 1 to 12,000 m, to the centimeter.", kind: :error)
+  }
+}
 
 pub view Site() {
   mooring = sheet.current
@@ -22,8 +33,8 @@ pub view Site() {
         <input
           aria-label="Water depth"
           inputmode="decimal"
-          value={mooring.water_depth}
-          on.change={sheet.change(it => it.water_depth = value)}
+          value="{mooring.water_depth}"
+          on.change={enter_water_depth(value)}
         />
         <span>"m"</span>
       </span>
