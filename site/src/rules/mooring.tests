@@ -1,7 +1,7 @@
 import random
 import ./catalog { Stock }
 import ./parts { Kilograms, Length, Percent }
-import ./samples { rope, solid }
+import ./samples { draw_heavy_rig, rope, solid }
 import ./survey { Survey }
 
 fn two_instruments() -> Mooring {
@@ -273,8 +273,11 @@ fn Rig.mooring(self) -> Mooring {
   Mooring { name: "Test", water_depth: 12_000, stack }
 }
 
-fn expect_standing_cut(rig: Rig) {
-  var mooring = rig.mooring()
+fn expect_standing_cut(rig: Rig) { expect_stands_again(rig.mooring()) }
+
+// Asks for the depth that the second part has now, once the line under it has been cut short.
+fn expect_stands_again(standing: Mooring) {
+  var mooring = copy standing
   goal = Survey(mooring)
   if not goal.can_stand() { return }
   mooring.stack.set_desired(2, Length.of(goal.rows[1].stance.depth()))
@@ -329,4 +332,34 @@ test "so is any of a thousand moorings whose figures are spread evenly" {
       lift_used: 1 + rng.below(99),
     })
   }
+}
+
+fn moored(parts: [Part]) -> Mooring {
+  Mooring { name: "Test", water_depth: 12_000, stack: Stack(parts) }
+}
+
+test "so is one with several parts below its line, whichever of them sets the limit" (seed: u64) {
+  set_time_limit(120s)
+  var rng = random.new(seed)
+  for _ in 0..20 {
+    expect_stands_again(moored(draw_heavy_rig(edit rng) + [solid(:anchor, 5000)]))
+  }
+}
+
+test "a cut spares a rope that's further down than the next part" {
+  parts = List.filled(3, Stock.foam_sphere.part()) + [
+    Stock.ctd.part(),
+    Stock.heavy_chain.cut(330),
+    Stock.trap.part(),
+    Stock.polypropylene.cut(2000),
+    Stock.three_wheels.part(),
+  ]
+
+  // 17.15 m gives this depth too, and breaks the rope.
+  var mooring = Mooring { ..moored(parts), water_depth: 3000 }
+  mooring.stack.choose_line(4, 5)
+  mooring.stack.set_desired(4, 580)
+  mooring.recut(3)
+  expect (mooring.stack.parts()[4].length - 376.42).abs() <= 0.05
+  expect Survey(mooring).can_stand() and Survey(mooring).rows[3].miss() is none
 }

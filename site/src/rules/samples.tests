@@ -1,5 +1,6 @@
 // Parts with round figures, so that the tests' answers can be worked out by hand.
-import ./parts { Kind, Length, Part, Strength, Stretch, Weight }
+import random
+import ./parts { Kilograms, Kind, Length, Meters, Part, Percent, Strength, Stretch, Weight }
 
 pub fn solid(kind: Kind, weight: Weight, strength: Strength = 9000) -> Part {
   Part { kind, name: kind.label, length: 1, weight, strength }
@@ -38,4 +39,29 @@ pub fn plain_stack() -> List<Part> {
     solid(:release, 30),
     solid(:anchor, 800),
   ]
+}
+
+// A float, an instrument and a heavy line, over up to five parts of which any may be the first to
+// break or go slack. It has no anchor yet.
+pub fn draw_heavy_rig(edit rng: random.Rng) -> List<Part> {
+  (lift, grams) = (200 + rng.below(2300), 1 + rng.below(5000))
+  centimeters = (lift * 1000 * (1 + rng.below(99)) / grams).clamp(1, 300_000)
+  stretch = Percent(rng.below(2) * rng.below(40))
+  line = rope(Meters.units(centimeters), weight: Kilograms.units(grams), strength: 3000, stretch: stretch)
+  var parts: List<Part> = [solid(:float, Kilograms(-lift)), solid(:instrument, 0), line]
+  for _ in 0..=rng.below(5) {
+    strength = 100 + rng.below(2500)
+    parts.push(match rng.below(5) {
+      0 => solid(:float, Kilograms(-rng.below(300)), strength: strength)
+      1 => solid(:instrument, Kilograms(rng.below(200)), strength: strength)
+      else => rope(
+        Meters(1 + rng.below(1200)),
+        weight: Kilograms.units(rng.below(40) - 10),
+        strength: strength,
+        stretch: Percent(rng.below(40)),
+      )
+    })
+  }
+
+  parts
 }
