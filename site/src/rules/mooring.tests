@@ -363,3 +363,44 @@ test "a cut spares a rope that's further down than the next part" {
   expect (mooring.stack.parts()[4].length - 376.42).abs() <= 0.05
   expect Survey(mooring).can_stand() and Survey(mooring).rows[3].miss() is none
 }
+
+fn over(lift: Kilograms, lines: [Part], anchors: [Part]) -> Mooring {
+  moored([solid(:float, -lift), solid(:instrument, 0)] + lines + anchors)
+}
+
+test "of the cuts that give a depth, one that neither lifts nor breaks an anchor is taken" {
+  // The line makes so little difference that 49.98 m, which is too light, gives this depth too.
+  lines = [rope(50.01, weight: 3, stretch: 0), rope(2000, strength: 1150, stretch: 20)]
+  anchors: List<Part> =
+    each([solid(:anchor, 150)], [solid(:anchor, 50), solid(:anchor, 900, strength: 100)])
+  expect Survey(over(300, lines, anchors)).can_stand()
+  expect_stands_again(over(300, lines, anchors))
+}
+
+test "so is one that rounding hides from a search by halves" {
+  lifting = over(
+    626,
+    [
+      rope(70.7, weight: 4.604, strength: 3000, stretch: 27),
+      rope(549, weight: -0.005, strength: 1065, stretch: 23),
+      rope(1151, weight: 0.001, strength: 2346, stretch: 7),
+    ],
+    [solid(:anchor, 302.173)],
+  )
+
+  // This one's top is just at the surface, and a centimeter more would take it out of the water.
+  surfacing = over(
+    2348,
+    [
+      rope(440.84, weight: 4.474, strength: 3000, stretch: 38),
+      rope(1264, weight: 0.003, strength: 1457, stretch: 37),
+      rope(1995, weight: 0.027, strength: 1513, stretch: 7),
+      rope(1077, weight: 0.011, strength: 2329, stretch: 28),
+    ],
+    [solid(:anchor, 900)],
+  )
+
+  mooring = each(lifting, Mooring { ..surfacing, water_depth: 5048.11 })
+  expect Survey(mooring).can_stand()
+  expect_stands_again(mooring)
+}
