@@ -404,3 +404,29 @@ test "so is one that rounding hides from a search by halves" {
   expect Survey(mooring).can_stand()
   expect_stands_again(mooring)
 }
+
+// Leaves next to nothing to spare in the anchors' weight, one part's strength or the water's depth.
+fn barely_standing(edit rng: random.Rng) -> Mooring {
+  var parts = draw_heavy_rig(edit rng) + [solid(:anchor, 1), solid(:anchor, 5000)]
+  survey = Survey(moored(parts))
+  match rng.below(3) {
+    0 => parts[parts.size - 1].weight =
+      Kilograms.units(survey.rows[parts.size - 1].stance.above.units / 100 + 1 + rng.below(100))
+    1 => {
+      row = survey.rows[3 + rng.below(parts.size - 3)]
+      parts[row.at].strength = row.loading.load.to_int(:down) + 1
+    }
+    else => return Mooring {
+      ..moored(parts),
+      water_depth: 12_000 - max(survey.rows[0].stance.top, 0),
+    }
+  }
+
+  moored(parts)
+}
+
+test "a mooring that only just stands is cut so that it still does" (seed: u64) {
+  set_time_limit(120s)
+  var rng = random.new(seed)
+  for _ in 0..20 { expect_stands_again(barely_standing(edit rng)) }
+}
