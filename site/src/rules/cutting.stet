@@ -38,11 +38,8 @@ pub fn Request.cut_for(self, desired: Meters) -> Cut {
   // A meter of heavy chain can take more than a meter of stretch out of a long rope below it, so
   // several cuts may give the same depth. Those at which the mooring stands are tried first.
   (short, long) = @standing_cuts()
-  if @cut_within(desired, short, long) is some(length) { return :length(length) }
-  turn = @shallowest_cut(short, long)
-  if @cut_within(desired, turn, long) is some(length) { return :length(length) }
-  for length in [short, turn, long] {
-    if (@depth_with(length) - desired).abs() <= near_enough { return :length(length) }
+  if @cut_among(desired, short, long) is some(length) {
+    return :length(@safer_cut(desired, length, short, long) else length)
   }
 
   deepest = @deeper_cut(shortest_cut, @deeper_cut(short, long))
@@ -60,15 +57,61 @@ fn Request.standing_cuts(self) -> (Length, Length) {
   // This is in the units of a Force, for each centimeter.
   weight = @parts[@line].weight.units
   if weight <= 0 { return (shortest_cut, max_length) }
-  pulls = tensions(@parts_with(0))
+  (pulls, base) = (tensions(@parts_with(0)), base_of(@parts))
   var short = shortest_cut.units, long = max_length.units
-  for below in @line + 1..min(base_of(@parts) + 1, @parts.size) {
+  for below in @line + 1..@parts.size {
     strength = min(@parts[below - 1].breaking_load(), @parts[below].breaking_load())
     short = max(short, (pulls[below] - strength).units.floor_div(weight) + 1)
-    long = min(long, pulls[below].units.ceil_div(weight) - 1)
+    if below <= base { long = min(long, pulls[below].units.ceil_div(weight) - 1) }
   }
 
   if short <= long { (Meters.units(short), Meters.units(long)) } else { (shortest_cut, max_length) }
+}
+
+// Depth has at most one turn between two cuts that stand, so two searches cover them.
+fn Request.cut_among(self, desired: Meters, short: Length, long: Length) -> Length? {
+  proved require shortest_cut <= short <= long
+
+  if @cut_within(desired, short, long) is some(length) { return length }
+  turn = @shallowest_cut(short, long)
+  if @cut_within(desired, turn, long) is some(length) { return length }
+  for length in [short, turn, long] {
+    if (@depth_with(length) - desired).abs() <= near_enough { return length }
+  }
+
+  none
+}
+
+// The cut that was found may be a little too light to keep the anchor down, or miss by just enough
+// to lift the top out of the water. If so, this looks for one that holds and doesn't miss at all.
+fn Request.safer_cut(self, desired: Meters, found: Length, short: Length, long: Length) -> Length? {
+  proved require shortest_cut <= short <= long
+
+  held = try @shortest_held(short, long)
+  if found >= held and stand(@parts_with(found), @water_depth)[0].top >= 0 { return none }
+  start = try @cut_among(desired, held, long)
+
+  // Rounding can hide it from a search by halves, so each centimeter is tried while it's near.
+  for step in [Meters.units(1), Meters.units(-1)] {
+    var length: Meters = start
+    while held <= length <= long {
+      miss = @depth_with(length) - desired
+      if miss == 0 { return length }
+      if miss.abs() > near_enough { break }
+      length += step
+    }
+  }
+
+  none
+}
+
+// Returns the shortest of these cuts whose weight keeps the anchor down, if the line has weight.
+fn Request.shortest_held(self, short: Length, long: Length) -> Length? {
+  weight = @parts[@line].weight.units
+  if weight <= 0 or base_of(@parts) == @parts.size { return none }
+  lift = tensions(@parts_with(0))[@parts.size]
+  least = max(short.units, lift.units.floor_div(weight) + 1)
+  if least <= long.units { Meters.units(least) } else { none }
 }
 
 fn Request.deeper_cut(self, one: Length, other: Length) -> Length {
