@@ -89,3 +89,20 @@ test "of three cuts that give a depth, the one at which the mooring stands is ta
   :length(length) = request.cut_for(551.85) else panic("it's in reach")
   expect (length - 319).abs() < 0.05
 }
+
+test "a depth that only a slack cut gives is still cut" {
+  parts = List.filled(2, Stock.foam_sphere.part()) + [
+    Stock.ctd.part(),
+    Stock.heavy_chain.cut(200),
+    Stock.glass_four.part(),
+    Stock.polypropylene.cut(2000),
+    Stock.three_wheels.part(),
+  ]
+
+  // The chain goes slack at 279 m. The glass floats keep the rope taut until 308.33 m, when it
+  // stretches by 1.69 m, and the CTD is 0.35 + 308.33 + 4 + 2,001.69 + 0.8 m above the seabed.
+  request = Request { parts, water_depth: 3000, instrument: 2, line: 3 }
+  :length(length) = request.cut_for(680) else panic("a cut gives that depth")
+  expect request.depth_with(length) == 680 and length > 279
+  expect request.cut_for(700) == :too_deep(684.83)
+}
