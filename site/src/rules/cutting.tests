@@ -1,6 +1,7 @@
+import random
 import ./catalog { Stock }
 import ./parts { Kilograms }
-import ./samples { plain_stack, rope, solid }
+import ./samples { draw_heavy_rig, plain_stack, rope, solid }
 
 fn plain_request() -> Request {
   Request { parts: plain_stack(), water_depth: 500, instrument: 2, line: 4 }
@@ -105,4 +106,27 @@ test "a depth that only a slack cut gives is still cut" {
   :length(length) = request.cut_for(680) else panic("a cut gives that depth")
   expect request.depth_with(length) == 680 and length > 279
   expect request.cut_for(700) == :too_deep(684.83)
+}
+
+fn draw_request(edit rng: random.Rng) -> Request {
+  parts = draw_heavy_rig(edit rng) + [solid(:anchor, 5000)]
+  Request { parts, water_depth: 12_000, instrument: 1, line: 2 }
+}
+
+test "whatever a cut does to the mooring, a refusal's limit is no shallower than its depth" (
+  seed: u64,
+) {
+  set_time_limit(120s)
+  var rng = random.new(seed)
+  for _ in 0..10 {
+    request = draw_request(edit rng)
+    :too_deep(limit) = request.cut_for(12_000) else panic("nothing reaches the seabed")
+    expect request.cut_for(limit) is :length(_)
+
+    // Each stretch is rounded, so some cut that's near the deepest may just pass it.
+    for _ in 0..20 {
+      length = Meters.units(1 + rng.below(min(3 * request.parts[2].length.units, 1_200_000)))
+      expect request.depth_with(length) <= limit + 0.03
+    }
+  }
 }

@@ -188,10 +188,9 @@ spec fn due(fault: Fault, survey: Survey) -> Grade {
     :sinking_float(at) =>
       amber_if(rows.get(at) is some(row) and row.part.kind == :float and row.part.weight >= 0)
     :unrecoverable => amber_if(
-      survey.release is some(release)
-        and any at, row in rows {
-          row.if_broken is not some(:rises(_)) and not is_only_tackle(rows, at, release)
-        }
+      survey.release is some(release) and any at, row in rows {
+        row.if_broken is not some(:rises(_)) and not is_only_tackle(rows, at, release)
+      }
     )
     :off_depth(at) =>
       amber_if(survey.can_stand() and rows.get(at) is some(row) and row.is_off_depth())

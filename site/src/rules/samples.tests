@@ -17,7 +17,11 @@ pub fn rope(
 
 // Every part breaks at 8,000 kg, and none stretches. Gear may go on either side of the release.
 pub fn around_release(above: [Part], below: [Part]) -> List<Part> {
-  upper: List<Part> = [solid(:float, -400), rope(100, weight: 0.07, stretch: 0), solid(:float, -150)]
+  upper: List<Part> = [
+    solid(:float, -400),
+    rope(100, weight: 0.07, stretch: 0),
+    solid(:float, -150),
+  ]
   parts = upper + above + [solid(:release, 22)] + below + [solid(:anchor, 1500)]
   parts.map(part => Part { ..part, strength: 8000 })
 }
@@ -47,7 +51,12 @@ pub fn draw_heavy_rig(edit rng: random.Rng) -> List<Part> {
   (lift, grams) = (200 + rng.below(2300), 1 + rng.below(5000))
   centimeters = (lift * 1000 * (1 + rng.below(99)) / grams).clamp(1, 300_000)
   stretch = Percent(rng.below(2) * rng.below(40))
-  line = rope(Meters.units(centimeters), weight: Kilograms.units(grams), strength: 3000, stretch: stretch)
+  line = rope(
+    Meters.units(centimeters),
+    weight: Kilograms.units(grams),
+    strength: 3000,
+    stretch: stretch,
+  )
   var parts: List<Part> = [solid(:float, Kilograms(-lift)), solid(:instrument, 0), line]
   for _ in 0..=rng.below(5) {
     strength = 100 + rng.below(2500)
