@@ -42,7 +42,7 @@ pub fn Request.cut_for(self, desired: Meters) -> Cut {
     return :length(@safer_cut(desired, length, short, long) else length)
   }
 
-  deepest = @deeper_cut(shortest_cut, @deeper_cut(short, long))
+  deepest = @deepest_cut(short, long)
   if @cut_within(desired, deepest, max_length) is some(length) { return :length(length) }
   limit = @depth_with(deepest)
   if desired > limit { :too_deep(limit) } else { :too_shallow(@depth_with(max_length)) }
@@ -112,6 +112,29 @@ fn Request.shortest_held(self, short: Length, long: Length) -> Length? {
   lift = tensions(@parts_with(0))[@parts.size]
   least = max(short.units, lift.units.floor_div(weight) + 1)
   if least <= long.units { Meters.units(least) } else { none }
+}
+
+// A longer line only sinks the instrument by taking stretch out of those below it, and each stops
+// giving any when it goes slack. So the deepest cut is the shortest, or one at which a joint does.
+fn Request.deepest_cut(self, short: Length, long: Length) -> Length {
+  proved require shortest_cut <= short <= long
+  claim result >= shortest_cut and @depth_with(result) >= @depth_with(shortest_cut)
+
+  var deepest = @deeper_cut(shortest_cut, @deeper_cut(short, long))
+  weight = @parts[@line].weight.units
+  if weight <= 0 { return deepest }
+  stances = stand(@parts_with(0), @water_depth)[@line..]
+
+  // A cut that's longer than all that stretch adds more than it could take out.
+  longest = min(stances.sum(stance => stance.stretch), max_length)
+  for stance in stances {
+    last_taut = stance.below.units.floor_div(weight)
+    for length in [Meters.units(last_taut), Meters.units(last_taut + 1)] {
+      if shortest_cut <= length <= longest { deepest = @deeper_cut(deepest, length) }
+    }
+  }
+
+  deepest
 }
 
 fn Request.deeper_cut(self, one: Length, other: Length) -> Length {
