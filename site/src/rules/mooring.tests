@@ -430,3 +430,26 @@ test "a mooring that only just stands is cut so that it still does" (seed: u64) 
   var rng = random.new(seed)
   for _ in 0..20 { expect_stands_again(barely_standing(edit rng)) }
 }
+
+test "Recut all leaves a mooring standing if it can, with a heavy chain between two instruments" (
+  seed: u64,
+) {
+  var rng = random.new(seed), parts = draw_heavy_rig(edit rng)
+  parts[2].stretch = 0
+  lower = parts.size
+  parts += [
+    solid(:instrument, 30),
+    rope(Meters(1 + rng.below(500)), weight: 0.07),
+    solid(:anchor, 5000),
+  ]
+  var mooring = moored(parts)
+  goal = Survey(mooring)
+  if not goal.can_stand() { return }
+  for at in [1, lower] {
+    mooring.stack.set_desired(goal.rows[at].id, Length.of(goal.rows[at].stance.depth()))
+    mooring.stack.set_part(goal.rows[at + 1].id, Part { ..parts[at + 1], length: 1 })
+  }
+
+  mooring.recut_all()
+  expect Survey(mooring).can_stand() and Survey(mooring).rows.all(row => row.miss() is none)
+}
