@@ -431,17 +431,8 @@ test "a mooring that only just stands is cut so that it still does" (seed: u64) 
   for _ in 0..20 { expect_stands_again(barely_standing(edit rng)) }
 }
 
-test "Recut all leaves a mooring standing if it can, with a heavy chain between two instruments" (
-  seed: u64,
-) {
-  var rng = random.new(seed), parts = draw_heavy_rig(edit rng)
-  parts[2].stretch = 0
-  lower = parts.size
-  parts += [
-    solid(:instrument, 30),
-    rope(Meters(1 + rng.below(500)), weight: 0.07),
-    solid(:anchor, 5000),
-  ]
+// Asks for the depths that two instruments have now, once the lines under them have been cut short.
+fn expect_both_stand_again(parts: [Part], lower: Size) {
   var mooring = moored(parts)
   goal = Survey(mooring)
   if not goal.can_stand() { return }
@@ -452,4 +443,36 @@ test "Recut all leaves a mooring standing if it can, with a heavy chain between 
 
   mooring.recut_all()
   expect Survey(mooring).can_stand() and Survey(mooring).rows.all(row => row.miss() is none)
+}
+
+test "Recut all leaves a mooring standing if it can, with a heavy chain between two instruments" (
+  seed: u64,
+) {
+  var rng = random.new(seed), parts = draw_heavy_rig(edit rng)
+  parts[2].stretch = 0
+  foot = [
+    solid(:instrument, 30),
+    rope(Meters(1 + rng.below(500)), weight: 0.07),
+    solid(:anchor, 5000),
+  ]
+  expect_both_stand_again(parts + foot, parts.size)
+}
+
+test "Recut all spares a joint that's below the next instrument" {
+  // 339.85 m of the heavy line gives these depths too, and leaves the last rope slack.
+  parts = [
+    solid(:float, -1525),
+    solid(:instrument, 0),
+    rope(332.82, weight: 3.803, strength: 3000, stretch: 0),
+    rope(1049, weight: 0.008, strength: 1414, stretch: 6),
+    rope(345, weight: -0.004, strength: 945, stretch: 37),
+    rope(872, weight: 0.015, strength: 937, stretch: 9),
+    solid(:instrument, 165, strength: 996),
+    solid(:instrument, 30),
+    rope(348, weight: 0.07),
+    solid(:anchor, 5000),
+  ]
+
+  expect Survey(moored(parts)).can_stand()
+  expect_both_stand_again(parts, 7)
 }
