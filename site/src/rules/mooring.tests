@@ -445,17 +445,24 @@ fn expect_both_stand_again(parts: [Part], lower: Size) {
   expect Survey(mooring).can_stand() and Survey(mooring).rows.all(row => row.miss() is none)
 }
 
-test "Recut all leaves a mooring standing if it can, with a heavy chain between two instruments" (
+test "Recut all leaves a mooring standing if it can, with a heavy line between two instruments" (
   seed: u64,
 ) {
-  var rng = random.new(seed), parts = draw_heavy_rig(edit rng)
-  parts[2].stretch = 0
-  foot = [
-    solid(:instrument, 30),
-    rope(Meters(1 + rng.below(500)), weight: 0.07),
-    solid(:anchor, 5000),
-  ]
-  expect_both_stand_again(parts + foot, parts.size)
+  set_time_limit(120s)
+  var rng = random.new(seed)
+  for _ in 0..20 {
+    upper = draw_heavy_rig(edit rng)
+
+    // The lower instrument takes most of the lift that's left, so its line is nearly slack.
+    left = -upper.sum(part => part.wet_weight()).to_int(:down)
+    foot = [
+      solid(:instrument, Kilograms(max(left - 40 - rng.below(100), 0))),
+      rope(Meters(1 + rng.below(500)), weight: 0.07),
+      solid(:anchor, Kilograms(50 + rng.below(200))),
+    ]
+
+    expect_both_stand_again(upper + foot, upper.size)
+  }
 }
 
 test "Recut all spares a joint that's below the next instrument" {
