@@ -7,6 +7,7 @@ import ./safety { Margins }
 import ./spacing { is_allowed, spaced_parts }
 import ./stack { Entry, Stack }
 import ./statics { stand }
+import ./survey { Survey }
 
 pub type WaterDepth = Meters where 1 <= it <= max_length, "must be from 1 to 12,000 m"
 
@@ -139,6 +140,9 @@ spec fn Mooring.are_out_of_order(self, upper: Int, lower: Int) -> Bool {
     and second <= first < @water_depth
 }
 
+// A redraft moves the lower lines a little, so it can take more than one, and needn't settle.
+const max_redrafts = 4
+
 // Makes every cut that's in reach, unless the depths are out of order.
 pub fn Mooring.recut_all(edit self) {
   // Nothing changes but the lengths of the lines that are cut for desired depths.
@@ -153,6 +157,33 @@ pub fn Mooring.recut_all(edit self) {
   claim if not (old self).is_in_order(old @stack.entries.size) { identical(self, old self) }
 
   if @first_out_of_order() is not none { return }
-  parts = spaced_parts(@stack, @water_depth)
-  for at, part in parts { @stack.set_part(@stack.entries[at].id, part) }
+
+  // If it doesn't stand, other cuts may give the same depths and spare a joint further down.
+  first = @spaced([])
+  var latest = copy first
+  for _ in 0..max_redrafts {
+    if Survey(latest).can_stand() { break }
+    next = @spaced(latest.stack.parts())
+    if next == latest { break }
+    latest = next
+  }
+
+  (before, after) = (Survey(first), Survey(latest))
+  is_as_near = after.rows.all(row => row.miss() is none or before.rows[row.at].miss() is not none)
+  self = if after.can_stand() and is_as_near { latest } else { first }
+}
+
+fn Mooring.spaced(self, draft: [Part]) -> Mooring {
+  claim identical(result, Mooring { ..self, stack: result.stack })
+  claim result.stack.entries.size == @stack.entries.size
+  claim every at, entry in result.stack.entries {
+    differ_only_in_length(@stack.entries[at], entry) and is_allowed(@stack, at, entry.part)
+  }
+
+  var stack = copy @stack
+  for at, part in spaced_parts(@stack, @water_depth, draft) {
+    stack.set_part(stack.entries[at].id, part)
+  }
+
+  Mooring { ..self, stack }
 }

@@ -445,10 +445,7 @@ fn expect_both_stand_again(parts: [Part], lower: Size) {
   expect Survey(mooring).can_stand() and Survey(mooring).rows.all(row => row.miss() is none)
 }
 
-test "Recut all leaves a mooring standing if it can, with a heavy line between two instruments" (
-  seed: u64,
-) {
-  set_time_limit(120s)
+fn expect_drawn_pairs_stand(seed: u64) {
   var rng = random.new(seed)
   for _ in 0..20 {
     upper = draw_heavy_rig(edit rng)
@@ -463,6 +460,17 @@ test "Recut all leaves a mooring standing if it can, with a heavy line between t
 
     expect_both_stand_again(upper + foot, upper.size)
   }
+}
+
+test "Recut all leaves a mooring standing if it can, with a heavy line between two instruments" (
+  seed: u64,
+) {
+  set_time_limit(120s)
+  expect_drawn_pairs_stand(seed)
+}
+
+test "so it does where that takes a second redraft" {
+  expect_drawn_pairs_stand(7_191_272_363_015_260_511)
 }
 
 test "Recut all spares a joint that's below the next instrument" {

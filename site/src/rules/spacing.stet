@@ -27,7 +27,10 @@ fn Aim.is_free(self, aims: [Aim], out_of_reach: [Aim]) -> Bool {
 // A line's stretch depends only on what's above it. So this works downward, and cuts each line to
 // put the next instrument, or else the seabed, the right distance below the top instrument. No
 // later cut disturbs that. Working upward would take many passes, and needn't settle.
-pub fn spaced_parts(stack: Stack, water_depth: Meters) -> List<Part> {
+//
+// The lines further down haven't been cut yet, so a cut can only spare their joints if it's given a
+// draft of all the parts, from an earlier try.
+pub fn spaced_parts(stack: Stack, water_depth: Meters, draft: [Part]) -> List<Part> {
   claim result.size == stack.entries.size
   claim every at, part in result { is_allowed(stack, at, part) }
 
@@ -49,7 +52,7 @@ pub fn spaced_parts(stack: Stack, water_depth: Meters) -> List<Part> {
 
     if aims.last() is some(upper) {
       line = upper.line
-      if cut_between(aims[0], line, next, parts, water_depth) is some(length) {
+      if cut_between(aims[0], line, next, parts, draft, water_depth) is some(length) {
         parts[line].length = length
       } else {
         // Go back, and carry on as if it had no desired depth.
@@ -69,13 +72,18 @@ pub fn spaced_parts(stack: Stack, water_depth: Meters) -> List<Part> {
 }
 
 // Returns the cut that puts the top instrument at its depth when the next is at its own. To hold
-// the next one there, it's stood on a make-believe seabed.
-fn cut_between(top: Aim, line: Size, next: Aim?, parts: [Part], water_depth: Meters) -> Length? {
+// the next one there, it's stood on a make-believe seabed, with any draft of the parts below it
+// made rigid.
+fn cut_between(top: Aim, line: Size, next: Aim?, parts: [Part], draft: [Part], water_depth: Meters) -> Length? {
   var request = Request { parts, water_depth, instrument: top.instrument, line }
   if next is some(lower) {
     height = parts[lower.instrument].length
     request.parts.truncate(lower.instrument + 1)
     request.water_depth = lower.desired + height - height.div(2, :down)
+    for at in lower.instrument + 1..draft.size {
+      request.parts.push(Part { ..draft[at], stretch: 0 })
+      request.water_depth += draft[at].length
+    }
   }
 
   if request.cut_for(top.desired) is :length(length) { length } else { none }
