@@ -1,7 +1,7 @@
 // Finds how long to cut a line, so that an instrument above it sits at a desired depth.
-import ./parts { Length, Meters, Part, max_length }
+import ./parts { Force, Length, Meters, Part, max_length }
 import ./safety { base_of }
-import ./statics { stand, tensions }
+import ./statics { lift, stand, tensions }
 
 pub const shortest_cut: Length = 0.01
 
@@ -13,7 +13,7 @@ const near_enough: Meters = 0.03
 pub type Cut = length(Length) | too_deep(Meters) | too_shallow(Meters)
 
 pub data Request { parts: List<Part>, water_depth: Meters, instrument: Size, line: Size }
-  where instrument < line < parts.size
+  where instrument < line < parts.size and parts[line].kind.is_line
 
 // A line's length changes its weight, and so the stretch of every line below it. That's why each
 // try stands the whole mooring up again.
@@ -53,13 +53,23 @@ pub fn Request.cut_for(self, desired: Meters) -> Cut {
 // of any cut.
 fn Request.standing_cuts(self) -> (Length, Length) {
   claim shortest_cut <= result.0 <= result.1
+  claim if @parts[@line].weight > 0 and any length: Length { @is_sound_below(length) } {
+    every length: Length { @is_sound_below(length) == (result.0 <= length <= result.1) }
+  } else {
+    result == (shortest_cut, max_length)
+  }
 
   // This is in the units of a Force, for each centimeter.
   weight = @parts[@line].weight.units
   if weight <= 0 { return (shortest_cut, max_length) }
   (pulls, base) = (tensions(@parts_with(0)), base_of(@parts))
   var short = shortest_cut.units, long = max_length.units
+  proof weight_comes_off(self)
   for below in @line + 1..@parts.size {
+    invariant every length: Length {
+      (short <= length.units <= long) == @is_sound_above(length, below)
+    }
+
     strength = min(@parts[below - 1].breaking_load(), @parts[below].breaking_load())
     short = max(short, (pulls[below] - strength).units.floor_div(weight) + 1)
     if below <= base { long = min(long, pulls[below].units.ceil_div(weight) - 1) }
@@ -109,8 +119,8 @@ fn Request.safer_cut(self, desired: Meters, found: Length, short: Length, long: 
 fn Request.shortest_held(self, short: Length, long: Length) -> Length? {
   weight = @parts[@line].weight.units
   if weight <= 0 or base_of(@parts) == @parts.size { return none }
-  lift = tensions(@parts_with(0))[@parts.size]
-  least = max(short.units, lift.units.floor_div(weight) + 1)
+  unheld = tensions(@parts_with(0))[@parts.size]
+  least = max(short.units, unheld.units.floor_div(weight) + 1)
   if least <= long.units { Meters.units(least) } else { none }
 }
 
@@ -189,6 +199,32 @@ fn Request.shallowest_cut(self, shortest: Length, longest: Length) -> Length {
   }
 
   short
+}
+
+// With this cut, no joint below the line is slack, or would break the part on either side of it.
+// Anchors that rest on the seabed can't be slack.
+spec fn Request.is_sound_below(self, length: Length) -> Bool {
+  @is_sound_above(length, @parts.size)
+}
+
+spec fn Request.is_sound_above(self, length: Length, end: Int) -> Bool {
+  length >= shortest_cut and every below in @line + 1..end {
+    pull = lift(@parts_with(length)[..below])
+    (pull > 0 or below > base_of(@parts))
+      and pull < Force(@parts[below - 1].strength)
+      and pull < Force(@parts[below].strength)
+  }
+}
+
+// Each centimeter of the line takes its weight off every joint below it.
+proof fn weight_comes_off(request: Request) {
+  claim every length: Length {
+    every below in request.line + 1..=request.parts.size {
+      lift(request.parts_with(length)[..below]).units
+        == lift(request.parts_with(0)[..below]).units
+          - request.parts[request.line].weight.units * length.units
+    }
+  }
 }
 
 // A depth is never refused if it's between those that the shortest and the longest cut give.

@@ -74,7 +74,14 @@ pub fn spaced_parts(stack: Stack, water_depth: Meters, draft: [Part]) -> List<Pa
 // Returns the cut that puts the top instrument at its depth when the next is at its own. To hold
 // the next one there, it's stood on a make-believe seabed, with any draft of the parts below it
 // made rigid.
-fn cut_between(top: Aim, line: Size, next: Aim?, parts: [Part], draft: [Part], water_depth: Meters) -> Length? {
+fn cut_between(
+  top: Aim,
+  line: Size,
+  next: Aim?,
+  parts: [Part],
+  draft: [Part],
+  water_depth: Meters,
+) -> Length? {
   var request = Request { parts, water_depth, instrument: top.instrument, line }
   if next is some(lower) {
     height = parts[lower.instrument].length
