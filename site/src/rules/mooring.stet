@@ -117,6 +117,15 @@ pub fn Mooring.first_out_of_order(self) -> (Size, Size)? {
 
   var last: (Size, Length)? = none
   for lower in 0..@stack.entries.size {
+    invariant @is_in_order(lower)
+    invariant if last is some((upper, depth)) {
+      upper < lower
+        and @depth_in_water(upper) == depth
+        and every at in upper + 1..lower { @depth_in_water(at) is none }
+    } else {
+      every at in 0..lower { @depth_in_water(at) is none }
+    }
+
     desired = @depth_in_water(lower) else continue
     if last is some((upper, depth)) and desired <= depth { return (upper, lower) }
     last = (lower, desired)
