@@ -34,6 +34,7 @@ pub fn Request.parts_with(self, length: Length) -> List<Part> {
 
 pub fn Request.cut_for(self, desired: Meters) -> Cut {
   claim @is_answer(result, desired)
+  claim if @only_lifts() { @is_best(result, desired) }
 
   // A meter of heavy chain can take more than a meter of stretch out of a long rope below it, so
   // several cuts may give the same depth. Those at which the mooring stands are tried first.
@@ -81,6 +82,13 @@ fn Request.standing_cuts(self) -> (Length, Length) {
 // Depth has at most one turn between two cuts that stand, so two searches cover them.
 fn Request.cut_among(self, desired: Meters, short: Length, long: Length) -> Length? {
   proved require shortest_cut <= short <= long
+  claim if @is_between(desired, short, long) {
+    result is some(length) and @is_nearest(length, desired)
+  }
+
+  claim if result is some(length) {
+    short <= length <= long and (@is_nearest(length, desired) or @is_near(length, desired))
+  }
 
   if @cut_within(desired, short, long) is some(length) { return length }
   turn = @shallowest_cut(short, long)
@@ -96,6 +104,7 @@ fn Request.cut_among(self, desired: Meters, short: Length, long: Length) -> Leng
 // to lift the top out of the water. If so, this looks for one that holds and doesn't miss at all.
 fn Request.safer_cut(self, desired: Meters, found: Length, short: Length, long: Length) -> Length? {
   proved require shortest_cut <= short <= long
+  claim if result is some(length) { short <= length <= long and @depth_with(length) == desired }
 
   held = try @shortest_held(short, long)
   if found >= held and stand(@parts_with(found), @water_depth)[0].top >= 0 { return none }
@@ -155,7 +164,9 @@ fn Request.deeper_cut(self, one: Length, other: Length) -> Length {
 fn Request.cut_within(self, desired: Meters, one: Length, other: Length) -> Length? {
   proved require min(one, other) >= shortest_cut
   claim (result is not none) == @is_between(desired, one, other)
-  claim if result is some(length) { length >= shortest_cut and @is_nearest(length, desired) }
+  claim if result is some(length) {
+    min(one, other) <= length <= max(one, other) and @is_nearest(length, desired)
+  }
 
   (at_one, at_other) = (@depth_with(one), @depth_with(other))
   if at_other <= desired <= at_one { return @search(desired, one, other) }
@@ -166,12 +177,14 @@ fn Request.cut_within(self, desired: Meters, one: Length, other: Length) -> Leng
 fn Request.search(self, desired: Meters, too_deep: Length, too_shallow: Length) -> Length {
   proved require @depth_with(too_shallow) <= desired <= @depth_with(too_deep)
   proved require min(too_deep, too_shallow) >= shortest_cut
-  claim result >= shortest_cut and @is_nearest(result, desired)
+  claim min(too_deep, too_shallow) <= result <= max(too_deep, too_shallow)
+  claim @is_nearest(result, desired)
 
   var low: Length = too_deep, high: Length = too_shallow
   var deep = @depth_with(low), shallow = @depth_with(high)
   while (high - low).abs() > 0.01 {
-    invariant min(low, high) >= shortest_cut and shallow <= desired <= deep
+    invariant min(too_deep, too_shallow) <= min(low, high)
+    invariant max(low, high) <= max(too_deep, too_shallow) and shallow <= desired <= deep
     invariant deep == @depth_with(low) and shallow == @depth_with(high)
 
     middle: Length = (low + high).div(2, :down)
@@ -186,7 +199,7 @@ fn Request.search(self, desired: Meters, too_deep: Length, too_shallow: Length) 
 // stretches less than the one above it, so it may first lift the instrument and then sink it.
 fn Request.shallowest_cut(self, shortest: Length, longest: Length) -> Length {
   proved require shortest <= longest
-  claim result >= shortest
+  claim shortest <= result <= longest
 
   var short: Length = shortest, long: Length = longest
   while long - short > 0.02 {
@@ -227,14 +240,45 @@ proof fn weight_comes_off(request: Request) {
   }
 }
 
-// A depth is never refused if it's between those that the shortest and the longest cut give.
+// A depth is never refused if it's between those that the shortest and the longest cut give. If
+// it's between those of the shortest and the longest that stand, it gets one that stands.
 pub spec fn Request.is_answer(self, cut: Cut, desired: Meters) -> Bool {
+  (short, long) = @standing_cuts()
+  if @is_between(desired, short, long) {
+    return cut is :length(length) and short <= length <= long and @is_nearest(length, desired)
+  }
+
   match cut {
-    :length(length) =>
-      length >= shortest_cut and (@is_nearest(length, desired) or @is_near_miss(length, desired))
+    :length(length) => length >= shortest_cut
+      and (@is_nearest(length, desired) or (short <= length <= long and @is_near(length, desired)))
     :too_deep(limit) => desired > limit >= @depth_with(shortest_cut)
-      and any length: Length { limit == @depth_with(length) }
+      and any length: Length { length >= shortest_cut and limit == @depth_with(length) }
     :too_shallow(limit) => limit == @depth_with(max_length) and desired < limit
+  }
+}
+
+// No cut leaves the instrument deeper than a shorter one does.
+spec fn Request.only_lifts(self) -> Bool {
+  every shorter: Length {
+    every longer: Length {
+      if shortest_cut <= shorter <= longer { @depth_with(longer) <= @depth_with(shorter) }
+    }
+  }
+}
+
+// No cut at all comes nearer to a depth that's in the standing range, or passes a refusal's limit.
+spec fn Request.is_best(self, cut: Cut, desired: Meters) -> Bool {
+  (short, long) = @standing_cuts()
+  every other: Length {
+    if other >= shortest_cut {
+      match cut {
+        :length(length) => if @is_between(desired, short, long) {
+          @miss_with(length, desired) <= @miss_with(other, desired)
+        }
+        :too_deep(limit) => @depth_with(other) <= limit
+        :too_shallow(limit) => @depth_with(other) >= limit
+      }
+    }
   }
 }
 
@@ -243,13 +287,15 @@ pub spec fn Request.is_answer(self, cut: Cut, desired: Meters) -> Bool {
 spec fn Request.is_nearest(self, length: Length, desired: Meters) -> Bool {
   depth = @depth_with(length)
   (length < max_length and is_nearer(depth, @depth_with(length + 0.01), desired))
-    or (length > 0 and is_nearer(depth, @depth_with(length - 0.01), desired))
+    or (length > shortest_cut and is_nearer(depth, @depth_with(length - 0.01), desired))
 }
 
-// It's within 3 cm of a depth that's outside those of the shortest and longest cuts that stand.
-spec fn Request.is_near_miss(self, length: Length, desired: Meters) -> Bool {
-  (short, long) = @standing_cuts()
-  (@depth_with(length) - desired).abs() <= 0.03 and not @is_between(desired, short, long)
+spec fn Request.is_near(self, length: Length, desired: Meters) -> Bool {
+  @miss_with(length, desired) <= 0.03
+}
+
+spec fn Request.miss_with(self, length: Length, desired: Meters) -> Meters {
+  max(@depth_with(length) - desired, desired - @depth_with(length))
 }
 
 spec fn Request.is_between(self, desired: Meters, one: Length, other: Length) -> Bool {

@@ -1,6 +1,7 @@
 import random
 import ./catalog { Stock }
 import ./parts { Kilograms }
+import ./safety { find_loadings, find_slack }
 import ./samples { draw_heavy_rig, plain_stack, rope, solid }
 
 fn plain_request() -> Request {
@@ -128,5 +129,39 @@ test "whatever a cut does to the mooring, a refusal's limit is no shallower than
       length = Meters.units(1 + rng.below(min(3 * request.parts[2].length.units, 1_200_000)))
       expect request.depth_with(length) <= limit + 0.03
     }
+  }
+}
+
+fn has_no_fault(request: Request, length: Length) -> Bool {
+  parts = request.parts_with(length)
+  not find_slack(parts).has(true) and find_loadings(parts, 1).all(it => it.grade != :failing)
+}
+
+test "the standing cuts end just where the page would flag slack or a break" (seed: u64) {
+  var rng = random.new(seed)
+  request = draw_request(edit rng)
+  if not has_no_fault(request, request.parts[2].length) { return }
+  (short, long) = request.standing_cuts()
+  expect has_no_fault(request, short) and has_no_fault(request, long)
+  expect short == shortest_cut or not has_no_fault(request, short - 0.01)
+  expect long == max_length or not has_no_fault(request, long + 0.01)
+}
+
+type Centimeters = Int where 0 <= it <= 100_000
+
+test "a line that only lifts gets the nearest cut, and is refused just past its true limit" (
+  above_limit: Centimeters,
+) {
+  line = each(Stock.wire, Stock.nylon, Stock.polypropylene).part()
+  parts = [Stock.foam_sphere.part(), Stock.ctd.part(), line, rope(900), Stock.three_wheels.part()]
+  request = Request { parts, water_depth: 3000, instrument: 1, line: 2 }
+  limit = request.depth_with(shortest_cut)
+  expect request.cut_for(limit + 0.04) == :too_deep(limit)
+
+  desired = limit - Meters.units(above_limit)
+  :length(length) = request.cut_for(desired) else panic("it's in reach")
+  for other in [max(length - 0.01, shortest_cut), length + 0.01] {
+    expect (request.depth_with(length) - desired).abs()
+      <= (request.depth_with(other) - desired).abs()
   }
 }
