@@ -1,8 +1,11 @@
 // What the page shows of a sheet. The claims go all the way from the parts that were typed to the
 // flags, and speak of lifts and strengths, and not of the findings in between.
-import ./flags { Flag, flags_follow_findings, flags_of, is_flagged, is_red, is_red_slack }
+import ./flags {
+  Flag, flags_follow_breaks, flags_follow_findings, flags_of, is_flagged, is_red, is_red_slack,
+}
 import ./mooring { Mooring }
 import ./parts { Force, Part }
+import ./recovery { release_of }
 import ./safety { base_of }
 import ./statics { lift }
 import ./survey { Survey }
@@ -50,6 +53,27 @@ pub fn Assessment.new(mooring: Mooring) -> Assessment {
     is_flagged(result.flags, :light_anchor)
   }
 
+  // An instrument or a float that would stay on the seabed is always flagged, whether it's below
+  // the release or a break above the release would leave it there.
+  claim every at, part in parts {
+    if part.kind is :instrument | :float {
+      match release_of(parts) {
+        none => is_flagged(result.flags, :no_release)
+        some(release) => is_flagged(result.flags, :below_release(at)) == (at > release)
+      }
+    }
+  }
+
+  claim if release_of(parts) is some(release) {
+    every at in 0..release {
+      every joint in 0..at {
+        if parts[at].kind is :instrument | :float and lift(parts[joint + 1..release + 1]) <= 0 {
+          is_flagged(result.flags, :unrecoverable)
+        }
+      }
+    }
+  }
+
   // The depths are given as known just when there's no red flag.
   claim if parts.size > 0 {
     result.survey.can_stand() == every flag in result.flags { not flag.is_grave }
@@ -71,6 +95,7 @@ pub fn Assessment.new(mooring: Mooring) -> Assessment {
   prove every row in survey.rows { row.stance.top >= survey.rows[0].stance.top }
   flags = flags_of(survey)
   proof if parts.size > 0 { flags_follow_findings(flags, survey) }
+  proof flags_follow_breaks(flags, survey)
   Assessment { survey, flags }
 }
 

@@ -152,6 +152,23 @@ pub proof fn flags_follow_findings(flags: [Flag], survey: Survey) {
   }
 }
 
+// What they say of a break that has an instrument or a float between it and the release.
+pub proof fn flags_follow_breaks(flags: [Flag], survey: Survey) {
+  require are_complete(flags, survey)
+  claim every at, gear in survey.rows {
+    every joint in 0..at {
+      if survey.release is some(release)
+          and at < release
+          and gear.part.kind is :instrument | :float
+          and survey.rows[joint].if_broken is not some(:rises(_)) {
+        is_flagged(flags, :unrecoverable)
+      }
+    }
+  }
+
+  prove covers(flags, :unrecoverable, survey)
+}
+
 spec fn shows(flags: [Flag], fault: Fault, grade: Grade) -> Bool {
   is_flagged(flags, fault) == (grade != :sound) and is_red(flags, fault) == (grade == :failing)
 }
