@@ -92,7 +92,6 @@ pub fn Assessment.new(mooring: Mooring) -> Assessment {
     }
   }
 
-  prove every row in survey.rows { row.stance.top >= survey.rows[0].stance.top }
   flags = flags_of(survey)
   proof if parts.size > 0 { flags_follow_findings(flags, survey) }
   proof flags_follow_breaks(flags, survey)

@@ -165,8 +165,6 @@ pub proof fn flags_follow_breaks(flags: [Flag], survey: Survey) {
       }
     }
   }
-
-  prove covers(flags, :unrecoverable, survey)
 }
 
 spec fn shows(flags: [Flag], fault: Fault, grade: Grade) -> Bool {

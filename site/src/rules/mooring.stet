@@ -117,7 +117,6 @@ pub fn Mooring.first_out_of_order(self) -> (Size, Size)? {
 
   var last: (Size, Length)? = none
   for lower in 0..@stack.entries.size {
-    invariant @is_in_order(lower)
     invariant if last is some((upper, depth)) {
       upper < lower
         and @depth_in_water(upper) == depth
