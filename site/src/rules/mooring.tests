@@ -491,3 +491,30 @@ test "Recut all spares a joint that's below the next instrument" {
   expect Survey(moored(parts)).can_stand()
   expect_both_stand_again(parts, 7)
 }
+
+test "a depth at or under the seabed doesn't keep Recut all from those that can be met" (
+  sections: Sections,
+  mistyped: u8,
+  excess: Span?,
+) {
+  chosen = Int(mistyped) % sections.size
+  goal = Survey(Mooring { ..strung(sections, it => it.needs), water_depth: 9000 })
+  if not goal.can_stand() { return }
+  var mooring = Mooring { ..strung(sections, it => it.has), water_depth: 9000 }
+  for number in 0..sections.size {
+    (instrument, line) = (goal.rows[2 + 2 * number], goal.rows[3 + 2 * number])
+    desired = if number == chosen {
+      Meters(9000 + (excess else 0))
+    } else {
+      instrument.stance.depth()
+    }
+
+    mooring.stack.set_desired(instrument.id, Length.of(desired))
+    mooring.stack.choose_line(instrument.id, line.id)
+    if number == chosen { mooring.stack.set_part(line.id, line.part) }
+  }
+
+  mooring.recut_all()
+  expect Survey(mooring).rows.filter(row => row.miss() is not none).map(row => row.at)
+    == [2 + 2 * chosen]
+}
