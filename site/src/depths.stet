@@ -43,7 +43,7 @@ fn recut_all() {
   change_cuts(mooring => mooring.recut_all())
   if sheet.current.first_out_of_order() is some((upper, lower)) {
     toasts.show(
-      "Nothing was cut, since the depths are out of order. "
+      "Nothing was cut, since the depths are out of order: "
         + "{with_depth(upper)} is listed above {with_depth(lower)}.",
       kind: :warning,
     )
