@@ -42,10 +42,12 @@ pub data Part {
 pub Part is Json
 
 // Odd spaces and accents would keep two parts that look alike apart on the packing list.
+pub fn tidied_name(name: Str) -> Text { unicode.nfc(unicode.words(name).join(" ")) }
+
 pub fn Part.tidied(self) -> Part {
   claim result == Part { ..self, name: result.name }
 
-  Part { ..self, name: unicode.nfc(unicode.words(@name).join(" ")) }
+  Part { ..self, name: tidied_name(@name) }
 }
 
 // What the whole part weighs in water.

@@ -1,5 +1,7 @@
 // Parts with round figures, so that the tests' answers can be worked out by hand.
 import random
+import ./hardware { HardwareSet, Piece, Pieces }
+import ./stack { Stack }
 import ./parts { Kilograms, Kind, Length, Meters, Part, Percent, Strength, Stretch, Weight }
 
 pub fn solid(kind: Kind, weight: Weight, strength: Strength = 9000) -> Part {
@@ -73,4 +75,25 @@ pub fn draw_heavy_rig(edit rng: random.Rng) -> List<Part> {
   }
 
   parts
+}
+
+pub fn fitting(name: Str, length: Length, weight: Weight, strength: Strength = 6000) -> Piece {
+  Part { kind: :fitting, name, length, weight, strength }
+}
+
+pub fn shackle() -> Piece { fitting("Shackle", 0.1, 1) }
+
+// Returns the new set's id.
+pub fn add_set(edit stack: Stack, name: Str, pieces: Pieces) -> Int {
+  id = stack.hardware.next_id
+  stack.put_set(HardwareSet { id, name, pieces })
+  id
+}
+
+// These rows, with a standard set that's 0.4 m long and weighs 4 kg.
+pub fn joined(parts: [Part]) -> Stack {
+  var stack = Stack(parts)
+  id = add_set(edit stack, "Plain", [shackle(), fitting("Link", 0.2, 2), shackle()])
+  stack.set_standard(id)
+  stack
 }

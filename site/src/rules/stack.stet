@@ -1,15 +1,28 @@
-// The rows of the table, from the top down.
+// The rows of the table, from the top down, and the hardware that joins them.
 import json { Json }
+import ./hardware { Hardware, HardwareSet, Under }
 import ./parts { Length, Part }
+import ./safety { base_of }
 
 // An instrument may have a desired depth, and the id of the line that was chosen to be cut for it.
-pub data Entry { key id: Int, part: Part, desired: Length? = none, line_id: Int? = none }
+pub data Entry {
+  key id: Int,
+  part: Part,
+  desired: Length? = none,
+  line_id: Int? = none,
+  under: Under = :standard,
+}
 
 pub Entry is Json
 
 // No id is ever used twice, so a chosen line can't be mistaken for another.
-pub type Stack { pub readonly entries: List<Entry> = [], next_id: Int = 1 }
+pub type Stack {
+  pub readonly entries: List<Entry> = [],
+  pub readonly hardware: Hardware = Hardware(),
+  next_id: Int = 1,
+}
   claim every entry in @entries { entry.id < @next_id }
+  claim every entry in @entries { @hardware.offers(entry.under) }
   // allow(slow-guard): A mooring has a few hundred parts at most.
   claim every later in 0..@entries.size {
     every earlier in 0..later { @entries[earlier].id != @entries[later].id }
@@ -19,7 +32,8 @@ pub Stack is Json
 
 pub fn Stack.new(parts: [Part]) -> Stack {
   claim result.entries.map(entry => entry.part) == parts
-  claim every entry in result.entries { entry.desired is none and entry.line_id is none }
+  claim every entry in result.entries { entry == Entry { id: entry.id, part: entry.part } }
+  claim result.hardware == Hardware()
 
   var stack = Stack {}
   for part in parts { _ = stack.insert(stack.entries.size, part) }
@@ -44,7 +58,7 @@ pub fn Stack.position(self, id: Int) -> Size? {
 pub fn Stack.insert(edit self, at: Size, part: Part) -> Int {
   require at <= @entries.size
   claim @entries == (old @entries)[..at] + [Entry { id: result, part }] + (old @entries)[at..]
-  claim result == old @next_id and @next_id > result
+  claim result == old @next_id and @next_id > result and @hardware == old @hardware
 
   @entries.insert(at, Entry { id: @next_id, part })
   @next_id += 1
@@ -57,7 +71,7 @@ spec fn others(entries: [Entry], id: Int) -> [Entry] { entries.filter(entry => e
 // The changes from here on do nothing if the row has gone, as it may have in another tab.
 pub fn Stack.remove(edit self, id: Int) {
   claim @entries == others(old @entries, id)
-  claim @next_id == old @next_id
+  claim @next_id == old @next_id and @hardware == old @hardware
 
   if @position(id) is some(at) { _ = @entries.remove(at) }
 }
@@ -70,7 +84,7 @@ pub fn Stack.move(edit self, id: Int, to: Int) {
   }
 
   claim @entries.size == old @entries.size and others(@entries, id) == others(old @entries, id)
-  claim @next_id == old @next_id
+  claim @next_id == old @next_id and @hardware == old @hardware
 
   from = @position(id) else return
   if not 0 <= to < @entries.size { return }
@@ -85,23 +99,94 @@ pub fn Stack.move(edit self, id: Int, to: Int) {
 
 pub fn Stack.set_part(edit self, id: Int, part: Part) {
   claim @entries == (old @entries).map(it => if it.id == id { Entry { ..it, part } } else { it })
-  claim @next_id == old @next_id
+  claim @next_id == old @next_id and @hardware == old @hardware
 
   if @position(id) is some(at) { @entries[at].part = part }
 }
 
 pub fn Stack.set_desired(edit self, id: Int, desired: Length?) {
   claim @entries == (old @entries).map(it => if it.id == id { Entry { ..it, desired } } else { it })
-  claim @next_id == old @next_id
+  claim @next_id == old @next_id and @hardware == old @hardware
 
   if @position(id) is some(at) { @entries[at].desired = desired }
 }
 
 pub fn Stack.choose_line(edit self, id: Int, line_id: Int) {
   claim @entries == (old @entries).map(it => if it.id == id { Entry { ..it, line_id } } else { it })
-  claim @next_id == old @next_id
+  claim @next_id == old @next_id and @hardware == old @hardware
 
   if @position(id) is some(at) { @entries[at].line_id = line_id }
+}
+
+pub fn Stack.choose_under(edit self, id: Int, under: Under) {
+  claim @entries == (old @entries).map(it => if it.id == id and @hardware.offers(under) {
+    Entry { ..it, under }
+  } else {
+    it
+  })
+
+  claim @next_id == old @next_id and @hardware == old @hardware
+
+  if @hardware.offers(under) and @position(id) is some(at) { @entries[at].under = under }
+}
+
+// No change to the hardware cuts a line, or touches a row in any other way.
+pub fn Stack.put_set(edit self, set: HardwareSet) {
+  claim @entries == old @entries and @next_id == old @next_id
+  claim @hardware.find(set.id) == set
+
+  @hardware.put(set)
+}
+
+pub fn Stack.set_standard(edit self, standard: Int?) {
+  claim @entries == old @entries and @next_id == old @next_id
+
+  @hardware.set_standard(standard)
+}
+
+// The rows that chose it go back to Standard.
+pub fn Stack.delete_set(edit self, id: Int) {
+  claim @entries == (old @entries).map(it => if it.under == :named(id) {
+    Entry { ..it, under: :standard }
+  } else {
+    it
+  })
+
+  claim @next_id == old @next_id and @hardware.find(id) is none
+
+  for edit entry in @entries {
+    if entry.under == :named(id) { entry.under = :standard }
+  }
+
+  @hardware.remove(id)
+}
+
+// How many rows, from the top, can have hardware under them. None goes under the last row, or
+// between the anchors at the foot.
+pub fn Stack.joint_count(self) -> Size {
+  claim result <= max(@entries.size - 1, 0)
+  claim every at in 0..@entries.size {
+    (at < result)
+      == (at + 1 < @entries.size
+        and any below in at..@entries.size { @entries[below].part.kind != :anchor })
+  }
+
+  min(base_of(@parts()), max(@entries.size - 1, 0))
+}
+
+// Returns the set that's under each row.
+pub fn Stack.sets_in_use(self) -> List<HardwareSet?> {
+  claim result.size == @entries.size
+  claim every at, set in result {
+    set == if at < @joint_count() { @hardware.set_for(@entries[at].under) } else { none }
+  }
+
+  joints = @joint_count()
+  List.filled_by(@entries.size, at => if at < joints {
+    @hardware.set_for(@entries[at].under)
+  } else {
+    none
+  })
 }
 
 pub fn Stack.tidy_names(edit self) {
@@ -111,6 +196,8 @@ pub fn Stack.tidy_names(edit self) {
   }
 
   for edit entry in @entries { entry.part = entry.part.tidied() }
+
+  @hardware.tidy_names()
 }
 
 // The mooring stands on the seabed, so only the lines below a part can set its depth.
