@@ -25,7 +25,7 @@ pub live replaced = @shelf.value.sheets.filter(sheet => sheet != @current)
 live assessed = Assessment(@current)
 pub live results = @assessed.survey
 pub live raised = @assessed.flags
-pub live lots = packing_list(@current.stack.parts())
+pub live lots = packing_list(@current.stack.all_parts())
 pub live can_stand = @results.can_stand()
 pub live can_undo = @history.can_undo()
 pub live can_redo = @history.can_redo()

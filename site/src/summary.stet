@@ -86,7 +86,7 @@ view Margins() {
 pub view Totals() {
   rows = sheet.results.rows
   top = rows.first() else return
-  busiest = rows.max_by(row => row.load_percent()) else return
+  busiest = sheet.results.all.max_by(row => row.load_percent()) else return
   recovered = rows.count(row => row.if_broken?.floats() == true)
 
   <dl class="totals">
@@ -106,7 +106,7 @@ pub view Totals() {
         "It weighs {kg(hold.weight)} in water"
       </Total>
     }
-    if sheet.results.release is some(joints) and joints > 0 {
+    if sheet.results.release_row() is some(joints) and joints > 0 {
       <Total label="Breaks that float back" figure="{recovered} of {joints}">
         "Above the release"
       </Total>

@@ -1,5 +1,6 @@
 // What the page shows of a sheet. The claims go all the way from the parts that were typed to the
-// flags, and speak of lifts and strengths, and not of the findings in between.
+// flags, and speak of lifts and strengths, and not of the findings in between. Their
+// parts are the rows and every piece of hardware alike.
 import ./flags {
   Flag, flags_follow_breaks, flags_follow_findings, flags_of, is_flagged, is_red, is_red_slack,
 }
@@ -13,7 +14,7 @@ import ./survey { Survey }
 pub data Assessment { survey: Survey, flags: List<Flag> }
 
 pub fn Assessment.new(mooring: Mooring) -> Assessment {
-  spec parts = mooring.stack.parts()
+  spec parts = mooring.stack.all_parts()
   spec base = base_of(parts)
   spec margins = mooring.margins
 
@@ -22,8 +23,8 @@ pub fn Assessment.new(mooring: Mooring) -> Assessment {
   claim identical(result.flags, flags_of(result.survey))
 
   // Each joint's tension includes every part above it.
-  claim result.survey.rows.size == parts.size
-  claim every at, row in result.survey.rows {
+  claim result.survey.all.size == parts.size
+  claim every at, row in result.survey.all {
     row.part == parts[at] and row.stance.below == pull_under(parts, at)
   }
 
@@ -80,13 +81,13 @@ pub fn Assessment.new(mooring: Mooring) -> Assessment {
   }
 
   survey = Survey(mooring)
-  prove every at, row in survey.rows { row.is_slack == (at < base and pull_under(parts, at) <= 0) }
-  prove every at, row in survey.rows { row.loading.load >= greater_pull(parts, at) }
-  prove every at, row in survey.rows {
+  prove every at, row in survey.all { row.is_slack == (at < base and pull_under(parts, at) <= 0) }
+  prove every at, row in survey.all { row.loading.load >= greater_pull(parts, at) }
+  prove every at, row in survey.all {
     if row.loading.load >= Force(parts[at].strength) { row.loading.grade == :failing }
   }
 
-  prove every at, row in survey.rows {
+  prove every at, row in survey.all {
     if row.loading.grade == :sound {
       row.loading.load * margins.strength.units <= Force(parts[at].strength) * 10
     }

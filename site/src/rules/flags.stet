@@ -4,7 +4,7 @@ import ./parts { Force }
 import ./safety { Grade, least_sound }
 import ./survey { Row, Survey }
 
-// A Size is the position of the row that's at fault.
+// A Size is the position of what's at fault, among all the parts, hardware included.
 pub type Fault =
   | slack(first: Size, last: Size)
   | overloaded(Size)
@@ -25,7 +25,7 @@ pub fn flags_of(survey: Survey) -> List<Flag> {
   claim are_due(result, survey) and are_complete(result, survey)
   claim every at in 1..result.size { result[at - 1].is_grave or not result[at].is_grave }
 
-  if survey.rows.is_empty() { return [] }
+  if survey.all.is_empty() { return [] }
   (slack, loads, whole) = (slack_flags(survey), load_flags(survey), whole_mooring_flags(survey))
   (stranded, slips, depths) = (stranded_flags(survey), slip_flags(survey), depth_flags(survey))
   prove every fault: Fault {
@@ -62,22 +62,22 @@ fn grave_first(flags: [Flag]) -> List<Flag> {
 
 fn slack_flags(survey: Survey) -> List<Flag> {
   claim are_due(result, survey)
-  claim every at, row in survey.rows {
+  claim every at, row in survey.all {
     if row.is_slack { is_red_slack(result, at) }
   }
 
-  slack_runs(survey.rows).map(((first, last)) => slack_flag(survey, first, last))
+  slack_runs(survey.all).map(((first, last)) => slack_flag(survey, first, last))
 }
 
 fn load_flags(survey: Survey) -> List<Flag> {
   claim are_due(result, survey)
   claim every at: Size { covers(result, :overloaded(at), survey) }
 
-  survey.rows.filter_map(row => load_flag(survey, row))
+  survey.all.filter_map(row => load_flag(survey, row))
 }
 
 fn whole_mooring_flags(survey: Survey) -> List<Flag> {
-  proved require not survey.rows.is_empty()
+  proved require not survey.all.is_empty()
   claim are_due(result, survey)
   claim covers(result, :light_anchor, survey) and covers(result, :no_anchor, survey)
   claim covers(result, :at_surface, survey)
@@ -91,7 +91,7 @@ fn stranded_flags(survey: Survey) -> List<Flag> {
   claim every at: Size { covers(result, :below_release(at), survey) }
 
   release = survey.release else return []
-  survey.rows.filter_map(row => stranded_flag(row, release))
+  survey.all.filter_map(row => stranded_flag(row, release))
 }
 
 fn slip_flags(survey: Survey) -> List<Flag> {
@@ -99,14 +99,14 @@ fn slip_flags(survey: Survey) -> List<Flag> {
   claim every at: Size { covers(result, :hanging_anchor(at), survey) }
   claim every at: Size { covers(result, :sinking_float(at), survey) }
 
-  survey.rows.filter_map(slip_flag)
+  survey.all.filter_map(slip_flag)
 }
 
 fn depth_flags(survey: Survey) -> List<Flag> {
   claim are_due(result, survey)
   claim every at: Size { covers(result, :off_depth(at), survey) }
 
-  if survey.can_stand() { survey.rows.filter_map(depth_flag) } else { [] }
+  if survey.can_stand() { survey.all.filter_map(depth_flag) } else { [] }
 }
 
 pub spec fn is_flagged(flags: [Flag], fault: Fault) -> Bool {
@@ -130,23 +130,23 @@ pub spec fn are_due(flags: [Flag], survey: Survey) -> Bool {
 
 // Nothing that's wrong is left out.
 pub spec fn are_complete(flags: [Flag], survey: Survey) -> Bool {
-  (every at, row in survey.rows {
+  (every at, row in survey.all {
     if row.is_slack { is_red_slack(flags, at) }
   }) and every fault: Fault { fault is :slack(_, _) or covers(flags, fault, survey) }
 }
 
 // What such flags say of slack, overload and the anchor, and of whether the mooring stands.
 pub proof fn flags_follow_findings(flags: [Flag], survey: Survey) {
-  require are_due(flags, survey) and are_complete(flags, survey) and survey.rows.size > 0
-  claim every at, row in survey.rows { is_red_slack(flags, at) == row.is_slack }
-  claim every at, row in survey.rows { shows(flags, :overloaded(at), row.loading.grade) }
+  require are_due(flags, survey) and are_complete(flags, survey) and survey.all.size > 0
+  claim every at, row in survey.all { is_red_slack(flags, at) == row.is_slack }
+  claim every at, row in survey.all { shows(flags, :overloaded(at), row.loading.grade) }
   claim if survey.hold is some(hold) {
     shows(flags, :light_anchor, hold.grade)
   } else {
     is_red(flags, :no_anchor)
   }
 
-  claim if survey.rows[0].stance.top < 0 { is_red(flags, :at_surface) }
+  claim if survey.all[0].stance.top < 0 { is_red(flags, :at_surface) }
   claim if survey.can_stand() {
     every flag in flags { not flag.is_grave }
   }
@@ -155,12 +155,13 @@ pub proof fn flags_follow_findings(flags: [Flag], survey: Survey) {
 // What they say of a break that has an instrument or a float between it and the release.
 pub proof fn flags_follow_breaks(flags: [Flag], survey: Survey) {
   require are_complete(flags, survey)
-  claim every at, gear in survey.rows {
+  claim every at, gear in survey.all {
     every joint in 0..at {
       if survey.release is some(release)
           and at < release
           and gear.part.kind is :instrument | :float
-          and survey.rows[joint].if_broken is not some(:rises(_)) {
+          and survey.all[joint].piece == 0
+          and survey.all[joint].if_broken is not some(:rises(_)) {
         is_flagged(flags, :unrecoverable)
       }
     }
@@ -183,7 +184,7 @@ spec fn Flag.grade(self) -> Grade {
 spec fn due(fault: Fault, survey: Survey) -> Grade {
   opaque
 
-  rows = survey.rows
+  rows = survey.all
   if rows.is_empty() { return :sound }
   match fault {
     :slack(first, last) => red_if(is_section(rows, first, last))
@@ -204,7 +205,9 @@ spec fn due(fault: Fault, survey: Survey) -> Grade {
       amber_if(rows.get(at) is some(row) and row.part.kind == :float and row.part.weight >= 0)
     :unrecoverable => amber_if(
       survey.release is some(release) and any at, row in rows {
-        row.if_broken is not some(:rises(_)) and not is_only_tackle(rows, at, release)
+        row.piece == 0
+          and row.if_broken is not some(:rises(_))
+          and not is_only_tackle(rows, at, release)
       }
     )
     :off_depth(at) =>
@@ -275,25 +278,39 @@ fn slack_runs(rows: [Row]) -> List<(Size, Size)> {
 }
 
 fn slack_flag(survey: Survey, first: Size, last: Size) -> Flag {
-  lowest = survey.rows[first..=last].map(row => row.stance.below).min()
+  lowest = survey.all[first..=last].map(row => row.stance.below).min()
     else panic("a section has at least one row")
-  place = if first == last { survey.rows[first].title() } else { "parts {first + 1} to {last + 1}" }
+  (top, bottom) = (survey.all[first], survey.all[last])
   Flag {
     fault: :slack(first, last),
     is_grave: true,
-    title: "Slack under {place}",
-    detail: "Nothing holds this section up. It needs more than {kg(-lowest)} of extra lift above it.",
+    title: slack_title(top, bottom),
+    detail: "Nothing holds this section up. It needs more than {kg(-lowest)} of extra lift above it."
+      + if top.piece > 0 { " It begins at piece {top.piece} of its joint." } else { "" },
+  }
+}
+
+fn slack_title(top: Row, bottom: Row) -> Text {
+  if top.index == bottom.index {
+    if top.piece > 0 { "{top.title()} is slack" } else { "Slack under {top.title()}" }
+  } else if top.piece > 0 or bottom.piece > 0 {
+    "Slack from {top.title()} to {bottom.title()}"
+  } else {
+    "Slack under parts {top.at + 1} to {bottom.at + 1}"
   }
 }
 
 fn load_flag(survey: Survey, row: Row) -> Flag? {
   (load, grade, factor) = (row.loading.load, row.loading.grade, survey.margins.strength)
   if grade == :sound { return none }
+
+  // A joint's two shackles have the same title.
+  subject = if row.piece > 0 { "Piece {row.piece} of that joint" } else { "It" }
   Flag {
-    fault: :overloaded(row.at),
+    fault: :overloaded(row.index),
     is_grave: grade == :failing,
     title: "{row.title()} {if grade == :failing { "would break" } else { "is overloaded" }}",
-    detail: "It carries {kg(load)} and breaks at {row.part.strength.with_commas()} kg. "
+    detail: "{subject} carries {kg(load)} and breaks at {row.part.strength.with_commas()} kg. "
       + "A margin of {exact(factor)}× needs {exact(least_sound(load, factor))} kg.",
   }
 }
@@ -319,7 +336,7 @@ fn anchor_flag(survey: Survey) -> Flag? {
 }
 
 fn surface_flag(survey: Survey) -> Flag? {
-  top = (try survey.rows.first()).stance.top
+  top = (try survey.all.first()).stance.top
   if top >= 0 { return none }
   Flag {
     fault: :at_surface,
@@ -338,10 +355,12 @@ fn recovery_flag(survey: Survey) -> Flag? {
   }
 
   // Floats are shackled or chained to their release, and no lift could help a break in that tackle.
-  lowest_gear = try survey.rows.find_last_where(
-    row => row.at < release and row.part.kind is not :fitting | :chain | :release
+  lowest_gear = try survey.all.find_last_where(
+    row => row.index < release and row.part.kind is not :fitting | :chain | :release
   )
-  doubtful = survey.rows.count(row => row.at < lowest_gear and row.if_broken is not some(:rises(_)))
+  doubtful = survey.all.count(
+    row => row.index < lowest_gear and row.piece == 0 and row.if_broken is not some(:rises(_))
+  )
   if doubtful == 0 { return none }
   Flag {
     fault: :unrecoverable,
@@ -353,9 +372,9 @@ fn recovery_flag(survey: Survey) -> Flag? {
 }
 
 fn stranded_flag(row: Row, release: Size) -> Flag? {
-  if row.at <= release or row.part.kind is not :instrument | :float { return none }
+  if row.index <= release or row.part.kind is not :instrument | :float { return none }
   Flag {
-    fault: :below_release(row.at),
+    fault: :below_release(row.index),
     is_grave: false,
     title: "{row.title()} would stay on the seabed",
     detail: "It would be left behind with the anchor. Move it above the release.",
@@ -366,7 +385,7 @@ fn stranded_flag(row: Row, release: Size) -> Flag? {
 fn slip_flag(row: Row) -> Flag? {
   if row.part.kind == :float and row.part.weight >= 0 {
     return Flag {
-      fault: :sinking_float(row.at),
+      fault: :sinking_float(row.index),
       is_grave: false,
       title: "{row.title()} doesn't float",
       detail: "Type a float's lift as a negative weight in water.",
@@ -375,7 +394,7 @@ fn slip_flag(row: Row) -> Flag? {
 
   if row.part.kind != :anchor or row.is_on_seabed { return none }
   Flag {
-    fault: :hanging_anchor(row.at),
+    fault: :hanging_anchor(row.index),
     is_grave: false,
     title: "{row.title()} isn't on the seabed",
     detail: "It has other parts below it, so it counts as a weight that hangs in the line.",
@@ -385,7 +404,7 @@ fn slip_flag(row: Row) -> Flag? {
 fn depth_flag(row: Row) -> Flag? {
   (miss, desired) = (try row.miss(), try row.desired)
   Flag {
-    fault: :off_depth(row.at),
+    fault: :off_depth(row.index),
     is_grave: false,
     title: "{row.title()} is {meters(miss.abs())} too {if miss > 0 { "deep" } else { "shallow" }}",
     detail: "Its desired depth is {exact(desired)} m. The Depths tab can recut its line.",

@@ -1,6 +1,6 @@
 import ./mooring { Mooring }
 import ./parts { Kilograms, Kind, Length, Part }
-import ./samples { around_release, ctd, plain_stack, rope, solid }
+import ./samples { add_set, around_release, ctd, fitting, joined, plain_stack, rope, solid }
 import ./stack { Stack }
 
 fn flags_for(parts: [Part]) -> List<Flag> {
@@ -107,4 +107,51 @@ test "an instrument is flagged once it's over 5 cm from its desired depth" {
   expect depth_titles(292.35).is_empty()
   expect depth_titles(292.36) == ["3. Instrument is 0.1 m too shallow"]
   expect depth_titles(290) == ["3. Instrument is 2.3 m too deep"]
+}
+
+fn flags_with(stack: Stack) -> List<Flag> {
+  flags_of(Survey(Mooring { name: "Test", water_depth: 500, stack }))
+}
+
+test "a piece is graded as a part is, and named with the row that it's under" {
+  (strength, expected) = each(
+    (389, "red: Snap hook under row 2 would break"),
+    (390, "amber: Snap hook under row 2 is overloaded"),
+    (1166, "amber: Snap hook under row 2 is overloaded"),
+    (1167, ""),
+  )
+  var stack = joined(around_release([], []))
+  hook = add_set(edit stack, "Hook", [fitting("Snap hook", 0.1, 1, strength: strength)])
+  stack.choose_under(2, :named(hook))
+  expect flags_with(stack)
+      .map(it => "{if it.is_grave { "red" } else { "amber" }}: {it.title}")
+      .join("; ")
+    == expected
+}
+
+test "slack in a joint is flagged though the rows on both sides of it are taut" {
+  (weight, expected) = each(
+    (Kilograms.units(-15_100), ""),
+    (Kilograms(-15), "Shackle under row 2 is slack"),
+    (Kilograms(-14), "Slack from Link under row 2 to Shackle under row 2"),
+    (Kilograms(-11), "Slack from 2. Rope to Shackle under row 2"),
+  )
+  var parts = around_release([], [])
+  parts[0].weight = weight
+  flags = flags_with(joined(parts))
+  expect flags.map(it => it.title).join("; ") == expected and flags.all(it => it.is_grave)
+}
+
+test "rows keep their numbers in a flag, whatever hardware is above them" {
+  var stack = joined([
+    solid(:float, -20),
+    solid(:instrument, 30),
+    rope(1),
+    solid(:float, -99),
+    solid(:release, 0, strength: 60),
+    solid(:anchor, 900),
+  ])
+  stack.choose_under(3, :bare)
+  expect flags_with(stack).map(it => it.title)
+    == ["Slack under parts 2 to 3", "5. Release would break"]
 }

@@ -34,7 +34,7 @@ pub fn Mooring.tidy(edit self) {
   for edit lot in @packed { lot.part = lot.part.tidied() }
 
   // A lapsed tick that was kept would count again if its lot came back.
-  lots = packing_list(@stack.parts())
+  lots = packing_list(@stack.all_parts())
   @packed.retain(lot => lots.has(lot))
 }
 

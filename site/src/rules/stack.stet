@@ -1,7 +1,8 @@
 // The rows of the table, from the top down, and the hardware that joins them.
 import json { Json }
-import ./hardware { Hardware, HardwareSet, Under }
+import ./hardware { Hardware, HardwareSet, Piece, Under }
 import ./parts { Length, Part }
+import ./rigging { Rigging }
 import ./safety { base_of }
 
 // An instrument may have a desired depth, and the id of the line that was chosen to be cut for it.
@@ -188,6 +189,16 @@ pub fn Stack.sets_in_use(self) -> List<HardwareSet?> {
     none
   })
 }
+
+// Returns the pieces that are under each row.
+pub fn Stack.joints(self) -> List<List<Piece>> {
+  @sets_in_use().map(set => if set is some(found) { found.pieces } else { List<Piece>() })
+}
+
+pub fn Stack.rigging(self) -> Rigging { Rigging(@parts(), @joints()) }
+
+// The rows' parts and every piece of hardware, from the top down.
+pub fn Stack.all_parts(self) -> List<Part> { @rigging().parts }
 
 pub fn Stack.tidy_names(edit self) {
   claim @entries.size == old @entries.size and @next_id == old @next_id

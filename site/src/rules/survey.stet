@@ -5,20 +5,25 @@ import ./recovery { Outcome, outcomes, release_of }
 import ./safety { Hold, Loading, Margins, base_of, find_hold, find_loadings, find_slack }
 import ./statics { Stance, stand }
 
+// A row of the table, or a piece of the hardware under one, which has that row's `id` and `at`.
 pub data Row {
   key id: Int,
   at: Size,
+  piece: Size,  // It's 0 for the row itself.
+  index: Size,  // Among all the parts, hardware included.
   part: Part,
   desired: Length?,
   stance: Stance,
   loading: Loading,
   is_slack: Bool,
   is_on_seabed: Bool,
-  if_broken: Outcome?,  // At the joint under it, which the last part doesn't have.
+  if_broken: Outcome?,  // At the joint under it. A piece has none, and nor has the last row.
 }
 
 // Parts may share a name, so the page always gives the number too.
-pub fn Row.title(self) -> Text { "{@at + 1}. {@part.name}" }
+pub fn Row.title(self) -> Text {
+  if @piece == 0 { "{@at + 1}. {@part.name}" } else { "{@part.name} under row {@at + 1}" }
+}
 
 // How much of its strength it uses. This rounds up, so that it never flatters a part.
 pub fn Row.load_percent(self) -> Int {
@@ -47,59 +52,86 @@ pub spec fn Row.is_off_depth(self) -> Bool {
 
 // Only Survey.new makes one, so the page can't show findings that came from anywhere else.
 pub type Survey {
-  pub readonly rows: List<Row>,
+  pub readonly all: List<Row>,   // The rows and their hardware, from the top down.
+  pub readonly rows: List<Row>,  // Just those that the table numbers.
   pub readonly hold: Hold?,
-  pub readonly release: Size?,
+  pub readonly release: Size?,  // Its place in `all`.
   pub readonly water_depth: Meters,
   pub readonly margins: Margins,
 }
-  claim every at, row in @rows { row.at == at }
+  claim every index, row in @all { row.index == index }
+  claim every at, row in @rows {
+    row.at == at and row.piece == 0 and @all.get(row.index) == row
+  }
 
 pub fn Survey.new(mooring: Mooring) -> Survey {
+  claim result.all.size == mooring.stack.all_parts().size
   claim result.rows.size == mooring.stack.entries.size
-  claim every at, row in result.rows { row.is_of(mooring, at) }
-  claim result.hold == find_hold(mooring.stack.parts(), mooring.margins.anchor)
-  claim result.release == release_of(mooring.stack.parts())
+  claim every index, row in result.all { row.is_of(mooring, index) }
+  claim result.hold == find_hold(mooring.stack.all_parts(), mooring.margins.anchor)
+  claim result.release == release_of(mooring.stack.all_parts())
   claim result.water_depth == mooring.water_depth and result.margins == mooring.margins
 
-  (parts, margins) = (mooring.stack.parts(), mooring.margins)
+  (rigging, margins) = (mooring.stack.rigging(), mooring.margins)
+  parts = rigging.parts
   stances = stand(parts, mooring.water_depth)
   loadings = find_loadings(parts, margins.strength)
   slack = find_slack(parts)
   breaks = outcomes(parts, margins.reserve)
   base = base_of(parts)
-  rows = List.filled_by(parts.size, at => Row {
-    id: mooring.stack.entries[at].id,
-    at,
-    part: parts[at],
-    desired: mooring.stack.entries[at].desired,
-    stance: stances[at],
-    loading: loadings[at],
-    is_slack: slack[at],
-    is_on_seabed: at >= base,
-    if_broken: breaks.get(at),
+  all = List.filled_by(parts.size, index => {
+    spot = rigging.spots[index]
+    entry = mooring.stack.entries[spot.row]
+    Row {
+      id: entry.id,
+      at: spot.row,
+      piece: spot.piece,
+      index,
+      part: parts[index],
+      desired: if spot.piece == 0 { entry.desired } else { none },
+      stance: stances[index],
+      loading: loadings[index],
+      is_slack: slack[index],
+      is_on_seabed: index >= base,
+      // A break just under the row leaves all its hardware on the lower section.
+      if_broken: if spot.piece == 0 { breaks.get(index) } else { none },
+    }
   })
 
+  rows = rigging.starts.map(index => all[index])
   hold = find_hold(parts, margins.anchor)
-  Survey { rows, hold, release: release_of(parts), water_depth: mooring.water_depth, margins }
+  Survey { all, rows, hold, release: release_of(parts), water_depth: mooring.water_depth, margins }
 }
 
 // A row has its own part's findings, each made with the margin that the crew set for it.
-spec fn Row.is_of(self, mooring: Mooring, at: Size) -> Bool {
-  (entry, parts, margins) = (mooring.stack.entries[at], mooring.stack.parts(), mooring.margins)
+spec fn Row.is_of(self, mooring: Mooring, index: Size) -> Bool {
+  (parts, margins) = (mooring.stack.all_parts(), mooring.margins)
+  spot = mooring.stack.rigging().spots[index]
+  entry = mooring.stack.entries[spot.row]
   @id == entry.id
-    and @part == entry.part
-    and @desired == entry.desired
-    and @stance == stand(parts, mooring.water_depth)[at]
-    and @loading == find_loadings(parts, margins.strength)[at]
-    and @is_slack == find_slack(parts)[at]
-    and @is_on_seabed == (at >= base_of(parts))
-    and @if_broken == outcomes(parts, margins.reserve).get(at)
+    and @at == spot.row
+    and @piece == spot.piece
+    and @part == parts[index]
+    and @desired == (if @piece == 0 { entry.desired } else { none })
+    and @stance == stand(parts, mooring.water_depth)[index]
+    and @loading == find_loadings(parts, margins.strength)[index]
+    and @is_slack == find_slack(parts)[index]
+    and @is_on_seabed == (index >= base_of(parts))
+    and @if_broken == (if @piece == 0 { outcomes(parts, margins.reserve).get(index) } else { none })
 }
+
+// The hardware that's under the row at this place in the table.
+pub fn Survey.pieces_under(self, at: Size) -> List<Row> {
+  row = @rows.get(at) else return []
+  @all[row.index + 1..(@rows.get(at + 1)?.index else @all.size)]
+}
+
+// The lowest release's place in the table.
+pub fn Survey.release_row(self) -> Size? { @all[try @release].at }
 
 // The depths take it that the mooring is taut, whole, anchored and all under water.
 pub fn Survey.can_stand(self) -> Bool {
   @hold is some(hold)
     and hold.grade != :failing
-    and @rows.all(row => not row.is_slack and row.loading.grade != :failing and row.stance.top >= 0)
+    and @all.all(row => not row.is_slack and row.loading.grade != :failing and row.stance.top >= 0)
 }
