@@ -1,5 +1,6 @@
 // Finds how long to cut a line, so that an instrument above it sits at a desired depth.
 import ./parts { Force, Length, Meters, Part, max_length }
+import ./rigging { Rigging }
 import ./safety { base_of }
 import ./statics { lift, stand, tensions }
 
@@ -14,6 +15,16 @@ pub type Cut = length(Length) | too_deep(Meters) | too_shallow(Meters)
 
 pub data Request { parts: List<Part>, water_depth: Meters, instrument: Size, line: Size }
   where instrument < line < parts.size and parts[line].kind.is_line
+
+// Takes the places in the table of the instrument and its line.
+pub fn request_for(rigging: Rigging, water_depth: Meters, instrument: Size, line: Size) -> Request {
+  Request {
+    parts: rigging.parts,
+    water_depth,
+    instrument: rigging.starts[instrument],
+    line: rigging.starts[line],
+  }
+}
 
 // A line's length changes its weight, and so the stretch of every line below it. That's why each
 // try stands the whole mooring up again.

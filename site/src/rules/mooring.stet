@@ -1,6 +1,6 @@
 // The whole sheet, as it's saved, and the cutting of its lines to its desired depths.
 import json { Json }
-import ./cutting { Cut, Request }
+import ./cutting { Cut, Request, request_for }
 import ./packing { Lot, packing_list }
 import ./parts { Length, Meters, Part, max_length }
 import ./safety { Margins }
@@ -56,7 +56,7 @@ pub fn Mooring.cut_needed(self, instrument: Size) -> Cut? {
 fn Mooring.request(self, instrument: Size, line: Size) -> Request {
   require instrument < line < @stack.entries.size
 
-  Request { parts: @stack.parts(), water_depth: @water_depth, instrument, line }
+  request_for(@stack.rigging(), @water_depth, instrument, line)
 }
 
 // Makes that cut, if the depth is in reach.
@@ -65,7 +65,7 @@ pub fn Mooring.recut(edit self, instrument: Size) {
 
   // Nothing changes but the length of the instrument's own line.
   claim identical(self, Mooring { ..old self, stack: @stack })
-  claim @stack.entries.size == old @stack.entries.size
+  claim @stack.entries.size == old @stack.entries.size and @stack.hardware == old @stack.hardware
   claim every at, before in old @stack.entries {
     if at == (old @stack).line_for(instrument) {
       differ_only_in_length(before, @stack.entries[at])
@@ -79,7 +79,8 @@ pub fn Mooring.recut(edit self, instrument: Size) {
     (old @stack).line_for(instrument) is some(line)
       and @stack.entries[line].part.length == length
       and if (old self).request(instrument, line).depth_with(length) returns depth {
-        stand(@stack.parts(), @water_depth)[instrument].depth() == depth
+        stand(@stack.all_parts(), @water_depth)[@stack.rigging().starts[instrument]].depth()
+          == depth
       }
   } else {
     @stack == old @stack
@@ -89,7 +90,7 @@ pub fn Mooring.recut(edit self, instrument: Size) {
   some(:length(length)) = @cut_needed(instrument) else return
   entry = copy @stack.entries[line]
   @stack.set_part(entry.id, Part { ..entry.part, length })
-  prove identical(@stack.parts(), (old self).request(instrument, line).parts_with(length))
+  prove identical(@stack.all_parts(), (old self).request(instrument, line).parts_with(length))
 }
 
 spec fn differ_only_in_length(before: Entry, after: Entry) -> Bool {
@@ -155,7 +156,7 @@ const max_redrafts = 4
 pub fn Mooring.recut_all(edit self) {
   // Nothing changes but the lengths of the lines that are cut for desired depths.
   claim identical(self, Mooring { ..old self, stack: @stack })
-  claim @stack.entries.size == old @stack.entries.size
+  claim @stack.entries.size == old @stack.entries.size and @stack.hardware == old @stack.hardware
   claim every at, entry in @stack.entries {
     differ_only_in_length((old @stack).entries[at], entry)
       and is_allowed(old @stack, at, entry.part)
@@ -171,7 +172,7 @@ pub fn Mooring.recut_all(edit self) {
   var latest = copy first
   for _ in 0..max_redrafts {
     if Survey(latest).can_stand() { break }
-    next = @spaced(latest.stack.parts())
+    next = @spaced(latest.stack.all_parts())
     if next == latest { break }
     latest = next
   }
@@ -184,6 +185,7 @@ pub fn Mooring.recut_all(edit self) {
 fn Mooring.spaced(self, draft: [Part]) -> Mooring {
   claim identical(result, Mooring { ..self, stack: result.stack })
   claim result.stack.entries.size == @stack.entries.size
+    and result.stack.hardware == @stack.hardware
   claim every at, entry in result.stack.entries {
     differ_only_in_length(@stack.entries[at], entry) and is_allowed(@stack, at, entry.part)
   }

@@ -8,7 +8,7 @@ pub data Spot { row: Size, piece: Size }
 
 pub data Rigging {
   parts: List<Part>,
-  spots: List<Spot>,  // Of each of those parts.
+  spots: List<Spot>,   // Of each of those parts.
   starts: List<Size>,  // Where each row is among them.
 }
 

@@ -1,6 +1,7 @@
 // Cuts the lines of a whole mooring to all its desired depths at once.
-import ./cutting { Request }
+import ./cutting { request_for }
 import ./parts { Length, Meters, Part }
+import ./rigging { Rigging }
 import ./stack { Stack }
 
 // An instrument that has a desired depth, and a line to cut for it.
@@ -22,18 +23,19 @@ fn Aim.is_free(self, aims: [Aim], out_of_reach: [Aim]) -> Bool {
     )
 }
 
-// Returns the parts with their new lengths.
+// Returns the rows' parts with their new lengths.
 //
 // A line's stretch depends only on what's above it. So this works downward, and cuts each line to
 // put the next instrument, or else the seabed, the right distance below the top instrument. No
 // later cut disturbs that. Working upward would take many passes, and needn't settle.
 //
 // The lines further down haven't been cut yet, so a cut can only spare their joints if it's given a
-// draft of all the parts, from an earlier try.
+// draft of all the parts and their hardware, from an earlier try.
 pub fn spaced_parts(stack: Stack, water_depth: Meters, draft: [Part]) -> List<Part> {
   claim result.size == stack.entries.size
   claim every at, part in result { is_allowed(stack, at, part) }
 
+  joints = stack.joints()
   var parts = stack.parts(), aims = List<Aim>(), out_of_reach = List<Aim>(), at: Size = 0
   while at <= parts.size {
     invariant every index, part in parts { is_allowed(stack, index, part) }
@@ -52,7 +54,7 @@ pub fn spaced_parts(stack: Stack, water_depth: Meters, draft: [Part]) -> List<Pa
 
     if aims.last() is some(upper) {
       line = upper.line
-      if cut_between(aims[0], line, next, parts, draft, water_depth) is some(length) {
+      if cut_between(aims[0], line, next, Rigging(parts, joints), draft, water_depth) is some(length) {
         parts[line].length = length
       } else {
         // Go back, and carry on as if it had no desired depth.
@@ -78,16 +80,17 @@ fn cut_between(
   top: Aim,
   line: Size,
   next: Aim?,
-  parts: [Part],
+  rigging: Rigging,
   draft: [Part],
   water_depth: Meters,
 ) -> Length? {
-  var request = Request { parts, water_depth, instrument: top.instrument, line }
+  var request = request_for(rigging, water_depth, top.instrument, line)
   if next is some(lower) {
-    height = parts[lower.instrument].length
-    request.parts.truncate(lower.instrument + 1)
+    held = rigging.starts[lower.instrument]
+    height = rigging.parts[held].length
+    request.parts.truncate(held + 1)
     request.water_depth = lower.desired + height - height.div(2, :down)
-    for at in lower.instrument + 1..draft.size {
+    for at in held + 1..draft.size {
       request.parts.push(Part { ..draft[at], stretch: 0 })
       request.water_depth += draft[at].length
     }
