@@ -87,7 +87,7 @@ test "the cautions about recovery are those that a plain tally gives" (
   flags = Assessment(Mooring { name: "Test", water_depth: 500, stack, margins }).flags
 
   // This climbs from the seabed, and looks at each part and then the joint on top of it.
-  var is_released = false, has_gear = false, left = 0, joints = 0
+  var is_released = false, has_gear = false, left = 0, joints = 0, worst = (0, 0)
   for at, it in reverse drawn {
     is_released = is_released or it.kind == :release
     is_lost = not is_released and it.kind is :instrument | :float
@@ -96,9 +96,15 @@ test "the cautions about recovery are those that a plain tally gives" (
     if not is_released { continue }
     left -= if it.kind is :rope | :chain { it.kilos * it.meters } else { it.kilos }
     has_gear = has_gear or it.kind is :float | :instrument | :rope | :anchor
-    if at > 0 and has_gear and left < reserve { joints += 1 }
+    if at > 0 and has_gear and left < reserve {
+      joints += 1
+      if reserve - left >= worst.1 { worst = (at, reserve - left) }
+    }
   }
 
   details = flags.filter(flag => flag.fault == :unrecoverable).map(flag => flag.detail)
   expect details.size == min(joints, 1) and details.all(it => it.contains("below {joints} joint"))
+  expect details.all(
+    it => it.contains("under row {worst.0} (Part), and needs {worst.1.with_commas()} kg more")
+  )
 }

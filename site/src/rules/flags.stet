@@ -1,6 +1,7 @@
 // What's wrong with a mooring, in words, with what would put it right.
 import ./figures { exact, kg, meters }
 import ./parts { Force }
+import ./recovery { lift_lacking }
 import ./safety { Grade, least_sound }
 import ./survey { Row, Survey }
 
@@ -354,21 +355,35 @@ fn recovery_flag(survey: Survey) -> Flag? {
     detail: "Without one, the anchor can't be let go.",
   }
 
-  // Floats are shackled or chained to their release, and no lift could help a break in that tackle.
-  lowest_gear = try survey.all.find_last_where(
-    row => row.index < release and row.part.kind is not :fitting | :chain | :release
-  )
-  doubtful = survey.all.count(
-    row => row.index < lowest_gear and row.piece == 0 and row.if_broken is not some(:rises(_))
-  )
-  if doubtful == 0 { return none }
+  doubtful = doubtful_joints(survey.all, release)
+  worst = try worst_of(doubtful)
+  lacking = lift_lacking(lift_below(worst), survey.margins.reserve)
   Flag {
     fault: :unrecoverable,
     is_grave: false,
     title: "A break could leave gear on the seabed",
-    detail: "There's too little lift left below {doubtful.with_noun("joint", "joints")}. "
-      + "Add floats just above the release.",
+    detail: "There's too little lift left below {doubtful.size.with_noun("joint", "joints")}. "
+      + "The worst is under row {worst.at + 1} ({worst.part.name}), "
+      + "and needs {lacking.with_commas()} kg more. Add floats just above the release.",
   }
+}
+
+// Returns the row above each joint that the caution about breaks counts.
+fn doubtful_joints(all: [Row], release: Size) -> List<Row> {
+  // Floats are shackled or chained to their release, and no lift could help a break in that tackle.
+  lowest_gear = all.find_last_where(
+    row => row.index < release and row.part.kind is not :fitting | :chain | :release
+  ) else return []
+  all.filter(
+    row => row.index < lowest_gear and row.piece == 0 and row.if_broken is not some(:rises(_))
+  )
+}
+
+// Of joints that are tied, this is the highest.
+fn worst_of(joints: [Row]) -> Row? { joints.min_by(row => (lift_below(row), row.index)) }
+
+fn lift_below(row: Row) -> Force {
+  row.if_broken?.lift_left() else panic("a joint above the release has a lift")
 }
 
 fn stranded_flag(row: Row, release: Size) -> Flag? {

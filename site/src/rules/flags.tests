@@ -1,6 +1,7 @@
 import ./mooring { Mooring }
 import ./parts { Kilograms, Kind, Length, Part }
 import ./samples { add_set, around_release, ctd, fitting, joined, plain_stack, rope, solid }
+import ./safety { Margins, Reserve }
 import ./stack { Stack }
 
 fn flags_for(parts: [Part]) -> List<Flag> {
@@ -154,4 +155,24 @@ test "rows keep their numbers in a flag, whatever hardware is above them" {
   stack.choose_under(3, :bare)
   expect flags_with(stack).map(it => it.title)
     == ["Slack under parts 2 to 3", "5. Release would break"]
+}
+
+fn caution_about_breaks(stack: Stack, reserve: Reserve) -> Text {
+  mooring = Mooring { name: "Test", water_depth: 500, stack, margins: Margins { reserve } }
+  flags_of(Survey(mooring)).first_where(flag => flag.fault == :unrecoverable)?.detail else ""
+}
+
+test "the caution about breaks counts each joint once, and names the worst and what it lacks" {
+  stack = joined(around_release([], []))
+  expect caution_about_breaks(stack, 109) == ""
+  expect caution_about_breaks(stack, 125)
+    == "There's too little lift left below 2 joints. The worst is under row 1 (Float), "
+      + "and needs 16 kg more. Add floats just above the release."
+}
+
+test "of joints that are tied it names the highest, and a neutral section needs more lift" {
+  stack = Stack([solid(:float, -99), rope(5), rope(5), solid(:release, 10), solid(:anchor, 900)])
+  expect caution_about_breaks(stack, 0).contains("under row 1 (Float), and needs 11 kg more.")
+  expect caution_about_breaks(stack, 1).contains("under row 1 (Float), and needs 11 kg more.")
+  expect caution_about_breaks(stack, 2).contains("under row 1 (Float), and needs 12 kg more.")
 }

@@ -23,6 +23,10 @@ pub fn Outcome.label(self) -> Literal {
 
 pub fn Outcome.floats(self) -> Bool { self is :rises(_) | :marginal(_) }
 
+pub fn Outcome.lift_left(self) -> Force? {
+  if self is :rises(left) | :marginal(left) | :stays_down(left) { left } else { none }
+}
+
 // Returns the release that lets go of the anchor, which is the lowest.
 pub fn release_of(parts: [Part]) -> Size? {
   claim (result is none) == not parts.any(part => part.kind == :release)
@@ -55,6 +59,18 @@ fn judge(left: Force, reserve: Reserve) -> Outcome {
   if left <= 0 { return :stays_down(left) }
   if left < Force(reserve) { :marginal(left) } else { :rises(left) }
 }
+
+// The fewest whole kilograms of extra lift with which a break would pass.
+pub fn lift_lacking(left: Force, reserve: Reserve) -> Int {
+  claim passes(left + Force(1) * result, reserve)
+  claim not passes(left + Force(1) * (result - 1), reserve)
+
+  // Even with no reserve, a section that's exactly neutral stays down.
+  least = max(Force(reserve).units, 1)
+  (least - left.units).ceil_div(Force(1).units)
+}
+
+spec fn passes(left: Force, reserve: Reserve) -> Bool { left > 0 and left >= Force(reserve) }
 
 // The lower section has the release itself in it, but nothing under that.
 spec fn is_true_of(outcome: Outcome, parts: [Part], joint: Int, reserve: Reserve) -> Bool {

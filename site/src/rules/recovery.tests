@@ -25,3 +25,7 @@ test "of two releases, the lower one opens, so both have to be lifted" {
 expect outcomes([solid(:float, -90), solid(:anchor, 500)], 0) == [:no_release]
 expect outcomes([solid(:release, 30)], 0).is_empty()
 expect outcomes([], 0).is_empty()
+
+expect lift_lacking(15.7, 25) == 10
+expect lift_lacking(-0.00001, 0) == 1
+expect lift_lacking(0, 0) == 1
