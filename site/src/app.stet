@@ -11,6 +11,7 @@ import ./commands
 import ./picker { Picker }
 import ./documents { DocumentButtons }
 import ./drawing { Drawing }
+import ./sets { Sets }
 import ./sheet
 import ./stack_table { StackTable }
 import ./summary { Flags, Site, Totals, Verdict }
@@ -66,6 +67,7 @@ view Panels() {
         <RowButtons/>
         <StackTable/>
       }
+      :hardware => <Sets/>
       :depths => <Depths/>
       :breaks => <Breaks/>
       :packing => <Checklist/>

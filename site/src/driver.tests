@@ -3,16 +3,18 @@ import json
 import test_tabs { BrowserTab, css, open_tab }
 import ./rules/mooring { Mooring }
 import ./rules/parts { Part }
-import ./rules/samples { plain_stack }
+import ./rules/samples { around_release, joined, plain_stack }
 import ./rules/stack { Stack }
 
 // Opens the page on these parts, in 500 m of water.
-pub fn open_with(parts: [Part]) -> BrowserTab {
+pub fn open_with(parts: [Part]) -> BrowserTab { open_stack(Stack(parts)) }
+
+pub fn open_stack(stack: Stack) -> BrowserTab {
   tab = open_tab("/")
   tab.store(:unsent, "mooring", json.encode(Mooring {
     name: "Test",
     water_depth: 500,
-    stack: Stack(parts),
+    stack,
   }))
 
   tab.reload()
@@ -20,6 +22,9 @@ pub fn open_with(parts: [Part]) -> BrowserTab {
 }
 
 pub fn open_plain() -> BrowserTab { open_with(plain_stack()) }
+
+// A float, a rope, a float, a release and an anchor, with a shackle, a link and a shackle between.
+pub fn open_joined() -> BrowserTab { open_stack(joined(around_release([], []))) }
 
 // Rows are numbered from 1, as they are on the page.
 pub fn cell(number: Int, field: Str) -> Text {
@@ -39,3 +44,13 @@ pub fn fill_in(tab: BrowserTab, target: Str, text: Str) {
 }
 
 pub fn flags(tab: BrowserTab) -> List<Text> { tab.texts(css(".flags strong")) }
+
+pub fn newest_toast(tab: BrowserTab) -> Text { tab.texts(css(".toast")).first() else "" }
+
+// The packing list's fittings, as in "8 Shackle, 4 Link".
+pub fn packed_fittings(tab: BrowserTab) -> Text {
+  tab.click("Packing list")
+  counts = tab.texts(css("tr:has(.glyph.fitting) td .count"))
+  names = tab.texts(css("tr:has(.glyph.fitting) td .name"))
+  List.filled_by(names.size, at => "{counts[at]} {names[at]}").join(", ")
+}

@@ -2,6 +2,7 @@
 
 pub table Panel | label: Str {
   parts         | "Parts"
+  hardware      | "Hardware"
   depths        | "Depths"
   breaks        | "Break check"
   packing       | "Packing list"

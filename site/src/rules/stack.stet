@@ -190,6 +190,19 @@ pub fn Stack.sets_in_use(self) -> List<HardwareSet?> {
   })
 }
 
+// Counts the joints that have another set or other pieces than before a change to the hardware.
+pub fn Stack.joints_changed_since(self, before: Stack) -> Int {
+  require before.entries.size == @entries.size
+
+  (earlier, later) = (before.sets_in_use(), @sets_in_use())
+  var changed = 0
+  for at, set in later {
+    if set?.id != earlier[at]?.id or set?.pieces != earlier[at]?.pieces { changed += 1 }
+  }
+
+  changed
+}
+
 // Returns the pieces that are under each row.
 pub fn Stack.joints(self) -> List<List<Piece>> {
   @sets_in_use().map(set => if set is some(found) { found.pieces } else { List<Piece>() })
