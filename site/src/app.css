@@ -37,6 +37,8 @@ aside {
 
 @media screen and (width < 30rem) {
   .bar { gap: 0; padding-inline-end: 0.25rem; }
+  .work :global([role=tablist]) { gap: 0.6rem; font-size: 0.85rem; }
+  .work :global([role=tab]) { font-size: inherit; }
   h1 { font-size: 0.85rem; line-height: 1.1; }
 }
 

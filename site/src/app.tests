@@ -11,6 +11,8 @@ test "every tab fits a phone" {
     tab.click(panel.label)
     expect not tab.overflows_horizontally(css("html"))
   }
+
+  expect not tab.overflows_horizontally(css("[role=tablist]"))
 }
 
 test "no column is cut off on a laptop" {

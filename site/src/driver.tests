@@ -54,3 +54,15 @@ pub fn packed_fittings(tab: BrowserTab) -> Text {
   names = tab.texts(css("tr:has(.glyph.fitting) td .name"))
   List.filled_by(names.size, at => "{counts[at]} {names[at]}").join(", ")
 }
+
+// Adds a set of one piece that's 0.1 m long and weighs 1 kg, and goes back to the table.
+pub fn add_hook(tab: BrowserTab, strength: Str) {
+  tab.click("Hardware")
+  tab.click("Add a set")
+  tab.type("Set's name", "Hook")
+  tab.type("Name of piece 1", "Snap hook")
+  tab.type("Length of piece 1", "0.1")
+  tab.type("Weight of piece 1", "1")
+  fill_in(tab, "Breaking load of piece 1", strength)
+  tab.click("Parts")
+}

@@ -5,3 +5,7 @@
 ol { margin: 0; padding: 0; list-style: none; }
 li { margin: 0; }
 .buttons { display: flex; gap: 0.2rem; }
+
+/* On a phone each set is a card, and its pieces need the whole width. */
+li small { display: inline-block; }
+.sets :global(td:has(ol)) { grid-column: 1 / -1; flex-basis: 100%; }

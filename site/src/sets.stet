@@ -6,11 +6,16 @@ import widgets/toasts
 import ./rules/figures { describe }
 import ./rules/hardware { HardwareSet }
 import ./rules/stack { Stack }
+import ./set_editor { SetEditor }
 import ./sheet
 
 data Line { id: Int, name: Text }
 
 Line is fields.Fields
+
+type Editing = adding | changing(HardwareSet)
+
+var editing: Editing? = none
 
 // Makes a change to the hardware, and says how many joints it reached.
 pub fn change_joints(news: Str, make_change: fn(edit Stack)) {
@@ -62,6 +67,9 @@ pub view Sets() {
       "It goes at every joint, unless the row above chooses otherwise in Parts. "
       "Changing hardware recuts nothing."
     </p>
+    <button class="primary screen-only" on.click={@editing = Editing.adding}>
+      <Icon name={icons.plus}/>"Add a set"
+    </button>
   </div>
   <data_table.Table
     table={@listed}
@@ -73,6 +81,10 @@ pub view Sets() {
       if @hardware.find(line.id) is some(set) { <Cell set={set} field={field}/> }
     }
   </data_table.Table>
+  if @editing is some(editing) {
+    original: HardwareSet? = if editing is :changing(set) { set } else { none }
+    <SetEditor key={original?.id} original={original} on.close={@editing = none}/>
+  }
 }
 
 view Cell(set: HardwareSet, field: Str) {
@@ -92,6 +104,9 @@ view Cell(set: HardwareSet, field: Str) {
       "{sheet.current.stack.sets_in_use().count(used => used?.id == set.id)}"
     </span>
     else => <span class="buttons screen-only">
+      <button class="ghost icon" aria-label="Edit {set.name}" data-tip="Edit" on.click={@editing = Editing.changing(set)}>
+        <Icon name={icons.pencil}/>
+      </button>
       <button
         class="ghost icon"
         aria-label="Delete {set.name}"

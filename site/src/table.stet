@@ -6,7 +6,7 @@ import extra/data_table/cells { Cell }
 import extra/data_table/grid
 import widgets/toasts
 import ./rules/parts { Force, Meters, Part }
-import ./rules/figures { exact }
+import ./rules/figures { plain }
 import ./rules/typing { read_length, read_strength, read_stretch, read_weight }
 import ./panels
 import ./rules/survey { Row }
@@ -42,8 +42,6 @@ pub data Cells {
 }
 
 pub Cells is fields.Fields
-
-fn plain<D: Decimal>(figure: D) -> Text { exact(figure).replace(",", "").replace("−", "-") }
 
 pub fn Cells.new(row: Row) -> Cells {
   part = row.part

@@ -20,6 +20,9 @@ pub fn exact<D: Decimal>(value: D) -> Text {
   rounded(value, places)
 }
 
+// The same as it would be typed, for a field.
+pub fn plain<D: Decimal>(figure: D) -> Text { exact(figure).replace(",", "").replace("−", "-") }
+
 pub fn kg(force: Force) -> Text { "{rounded(force, 1)} kg" }
 
 pub fn meters(length: Meters) -> Text { "{rounded(length, 1)} m" }
