@@ -39,7 +39,19 @@
 .row-buttons .end { margin-inline-start: auto; }
 .row-buttons .hint { overflow: hidden; white-space: nowrap; text-overflow: ellipsis; }
 
+.row-buttons .under { display: flex; flex: none; align-items: center; gap: 0.4rem; margin: 0; white-space: nowrap; }
+.row-buttons select { width: 13rem; text-overflow: ellipsis; }
+
 @media (width < 60rem) { .row-buttons:has(.problem, .news) { flex-wrap: wrap; } }
+
+/* On a phone the choice of hardware takes a second line. */
+@media (width < 40rem) {
+  :root { scroll-padding-top: 5rem; }
+  .row-buttons { flex-wrap: wrap; }
+  .row-buttons .under { flex: 1 0 100%; }
+  .row-buttons select { flex: 1; }
+  .row-buttons .hint { display: none; }
+}
 
 /* Every table on the page. */
 .figures { font-variant-numeric: tabular-nums; }

@@ -1,6 +1,7 @@
 // What can be done to the rows, by a button or by the keys.
 import widgets/shortcuts { Command }
 import ./panels
+import ./rules/hardware { Under }
 import ./rules/parts { Part }
 import ./rules/safety { base_of }
 import ./sheet
@@ -59,19 +60,23 @@ fn place_for(part: Part) -> Size {
 
 pub fn add(part: Part) {
   @is_adding = false
-  insert(place_for(part), part)
+  insert(place_for(part), part, :standard)
 }
 
 pub fn stop_adding() { @is_adding = false }
 
-fn insert(at: Size, part: Part) {
-  sheet.change(mooring => _ = mooring.stack.insert(at, part))
+fn insert(at: Size, part: Part, under: Under) {
+  sheet.change(mooring => {
+    id = mooring.stack.insert(at, part)
+    mooring.stack.choose_under(id, under)
+  })
+
   table.select(at)
 }
 
 fn duplicate() {
   row = copy (table.selected else return)
-  insert(row.at + 1, row.part)
+  insert(row.at + 1, row.part, copy sheet.current.stack.entries[row.at].under)
 }
 
 fn move_by(step: Int) {

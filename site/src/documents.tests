@@ -1,7 +1,10 @@
 import csv
 import random
 import test_tabs { BrowserTab, TestFile, css, open_tab }
-import ./driver { cell, enter, fill_in, flags, open_plain, open_with, read_column }
+import ./driver {
+  cell, choose_under, enter, fill_in, flags, open_joined, open_plain, open_with, packed_fittings,
+  read_column,
+}
 import ./rules/packing { Lot }
 import ./rules/parts { Part }
 import ./rules/samples { rope, solid }
@@ -224,4 +227,28 @@ test "an old tick outlasts the tidying of its name, unless its lot grows, and th
   tab.click("Remove")
   tab.click("Packing list")
   expect tab.is_checked("Packed Sonde \u{e9}, 1 m") and not tab.is_checked("Packed CTD 37, 1 m")
+}
+
+test "pieces are packed with a fitting that's typed as a row, and a file keeps sets and choices" {
+  set_time_limit(120s)
+  tab = open_joined()
+  tab.click("Packing list")
+  tab.click("Packed Shackle, 0.1 m")
+  expect tab.is_visible("8 of 17 parts packed")
+  tab.click("Parts")
+  tab.click(cell(4, "name"))
+  tab.click("Add a part")
+  fill_in(tab, "Search the parts", "swivel")
+  tab.paste(css("[role=grid]"), "Shackle\t0.1\t1\t6000")
+  expect packed_fittings(tab) == "11 Shackle, 5 Link"
+    and not tab.is_checked("Packed Shackle, 0.1 m")
+  tab.click("Parts")
+  for number in [4, 5] { choose_under(tab, number, "None") }
+
+  expect packed_fittings(tab) == "7 Shackle, 3 Link"
+  (before, file) = (stored_sheet(tab), save(tab, "Sheet, to open again"))
+  tab.click("New")
+  tab.click("Empty sheet")
+  choose_file(tab, file.name, file.body)
+  expect stored_sheet(tab) == before and packed_fittings(tab) == "7 Shackle, 3 Link"
 }

@@ -11,11 +11,7 @@ pub fn open_with(parts: [Part]) -> BrowserTab { open_stack(Stack(parts)) }
 
 pub fn open_stack(stack: Stack) -> BrowserTab {
   tab = open_tab("/")
-  tab.store(:unsent, "mooring", json.encode(Mooring {
-    name: "Test",
-    water_depth: 500,
-    stack,
-  }))
+  tab.store(:unsent, "mooring", json.encode(Mooring { name: "Test", water_depth: 500, stack }))
 
   tab.reload()
   tab
@@ -44,6 +40,11 @@ pub fn fill_in(tab: BrowserTab, target: Str, text: Str) {
 }
 
 pub fn flags(tab: BrowserTab) -> List<Text> { tab.texts(css(".flags strong")) }
+
+pub fn choose_under(tab: BrowserTab, number: Int, choice: Str) {
+  tab.click(cell(number, "name"))
+  tab.type(css(".under select"), choice)
+}
 
 pub fn newest_toast(tab: BrowserTab) -> Text { tab.texts(css(".toast")).first() else "" }
 

@@ -29,7 +29,7 @@ fn matching(query: Str, in_use: [Part]) -> List<Choice> {
 
 pub view Picker() {
   var query = ""
-  live choices = matching(@query, sheet.current.stack.parts())
+  live choices = matching(@query, sheet.current.stack.all_parts())
 
   <dialog.Dialog class="picker" aria-label="Choose a part" on.close={commands.stop_adding()}>
     <header class="row">

@@ -104,7 +104,12 @@ view Cell(set: HardwareSet, field: Str) {
       "{sheet.current.stack.sets_in_use().count(used => used?.id == set.id)}"
     </span>
     else => <span class="buttons screen-only">
-      <button class="ghost icon" aria-label="Edit {set.name}" data-tip="Edit" on.click={@editing = Editing.changing(set)}>
+      <button
+        class="ghost icon"
+        aria-label="Edit {set.name}"
+        data-tip="Edit"
+        on.click={@editing = Editing.changing(set)}
+      >
         <Icon name={icons.pencil}/>
       </button>
       <button

@@ -1,8 +1,6 @@
 // Compares a sheet that has hardware with one on which every piece is typed as a row.
 import random
 import ./assessment { Assessment }
-import ./catalog { Stock }
-import ./flags { Fault }
 import ./hardware { Piece, Under }
 import ./mooring { Mooring }
 import ./packing { packing_list }

@@ -54,7 +54,8 @@ pub fn spaced_parts(stack: Stack, water_depth: Meters, draft: [Part]) -> List<Pa
 
     if aims.last() is some(upper) {
       line = upper.line
-      if cut_between(aims[0], line, next, Rigging(parts, joints), draft, water_depth) is some(length) {
+      if cut_between(aims[0], line, next, Rigging(parts, joints), draft, water_depth)
+          is some(length) {
         parts[line].length = length
       } else {
         // Go back, and carry on as if it had no desired depth.
