@@ -42,7 +42,7 @@ view UnderChoice(row: Row) {
     + [(Under.bare, "None")]
 
   <label class="under">
-    "Under {row.at + 1}"
+    "Under row {row.at + 1}"
     <select
       aria-label="Under {row.title()}"
       value={

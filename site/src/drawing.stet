@@ -111,7 +111,7 @@ view Piece(row: Row, span: Span) {
     class="piece {fate(row)}"
     role="presentation"
     class.selected={table.selected?.id == row.id}
-    class.failing={row.is_slack or row.loading.grade == :failing}
+    class.failing={row.is_failing()}
     class.exposed={row.stance.top < 0}
     class.over={row.loading.grade == :under_margin}
     on.click={table.select(row.at)}

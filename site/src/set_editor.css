@@ -4,5 +4,5 @@
 .editor :global(:is(th, td)) { padding-inline: 0.3rem; }
 .editor input { width: 100%; min-width: 0; }
 .figure { display: flex; align-items: center; gap: 0.5rem; margin: 0; }
-.figure small { flex: 0 0 7.5rem; }
+.figure small { flex: 0 0 8rem; }
 .buttons { display: flex; }

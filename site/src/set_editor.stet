@@ -92,14 +92,19 @@ view Cell(edit pieces: List<PieceDraft>, at: Size, field: Str) {
 
   match field {
     "name" => <input aria-label="Name of {piece}" value={edit @pieces[at].name}/>
-    "length" => <Figure label="Length" unit="m" piece={piece} text={edit @pieces[at].length}/>
-    "weight" => <Figure label="Weight" unit="kg" piece={piece} text={edit @pieces[at].weight}/>
-    "strength" => <Figure
-      label="Breaking load"
-      unit="kg"
-      piece={piece}
-      text={edit @pieces[at].strength}
-    />
+    "length" => <Figure label="Length, m">
+      <input aria-label="Length of {piece}" inputmode="decimal" value={edit @pieces[at].length}/>
+    </Figure>
+    "weight" => <Figure label="Weight in water, kg">
+      <input aria-label="Weight of {piece}" inputmode="decimal" value={edit @pieces[at].weight}/>
+    </Figure>
+    "strength" => <Figure label="Breaking load, kg">
+      <input
+        aria-label="Breaking load of {piece}"
+        inputmode="numeric"
+        value={edit @pieces[at].strength}
+      />
+    </Figure>
     else => <span class="buttons">
       <button
         type="button"
@@ -133,9 +138,6 @@ view Cell(edit pieces: List<PieceDraft>, at: Size, field: Str) {
 }
 
 // On a phone the table has no headings.
-view Figure(label: Str, unit: Str, piece: Str, edit text: Text) {
-  <label class="figure">
-    <small class="narrow-only">"{label}, {unit}"</small>
-    <input aria-label="{label} of {piece}" inputmode="decimal" value={edit @text}/>
-  </label>
+view Figure(label: Str, children: view()) {
+  <label class="figure"><small class="narrow-only">{label}</small>children()</label>
 }

@@ -101,7 +101,7 @@ view Cell(set: HardwareSet, field: Str) {
       }
     </ol>
     "joints" => <span class="count">
-      "{sheet.current.stack.sets_in_use().count(used => used?.id == set.id)}"
+      "{sheet.sets_in_use.count(used => used?.id == set.id)}"
     </span>
     else => <span class="buttons screen-only">
       <button

@@ -26,6 +26,7 @@ live assessed = Assessment(@current)
 pub live results = @assessed.survey
 pub live raised = @assessed.flags
 pub live lots = packing_list(@current.stack.all_parts())
+pub live sets_in_use = @current.stack.sets_in_use()
 pub live can_stand = @results.can_stand()
 pub live can_undo = @history.can_undo()
 pub live can_redo = @history.can_redo()

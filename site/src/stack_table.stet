@@ -1,4 +1,5 @@
 // The table of parts, from the top of the mooring down.
+import icons { Icon }
 import extra/data_table/grid
 import ./glyphs { Badge }
 import ./grips { Grip }
@@ -27,14 +28,71 @@ pub view StackTable() {
   </div>
   <p class="hint screen-only">
     "You can paste a block from a spreadsheet. "
-    "A part that floats has a negative weight. Rope and chain are weighed by the meter."
+    "A part that floats has a negative weight. Rope and chain are weighed by the meter. "
+    "To see a joint's pieces, click its set, or press Enter on the row's tension."
   </p>
 }
 
+// Pieces aren't rows of the grid, so each cell lists their figures under its own.
 view Cell(row: Row, field: Str) {
+  pieces = sheet.results.pieces_under(row.at)
+
+  if pieces.is_empty() {
+    <Figure row={row} field={field}/>
+  } else {
+    <div class="own">
+      <Figure row={row} field={field}/>
+      if field == "name" { <Joint row={row} pieces={pieces}/> }
+    </div>
+    // A click here mustn't begin an edit of the row's own figure.
+    <div
+      class="pieces"
+      class.closed={not table.opened.has(row.id)}
+      role="presentation"
+      on.click={event.stop_propagation()}
+      on.dblclick={event.stop_propagation()}
+    >
+      for piece in pieces key piece.piece {
+        <div class="piece"><Figure row={piece} field={field}/></div>
+      }
+    </div>
+  }
+}
+
+// The set that's under a row, with the worst that's wrong with it.
+view Joint(row: Row, pieces: [Row]) {
+  some(some(set)) = sheet.sets_in_use.get(row.at) else return
+  is_open = table.opened.has(row.id)
+
+  <button
+    class="plain joint"
+    class.failing={pieces.any(piece => piece.is_failing())}
+    class.over={pieces.any(piece => piece.loading.grade == :under_margin)}
+    tabindex="-1"
+    aria-expanded={is_open}
+    on.click={
+      event.stop_propagation()
+      table.toggle_joint(row.id)
+    }
+    on.dblclick={event.stop_propagation()}
+  >
+    <Icon name={if is_open { icons.chevron_down } else { icons.chevron_right }}/>
+    <span class="set">{set.name}</span>
+    if trouble(pieces) is some(word) { <span class="trouble">{word}</span> }
+  </button>
+}
+
+fn trouble(pieces: [Row]) -> Literal? {
+  if pieces.any(piece => piece.loading.grade == :failing) { return "would break" }
+  if pieces.any(piece => piece.is_slack) { return "slack" }
+  if pieces.any(piece => piece.loading.grade == :under_margin) { "overloaded" } else { none }
+}
+
+view Figure(row: Row, field: Str) {
   part = row.part
 
   match field {
+    "name" if row.piece > 0 => <span class="name">{part.name}</span>
     "name" => <span class="part"><Grip row={row}/><PartName row={row}/></span>
     "length" => <span class="entered length">{exact(part.length)}</span>
     "weight" => <span class="entered weight">

@@ -1,5 +1,8 @@
 import test_tabs { css, open_blank_tab, open_tab }
-import ./driver { cell, read_column, enter, fill_in, open_plain, open_with }
+import ./driver {
+  add_hook, cell, choose_under, read_column, enter, fill_in, flags, open_joined, open_plain,
+  open_with,
+}
 
 with test_tabs
 
@@ -157,4 +160,50 @@ test "whatever gives a row's id to another part, an edit that's under way leaves
 
   // After an Undo, the editor has already gone with its row.
   expect tab.count(css(".toast"), showing: "Your change to Float wasn't kept") == Int(is_new_sheet)
+}
+
+test "a joint shows its set, and opens to show each piece's tension and strength used" {
+  tab = open_joined()
+  choose_under(tab, 3, "None")
+  expect read_column(tab, "set") == ["Plain", "Plain", "Plain"]
+  expect read_column(tab, "piece").is_empty()
+  tab.click(cell(2, "joint"))
+  expect read_column(tab, "piece .name") == ["Shackle", "Link", "Shackle"]
+  expect read_column(tab, "piece .tension") == ["388.0", "386.0", "385.0"]
+  expect read_column(tab, "piece .load") == ["7%", "7%", "7%"]
+  expect read_column(tab, "part small") == ["1", "2", "3", "4", "5"]
+
+  // A piece's figure isn't the row's to edit.
+  tab.double_click(cell(2, "piece:first-child .length"))
+  expect tab.count(css(".parts td input")) == 0
+  tab.click(cell(2, "own .tension"))
+  tab.press("enter")
+  expect read_column(tab, "piece").is_empty()
+}
+
+test "a closed joint shows that its hardware is slack or overloaded" {
+  set_time_limit(120s)
+  tab = open_joined()
+  enter(tab, 1, "weight", "-15")
+  expect tab.texts(cell(2, "tension")) == ["4.0"]
+    and tab.texts(cell(2, "joint.failing .trouble")) == ["slack"]
+  expect read_column(tab, "trouble") == ["slack"]
+    and flags(tab) == ["Shackle under row 2 is slack."]
+  expect tab.texts(css(".totals .figure"))[0] == "Unknown"
+  enter(tab, 1, "weight", "-15.1")
+  expect flags(tab).is_empty() and read_column(tab, "trouble").is_empty()
+  enter(tab, 1, "weight", "-400")
+  add_hook(tab, "390")
+  for number in [1, 2] { choose_under(tab, number, "“Hook”") }
+
+  expect read_column(tab, "trouble") == ["would break", "would break"]
+  choose_under(tab, 1, "Standard (Plain)")
+  expect read_column(tab, "joint.over .trouble") == ["overloaded"]
+}
+
+test "the printout has every piece, though its joint is closed" {
+  tab = open_joined()
+  tab.set_printing(true)
+  expect read_column(tab, "piece .name").size == 12
+  expect read_column(tab, "piece .tension")[9..] == ["508.0", "506.0", "505.0"]
 }

@@ -91,10 +91,19 @@ pub live state = data_table.table(@rows, cells => "{cells.id}", @columns, is_pag
 pub live cursor =
   grid.cursor(@state, can_edit: can_edit, on.edit: save(value), on.open: open(value))
 
-// Someone who tries to edit an instrument's depth is taken to where that's done.
+// The ids of the rows whose joints show their pieces.
+pub var opened = Set<Int>()
+
+pub fn toggle_joint(id: Int) {
+  if @opened.has(id) { _ = @opened.swap_remove(id) } else { _ = @opened.add(id) }
+}
+
+// Someone who tries to edit an instrument's depth is taken to where that's done. A tension opens
+// the row's joint, so that the keys can do that too.
 fn open(cells: Cells) {
-  is_on_depth = @cursor.cell is some(cell) and @columns[cell.column].field == "depth"
-  if not is_on_depth or @selected?.part.kind != :instrument { return }
+  field = copy @columns[@cursor.cell?.column else return].field
+  if field is "tension" | "load" and sheet.sets_in_use.get(cells.at) is some(some(_)) { toggle_joint(cells.id) }
+  if field != "depth" or @selected?.part.kind != :instrument { return }
   panels.show(:depths)
   Window.focus("desired-{cells.id}")
 }

@@ -25,6 +25,8 @@ pub fn Row.title(self) -> Text {
   if @piece == 0 { "{@at + 1}. {@part.name}" } else { "{@part.name} under row {@at + 1}" }
 }
 
+pub fn Row.is_failing(self) -> Bool { @is_slack or @loading.grade == :failing }
+
 // How much of its strength it uses. This rounds up, so that it never flatters a part.
 pub fn Row.load_percent(self) -> Int {
   spec strength = Force(@part.strength)
