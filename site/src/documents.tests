@@ -56,7 +56,9 @@ test "the table's CSV has the results and the flags" {
   expect lines.size == 9
   expect lines[2]
     == "2,Rope,Rope,100.00,0.200,kg/m,2000,10.0,1.95,380.00000,20,240.82,Barely floats"
-  expect lines[8].starts_with("Flag,A break could leave gear on the seabed.")
+  expect lines[8]
+    == `Flag,"A break could leave gear on the seabed. There's too little lift left below 3 joints. `
+      + `The worst is under row 4 (Float), and needs 55 kg more. Add floats just above the release."`
 }
 
 test "the CSV of a mooring that wouldn't stand has its faults, and no depths" {
@@ -251,4 +253,13 @@ test "pieces are packed with a fitting that's typed as a row, and a file keeps s
   tab.click("Empty sheet")
   choose_file(tab, file.name, file.body)
   expect stored_sheet(tab) == before and packed_fittings(tab) == "7 Shackle, 3 Link"
+}
+
+test "both CSVs give every piece, and the table's says which row it's under" {
+  tab = open_joined()
+  lines = save(tab, "Table as CSV").text().lines()
+  expect lines.size == 18
+  expect lines[5].starts_with("2,Rope,") and lines[5].ends_with(",389.00000,5,445.80,Floats back")
+  expect lines[7] == "Under 2,Fitting,Link,0.20,2.000,kg,6000,0.0,0.00,386.00000,7,496.00,"
+  expect save(tab, "Packing list as CSV").text().contains("8,Fitting,Shackle,0.10,")
 }

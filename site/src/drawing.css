@@ -19,6 +19,10 @@ text { fill: #f2f8fc; dominant-baseline: central; }
 .line { fill: none; stroke: var(--alarm, #f3e6c8); stroke-width: 1.8; }
 .line.chain { stroke: var(--alarm, var(--steel)); stroke-width: 4; stroke-dasharray: 1 4.5; stroke-linecap: round; }
 
+.joint { pointer-events: none; }
+.joint circle { fill: var(--alarm, #0b2a40); stroke: var(--alarm, #fff); stroke-width: 1.5; }
+.joint:is(.over, .failing) circle { r: 4.5px; }
+
 .caption.minor { fill: #cfe3f1; font-size: 10.5px; }
 .remark { fill: var(--alarm, #cfe3f1); font-size: 10.5px; text-anchor: end; }
 .remark.depth { fill: var(--alarm, #9bf5e8); font-weight: 700; }
@@ -26,7 +30,7 @@ text { fill: #f2f8fc; dominant-baseline: central; }
 .failing { --alarm: #ffa79e; }
 
 /* After a break. */
-.piece { transition: translate 0.4s, opacity 0.4s; }
+.piece, .joint { transition: translate 0.4s, opacity 0.4s; }
 .parted { translate: 0 -22px; opacity: 0.45; }
 .rising { translate: 0 -9px; }
 .left-behind { opacity: 0.45; }
@@ -37,4 +41,4 @@ text { fill: #f2f8fc; dominant-baseline: central; }
 .bracket.warning { stroke: #ffd166; }
 .headline { fill: light-dark(#0b2a40, #f2f8fc); font-size: 13px; font-weight: 700; text-anchor: middle; }
 
-@media (prefers-reduced-motion: reduce) { .piece { transition: none; } }
+@media (prefers-reduced-motion: reduce) { .piece, .joint { transition: none; } }

@@ -27,7 +27,10 @@ pub view Drawing() {
     <Ruler plan={@plan}/>
     <g transform="translate({axis} 0)">
       for row in sheet.results.rows {
-        if @plan.spans.get(row.at) is some(span) { <Piece row={row} span={span}/> }
+        if @plan.spans.get(row.index) is some(span) { <Piece row={row} span={span}/> }
+      }
+      for row in sheet.results.rows {
+        <Joint pieces={sheet.results.pieces_under(row.at)} plan={@plan}/>
       }
       if @broken is some(row) { <Break above={row} plan={@plan}/> }
     </g>
@@ -62,7 +65,7 @@ view Ruler(plan: Layout) {
     <path d="M46 {plan.sea.top + 3.0}V{plan.sea.bottom}"/>
     for row in sheet.results.rows {
       if row.part.kind != :instrument or not sheet.can_stand or @broken is not none { continue }
-      span = plan.spans.get(row.at) else continue
+      span = plan.spans.get(row.index) else continue
       y = plan.on_ruler(row.stance.depth())
       <path class="leader" d="M46 {y}h6L{axis - 20.0} {span.middle()}h8"/>
       <circle cx="46" cy={y} r="2.5"/>
@@ -72,15 +75,15 @@ view Ruler(plan: Layout) {
 
 fn fate(row: Row) -> Literal {
   above = @broken else return ""
-  if row.at <= above.at { return "parted" }
-  if row.at > (sheet.results.release_row() else 0) { return "left-behind" }
+  if row.index <= above.index { return "parted" }
+  if row.index > (sheet.results.release else 0) { return "left-behind" }
   if above.if_broken?.floats() == true { "rising" } else { "" }
 }
 
 // Marks the break, and brackets the lower section.
 view Break(above: Row, plan: Layout) {
   outcome = above.if_broken else return
-  joint = plan.spans.get(above.at)?.bottom else return
+  joint = plan.spans.get(above.index)?.bottom else return
 
   <text class="headline" x={width / 2.0 - axis} y="14">
     "Lower section: {outcome.label().lower_ascii()}"
@@ -91,7 +94,7 @@ view Break(above: Row, plan: Layout) {
       class="burst"
       d="M0 {joint - 14.0}l2 4l7 -2l-4 5l4 5l-7 -2l-2 4l-2 -4l-7 2l4 -5l-4 -5l7 2z"
     />
-    if sheet.results.release_row() is some(release) and release > above.at {
+    if sheet.results.release is some(release) and release > above.index {
       end = plan.spans.get(release)?.bottom else joint
       <g class="bracket {breaks.tone(outcome)}">
         <path d="M-28 {joint}V{end}"/>
@@ -129,6 +132,24 @@ view Piece(row: Row, span: Span) {
       if not row.part.kind.is_line { <Glyph kind={row.part.kind}/> }
       <Caption row={row}/>
     </g>
+  </g>
+}
+
+// One ring stands for all of a joint's hardware, and takes the color of its worst piece.
+view Joint(pieces: [Row], plan: Layout) {
+  (first, last) = (pieces.first() else return, pieces.last() else return)
+  span = Span {
+    top: plan.spans.get(first.index)?.top else return,
+    bottom: plan.spans.get(last.index)?.bottom else return,
+  }
+
+  <g
+    class="joint {fate(first)}"
+    class.failing={pieces.any(piece => piece.is_failing())}
+    class.over={pieces.any(piece => piece.loading.grade == :under_margin)}
+  >
+    <path class="line" d="M0 {span.top}V{span.bottom}"/>
+    <circle cy={span.middle()} r="3"/>
   </g>
 }
 

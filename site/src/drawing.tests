@@ -1,5 +1,5 @@
 import test_tabs { css }
-import ./driver { cell, enter, open_plain }
+import ./driver { cell, choose_under, enter, open_joined, open_plain }
 
 with test_tabs
 
@@ -26,4 +26,22 @@ test "the drawing and the table share their selection" {
   expect tab.texts(css(".piece.selected .caption")) == ["Instrument"]
   tab.click(css(".caption", text: "Release"))
   expect tab.texts(css("td[aria-selected=true] .name")) == ["Release"]
+}
+
+test "each joint that has hardware is marked, in red if that's slack" {
+  tab = open_joined()
+  expect tab.count(css(".drawing .joint")) == 4 and tab.count(css(".drawing .failing")) == 0
+  choose_under(tab, 3, "None")
+  enter(tab, 1, "weight", "-15")
+  expect tab.count(css(".drawing .joint")) == 3 and tab.count(css(".drawing .joint.failing")) == 1
+  expect tab.texts(css(".caption")) == ["Float", "Rope", "Float", "Release", "Anchor"]
+}
+
+test "a broken joint's hardware rises with the lower section, but not that under the release" {
+  tab = open_joined()
+  tab.click("Break check")
+  tab.click("Break under 2. Rope")
+  expect ["parted", "rising", "left-behind"].map(fate => tab.count(css(".joint.{fate}")))
+    == [1, 2, 1]
+  expect tab.texts(css(".rising .caption")) == ["Float", "Release"]
 }

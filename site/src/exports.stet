@@ -58,8 +58,9 @@ pub fn table_csv(survey: Survey, flags: [Flag]) -> Text {
   can_stand = survey.can_stand()
   var out = csv.Writer.for_people(',')
   write_line(edit out, "Number", part_headings + result_headings)
-  for row in survey.rows {
-    write_line(edit out, "{row.at + 1}", part_cells(row.part) + result_cells(row, can_stand))
+  for row in survey.all {
+    number = if row.piece == 0 { "{row.at + 1}" } else { "Under {row.at + 1}" }
+    write_line(edit out, number, part_cells(row.part) + result_cells(row, can_stand))
   }
 
   for flag in flags {

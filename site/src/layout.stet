@@ -10,6 +10,7 @@ const sand = 34.0
 const usual_room = 650.0
 const least_shared_room = 160.0
 const least_open_water = 22.0
+const joint_room = 7.0
 
 pub data Span { top: F64, bottom: F64 }
 
@@ -17,16 +18,17 @@ pub fn Span.middle(self) -> F64 { (@top + @bottom) / 2.0 }
 
 fn Span.part_way(self, share: F64) -> F64 { @top + (@bottom - @top) * share }
 
+// There's a span for each part, hardware included.
 pub data Layout { sea: Span, water_depth: Meters, spans: List<Span> }
 
 pub fn Layout.new(survey: Survey) -> Layout {
   top = survey.rows.first()?.stance.top else survey.water_depth
-  shared = max(usual_room - least_open_water - survey.rows.sum(least_room), least_shared_room)
+  shared = max(usual_room - least_open_water - survey.all.sum(least_room), least_shared_room)
   per_meter = shared / F64(survey.water_depth - min(top, 0))
 
   var y = sky + least_open_water + F64(max(top, 0)) * per_meter
   var surface = sky, spans = List<Span>()
-  for row in survey.rows {
+  for row in survey.all {
     length = F64(row.stance.bottom - row.stance.top)
     span = Span { top: y, bottom: y + least_room(row) + length * per_meter }
     if row.stance.top < 0 <= row.stance.bottom {
@@ -41,6 +43,11 @@ pub fn Layout.new(survey: Survey) -> Layout {
 }
 
 fn least_room(row: Row) -> F64 {
+  // A joint's pieces share one mark.
+  if row.piece > 0 {
+    return if row.piece == 1 { joint_room } else { 0.0 }
+  }
+
   if row.part.kind.is_line or row.part.kind == :fitting { 16.0 } else { 28.0 }
 }
 
