@@ -5,7 +5,8 @@ import widgets/toasts
 import ./rules/figures { exact, kg, meters }
 import ./rules/flags { Flag }
 import ./rules/mooring { WaterDepth }
-import ./rules/typing { read_length }
+import ./rules/safety { Factor }
+import ./rules/typing { read_factor, read_length, read_reserve }
 import ./sheet
 
 fn enter_water_depth(typed: Str) {
@@ -13,6 +14,22 @@ fn enter_water_depth(typed: Str) {
     sheet.change(it => it.water_depth = depth)
   } else {
     toasts.show("The water depth must be from 1 to 12,000 m, to the centimeter.", kind: :error)
+  }
+}
+
+fn enter_factor(label: Str, typed: Str, set: fn(edit safety.Margins, Factor)) {
+  if read_factor(typed) is some(factor) {
+    sheet.change(it => set(edit it.margins, factor))
+  } else {
+    toasts.show("The {label} must be from 1 to 20, to one decimal place.", kind: :error)
+  }
+}
+
+fn enter_reserve(typed: Str) {
+  if read_reserve(typed) is some(reserve) {
+    sheet.change(it => it.margins.reserve = reserve)
+  } else {
+    toasts.show("The reserve lift must be a whole number from 0 to 100,000 kg.", kind: :error)
   }
 }
 
@@ -55,8 +72,8 @@ view Margins() {
       <input
         id="strength-factor"
         inputmode="decimal"
-        value={margins.strength}
-        on.change={sheet.change(it => it.margins.strength = value)}
+        value="{margins.strength}"
+        on.change={enter_factor("strength factor", value, (it, factor) => it.strength = factor)}
       />
       <small>"Each part has to be this many times as strong as its load."</small>
     </label>
@@ -65,8 +82,8 @@ view Margins() {
       <input
         id="anchor-factor"
         inputmode="decimal"
-        value={margins.anchor}
-        on.change={sheet.change(it => it.margins.anchor = value)}
+        value="{margins.anchor}"
+        on.change={enter_factor("anchor factor", value, (it, factor) => it.anchor = factor)}
       />
       <small>"The anchor has to weigh this many times the pull on it."</small>
     </label>
@@ -75,8 +92,8 @@ view Margins() {
       <input
         id="reserve"
         inputmode="numeric"
-        value={margins.reserve}
-        on.change={sheet.change(it => it.margins.reserve = value)}
+        value="{margins.reserve}"
+        on.change={enter_reserve(value)}
       />
       <small>"What's left after a break should have this much lift."</small>
     </label>

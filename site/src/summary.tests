@@ -1,5 +1,5 @@
 import test_tabs { css, open_tab }
-import ./driver { cell, read_column, enter, fill_in, flags, open_plain, open_with }
+import ./driver { cell, read_column, enter, fill_in, flags, newest_toast, open_plain, open_with }
 import ./rules/samples { around_release, ctd, rope, solid }
 
 with test_tabs
@@ -111,4 +111,21 @@ test "the mooring's name is kept" {
   fill_in(tab, "Mooring's name", "Ridge R7")
   tab.reload()
   expect tab.value("Mooring's name") == "Ridge R7"
+}
+
+test "a margin's commas are read as the table's are, and a refusal gives its range" {
+  set_time_limit(120s)
+  (field, typed, kept, refused, range) = each(
+    ("#strength-factor", "2,5", "2.5", "25", "from 1 to 20"),
+    ("#anchor-factor", "1,2", "1.2", "0,9", "from 1 to 20"),
+    ("#reserve", "1,000", "1000", "2,5", "from 0 to 100,000 kg"),
+  )
+  tab = open_plain()
+  tab.click("Margins")
+  fill_in(tab, css(field), typed)
+  expect tab.value(css(field)) == kept
+  before = tab.stored(:unsent, "mooring")
+  fill_in(tab, css(field), refused)
+  expect newest_toast(tab).contains(range)
+  expect tab.value(css(field)) == kept and tab.stored(:unsent, "mooring") == before
 }

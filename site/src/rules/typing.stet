@@ -1,5 +1,6 @@
 // Reads figures as people type and paste them, which includes the way that the page writes them.
 import ./parts { Kilograms, Length, Meters, Percent, Strength, Stretch, Weight }
+import ./safety { Factor, Ratio, Reserve }
 
 // Whether its commas come where those that separate thousands do.
 fn is_grouped(text: Str) -> Bool {
@@ -22,6 +23,10 @@ pub fn read_strength(typed: Str) -> Strength? { Strength.of(try respell(typed).t
 
 pub fn read_stretch(typed: Str) -> Stretch? { Stretch.of(try Percent.read(respell(typed))) }
 
+pub fn read_factor(typed: Str) -> Factor? { Factor.of(try Ratio.read(respell(typed))) }
+
+pub fn read_reserve(typed: Str) -> Reserve? { Reserve.of(try respell(typed).to_int()) }
+
 // A weight has three places, so "1,800" could be a chain's 1.8 kg or an anchor's 1800.
 pub fn read_weight(typed: Str) -> Weight? {
   text = respell(typed)
@@ -42,6 +47,10 @@ expect read_weight("-0,004") == -0.004
 expect read_weight("1,800") is none
 expect read_weight("1,800.0") == 1800
 expect read_weight("") is none
+expect read_factor("2,5") == 2.5
+expect read_factor("2,500") is none
+expect read_reserve("1,000") == 1000
+expect read_reserve("2,5") is none
 
 test "a plus sign changes no figure" {
   text = each("", "0", "1", "12", "100") + each("", ",5", ",500", ".5", ",500.5")
