@@ -20,7 +20,25 @@
   :root:has(.flags > :nth-child(4)) { scroll-padding-bottom: min(9.75rem, 25vh); }
 }
 
-.toasts { --toasts-inset: auto auto 1rem 1rem; }
+/* Toasts keep to the top of the window, since the flags are at its foot, and to the right of the
+   tick boxes. The drawing is to the left of those, or else under the flags. Only the newest two
+   show, and a long one scrolls, so they never reach far down. */
+.toasts {
+  --toasts-inset: 3.25rem 0.5rem auto auto;
+  width: min(30rem, 100vw - 4.5rem);
+  max-width: none;
+  font-size: 0.85rem;
+}
+.toast:nth-child(n + 3) { display: none; }
+.toast > span { max-height: 4lh; overflow-y: auto; }
+
+/* Here there's room beside the bar's buttons, the water depth and the margins. */
+@media (width >= 60rem) {
+  .toasts {
+    --toasts-inset: 0.25rem calc(max(0px, 50vw - 44rem) + 21.5rem) auto auto;
+    width: min(30rem, 100vw - 43rem);
+  }
+}
 
 .hint { margin: 0; color: var(--muted-foreground); font-size: 0.82rem; }
 

@@ -113,3 +113,27 @@ test "whatever keeps a mooring from standing, nothing that's told of it depends 
   (one, other) = (all_that_is_told(tab, "547"), all_that_is_told(tab, "583"))
   expect one.filter(line => not other.has(line)) == [] and one.size == other.size
 }
+
+fn expect_toasts_clear(tab: BrowserTab) {
+  toasts = tab.bounding_boxes(css(".toast:nth-child(-n + 2)"))
+  expect toasts.size == 2 and tab.texts(css(".toast")).size == 2
+  for box in tab.bounding_boxes(css("aside, .flags, td input[type=checkbox], .bar button")) {
+    expect not toasts.any(toast => toast.overlaps(box))
+  }
+}
+
+test "however many toasts there are, they keep clear of the drawing, the flags and the tick boxes" {
+  set_time_limit(120s)
+  (width, height) = each((1280, 800), (960, 600), (1920, 1080), (800, 1000), (360, 800))
+  tab = open_tab("/")
+  tab.resize(width, height)
+  fill_in(tab, "Water depth", "2430")
+  for _ in 0..4 { fill_in(tab, "Water depth", "deep") }
+
+  tab.click("Depths")
+  tab.click("Recut for 3. Current profiler")
+  tab.click("Packing list")
+  expect_toasts_clear(tab)
+  tab.click("Packed Three train wheels, 0.8 m")
+  expect_toasts_clear(tab)
+}
