@@ -2,7 +2,7 @@
 import ./breaks
 import ./panels
 import ./glyphs { Glyph }
-import ./layout { Layout, Span, width }
+import ./layout { Layout, Span, leader_run, width }
 import ./rules/figures { exact, meters }
 import ./rules/parts { Meters }
 import ./rules/survey { Row }
@@ -54,7 +54,7 @@ view Sea(plan: Layout) {
   <text class="seabed" x="10" y={seabed + 22.0}>"Seabed, {exact(plan.water_depth)} m"</text>
 }
 
-// The ruler is true to scale, and a line joins each instrument to its place on it.
+// The ruler is true to scale, and has a dot for each instrument.
 view Ruler(plan: Layout) {
   <g class="ruler">
     for depth in plan.ticks() {
@@ -63,12 +63,19 @@ view Ruler(plan: Layout) {
       <text x="37" y={y}>{depth.with_commas()}</text>
     }
     <path d="M46 {plan.sea.top + 3.0}V{plan.sea.bottom}"/>
-    for row in sheet.results.rows {
-      if row.part.kind != :instrument or not sheet.can_stand or @broken is not none { continue }
-      span = plan.spans.get(row.index) else continue
-      y = plan.on_ruler(row.stance.depth())
-      <path class="leader" d="M46 {y}h6L{axis - 20.0} {span.middle()}h8"/>
-      <circle cx="46" cy={y} r="2.5"/>
+    if sheet.can_stand and @broken is none {
+      for leader in plan.leaders(sheet.results, table.selected?.id) {
+        <path
+          class="leader"
+          class.selected={leader.id == table.selected?.id}
+          d="M46 {leader.on_ruler}h6L{52.0 + leader_run} {leader.at_part}h8"
+        />
+      }
+      for row in sheet.results.rows {
+        if row.part.kind == :instrument {
+          <circle cx="46" cy={plan.on_ruler(row.stance.depth())} r="2.5"/>
+        }
+      }
     }
   </g>
 }

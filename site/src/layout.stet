@@ -62,3 +62,38 @@ pub fn Layout.ticks(self) -> List<Int> {
   step = steps.first_where(it => @on_ruler(Meters(it)) - @sea.top >= 60.0) else return []
   List.filled_by((@water_depth.to_int(:down) - 1) / step, at => (at + 1) * step)
 }
+
+// The line from an instrument's place on the ruler to its picture.
+pub data Leader { key id: Int, on_ruler: F64, at_part: F64 }
+
+// How far a leader goes across the drawing, on its way up or down.
+pub const leader_run = 26.0
+
+const longest_leader = 250.0
+const least_leader_gap = 6.0
+
+fn Leader.length(self) -> F64 {
+  rise = @at_part - @on_ruler
+  (rise * rise + leader_run * leader_run).sqrt()
+}
+
+// The space between two leaders half way along, which closes as they get steeper.
+fn Leader.gap_from(self, upper: Leader) -> F64 {
+  (@on_ruler - upper.on_ruler + @at_part - upper.at_part) / 2.0 * leader_run / @length()
+}
+
+// Leaves out those that the eye couldn't follow, or tell from the one above, unless it's selected.
+pub fn Layout.leaders(self, survey: Survey, selected: Int?) -> List<Leader> {
+  var drawn = List<Leader>()
+  for row in survey.rows {
+    if row.part.kind != :instrument { continue }
+    span = @spans.get(row.index) else continue
+    leader = Leader { id: row.id, on_ruler: @on_ruler(row.stance.depth()), at_part: span.middle() }
+    is_crowded = drawn.last() is some(upper) and leader.gap_from(upper) < least_leader_gap
+    if row.id == selected or (leader.length() <= longest_leader and not is_crowded) {
+      drawn.push(leader)
+    }
+  }
+
+  drawn
+}

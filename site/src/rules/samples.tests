@@ -97,3 +97,11 @@ pub fn joined(parts: [Part]) -> Stack {
   stack.set_standard(id)
   stack
 }
+
+// A mooring that stands, with instruments 3 m apart.
+pub fn instrument_string(count: Int) -> List<Part> {
+  var parts: List<Part> = [solid(:float, -400)]
+  for _ in 0..count { parts += [solid(:instrument, 1), rope(3, stretch: 0)] }
+
+  parts + [solid(:float, -300), solid(:release, 22), solid(:anchor, 1500)]
+}
