@@ -15,9 +15,9 @@
 
 @media (width >= 60rem) {
   :root:has(.flags) { scroll-padding-bottom: 3rem; }
-  :root:has(.flags > :nth-child(2)) { scroll-padding-bottom: 5.25rem; }
-  :root:has(.flags > :nth-child(3)) { scroll-padding-bottom: 7.5rem; }
-  :root:has(.flags > :nth-child(4)) { scroll-padding-bottom: min(9.75rem, 25vh); }
+  :root:has(.flags .flag:nth-child(2)) { scroll-padding-bottom: 4.25rem; }
+  :root:has(.flags.expanded .flag:nth-child(4)) { scroll-padding-bottom: min(9.75rem, 50vh); }
+  :root:has(.flags.expanded .flag:nth-child(10)) { scroll-padding-bottom: min(23rem, 50vh); }
 }
 
 /* Toasts keep to the top of the window, since the flags are at its foot, and to the right of the

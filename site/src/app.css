@@ -30,6 +30,11 @@ aside {
 .work, .panel { display: grid; grid-template-columns: minmax(0, 1fr); gap: 0.7rem; }
 .work { flex: 1; min-width: 0; }
 
+/* The flags take whatever room a short table leaves in the window. */
+@media screen and (width >= 60rem) {
+  .work { display: flex; flex-direction: column; min-height: calc(100dvh - 5.25rem); }
+}
+
 @media screen and (width < 60rem) {
   main { flex-direction: column-reverse; align-items: stretch; }
   aside { position: static; flex: none; align-self: center; width: min(100%, 24rem); max-height: none; }

@@ -1,6 +1,6 @@
 import test_tabs { BrowserTab, css, open_tab }
-import ./driver { cell, enter, fill_in, open_plain, open_with }
-import ./rules/samples { rope, solid }
+import ./driver { cell, enter, fill_in, open_plain, open_stack, open_with }
+import ./rules/samples { instrument_string, joined, rope, solid }
 
 with test_tabs
 
@@ -136,4 +136,35 @@ test "however many toasts there are, they keep clear of the drawing, the flags a
   expect_toasts_clear(tab)
   tab.click("Packed Three train wheels, 0.8 m")
   expect_toasts_clear(tab)
+}
+
+// The rows that are whole, between the table's top and the flags.
+fn rows_in_view(tab: BrowserTab) -> Int {
+  flags = tab.bounding_box(css(".flags"))
+  tab.bounding_boxes(css(".parts tr:has(.name)")).count(row => row.y + row.height <= flags.y + 1.0)
+}
+
+test "a hundred flags leave the table readable on a laptop, and can be given more room" {
+  set_time_limit(120s)
+  var stack = joined(instrument_string(100))
+  for number in 1..=100 { stack.set_desired(2 * number, 1) }
+
+  stack.set_part(1, solid(:float, -1200))
+  stack.set_part(204, solid(:anchor, 9000))
+  tab = open_stack(stack)
+  tab.resize(1280, 800)
+  fill_in(tab, "Water depth", "900")
+  expect tab.count(css(".flags .flag")) >= 100 and rows_in_view(tab) >= 9
+  tab.click("More room for the flags")
+  expect tab.bounding_box(css(".flags")).height == 400.0
+}
+
+test "the flags fill the room that a short table leaves, and take no more than they need" {
+  tab = open_tab("/")
+  tab.resize(1280, 800)
+  fill_in(tab, "Water depth", "2430")
+  tab.click("Hardware")
+  (box, last) =
+    (tab.bounding_box(css(".flags")), tab.bounding_box(css(".flags .flag:nth-child(4)")))
+  expect 0.0 <= box.y + box.height - (last.y + last.height) < 10.0
 }

@@ -22,7 +22,8 @@
 .note { white-space: nowrap; overflow: hidden; text-overflow: ellipsis; }
 .figure { font-size: 1.3rem; font-weight: 700; line-height: 1.25; }
 
-.flags { display: grid; gap: 0.25rem; }
+.list-of-flags { display: grid; flex: 1; gap: 0.25rem; min-width: 0; }
+.more { display: none; }
 .terms { margin-inline-start: auto; overflow: hidden; text-overflow: ellipsis; }
 .overall { white-space: nowrap; }
 
@@ -31,12 +32,19 @@
     position: sticky;
     bottom: 0;
     z-index: 5;
-    max-height: 25vh;
+    display: flex;
+    flex: 1 1 4.4rem;
+    align-items: start;
+    gap: 0.25rem;
+    min-height: 0;
+    max-height: max-content;
     overflow-y: auto;
     padding-block: 0.5rem;
     border-top: 1px solid var(--border);
     background: var(--background);
   }
+  .flags.expanded { flex-basis: 50vh; }
+  .more { display: inline-flex; position: sticky; top: 0; }
 }
 
 .flag {

@@ -169,10 +169,26 @@ pub view Verdict() {
   </p>
 }
 
+// Under a long table there's room for a flag or two, until the crew asks for more.
 pub view Flags() {
+  var is_expanded = false
+
   if sheet.raised.is_empty() { return }
-  <section class="flags" aria-label="Flags">
-    for flag in sheet.raised key flag.fault { <Raised flag={flag}/> }
+  <section class="flags" class.expanded={@is_expanded} aria-label="Flags">
+    <div class="list-of-flags">
+      for flag in sheet.raised key flag.fault { <Raised flag={flag}/> }
+    </div>
+    if sheet.raised.size > 1 {
+      <button
+        class="ghost small more"
+        aria-label="More room for the flags"
+        data-tip={if @is_expanded { "Less room for the flags" } else { "More room for the flags" }}
+        aria-pressed={@is_expanded}
+        on.click={@is_expanded = not @is_expanded}
+      >
+        "{sheet.raised.size}"<Icon name={if @is_expanded { icons.chevrons_down } else { icons.chevrons_up }}/>
+      </button>
+    }
   </section>
 }
 
