@@ -8,7 +8,6 @@ text { fill: #f2f8fc; dominant-baseline: central; }
 .ruler path { fill: none; stroke: #fff5; }
 .ruler text { fill: #cfe3f1; font-size: 10px; text-anchor: end; }
 .ruler .leader { stroke: var(--instrument); opacity: 0.55; }
-@media screen { .ruler .leader.selected { stroke-width: 1.8; opacity: 1; } }
 .ruler circle { fill: var(--instrument); }
 
 .piece { cursor: pointer; }

@@ -54,7 +54,7 @@ view Sea(plan: Layout) {
   <text class="seabed" x="10" y={seabed + 22.0}>"Seabed, {exact(plan.water_depth)} m"</text>
 }
 
-// The ruler is true to scale, and has a dot for each instrument.
+// A line joins each instrument to its place on the ruler.
 view Ruler(plan: Layout) {
   <g class="ruler">
     for depth in plan.ticks() {
@@ -64,17 +64,9 @@ view Ruler(plan: Layout) {
     }
     <path d="M46 {plan.sea.top + 3.0}V{plan.sea.bottom}"/>
     if sheet.can_stand and @broken is none {
-      for leader in plan.leaders(sheet.results, table.selected?.id) {
-        <path
-          class="leader"
-          class.selected={leader.id == table.selected?.id}
-          d="M46 {leader.on_ruler}h6L{52.0 + leader_run} {leader.at_part}h8"
-        />
-      }
-      for row in sheet.results.rows {
-        if row.part.kind == :instrument {
-          <circle cx="46" cy={plan.on_ruler(row.stance.depth())} r="2.5"/>
-        }
+      for leader in plan.leaders(sheet.results) {
+        <path class="leader" d="M46 {leader.on_ruler}h6L{52.0 + leader_run} {leader.at_part}h8"/>
+        <circle cx="46" cy={leader.on_ruler} r="2.5"/>
       }
     }
   </g>

@@ -18,8 +18,15 @@ pub fn Span.middle(self) -> F64 { (@top + @bottom) / 2.0 }
 
 fn Span.part_way(self, share: F64) -> F64 { @top + (@bottom - @top) * share }
 
-// There's a span for each part, hardware included.
-pub data Layout { sea: Span, water_depth: Meters, spans: List<Span> }
+// The depths that a stretch of the ruler covers.
+data Band { top: Meters, bottom: Meters, span: Span }
+
+pub type Layout {
+  pub sea: Span,
+  pub water_depth: Meters,
+  pub spans: List<Span>,   // For each part, hardware included.
+  bands: List<Band> = [],  // With none, the ruler is true to scale.
+}
 
 pub fn Layout.new(survey: Survey) -> Layout {
   top = survey.rows.first()?.stance.top else survey.water_depth
@@ -39,7 +46,25 @@ pub fn Layout.new(survey: Survey) -> Layout {
     y = span.bottom
   }
 
-  Layout { sea: Span { top: surface, bottom: y }, water_depth: survey.water_depth, spans }
+  var layout = Layout {
+    sea: Span { top: surface, bottom: y },
+    water_depth: survey.water_depth,
+    spans,
+  }
+
+  if survey.can_stand() and are_smeared(layout.leaders(survey)) { layout.follow_parts(survey) }
+  layout
+}
+
+// Stretches the ruler as the parts are stretched, so that each leader is level.
+fn Layout.follow_parts(edit self, survey: Survey) {
+  open_water = Span { top: @sea.top, bottom: @spans[0].top }
+  @bands.push(Band { top: 0, bottom: survey.all[0].stance.top, span: open_water })
+  for index, row in survey.all {
+    @bands.push(Band { top: row.stance.top, bottom: row.stance.bottom, span: @spans[index] })
+  }
+
+  @bands.retain(band => band.top < band.bottom)
 }
 
 fn least_room(row: Row) -> F64 {
@@ -53,14 +78,30 @@ fn least_room(row: Row) -> F64 {
 
 pub fn Layout.height(self) -> F64 { @sea.bottom + sand }
 
-// Where a depth falls on the ruler, which is true to scale.
-pub fn Layout.on_ruler(self, depth: Meters) -> F64 { @sea.part_way(F64(depth) / F64(@water_depth)) }
+// Where a depth falls on the ruler.
+pub fn Layout.on_ruler(self, depth: Meters) -> F64 {
+  band =
+    @bands.get(@bands.partition_point(it => it.bottom < depth)) else return @at_true_scale(depth)
+  band.span.part_way(F64(depth - band.top) / F64(band.bottom - band.top))
+}
+
+fn Layout.at_true_scale(self, depth: Meters) -> F64 {
+  @sea.part_way(F64(depth) / F64(@water_depth))
+}
 
 // Returns round depths to mark on the ruler, far enough apart to read.
 pub fn Layout.ticks(self) -> List<Int> {
   steps = [1, 2, 5, 10, 20, 50, 100, 200, 500, 1000, 2000, 5000]
-  step = steps.first_where(it => @on_ruler(Meters(it)) - @sea.top >= 60.0) else return []
-  List.filled_by((@water_depth.to_int(:down) - 1) / step, at => (at + 1) * step)
+  step = steps.first_where(it => @at_true_scale(Meters(it)) - @sea.top >= 60.0) else return []
+  var ticks = List<Int>(), last = @sea.top
+  for count in 1..=(@water_depth.to_int(:down) - 1) / step {
+    y = @on_ruler(Meters(count * step))
+    if y - last < 30.0 { continue }
+    ticks.push(count * step)
+    last = y
+  }
+
+  ticks
 }
 
 // The line from an instrument's place on the ruler to its picture.
@@ -69,8 +110,13 @@ pub data Leader { key id: Int, on_ruler: F64, at_part: F64 }
 // How far a leader goes across the drawing, on its way up or down.
 pub const leader_run = 26.0
 
-const longest_leader = 250.0
-const least_leader_gap = 6.0
+pub fn Layout.leaders(self, survey: Survey) -> List<Leader> {
+  survey.rows.filter(row => row.part.kind == :instrument).filter_map(row => some(Leader {
+    id: row.id,
+    on_ruler: @on_ruler(row.stance.depth()),
+    at_part: (try @spans.get(row.index)).middle(),
+  }))
+}
 
 fn Leader.length(self) -> F64 {
   rise = @at_part - @on_ruler
@@ -82,18 +128,10 @@ fn Leader.gap_from(self, upper: Leader) -> F64 {
   (@on_ruler - upper.on_ruler + @at_part - upper.at_part) / 2.0 * leader_run / @length()
 }
 
-// Leaves out those that the eye couldn't follow, or tell from the one above, unless it's selected.
-pub fn Layout.leaders(self, survey: Survey, selected: Int?) -> List<Leader> {
-  var drawn = List<Leader>()
-  for row in survey.rows {
-    if row.part.kind != :instrument { continue }
-    span = @spans.get(row.index) else continue
-    leader = Leader { id: row.id, on_ruler: @on_ruler(row.stance.depth()), at_part: span.middle() }
-    is_crowded = drawn.last() is some(upper) and leader.gap_from(upper) < least_leader_gap
-    if row.id == selected or (leader.length() <= longest_leader and not is_crowded) {
-      drawn.push(leader)
-    }
-  }
+// Whether the eye would lose one of them, or several run together.
+fn are_smeared(leaders: [Leader]) -> Bool {
+  var crowded = 0
+  for at in 1..leaders.size { crowded += Int(leaders[at].gap_from(leaders[at - 1]) < 8.0) }
 
-  drawn
+  crowded > 2 or leaders.any(leader => leader.length() > 400.0)
 }

@@ -1,7 +1,7 @@
 import ./rules/examples { Example }
 import ./rules/mooring { Mooring, WaterDepth }
 import ./rules/parts { Part }
-import ./rules/samples { instrument_string }
+import ./rules/samples { instrument_string, joined, solid }
 import ./rules/stack { Stack }
 
 fn survey_of(parts: [Part], water_depth: WaterDepth) -> Survey {
@@ -24,28 +24,29 @@ test "parts are drawn end to end, and are in the air only if they're above the s
   }
 }
 
-test "each instrument in the examples has its leader" {
-  for (example, count) in [(Example.deep, 4), (Example.shelf, 2)] {
-    survey = Survey(example.mooring())
-    expect Layout(survey).leaders(survey, none).size == count
-  }
+test "the examples' rulers are true to scale, with hardware or without" {
+  var mooring = each(Example.deep, Example.shelf).mooring()
+  mooring.stack.set_standard(each(none, some(1)))
+  expect Layout(Survey(mooring)).bands.is_empty()
 }
 
-test "of a hundred instruments, the leaders that are drawn are apart, and the selected has its own" {
-  survey = survey_of(instrument_string(100), each(WaterDepth(450), 500, 1000, 5000))
+test "with a hundred instruments, each has a level leader, between the right marks on the ruler" {
+  rows = instrument_string(100)
+  var stack = each(Stack(rows), joined(rows))
+  stack.set_part(1, solid(:float, -1200))
+  survey = Survey(Mooring { name: "", water_depth: each(WaterDepth(600), 1000, 12_000), stack })
   layout = Layout(survey)
-  leaders = layout.leaders(survey, none)
-  expect not leaders.is_empty()
-  for at in 1..leaders.size {
-    (upper, lower) = (leaders[at - 1], leaders[at])
-
-    // Twice a triangle's area, over its base, is how far the upper one's end is from the lower.
-    area = leader_run * max(lower.on_ruler - upper.on_ruler, lower.at_part - upper.at_part)
-    expect area / lower.length() >= 6.0 and (lower.at_part - lower.on_ruler).abs() < 250.0
+  (leaders, ticks) = (layout.leaders(survey), layout.ticks())
+  expect leaders.size == 100 and ticks.size >= 3
+  for at, leader in leaders {
+    expect (leader.on_ruler - leader.at_part).abs() < 0.001
+    depth = survey.rows[1 + 2 * at].stance.depth()
+    expect ticks.all(
+      tick => (Meters(tick) < depth) == (layout.on_ruler(Meters(tick)) < leader.on_ruler)
+    )
   }
 
-  for row in survey.rows {
-    expect layout.leaders(survey, row.id).any(it => it.id == row.id)
-      == (row.part.kind == :instrument)
+  for at in 1..ticks.size {
+    expect layout.on_ruler(Meters(ticks[at])) - layout.on_ruler(Meters(ticks[at - 1])) >= 30.0
   }
 }
