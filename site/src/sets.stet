@@ -100,9 +100,7 @@ view Cell(set: HardwareSet, field: Str) {
         <li>"{piece.name} "<small>{describe(piece)}</small></li>
       }
     </ol>
-    "joints" => <span class="count">
-      "{sheet.sets_in_use.count(used => used?.id == set.id)}"
-    </span>
+    "joints" => <span class="count">"{sheet.sets_in_use.count(used => used?.id == set.id)}"</span>
     else => <span class="buttons screen-only">
       <button
         class="ghost icon"

@@ -186,7 +186,8 @@ pub view Flags() {
         aria-pressed={@is_expanded}
         on.click={@is_expanded = not @is_expanded}
       >
-        "{sheet.raised.size}"<Icon name={if @is_expanded { icons.chevrons_down } else { icons.chevrons_up }}/>
+        "{sheet.raised.size}"
+        <Icon name={if @is_expanded { icons.chevrons_down } else { icons.chevrons_up }}/>
       </button>
     }
   </section>

@@ -102,7 +102,10 @@ pub fn toggle_joint(id: Int) {
 // the row's joint, so that the keys can do that too.
 fn open(cells: Cells) {
   field = copy @columns[@cursor.cell?.column else return].field
-  if field is "tension" | "load" and sheet.sets_in_use.get(cells.at) is some(some(_)) { toggle_joint(cells.id) }
+  if field is "tension" | "load" and sheet.sets_in_use.get(cells.at) is some(some(_)) {
+    toggle_joint(cells.id)
+  }
+
   if field != "depth" or @selected?.part.kind != :instrument { return }
   panels.show(:depths)
   Window.focus("desired-{cells.id}")

@@ -2,12 +2,14 @@
 // flags, and speak of lifts and strengths, and not of the findings in between. Their
 // parts are the rows and every piece of hardware alike.
 import ./flags {
-  Flag, flags_follow_breaks, flags_follow_findings, flags_of, is_flagged, is_red, is_red_slack,
+  Flag, flags_follow_breaks, flags_follow_findings, flags_follow_release, flags_of, is_flagged,
+  is_red, is_red_slack,
 }
 import ./mooring { Mooring }
 import ./parts { Force, Part }
-import ./recovery { release_of }
-import ./safety { base_of }
+import ./recovery { outcomes, release_of }
+import ./rigging { hardware_adds_no_lift }
+import ./safety { Reserve, base_of }
 import ./statics { lift }
 import ./survey { Survey }
 
@@ -75,6 +77,9 @@ pub fn Assessment.new(mooring: Mooring) -> Assessment {
     }
   }
 
+  // A break is never said to float back if it wouldn't, wherever in that joint's hardware it parts.
+  claim floats_wherever_it_parts(result.survey, parts)
+
   // The depths are given as known just when there's no red flag.
   claim if parts.size > 0 {
     result.survey.can_stand() == every flag in result.flags { not flag.is_grave }
@@ -95,8 +100,47 @@ pub fn Assessment.new(mooring: Mooring) -> Assessment {
 
   flags = flags_of(survey)
   proof if parts.size > 0 { flags_follow_findings(flags, survey) }
+  proof flags_follow_release(flags, survey)
   proof flags_follow_breaks(flags, survey)
+  proof breaks_take_the_worst_case(survey, parts, margins.reserve)
   Assessment { survey, flags }
+}
+
+spec fn floats_wherever_it_parts(survey: Survey, parts: [Part]) -> Bool {
+  every index, above in survey.all {
+    if survey.rows[above.at].if_broken is some(:rises(_) | :marginal(_)) {
+      release_of(parts) is some(release)
+        and index < release
+        and lift(parts[index + 1..release + 1]) > 0
+    }
+  }
+}
+
+proof fn breaks_take_the_worst_case(survey: Survey, parts: [Part], reserve: Reserve) {
+  require survey.all.size == parts.size and survey.has_joints_of(parts)
+  require every index, row in survey.all {
+    if row.piece == 0 { row.if_broken == outcomes(parts, reserve).get(index) }
+  }
+
+  claim floats_wherever_it_parts(survey, parts)
+
+  // A break that would sink has a row at or above it whose verdict doesn't pass.
+  claim if release_of(parts) is some(release) {
+    every index in 0..release {
+      row = index - survey.all[index].piece
+      if lift(parts[index + 1..release + 1]) <= 0 {
+        0 <= row <= index
+          and survey.all[row].piece == 0
+          and survey.all[row].if_broken is not some(:rises(_))
+      }
+    }
+  }
+
+  prove every index, it in survey.all {
+    lift(parts[..index + 1]) <= lift(parts[..index - it.piece + 1])
+  } by {
+    hardware_adds_no_lift(parts, index - it.piece, index)
+  }
 }
 
 spec fn pull_under(parts: [Part], at: Int) -> Force { lift(parts[..at + 1]) }

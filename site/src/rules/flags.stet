@@ -139,6 +139,7 @@ pub spec fn are_complete(flags: [Flag], survey: Survey) -> Bool {
 // What such flags say of slack, overload and the anchor, and of whether the mooring stands.
 pub proof fn flags_follow_findings(flags: [Flag], survey: Survey) {
   require are_due(flags, survey) and are_complete(flags, survey) and survey.all.size > 0
+  require every row in survey.all { survey.all[0].stance.top <= row.stance.top }
   claim every at, row in survey.all { is_red_slack(flags, at) == row.is_slack }
   claim every at, row in survey.all { shows(flags, :overloaded(at), row.loading.grade) }
   claim if survey.hold is some(hold) {
@@ -148,8 +149,19 @@ pub proof fn flags_follow_findings(flags: [Flag], survey: Survey) {
   }
 
   claim if survey.all[0].stance.top < 0 { is_red(flags, :at_surface) }
-  claim if survey.can_stand() {
-    every flag in flags { not flag.is_grave }
+  claim survey.can_stand() == every flag in flags { not flag.is_grave }
+}
+
+// What they say of an instrument or a float that no release could bring back.
+pub proof fn flags_follow_release(flags: [Flag], survey: Survey) {
+  require are_due(flags, survey) and are_complete(flags, survey)
+  claim every at, gear in survey.all {
+    if gear.part.kind is :instrument | :float {
+      match survey.release {
+        none => is_flagged(flags, :no_release)
+        some(release) => is_flagged(flags, :below_release(at)) == (at > release)
+      }
+    }
   }
 }
 
@@ -370,6 +382,13 @@ fn recovery_flag(survey: Survey) -> Flag? {
 
 // Returns the row above each joint that the caution about breaks counts.
 fn doubtful_joints(all: [Row], release: Size) -> List<Row> {
+  proved require every index, row in all { row.index == index }
+  claim result == all.filter(
+    row => row.piece == 0
+      and row.if_broken is not some(:rises(_))
+      and not is_only_tackle(all, row.index, release)
+  )
+
   // Floats are shackled or chained to their release, and no lift could help a break in that tackle.
   lowest_gear = all.find_last_where(
     row => row.index < release and row.part.kind is not :fitting | :chain | :release
@@ -380,7 +399,17 @@ fn doubtful_joints(all: [Row], release: Size) -> List<Row> {
 }
 
 // Of joints that are tied, this is the highest.
-fn worst_of(joints: [Row]) -> Row? { joints.min_by(row => (lift_below(row), row.index)) }
+fn worst_of(joints: [Row]) -> Row? {
+  claim (result is none) == joints.is_empty()
+  claim if result is some(worst) {
+    joints.has(worst) and every other in joints {
+      lift_below(worst) < lift_below(other)
+        or (lift_below(worst) == lift_below(other) and worst.index <= other.index)
+    }
+  }
+
+  joints.min_by(row => (lift_below(row), row.index))
+}
 
 fn lift_below(row: Row) -> Force {
   row.if_broken?.lift_left() else panic("a joint above the release has a lift")

@@ -72,6 +72,12 @@ pub fn Hardware.offers(self, under: Under) -> Bool {
 }
 
 pub fn Hardware.set_for(self, under: Under) -> HardwareSet? {
+  claim every set in @sets {
+    (result == set) == (under == :named(set.id) or (under == :standard and @standard == set.id))
+  }
+
+  claim if result is some(set) { @sets.has(set) }
+
   match under {
     :standard => @find(try @standard)
     :named(id) => @find(id)

@@ -3,6 +3,7 @@ import json { Json }
 import ./cutting { Cut, Request, request_for }
 import ./packing { Lot, packing_list }
 import ./parts { Length, Meters, Part, max_length }
+import ./rigging { one_row_changes }
 import ./safety { Margins }
 import ./spacing { is_allowed, spaced_parts }
 import ./stack { Entry, Stack }
@@ -90,6 +91,10 @@ pub fn Mooring.recut(edit self, instrument: Size) {
   some(:length(length)) = @cut_needed(instrument) else return
   entry = copy @stack.entries[line]
   @stack.set_part(entry.id, Part { ..entry.part, length })
+  prove @stack.joint_count() == (old @stack).joint_count()
+  prove identical(@stack.sets_in_use(), (old @stack).sets_in_use())
+  prove identical(@stack.joints(), (old @stack).joints())
+  proof one_row_changes((old @stack).parts(), @stack.parts(), @stack.joints(), line)
   prove identical(@stack.all_parts(), (old self).request(instrument, line).parts_with(length))
 }
 

@@ -2,6 +2,7 @@
 // worked out is worked out on this, so a piece counts just as it would if it were typed as a row.
 import ./hardware { Piece }
 import ./parts { Part }
+import ./statics { lift }
 
 // Where a part belongs in the table. A row itself is piece 0, and its hardware counts from 1.
 pub data Spot { row: Size, piece: Size }
@@ -16,16 +17,98 @@ pub data Rigging {
 pub fn Rigging.new(rows: [Part], joints: [List<Piece>]) -> Rigging {
   require joints.size == rows.size
 
+  // Each row is followed by its own pieces, in order, and there's nothing else.
+  claim result.parts.size == start_of(joints, rows.size) and result.spots.size == result.parts.size
+  claim every index, spot in result.spots { is_at(rows, joints, spot, index, result.parts[index]) }
+  claim are_listed(result.spots, joints, rows.size)
+  claim result.starts.size == rows.size
+  claim every row, index in result.starts {
+    index == start_of(joints, row) and result.spots.get(index) == Spot { row, piece: 0 }
+  }
+
+  claim every index, spot in result.spots { hangs_from(result.parts, index - spot.piece, index) }
+
   var parts = List<Part>(), spots = List<Spot>(), starts = List<Size>()
   for row, part in rows {
+    invariant parts.size == start_of(joints, row)
+      and spots.size == parts.size
+      and starts.size == row
+    invariant every index, spot in spots { is_at(rows, joints, spot, index, parts[index]) }
+    invariant are_listed(spots, joints, row)
+    invariant every done, index in starts {
+      index == start_of(joints, done) and spots.get(index) == Spot { row: done, piece: 0 }
+    }
+
+    invariant every index, spot in spots { hangs_from(parts, index - spot.piece, index) }
+
     starts.push(parts.size)
     parts.push(part)
     spots.push(Spot { row, piece: 0 })
     for at, piece in joints[row] {
+      invariant parts.size == start_of(joints, row) + 1 + at and spots.size == parts.size
+      invariant every index, spot in spots { is_at(rows, joints, spot, index, parts[index]) }
+      invariant are_listed(spots, joints, row)
+      invariant every done in 0..=at {
+        spots.get(start_of(joints, row) + done) == Spot { row, piece: done }
+      }
+
+      invariant every done, index in starts { spots.get(index) == Spot { row: done, piece: 0 } }
+      invariant every index, spot in spots { hangs_from(parts, index - spot.piece, index) }
+
       parts.push(piece)
       spots.push(Spot { row, piece: at + 1 })
     }
   }
 
   Rigging { parts, spots, starts }
+}
+
+// How many rows and pieces there are above a row.
+spec fn start_of(joints: [List<Piece>], row: Int) -> Int {
+  row + joints[..row].sum(pieces => pieces.size)
+}
+
+spec fn is_at(rows: [Part], joints: [List<Piece>], spot: Spot, index: Int, part: Part) -> Bool {
+  spot.row < rows.size
+    and spot.piece <= joints[spot.row].size
+    and index == start_of(joints, spot.row) + spot.piece
+    and part == if spot.piece == 0 { rows[spot.row] } else { joints[spot.row][spot.piece - 1] }
+}
+
+// Each of the first so many rows is in its place, and so is each of their pieces.
+spec fn are_listed(spots: [Spot], joints: [List<Piece>], count: Int) -> Bool {
+  every row in 0..count {
+    every piece in 0..=joints[row].size {
+      spots.get(start_of(joints, row) + piece) == Spot { row, piece }
+    }
+  }
+}
+
+// Under the first of these two parts, down to the second, there are only fittings that don't float.
+pub spec fn hangs_from(parts: [Part], row: Int, piece: Int) -> Bool {
+  0 <= row <= piece < parts.size
+    and every at in row + 1..=piece { parts[at].kind == :fitting and parts[at].weight >= 0 }
+}
+
+// So a break under the first leaves no more lift below it than one under the second.
+pub proof fn hardware_adds_no_lift(parts: [Part], row: Int, piece: Int) {
+  require hangs_from(parts, row, piece)
+  claim lift(parts[..piece + 1]) <= lift(parts[..row + 1])
+
+  if piece > row { hardware_adds_no_lift(parts, row, piece - 1) }
+}
+
+// A change to one row moves nothing else.
+pub proof fn one_row_changes(before: [Part], after: [Part], joints: [List<Piece>], changed: Size) {
+  require changed < before.size and after.size == before.size and joints.size == before.size
+  require every row, part in before { row == changed or after[row] == part }
+
+  spec was = Rigging(before, joints)
+  spec now = Rigging(after, joints)
+  claim now.starts == was.starts and now.parts.size == was.parts.size
+  claim every index, part in was.parts {
+    now.parts[index] == if index == was.starts[changed] { after[changed] } else { part }
+  }
+
+  prove every index, spot in was.spots { now.spots[index] == spot }
 }

@@ -205,6 +205,11 @@ pub fn Stack.joints_changed_since(self, before: Stack) -> Int {
 
 // Returns the pieces that are under each row.
 pub fn Stack.joints(self) -> List<List<Piece>> {
+  claim result.size == @entries.size
+  claim every at, pieces in result {
+    if @sets_in_use()[at] is some(set) { pieces == set.pieces } else { pieces.is_empty() }
+  }
+
   @sets_in_use().map(set => if set is some(found) { found.pieces } else { List<Piece>() })
 }
 

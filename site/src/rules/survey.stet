@@ -2,6 +2,7 @@
 import ./mooring { Mooring }
 import ./parts { Force, Length, Meters, Part }
 import ./recovery { Outcome, outcomes, release_of }
+import ./rigging { hangs_from }
 import ./safety { Hold, Loading, Margins, base_of, find_hold, find_loadings, find_slack }
 import ./statics { Stance, stand }
 
@@ -70,6 +71,8 @@ pub fn Survey.new(mooring: Mooring) -> Survey {
   claim result.all.size == mooring.stack.all_parts().size
   claim result.rows.size == mooring.stack.entries.size
   claim every index, row in result.all { row.is_of(mooring, index) }
+  claim every at, row in result.rows { row.index == mooring.stack.rigging().starts[at] }
+  claim result.has_joints_of(mooring.stack.all_parts())
   claim result.hold == find_hold(mooring.stack.all_parts(), mooring.margins.anchor)
   claim result.release == release_of(mooring.stack.all_parts())
   claim result.water_depth == mooring.water_depth and result.margins == mooring.margins
@@ -120,6 +123,15 @@ spec fn Row.is_of(self, mooring: Mooring, index: Size) -> Bool {
     and @is_slack == find_slack(parts)[index]
     and @is_on_seabed == (index >= base_of(parts))
     and @if_broken == (if @piece == 0 { outcomes(parts, margins.reserve).get(index) } else { none })
+}
+
+// Each piece hangs from the row that it's said to be under.
+pub spec fn Survey.has_joints_of(self, parts: [Part]) -> Bool {
+  every index, it in @all {
+    hangs_from(parts, index - it.piece, index)
+      and it.at < @rows.size
+      and @rows[it.at].index == index - it.piece
+  }
 }
 
 // The hardware that's under the row at this place in the table.
