@@ -86,6 +86,7 @@ pub fn Assessment.new(mooring: Mooring) -> Assessment {
   }
 
   survey = Survey(mooring)
+  proof breaks_take_the_worst_case(survey, parts, margins.reserve)
   prove every at, row in survey.all { row.is_slack == (at < base and pull_under(parts, at) <= 0) }
   prove every at, row in survey.all { row.loading.load >= greater_pull(parts, at) }
   prove every at, row in survey.all {
@@ -102,7 +103,6 @@ pub fn Assessment.new(mooring: Mooring) -> Assessment {
   proof if parts.size > 0 { flags_follow_findings(flags, survey) }
   proof flags_follow_release(flags, survey)
   proof flags_follow_breaks(flags, survey)
-  proof breaks_take_the_worst_case(survey, parts, margins.reserve)
   Assessment { survey, flags }
 }
 

@@ -40,11 +40,23 @@ pub fn flags_of(survey: Survey) -> List<Flag> {
     }
   }
 
+  // These steps keep the proof quick.
+  proof covers_either(slack, loads, survey)
+  proof covers_either(slack + loads, whole, survey)
+  proof covers_either(slack + loads + whole, stranded, survey)
+  proof covers_either(slack + loads + whole + stranded, slips, survey)
+  proof covers_either(slack + loads + whole + stranded + slips, depths, survey)
   flags = slack + loads + whole + stranded + slips + depths
-
-  // This step keeps the proof quick.
   prove are_complete(flags, survey)
   grave_first(flags)
+}
+
+proof fn covers_either(some_flags: [Flag], others: [Flag], survey: Survey) {
+  claim every fault: Fault {
+    if covers(some_flags, fault, survey) or covers(others, fault, survey) {
+      covers(some_flags + others, fault, survey)
+    }
+  }
 }
 
 fn grave_first(flags: [Flag]) -> List<Flag> {

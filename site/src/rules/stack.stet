@@ -216,7 +216,15 @@ pub fn Stack.joints(self) -> List<List<Piece>> {
 pub fn Stack.rigging(self) -> Rigging { Rigging(@parts(), @joints()) }
 
 // The rows' parts and every piece of hardware, from the top down.
-pub fn Stack.all_parts(self) -> List<Part> { @rigging().parts }
+pub fn Stack.all_parts(self) -> List<Part> {
+  claim result.size == @entries.size + @joints().sum(pieces => pieces.size)
+  claim every at, start in @rigging().starts {
+    result.get(start) == @entries[at].part
+      and every below, piece in @joints()[at] { result.get(start + 1 + below) == piece }
+  }
+
+  @rigging().parts
+}
 
 pub fn Stack.tidy_names(edit self) {
   claim @entries.size == old @entries.size and @next_id == old @next_id
