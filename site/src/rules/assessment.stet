@@ -8,7 +8,6 @@ import ./flags {
 import ./mooring { Mooring }
 import ./parts { Force, Part }
 import ./recovery { outcomes, release_of }
-import ./rigging { hardware_adds_no_lift }
 import ./safety { Reserve, base_of }
 import ./statics { lift }
 import ./survey { Survey }
@@ -134,12 +133,6 @@ proof fn breaks_take_the_worst_case(survey: Survey, parts: [Part], reserve: Rese
           and survey.all[row].if_broken is not some(:rises(_))
       }
     }
-  }
-
-  prove every index, it in survey.all {
-    lift(parts[..index + 1]) <= lift(parts[..index - it.piece + 1])
-  } by {
-    hardware_adds_no_lift(parts, index - it.piece, index)
   }
 }
 

@@ -40,7 +40,7 @@ pub fn flags_of(survey: Survey) -> List<Flag> {
     }
   }
 
-  // These steps keep the proof quick.
+  // Joining the lists loses no flag. Saying so for each in turn keeps the proof quick.
   proof covers_either(slack, loads, survey)
   proof covers_either(slack + loads, whole, survey)
   proof covers_either(slack + loads + whole, stranded, survey)

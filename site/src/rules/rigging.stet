@@ -2,7 +2,6 @@
 // worked out is worked out on this, so a piece counts just as it would if it were typed as a row.
 import ./hardware { Piece }
 import ./parts { Part }
-import ./statics { lift }
 
 // Where a part belongs in the table. A row itself is piece 0, and its hardware counts from 1.
 pub data Spot { row: Size, piece: Size }
@@ -34,26 +33,12 @@ pub fn Rigging.new(rows: [Part], joints: [List<Piece>]) -> Rigging {
       and spots.size == parts.size
       and starts.size == row
     invariant every index, spot in spots { is_at(rows, joints, spot, index, parts[index]) }
-    invariant are_listed(spots, joints, row)
-    invariant every done, index in starts {
-      index == start_of(joints, done) and spots.get(index) == Spot { row: done, piece: 0 }
-    }
-
-    invariant every index, spot in spots { hangs_from(parts, index - spot.piece, index) }
 
     starts.push(parts.size)
     parts.push(part)
     spots.push(Spot { row, piece: 0 })
     for at, piece in joints[row] {
       invariant parts.size == start_of(joints, row) + 1 + at and spots.size == parts.size
-      invariant every index, spot in spots { is_at(rows, joints, spot, index, parts[index]) }
-      invariant are_listed(spots, joints, row)
-      invariant every done in 0..=at {
-        spots.get(start_of(joints, row) + done) == Spot { row, piece: done }
-      }
-
-      invariant every done, index in starts { spots.get(index) == Spot { row: done, piece: 0 } }
-      invariant every index, spot in spots { hangs_from(parts, index - spot.piece, index) }
 
       parts.push(piece)
       spots.push(Spot { row, piece: at + 1 })
@@ -90,14 +75,6 @@ pub spec fn hangs_from(parts: [Part], row: Int, piece: Int) -> Bool {
     and every at in row + 1..=piece { parts[at].kind == :fitting and parts[at].weight >= 0 }
 }
 
-// So a break under the first leaves no more lift below it than one under the second.
-pub proof fn hardware_adds_no_lift(parts: [Part], row: Int, piece: Int) {
-  require hangs_from(parts, row, piece)
-  claim lift(parts[..piece + 1]) <= lift(parts[..row + 1])
-
-  if piece > row { hardware_adds_no_lift(parts, row, piece - 1) }
-}
-
 // A change to one row moves nothing else.
 pub proof fn one_row_changes(before: [Part], after: [Part], joints: [List<Piece>], changed: Size) {
   require changed < before.size and after.size == before.size and joints.size == before.size
@@ -109,6 +86,4 @@ pub proof fn one_row_changes(before: [Part], after: [Part], joints: [List<Piece>
   claim every index, part in was.parts {
     now.parts[index] == if index == was.starts[changed] { after[changed] } else { part }
   }
-
-  prove every index, spot in was.spots { now.spots[index] == spot }
 }
