@@ -60,7 +60,10 @@
 .row-buttons .under { display: flex; flex: none; align-items: center; gap: 0.4rem; margin: 0; white-space: nowrap; }
 .row-buttons select { width: 13rem; text-overflow: ellipsis; }
 
-@media (width < 60rem) { .row-buttons:has(.problem, .news) { flex-wrap: wrap; } }
+.row-buttons:has(.problem) .under { display: none; }
+
+@media (width < 75rem) { .row-buttons:has(.news) { flex-wrap: wrap; } }
+@media (width < 60rem) { .row-buttons:has(.problem) { flex-wrap: wrap; } }
 
 /* On a phone the choice of hardware takes a second line. */
 @media (width < 40rem) {

@@ -25,8 +25,7 @@ pub fn change_joints(news: Str, make_change: fn(edit Stack)) {
   toasts.show("{news} {changed.with_noun("joint", "joints")} changed.")
 }
 
-fn choose_standard(id: Int) {
-  set = sheet.current.stack.hardware.find(id)
+fn choose_standard(take set: HardwareSet?) {
   news = if set is some(chosen) {
     "“{chosen.name}” is the standard."
   } else {
@@ -56,11 +55,13 @@ pub view Sets() {
       "Standard"
       <select
         aria-label="Standard set"
-        value={@hardware.standard else 0}
-        on.change={choose_standard(value)}
+        value={
+          @hardware.sets.find_where(set => set.id == @hardware.standard) else @hardware.sets.size
+        }
+        on.change={choose_standard(@hardware.sets.get(value))}
       >
-        <option value={0}>"None"</option>
-        for set in @hardware.sets { <option value={set.id}>"“{set.name}”"</option> }
+        for at, set in @hardware.sets key at { <option value={at}>"“{set.name}”"</option> }
+        <option value={@hardware.sets.size}>"None"</option>
       </select>
     </label>
     <p class="hint screen-only">

@@ -64,12 +64,15 @@ test "deleting the standard leaves none, says so, and can be undone" {
   expect tab.texts(css("td li"))[4] == "Link 0.2 m · 2 kg · breaks at 6,000 kg"
   tab.click("Delete Shackle, link, shackle")
   expect newest_toast(tab).contains("0 joints changed.")
+  expect tab.texts(css("option:checked")) == ["“Plain”"]
   tab.click("Delete Plain")
   expect newest_toast(tab).contains("Deleted “Plain”. 4 joints changed.")
+  expect tab.texts(css("option:checked")) == ["None"]
   expect tab.has_text(css(".sets"), "There are no sets.") and tab.texts(css("option")) == ["None"]
   expect packed_fittings(other) == ""
   tab.click("Undo")
   expect packed_fittings(other) == "8 Shackle, 4 Link"
+  expect tab.texts(css("option:checked")) == ["“Plain”"]
   tab.type("Standard set", "None")
   expect newest_toast(tab).contains("There's no standard. 4 joints changed.")
 }

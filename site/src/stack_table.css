@@ -26,13 +26,16 @@
 
 /* A joint's set goes under its row's name, and its pieces line up across the row's cells. */
 .parts :global(td:has(.own)) { padding-block: 0; }
-.own { display: grid; grid-template-columns: minmax(0, 1fr); align-content: center; height: 2.4rem; line-height: 1.2; }
+.own { display: grid; grid-template-columns: minmax(0, 1fr); align-content: center; height: 2.375rem; line-height: 1.2; }
 .own .part { height: 1.3rem; margin-top: 0.15rem; }
-.pieces { padding-bottom: 0.2rem; font-size: 0.8rem; }
+.pieces { padding-bottom: 0.25rem; font-size: 0.8rem; }
 .piece { display: grid; grid-template-columns: minmax(0, 1fr); align-content: center; height: 1.5rem; line-height: 1.2; }
 .joint { margin-inline-start: 3.9rem; }
 .piece .name { margin-inline-start: 4.9rem; }
 .piece .entered { color: inherit; }
+/* What's edited is the row's own figure, so the field stays level with that. */
+.parts :global(tr:has(.pieces:not(.closed)) td input) { height: 2.375rem; }
+.parts :global(tr:has(.pieces:not(.closed)) td) { vertical-align: top; }
 @media screen { .pieces.closed { display: none; } }
 
 .joint {

@@ -1,7 +1,7 @@
 import random
 import ./catalog { Stock }
 import ./parts { Kilograms, Length, Percent }
-import ./samples { draw_heavy_rig, rope, solid }
+import ./samples { add_set, draw_heavy_rig, fitting, rope, solid }
 import ./survey { Survey }
 
 fn two_instruments() -> Mooring {
@@ -517,4 +517,14 @@ test "a depth at or under the seabed doesn't keep Recut all from those that can 
   mooring.recut_all()
   expect Survey(mooring).rows.filter(row => row.miss() is not none).map(row => row.at)
     == [2 + 2 * chosen]
+}
+
+test "a piece's name is tidied as a sheet is read, and is then packed with a row that reads the same" {
+  var stack = Stack([fitting("Pear link", 0.1, 1), rope(1)])
+  id = add_set(edit stack, "Link", [fitting(" Pear\u{a0}link", 0.1, 1)])
+  stack.set_standard(id)
+  read = read_mooring(json.encode(Mooring { name: "Test", water_depth: 500, stack }))
+    else panic("it reads")
+  expect packing_list(read.stack.all_parts()).map(lot => (lot.part.name, lot.count))
+    == [("Rope", 1), ("Pear link", 2)]
 }
