@@ -30,7 +30,7 @@
   font-size: 0.85rem;
 }
 .toast:nth-child(n + 3) { display: none; }
-.toast > span { max-height: 4lh; overflow-y: auto; }
+.toast > span { max-height: 4lh; overflow-y: auto; white-space: pre-line; }
 
 /* Here there's room beside the bar's buttons, the water depth and the margins. */
 @media (width >= 60rem) {

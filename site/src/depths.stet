@@ -11,7 +11,9 @@ import ./sheet
 import ./stack_table { PartName }
 import ./table
 
-// Makes a change that may cut some lines, and says which it did.
+const max_cuts_listed = 4
+
+// Makes a change that may cut some lines, and says which it did, or how many.
 fn change_cuts(make_change: fn(edit Mooring)) {
   before = sheet.current.stack.parts()
   sheet.change(make_change)
@@ -20,7 +22,11 @@ fn change_cuts(make_change: fn(edit Mooring)) {
     .map(
       row => "{row.title()} goes from {exact(before[row.at].length)} m to {exact(row.part.length)} m."
     )
-  if not news.is_empty() { toasts.show(news.join(" ")) }
+  if news.size > max_cuts_listed {
+    toasts.show("{news.size} lines were cut.")
+  } else if not news.is_empty() {
+    toasts.show(news.join("\n"))
+  }
 }
 
 fn aim(id: Int, desired: Length?) {

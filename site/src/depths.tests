@@ -1,7 +1,10 @@
 import test_tabs { BrowserTab, css, open_blank_tab, open_tab }
-import ./driver { read_column, enter, fill_in, flags, open_plain, open_with }
-import ./rules/parts { Part }
-import ./rules/samples { rope, solid }
+import ./driver {
+  read_column, enter, fill_in, flags, open_deep_with_hardware, open_plain, open_stack, open_with,
+}
+import ./rules/parts { Meters, Part }
+import ./rules/samples { instrument_string, rope, solid }
+import ./rules/stack { Stack }
 
 with test_tabs
 
@@ -161,4 +164,32 @@ test "a depth that's refused is told its range, and changes nothing" {
     expect tab.value(field) == kept and tab.is_disabled("Undo")
     tab.click("Dismiss")
   }
+}
+
+test "the toast after Recut all gives each of four cuts its own line" {
+  tab = open_deep_with_hardware()
+  tab.resize(1280, 800)
+  one_line = tab.bounding_box(css(".toast > span")).height
+  tab.click("Depths")
+  tab.click("Recut all")
+  newest = css(".toast:first-child > span")
+  expect tab.texts(newest) == [
+    "4. Wire rope, 5 mm goes from 298.12 m to 297.65 m. "
+      + "6. Wire rope, 5 mm goes from 493.78 m to 493.1 m. "
+      + "9. Polyester, 12 mm goes from 589.38 m to 589.22 m. "
+      + "11. Polyester, 12 mm goes from 822.89 m to 822.01 m.",
+  ]
+
+  // Run together, they would take three lines.
+  expect (tab.bounding_box(newest).height / one_line).round() == 4.0
+}
+
+test "the toast gives only the count of five cuts" {
+  var stack = Stack(instrument_string(5))
+  for number in 1..=5 { stack.set_desired(2 * number, Meters(400 + 10 * number)) }
+
+  tab = open_stack(stack)
+  tab.click("Depths")
+  tab.click("Recut all")
+  expect tab.texts(css(".toast > span")) == ["5 lines were cut."]
 }

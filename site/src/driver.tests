@@ -22,6 +22,14 @@ pub fn open_plain() -> BrowserTab { open_with(plain_stack()) }
 // A float, a rope, a float, a release and an anchor, with a shackle, a link and a shackle between.
 pub fn open_joined() -> BrowserTab { open_stack(joined(around_release([], []))) }
 
+// The deep-water example with hardware, which has four cautions about depths and one about breaks.
+pub fn open_deep_with_hardware() -> BrowserTab {
+  tab = open_tab("/")
+  tab.click("Hardware")
+  tab.type("Standard set", "“Shackle, link, shackle”")
+  tab
+}
+
 // Rows are numbered from 1, as they are on the page.
 pub fn cell(number: Int, field: Str) -> Text {
   css(".parts tr[aria-rowindex='{number + 1}'] .{field}")
