@@ -1,6 +1,7 @@
 // What the page shows of a sheet. The claims go all the way from the parts that were typed to the
 // flags, and speak of lifts and strengths, and not of the findings in between. Their
 // parts are the rows and every piece of hardware alike.
+import ./acceptance { is_covered }
 import ./flags {
   Flag, flags_follow_breaks, flags_follow_findings, flags_follow_release, flags_of, is_flagged,
   is_red, is_red_slack,
@@ -12,7 +13,8 @@ import ./safety { Reserve, base_of }
 import ./statics { lift }
 import ./survey { Survey }
 
-pub data Assessment { survey: Survey, flags: List<Flag> }
+// `flags` leaves out the cautions that are in `accepted`.
+pub data Assessment { survey: Survey, flags: List<Flag>, accepted: List<Flag> }
 
 pub fn Assessment.new(mooring: Mooring) -> Assessment {
   spec parts = mooring.stack.all_parts()
@@ -21,7 +23,10 @@ pub fn Assessment.new(mooring: Mooring) -> Assessment {
 
   // What's proved of the survey and of its flags is true of these, with nothing left out.
   claim identical(result.survey, Survey(mooring))
-  claim identical(result.flags, flags_of(result.survey))
+  claim result.flags
+    == flags_of(result.survey).filter(flag => not is_covered(flag, result.survey, mooring.accepted))
+  claim result.accepted
+    == flags_of(result.survey).filter(flag => is_covered(flag, result.survey, mooring.accepted))
 
   // Each joint's tension includes every part above it.
   claim result.survey.all.size == parts.size
@@ -46,13 +51,14 @@ pub fn Assessment.new(mooring: Mooring) -> Assessment {
     }
   }
 
-  // A mooring with no anchor is red, and so is one that would float away, anchor and all.
+  // A mooring with no anchor is red, and so is one that would float away, anchor and all. An
+  // anchor that holds but misses its margin is flagged, unless the crew has accepted that.
   claim if 0 < parts.size == base { is_red(result.flags, :no_anchor) }
   claim if base < parts.size and lift(parts) >= 0 { is_red(result.flags, :light_anchor) }
   claim if base < parts.size
       and lift(parts[..base]) > 0
       and lift(parts[..base]) * margins.anchor.units > (lift(parts[..base]) - lift(parts)) * 10 {
-    is_flagged(result.flags, :light_anchor)
+    is_flagged(result.flags, :light_anchor) or is_flagged(result.accepted, :light_anchor)
   }
 
   // An instrument or a float that would stay on the seabed is always flagged, whether it's below
@@ -102,7 +108,11 @@ pub fn Assessment.new(mooring: Mooring) -> Assessment {
   proof if parts.size > 0 { flags_follow_findings(flags, survey) }
   proof flags_follow_release(flags, survey)
   proof flags_follow_breaks(flags, survey)
-  Assessment { survey, flags }
+  Assessment {
+    survey,
+    flags: flags.filter(flag => not is_covered(flag, survey, mooring.accepted)),
+    accepted: flags.filter(flag => is_covered(flag, survey, mooring.accepted)),
+  }
 }
 
 spec fn floats_wherever_it_parts(survey: Survey, parts: [Part]) -> Bool {

@@ -19,7 +19,9 @@ pub type Fault =
   | unrecoverable
   | off_depth(Size)
 
-pub data Flag { fault: Fault, is_grave: Bool, title: Text, detail: Text }
+// A flag that can be accepted lists the figures in its words, as they're written there, other than
+// a row's number. An acceptance lapses if any of them changes.
+pub data Flag { fault: Fault, is_grave: Bool, title: Text, detail: Text, figures: List<Text> = [] }
 
 // Returns the grave flags first.
 pub fn flags_of(survey: Survey) -> List<Flag> {
@@ -350,13 +352,16 @@ fn anchor_flag(survey: Survey) -> Flag? {
 
   if hold.grade == :sound { return none }
   factor = survey.margins.anchor
+  (weight, pull) = (kg(hold.weight), kg(hold.pull))
+  (margin, needed) = (exact(factor), exact(least_sound(hold.pull, factor)))
   purpose = if hold.grade == :failing { "to hold" } else { "for its margin" }
   Flag {
     fault: :light_anchor,
     is_grave: hold.grade == :failing,
     title: "The anchor is too light {purpose}",
-    detail: "It weighs {kg(hold.weight)} in water, against a pull of {kg(hold.pull)}. "
-      + "A margin of {exact(factor)}× needs {exact(least_sound(hold.pull, factor))} kg.",
+    detail: "It weighs {weight} in water, against a pull of {pull}. "
+      + "A margin of {margin}× needs {needed} kg.",
+    figures: [weight, pull, margin, needed],
   }
 }
 
@@ -381,15 +386,22 @@ fn recovery_flag(survey: Survey) -> Flag? {
 
   doubtful = doubtful_joints(survey.all, release)
   worst = try worst_of(doubtful)
-  lacking = lift_lacking(lift_below(worst), survey.margins.reserve)
+  joints = doubtful.size.with_noun("joint", "joints")
+  lacking = lift_lacking(lift_below(worst), survey.margins.reserve).with_commas()
   Flag {
     fault: :unrecoverable,
     is_grave: false,
     title: "A break could leave gear on the seabed",
-    detail: "There's too little lift left below {doubtful.size.with_noun("joint", "joints")}. "
+    detail: "There's too little lift left below {joints}. "
       + "The worst is under row {worst.at + 1} ({worst.part.name}), "
-      + "and needs {lacking.with_commas()} kg more. Add floats just above the release.",
+      + "and needs {lacking} kg more. Add floats just above the release.",
+    figures: [joints, lacking],
   }
+}
+
+// Returns the row that the caution about breaks names.
+pub fn worst_break(survey: Survey) -> Row? {
+  worst_of(doubtful_joints(survey.all, try survey.release))
 }
 
 // Returns the row above each joint that the caution about breaks counts.
@@ -458,11 +470,13 @@ fn slip_flag(row: Row) -> Flag? {
 }
 
 fn depth_flag(row: Row) -> Flag? {
-  (miss, desired) = (try row.miss(), try row.desired)
+  (miss, desired) = (try row.miss(), exact(try row.desired))
+  distance = "{meters(miss.abs())} too {if miss > 0 { "deep" } else { "shallow" }}"
   Flag {
     fault: :off_depth(row.index),
     is_grave: false,
-    title: "{row.title()} is {meters(miss.abs())} too {if miss > 0 { "deep" } else { "shallow" }}",
-    detail: "Its desired depth is {exact(desired)} m. The Depths tab can recut its line.",
+    title: "{row.title()} is {distance}",
+    detail: "Its desired depth is {desired} m. The Depths tab can recut its line.",
+    figures: [distance, desired],
   }
 }

@@ -1,6 +1,8 @@
 // The whole sheet, as it's saved, and the cutting of its lines to its desired depths.
 import json { Json }
+import ./acceptance { Caution, caution_of }
 import ./cutting { Cut, Request, request_for }
+import ./flags { flags_of }
 import ./packing { Lot, packing_list }
 import ./parts { Length, Meters, Part, max_length }
 import ./rigging { one_row_changes }
@@ -18,6 +20,7 @@ pub data Mooring {
   stack: Stack,
   margins: Margins = Margins {},
   packed: List<Lot> = [],  // Whole lots are kept, so a tick lapses if a count or a length changes.
+  accepted: List<Caution> = [],
 }
 
 pub Mooring is Json
@@ -37,6 +40,24 @@ pub fn Mooring.tidy(edit self) {
   // A lapsed tick that was kept would count again if its lot came back.
   lots = packing_list(@stack.all_parts())
   @packed.retain(lot => lots.has(lot))
+  @drop_lapsed()
+}
+
+// A lapsed acceptance that was kept would count again if its caution came back.
+fn Mooring.drop_lapsed(edit self) {
+  if @accepted.is_empty() { return }
+  survey = Survey(self)
+  present = flags_of(survey).filter_map(flag => caution_of(flag, survey))
+  @accepted.retain(caution => present.has(caution))
+}
+
+// This takes the caution as the crew saw it, so if that has changed since, it lapses at once.
+pub fn Mooring.accept(edit self, seen: Caution) {
+  if not @accepted.has(seen) { @accepted.push(seen) }
+}
+
+pub fn Mooring.take_back(edit self, caution: Caution) {
+  @accepted.retain(other => other != caution)
 }
 
 // Returns the cut that an instrument needs, or none if it has no desired depth or no line below it.

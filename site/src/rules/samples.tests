@@ -30,6 +30,15 @@ pub fn around_release(above: [Part], below: [Part]) -> List<Part> {
 
 pub fn ctd() -> Part { Part { ..solid(:instrument, 10), name: "CTD" } }
 
+// A float, a CTD, a rope, a float, a release and an anchor, none of which raises a flag.
+pub fn with_ctd() -> List<Part> {
+  var parts = around_release([], [])
+  parts.insert(1, Part { ..ctd(), strength: 8000 })
+  parts
+}
+
+pub fn wheel() -> Part { Part { ..solid(:anchor, 20, strength: 8000), name: "Wheel" } }
+
 pub fn chain(length: Length, weight: Weight) -> Part {
   Part { ..rope(length, weight: weight, strength: 8000, stretch: 0), kind: :chain, name: "Chain" }
 }
