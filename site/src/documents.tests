@@ -2,8 +2,8 @@ import csv
 import random
 import test_tabs { BrowserTab, TestFile, css, open_tab }
 import ./driver {
-  cell, choose_under, enter, fill_in, flags, open_joined, open_plain, open_with, packed_fittings,
-  read_column,
+  accept, banner, open_too_deep, cell, choose_under, enter, fill_in, flags, open_joined, open_plain,
+  open_with, packed_fittings, read_column,
 }
 import ./rules/packing { Lot }
 import ./rules/parts { Part }
@@ -262,4 +262,17 @@ test "both CSVs give every piece, and the table's says which row it's under" {
   expect lines[5].starts_with("2,Rope,") and lines[5].ends_with(",389.00000,5,445.80,Floats back")
   expect lines[7] == "Under 2,Fitting,Link,0.20,2.000,kg,6000,0.0,0.00,386.00000,7,496.00,"
   expect save(tab, "Packing list as CSV").text().contains("8,Fitting,Shackle,0.10,")
+}
+
+test "a file keeps an acceptance, and an example that replaces the sheet has none" {
+  set_time_limit(120s)
+  tab = open_too_deep()
+  accept(tab, "2. CTD is 2.0 m too deep")
+  file = save(tab, "Sheet, to open again")
+  tab.click("New")
+  tab.click("Shelf example")
+  expect banner(tab) == "green, none accepted"
+  choose_file(tab, file.name, file.body)
+  expect flags(tab).is_empty() and banner(tab) == "green, 1 accepted"
+  expect tab.texts(css(".cut, .now, .result > span")) == ["296.5 m", "202.0 m", "2.0 m too deep"]
 }

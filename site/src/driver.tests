@@ -3,7 +3,7 @@ import json
 import test_tabs { BrowserTab, css, open_tab }
 import ./rules/mooring { Mooring }
 import ./rules/parts { Part }
-import ./rules/samples { around_release, joined, plain_stack }
+import ./rules/samples { around_release, joined, plain_stack, with_ctd }
 import ./rules/stack { Stack }
 
 // Opens the page on these parts, in 500 m of water.
@@ -48,6 +48,36 @@ pub fn fill_in(tab: BrowserTab, target: Str, text: Str) {
 }
 
 pub fn flags(tab: BrowserTab) -> List<Text> { tab.texts(css(".flags strong")) }
+
+pub fn accept(tab: BrowserTab, title: Str) { tab.click("Accept “{title}”") }
+
+// The banner's color and counts, as in "amber, 1 caution, 4 accepted".
+pub fn banner(tab: BrowserTab) -> Text {
+  accepted = tab.texts(css(".overall button")).first() else "none accepted"
+  if tab.count(css(".overall.clear")) == 1 { return "green, {accepted}" }
+  color = if tab.count(css(".overall.grave")) == 1 { "red" } else { "amber" }
+  "{color}, {tab.texts(css(".overall strong"))[0].replace("listed below", accepted)}"
+}
+
+// The CTD's rope is cut for 200 m, and then the water is made 2 m deeper.
+pub fn open_too_deep() -> BrowserTab {
+  tab = open_with(with_ctd())
+  tab.click("Depths")
+  fill_in(tab, "Desired depth of 2. CTD", "200")
+  fill_in(tab, "Water depth", "502")
+  tab
+}
+
+pub fn accept_deep_depths(tab: BrowserTab) {
+  for title in [
+    "3. Current profiler is 2.2 m too shallow",
+    "5. CTD is 1.7 m too shallow",
+    "8. Current meter is 1.0 m too shallow",
+    "10. Sediment trap is 0.9 m too shallow",
+  ] {
+    accept(tab, title)
+  }
+}
 
 pub fn choose_under(tab: BrowserTab, number: Int, choice: Str) {
   tab.click(cell(number, "name"))

@@ -25,6 +25,7 @@ pub live replaced = @shelf.value.sheets.filter(sheet => sheet != @current)
 live assessed = Assessment(@current)
 pub live results = @assessed.survey
 pub live raised = @assessed.flags
+pub live accepted = @assessed.accepted
 pub live lots = packing_list(@current.stack.all_parts())
 pub live sets_in_use = @current.stack.sets_in_use()
 pub live can_stand = @results.can_stand()

@@ -24,8 +24,11 @@
 
 .list-of-flags { display: grid; flex: 1; gap: 0.25rem; min-width: 0; }
 .more { display: none; }
-.terms { margin-inline-start: auto; overflow: hidden; text-overflow: ellipsis; }
+.terms { flex: 1; text-align: end; overflow: hidden; text-overflow: ellipsis; }
 .overall { white-space: nowrap; }
+.overall strong { overflow: hidden; text-overflow: ellipsis; }
+.overall button { flex: none; color: inherit; text-decoration: underline; }
+@media screen and (width < 30rem) { .overall { font-size: 0.8rem; } }
 
 @media screen and (width >= 60rem) {
   .flags {
@@ -60,3 +63,12 @@
 .flag :global(svg) { flex: none; margin-top: 0.15rem; }
 .flag.grave { background: var(--destructive-soft); color: var(--destructive); }
 .flag.clear { background: var(--success-soft); color: var(--success); }
+.flag.accepted { background: var(--accent); color: var(--foreground); }
+
+/* A button doesn't make its flag any taller. */
+.flag .small { flex: none; align-self: start; margin-block: -0.2rem; margin-inline: auto -0.5rem; }
+.flag .small:not(:hover) { background: var(--background); }
+.always { flex: none; margin-inline-start: auto; }
+
+.reading { width: min(44rem, 100vw - 2rem); max-width: none; }
+.reading .list-of-flags { max-height: 60dvh; margin-block: 0.75rem; overflow-y: auto; }

@@ -1,7 +1,9 @@
 // The head of the sheet: the site, the margins, the main figures and the flags.
 import icons { Icon }
+import widgets/dialog
 import widgets/menus
 import widgets/toasts
+import ./rules/acceptance { Caution, caution_of }
 import ./rules/figures { exact, kg, meters }
 import ./rules/flags { Flag }
 import ./rules/mooring { WaterDepth }
@@ -143,11 +145,14 @@ fn tally(faults: Int, cautions: Int) -> Text {
 // This keeps its height, and the flags are listed under the table. If they came above it, an edit
 // would move the page just as the pointer was pressing something.
 pub view Verdict() {
+  var is_reading = false
+
   if sheet.results.rows.is_empty() { return }
 
   margins = sheet.current.margins
   faults = sheet.raised.count(flag => flag.is_grave)
   cautions = sheet.raised.size - faults
+  under = if sheet.accepted.any(flag => flag.fault == :light_anchor) { "under " } else { "" }
 
   <p
     class="flag overall"
@@ -162,11 +167,41 @@ pub view Verdict() {
       <Icon name={icons.flag}/>
       <strong>"{tally(faults, cautions)}, listed below"</strong>
     }
+    if not sheet.accepted.is_empty() {
+      <button class="link" aria-haspopup="dialog" on.click={@is_reading = true}>
+        "{sheet.accepted.size} accepted"
+      </button>
+    }
     <span class="terms wide-only">
       "In still water, with {exact(margins.strength)}× on strength "
-      "and {exact(margins.anchor)}× on the anchor"
+      "and {under}{exact(margins.anchor)}× on the anchor"
     </span>
   </p>
+  if @is_reading { <AcceptedDialog on.close={@is_reading = false}/> }
+}
+
+view AcceptedDialog(on.close) {
+  fn take_back(caution: Caution) {
+    sheet.change(it => it.take_back(caution))
+    if sheet.accepted.is_empty() { on.close() }
+  }
+
+  <dialog.Dialog class="reading" aria-label="Accepted cautions" on.close={on.close()}>
+    <h2>"Accepted cautions"</h2>
+    <p class="hint">"Each is flagged again if a figure in it changes."</p>
+    <div class="list-of-flags" tabindex="-1">
+      for flag in sheet.accepted key flag.fault {
+        caution = caution_of(flag, sheet.results) else panic("it was accepted")
+        <p class="flag accepted">
+          <Icon name={icons.check}/>
+          <Words flag={flag}/>
+          <CautionButton key={caution} label="Take back" flag={flag} on.press={take_back(caution)}/>
+        </p>
+      }
+      if sheet.accepted.is_empty() { <p class="empty">"None is accepted now."</p> }
+    </div>
+    <footer><button autofocus on.click={on.close()}>"Close"</button></footer>
+  </dialog.Dialog>
 }
 
 // Under a long table there's room for a flag or two, until the crew asks for more.
@@ -175,7 +210,7 @@ pub view Flags() {
 
   if sheet.raised.is_empty() { return }
   <section class="flags" class.expanded={@is_expanded} aria-label="Flags">
-    <div class="list-of-flags">
+    <div class="list-of-flags" tabindex="-1">
       for flag in sheet.raised key flag.fault { <Raised flag={flag}/> }
     </div>
     if sheet.raised.size > 1 {
@@ -196,6 +231,28 @@ pub view Flags() {
 view Raised(flag: Flag) {
   <p class="flag" class.grave={flag.is_grave}>
     <Icon name={if flag.is_grave { icons.octagon_alert } else { icons.triangle_alert }}/>
-    <span><strong>"{flag.title}."</strong>" {flag.detail}"</span>
+    <Words flag={flag}/>
+    if caution_of(flag, sheet.results) is some(caution) {
+      // Pressing this ends an entry, which may change the caution before the click. The key then
+      // replaces the button, so the click can't accept figures that weren't seen.
+      <CautionButton
+        key={caution}
+        label="Accept"
+        flag={flag}
+        on.press={sheet.change(it => it.accept(caution))}
+      />
+    } else if not flag.is_grave {
+      <small class="always screen-only">"Always flagged"</small>
+    }
   </p>
+}
+
+view Words(flag: Flag) {
+  <span><strong>"{flag.title}."</strong>" {flag.detail}"</span>
+}
+
+view CautionButton(label: Str, flag: Flag, on.press) {
+  <button class="small screen-only" aria-label="{label} “{flag.title}”" on.click={on.press()}>
+    {label}
+  </button>
 }
