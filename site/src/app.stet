@@ -14,7 +14,7 @@ import ./drawing { Drawing }
 import ./sets { Sets }
 import ./sheet
 import ./stack_table { StackTable }
-import ./summary { Flags, Site, Totals, Verdict }
+import ./summary { AcceptedOnPaper, Flags, Site, Totals, Verdict }
 
 view Page() {
   var listener = shortcuts.Listener()
@@ -43,6 +43,7 @@ view Page() {
         <Verdict/>
         <Panels/>
         <Flags/>
+        <AcceptedOnPaper/>
       </div>
     </main>
     if commands.is_adding { <Picker/> }

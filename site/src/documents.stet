@@ -66,7 +66,7 @@ pub view DocumentButtons() {
     <MenuItem on.click={download(json.encode(sheet.current), ".json")}>
       "Sheet, to open again"
     </MenuItem>
-    <MenuItem on.click={download(table_csv(sheet.results, sheet.raised), ".csv")}>
+    <MenuItem on.click={download(table_csv(sheet.results, sheet.raised, sheet.accepted), ".csv")}>
       "Table as CSV"
     </MenuItem>
     <MenuItem on.click={download(packing_csv(sheet.lots), " packing list.csv")}>

@@ -2,8 +2,8 @@ import csv
 import random
 import test_tabs { BrowserTab, TestFile, css, open_tab }
 import ./driver {
-  accept, banner, open_too_deep, cell, choose_under, enter, fill_in, flags, open_joined, open_plain,
-  open_with, packed_fittings, read_column,
+  accept, accept_deep_depths, open_deep_with_hardware, banner, open_too_deep, cell, choose_under,
+  enter, fill_in, flags, open_joined, open_plain, open_with, packed_fittings, read_column,
 }
 import ./rules/packing { Lot }
 import ./rules/parts { Part }
@@ -275,4 +275,20 @@ test "a file keeps an acceptance, and an example that replaces the sheet has non
   choose_file(tab, file.name, file.body)
   expect flags(tab).is_empty() and banner(tab) == "green, 1 accepted"
   expect tab.texts(css(".cut, .now, .result > span")) == ["296.5 m", "202.0 m", "2.0 m too deep"]
+}
+
+test "the table's CSV and the printout give the accepted cautions after the flags, and mark them" {
+  set_time_limit(120s)
+  tab = open_deep_with_hardware()
+  cautions = tab.texts(css(".flags .flag > span"))
+  accept_deep_depths(tab)
+  rows = csv.rows(save(tab, "Table as CSV").text(), ',').filter(cells => cells.size == 2)
+  expect rows.map(cells => cells[0]) == ["Flag", "Accepted", "Accepted", "Accepted", "Accepted"]
+  expect rows.map(cells => cells[1]) == cautions
+
+  listed = css(".list-of-flags .flag > *:not(svg)")
+  expect tab.texts(listed) == [cautions[0], "Accept"]
+  tab.set_printing(true)
+  expect tab.texts(listed) == cautions[..1] + cautions[1..].flat_map(words => ["Accepted", words])
+  expect banner(tab) == "amber, 1 caution, 4 accepted"
 }

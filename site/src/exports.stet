@@ -53,8 +53,14 @@ fn write_line(edit out: csv.Writer, first: Str, rest: [Text]) {
   out.end_row()
 }
 
+fn write_flags(edit out: csv.Writer, mark: Str, flags: [Flag]) {
+  for flag in flags {
+    write_line(edit out, mark, ["{flag.title}. {flag.detail}"])
+  }
+}
+
 // The flags follow the parts, so that they aren't lost when the table is passed on.
-pub fn table_csv(survey: Survey, flags: [Flag]) -> Text {
+pub fn table_csv(survey: Survey, flags: [Flag], accepted: [Flag]) -> Text {
   can_stand = survey.can_stand()
   var out = csv.Writer.for_people(',')
   write_line(edit out, "Number", part_headings + result_headings)
@@ -63,9 +69,8 @@ pub fn table_csv(survey: Survey, flags: [Flag]) -> Text {
     write_line(edit out, number, part_cells(row.part) + result_cells(row, can_stand))
   }
 
-  for flag in flags {
-    write_line(edit out, "Flag", ["{flag.title}. {flag.detail}"])
-  }
+  write_flags(edit out, "Flag", flags)
+  write_flags(edit out, "Accepted", accepted)
 
   out.take_text()
 }

@@ -70,5 +70,8 @@
 .flag .small:not(:hover) { background: var(--background); }
 .always { flex: none; margin-inline-start: auto; }
 
+@media screen { .on-paper { display: none; } }
+.mark { flex: none; align-self: start; padding-inline: 0.4rem; border: 1px solid; border-radius: var(--radius); }
+
 .reading { width: min(44rem, 100vw - 2rem); max-width: none; }
 .reading .list-of-flags { max-height: 60dvh; margin-block: 0.75rem; overflow-y: auto; }

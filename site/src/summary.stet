@@ -228,6 +228,15 @@ pub view Flags() {
   </section>
 }
 
+pub view AcceptedOnPaper() {
+  if sheet.accepted.is_empty() { return }
+  <div class="list-of-flags on-paper">
+    for flag in sheet.accepted key flag.fault {
+      <p class="flag accepted"><b class="mark">"Accepted"</b><Words flag={flag}/></p>
+    }
+  </div>
+}
+
 view Raised(flag: Flag) {
   <p class="flag" class.grave={flag.is_grave}>
     <Icon name={if flag.is_grave { icons.octagon_alert } else { icons.triangle_alert }}/>
