@@ -289,3 +289,15 @@ test "the banner and the accepted cautions fit a phone" {
   tab.click("1 accepted")
   expect not tab.overflows_horizontally(css("dialog"))
 }
+
+test "accepting a caution under a long table doesn't scroll the page" {
+  tab = open_tab("/")
+  tab.resize(1280, 800)
+  fill_in(tab, "Water depth", "2402")
+  tab.hover("Accept “3. Current profiler is 2.0 m too deep”")
+  before = tab.bounding_box(cell(1, "name"))
+  tab.pointer_down()
+  tab.pointer_up()
+  expect banner(tab) == "amber, 3 cautions, 1 accepted"
+  expect tab.bounding_box(cell(1, "name")) == before
+}

@@ -1,8 +1,11 @@
+import random
 import ./assessment { Assessment }
 import ./mooring { Mooring, read_mooring }
 import ./examples { Example }
+import ./flags { flags_of }
 import ./parts { Kilograms, Meters, Part }
-import ./samples { add_set, around_release, ctd, fitting, rope, solid, wheel, with_ctd }
+import ./samples { add_set, around_release, ctd, fitting, joined, rope, solid, wheel, with_ctd }
+import ./safety { Ratio }
 import ./stack { Stack }
 
 fn moored(parts: [Part]) -> Mooring {
@@ -152,4 +155,96 @@ test "a file keeps an acceptance unless it has lapsed, and an earlier one has no
   earlier = text.cut_text(`,"accepted"`).0 + "}"
   expect read_mooring(earlier) == Mooring { ..too_deep(), accepted: [] }
   expect Example.all.all(example => example.mooring().accepted.is_empty())
+}
+
+// A flag's words, with a row's id in place of its number and its name.
+fn words_of(flag: Flag, mooring: Mooring) -> Text {
+  var words = "|{flag.title}. {flag.detail}"
+  for at, entry in mooring.stack.entries {
+    words = words.replace("|{at + 1}. {entry.part.name} ", "|#{entry.id} ")
+    words = words.replace("row {at + 1} ({entry.part.name})", "#{entry.id}")
+  }
+
+  words
+}
+
+fn is_always_flagged(flag: Flag, mooring: Mooring) -> Bool {
+  rows = Survey(mooring).rows
+  gear = rows.filter(row => row.part.kind is :instrument | :float)
+  if flag.title == "There's no release" { return not gear.is_empty() }
+  if flag.title == breaks {
+    return gear.any(
+      it => rows[it.at..].any(row => row.part.kind == :release)
+        and rows[..it.at].any(row => row.if_broken?.label() == "Stays down")
+    )
+  }
+
+  flag.is_grave or flag.title.ends_with("overloaded") or flag.title.ends_with("stay on the seabed")
+}
+
+// With so few figures, a caution often comes back as it was, or is the same as another row's.
+fn edit_at_random(edit mooring: Mooring, edit rng: random.Rng) {
+  size = mooring.stack.entries.size
+  at = rng.below(size)
+  (entry, few) = (copy mooring.stack.entries[at], rng.below(3))
+  match rng.below(12) {
+    0 => mooring.stack.move(entry.id, at + few - 1)
+    1 => mooring.stack.set_part(entry.id, Part { ..entry.part, name: "Spare {few}" })
+    2 => _ = mooring.stack.insert(at + 1, entry.part)
+    3 => if size > 7 { mooring.stack.remove(entry.id) }
+    4 => mooring.stack.set_part(entry.id, Part {
+      ..entry.part,
+      weight: entry.part.weight + Kilograms(few - 1),
+    })
+    5 => mooring.water_depth = Meters.units(50_000 + 4 * few)
+    6 => if entry.part.kind == :instrument {
+      mooring.stack.set_desired(entry.id, Meters(390 + few))
+    }
+    7 => mooring.margins.reserve = 25 + 60 * few
+    8 => mooring.margins.anchor = Ratio(2 + few)
+    9 => mooring.margins.strength = Ratio(3 + 6 * few)
+    10 => mooring.stack.choose_under(entry.id, if few == 0 { :standard } else { :bare })
+    else => mooring.recut_all()
+  }
+}
+
+test "after any edits, just those cautions are accepted whose words have stayed as they were seen" (
+  seed: u64,
+) {
+  var rng = random.new(seed), parts = with_ctd(), seen = List<Text>()
+  for part in [ctd(), wheel(), solid(:float, 0)] { parts.insert(2, part) }
+
+  var mooring = Mooring { ..moored([]), stack: joined(parts) }
+  mooring.stack.set_desired(2, 390)
+  for _ in 0..40 {
+    found = Assessment(mooring)
+    listed = found.flags + found.accepted
+    if rng.below(3) == 0 and listed.get(rng.below(listed.size + 1)) is some(flag) {
+      words = words_of(flag, mooring)
+      expect (caution_of(flag, found.survey) is none) == is_always_flagged(flag, mooring)
+      caution = caution_of(flag, found.survey) else continue
+      if seen.has(words) {
+        mooring.take_back(caution)
+        seen.retain(other => other != words)
+      } else {
+        mooring.accept(caution)
+        seen.push(words)
+      }
+    } else {
+      // No edit, and no cut, goes any differently for what's accepted.
+      var plain = Mooring { ..mooring, accepted: [] }, same_rng = copy rng
+      edit_at_random(edit plain, edit same_rng)
+      edit_at_random(edit mooring, edit rng)
+      expect plain == Mooring { ..mooring, accepted: [] }
+    }
+
+    mooring.tidy()
+    all = flags_of(Survey(Mooring { ..mooring, accepted: [] }))
+    seen.retain(
+      words => all.any(it => words_of(it, mooring) == words and not is_always_flagged(it, mooring))
+    )
+    now = Assessment(mooring)
+    expect now.accepted == all.filter(it => seen.has(words_of(it, mooring)))
+    expect now.flags == all.filter(it => not seen.has(words_of(it, mooring)))
+  }
 }
