@@ -134,6 +134,19 @@ test "an acceptance goes by the figures as they're written" {
     == (kept, kept, 1 - kept)
 }
 
+test "an acceptance of the anchor's margin lapses with the anchor's weight, its pull or the margin" {
+  var mooring = moored([solid(:float, -400), solid(:release, 30), solid(:anchor, 500)])
+  accept_all(edit mooring)
+  expect mooring.accepted.size == 1
+  change(edit mooring, it => match each(0..3) {
+    0 => it.stack.set_part(3, solid(:anchor, 499))
+    1 => it.stack.set_part(2, solid(:release, 30.1))
+    else => it.margins.anchor = 1.6
+  })
+
+  expect flagged(mooring) == ["The anchor is too light for its margin"] and mooring.accepted == []
+}
+
 test "a figure in a row's name is only part of the name" {
   var mooring = too_deep()
   change(edit mooring, it => it.stack.set_part(2, Part { ..ctd(), name: "CTD 37" }))
