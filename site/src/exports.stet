@@ -54,9 +54,7 @@ fn write_line(edit out: csv.Writer, first: Str, rest: [Text]) {
 }
 
 fn write_flags(edit out: csv.Writer, mark: Str, flags: [Flag]) {
-  for flag in flags {
-    write_line(edit out, mark, ["{flag.title}. {flag.detail}"])
-  }
+  for flag in flags { write_line(edit out, mark, ["{flag.title}. {flag.detail}"]) }
 }
 
 // The flags follow the parts, so that they aren't lost when the table is passed on.

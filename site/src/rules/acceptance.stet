@@ -1,6 +1,6 @@
 // The cautions that the crew can live with, and which flags its acceptances cover.
 import json { Json }
-import ./flags { Flag, worst_break }
+import ./flags { Fault, Flag, are_due, is_flagged, is_red, is_red_slack, worst_break }
 import ./survey { Row, Survey }
 
 pub type Concern = anchor_margin | no_release | breaks | hanging_anchor | sinking_float | off_depth
@@ -16,6 +16,9 @@ pub Caution is Json
 // Returns none for a flag that can't be accepted. That's a red one, an overload, or one about an
 // instrument or a float that would stay on the seabed, since those are always flagged.
 pub fn caution_of(flag: Flag, survey: Survey) -> Caution? {
+  claim (result is none) == is_always_flagged(flag, survey)
+  claim if result is some(caution) { caution.is_of(flag, survey) }
+
   if flag.is_grave { return none }
   match flag.fault {
     :off_depth(at) => about(:off_depth, survey.all[at].id, flag)
@@ -26,6 +29,35 @@ pub fn caution_of(flag: Flag, survey: Survey) -> Caution? {
     :unrecoverable if not can_break_strand_gear(survey) =>
       about(:breaks, worst_break(survey)?.id, flag)
     else => none
+  }
+}
+
+pub spec fn is_always_flagged(flag: Flag, survey: Survey) -> Bool {
+  flag.is_grave or match flag.fault {
+    :off_depth(_) | :hanging_anchor(_) | :sinking_float(_) | :light_anchor => false
+    :no_release => any gear in survey.all { gear.part.kind is :instrument | :float }
+    :unrecoverable => some_break_leaves_gear(survey)
+    else => true
+  }
+}
+
+pub spec fn some_break_leaves_gear(survey: Survey) -> Bool {
+  survey.release is some(release) and any at, gear in survey.all {
+    at < release
+      and gear.part.kind is :instrument | :float
+      and any joint in 0..at { survey.all[joint].if_broken is some(:stays_down(_)) }
+  }
+}
+
+// It's about the same thing as the flag, on the same row, and has the same figures.
+pub spec fn Caution.is_of(self, flag: Flag, survey: Survey) -> Bool {
+  @figures == flag.figures and match @concern {
+    :off_depth => flag.fault is :off_depth(at) and @row_id == survey.all.get(at)?.id
+    :hanging_anchor => flag.fault is :hanging_anchor(at) and @row_id == survey.all.get(at)?.id
+    :sinking_float => flag.fault is :sinking_float(at) and @row_id == survey.all.get(at)?.id
+    :breaks => flag.fault == :unrecoverable and @row_id == worst_break(survey)?.id
+    :anchor_margin => flag.fault == :light_anchor and @row_id is none
+    :no_release => flag.fault == :no_release and @row_id is none
   }
 }
 
@@ -43,5 +75,38 @@ fn can_break_strand_gear(survey: Survey) -> Bool {
 }
 
 pub fn is_covered(flag: Flag, survey: Survey, accepted: [Caution]) -> Bool {
+  claim result
+    == (not is_always_flagged(flag, survey) and any seen in accepted { seen.is_of(flag, survey) })
+
   caution_of(flag, survey) is some(caution) and accepted.has(caution)
+}
+
+// Whatever the crew accepts, the flags that are left say all that these did of any danger.
+pub proof fn accepting_hides_no_danger(flags: [Flag], survey: Survey, accepted: [Caution]) {
+  require are_due(flags, survey)
+
+  spec left = flags.filter(flag => not is_covered(flag, survey, accepted))
+  spec aside = flags.filter(flag => is_covered(flag, survey, accepted))
+  claim every fault: Fault { is_red(left, fault) == is_red(flags, fault) }
+  claim every at: Int { is_red_slack(left, at) == is_red_slack(flags, at) }
+  claim (every flag in left { not flag.is_grave }) == every flag in flags { not flag.is_grave }
+  claim every at: Size {
+    is_flagged(left, :overloaded(at)) == is_flagged(flags, :overloaded(at))
+  }
+
+  claim every at: Size {
+    is_flagged(left, :below_release(at)) == is_flagged(flags, :below_release(at))
+  }
+
+  claim if is_flagged(flags, :light_anchor) {
+    is_flagged(left, :light_anchor) or is_flagged(aside, :light_anchor)
+  }
+
+  claim if is_flagged(flags, :no_release) and survey.all.any(is_gear) {
+    is_flagged(left, :no_release)
+  }
+
+  claim if is_flagged(flags, :unrecoverable) and some_break_leaves_gear(survey) {
+    is_flagged(left, :unrecoverable)
+  }
 }

@@ -1,7 +1,7 @@
 // What the page shows of a sheet. The claims go all the way from the parts that were typed to the
 // flags, and speak of lifts and strengths, and not of the findings in between. Their
 // parts are the rows and every piece of hardware alike.
-import ./acceptance { is_covered }
+import ./acceptance { accepting_hides_no_danger, is_covered, some_break_leaves_gear }
 import ./flags {
   Flag, flags_follow_breaks, flags_follow_findings, flags_follow_release, flags_of, is_flagged,
   is_red, is_red_slack,
@@ -27,6 +27,11 @@ pub fn Assessment.new(mooring: Mooring) -> Assessment {
     == flags_of(result.survey).filter(flag => not is_covered(flag, result.survey, mooring.accepted))
   claim result.accepted
     == flags_of(result.survey).filter(flag => is_covered(flag, result.survey, mooring.accepted))
+
+  // No flag is set aside unless the crew accepted it on that row, and with those figures.
+  claim every flag in result.accepted {
+    not flag.is_grave and any seen in mooring.accepted { seen.is_of(flag, result.survey) }
+  }
 
   // Each joint's tension includes every part above it.
   claim result.survey.all.size == parts.size
@@ -104,10 +109,27 @@ pub fn Assessment.new(mooring: Mooring) -> Assessment {
     }
   }
 
+  prove if base < parts.size
+      and lift(parts[..base]) > 0
+      and lift(parts[..base]) * margins.anchor.units > (lift(parts[..base]) - lift(parts)) * 10 {
+    survey.hold is some(hold) and hold.grade != :sound
+  }
+
   flags = flags_of(survey)
   proof if parts.size > 0 { flags_follow_findings(flags, survey) }
   proof flags_follow_release(flags, survey)
   proof flags_follow_breaks(flags, survey)
+  prove if release_of(parts) is some(release) {
+    every at in 0..release {
+      every joint in 0..at {
+        if parts[at].kind is :instrument | :float and lift(parts[joint + 1..release + 1]) <= 0 {
+          is_flagged(flags, :unrecoverable) and some_break_leaves_gear(survey)
+        }
+      }
+    }
+  }
+
+  proof accepting_hides_no_danger(flags, survey, mooring.accepted)
   Assessment {
     survey,
     flags: flags.filter(flag => not is_covered(flag, survey, mooring.accepted)),
@@ -127,20 +149,21 @@ spec fn floats_wherever_it_parts(survey: Survey, parts: [Part]) -> Bool {
 
 proof fn breaks_take_the_worst_case(survey: Survey, parts: [Part], reserve: Reserve) {
   require survey.all.size == parts.size and survey.has_joints_of(parts)
+  require outcomes(parts, reserve) returns _
   require every index, row in survey.all {
     if row.piece == 0 { row.if_broken == outcomes(parts, reserve).get(index) }
   }
 
   claim floats_wherever_it_parts(survey, parts)
 
-  // A break that would sink has a row at or above it whose verdict doesn't pass.
+  // A break that would sink has a row at or above it that's said to stay down.
   claim if release_of(parts) is some(release) {
     every index in 0..release {
       row = index - survey.all[index].piece
       if lift(parts[index + 1..release + 1]) <= 0 {
         0 <= row <= index
           and survey.all[row].piece == 0
-          and survey.all[row].if_broken is not some(:rises(_))
+          and survey.all[row].if_broken is some(:stays_down(_))
       }
     }
   }

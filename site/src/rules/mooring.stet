@@ -45,6 +45,14 @@ pub fn Mooring.tidy(edit self) {
 
 // A lapsed acceptance that was kept would count again if its caution came back.
 fn Mooring.drop_lapsed(edit self) {
+  claim identical(self, Mooring { ..old self, accepted: @accepted })
+  claim every caution: Caution {
+    @accepted.has(caution)
+      == ((old @accepted).has(caution) and any flag in flags_of(Survey(old self)) {
+        caution_of(flag, Survey(old self)) == caution
+      })
+  }
+
   if @accepted.is_empty() { return }
   survey = Survey(self)
   present = flags_of(survey).filter_map(flag => caution_of(flag, survey))
@@ -53,11 +61,26 @@ fn Mooring.drop_lapsed(edit self) {
 
 // This takes the caution as the crew saw it, so if that has changed since, it lapses at once.
 pub fn Mooring.accept(edit self, seen: Caution) {
+  claim identical(self, Mooring { ..old self, accepted: @accepted })
+  claim every it: Caution { @accepted.has(it) == (it == seen or (old @accepted).has(it)) }
+
   if not @accepted.has(seen) { @accepted.push(seen) }
 }
 
 pub fn Mooring.take_back(edit self, caution: Caution) {
+  claim identical(self, Mooring { ..old self, accepted: @accepted })
+  claim every it: Caution {
+    @accepted.has(it) == (it != caution and (old @accepted).has(it))
+  }
+
   @accepted.retain(other => other != caution)
+}
+
+// What's accepted changes no tension, depth or verdict on a break, and no instrument's cut.
+pub proof fn acceptances_change_no_answer(mooring: Mooring, accepted: List<Caution>) {
+  spec other = Mooring { ..mooring, accepted }
+  claim identical(Survey(other), Survey(mooring))
+  claim every at in 0..mooring.stack.entries.size { other.cut_needed(at) == mooring.cut_needed(at) }
 }
 
 // Returns the cut that an instrument needs, or none if it has no desired depth or no line below it.
