@@ -1,3 +1,4 @@
+import browser
 import widgets/shortcuts
 import widgets/tabs
 import widgets/toasts
@@ -47,9 +48,16 @@ view Page() {
       </div>
     </main>
     if commands.is_adding { <Picker/> }
-    <toasts.ToastList/>
+    <toasts.ToastList on.mousedown={keep_focus(event)}/>
     <tooltips.Tooltips/>
   </div>
+}
+
+// If a toast's button took the focus, that could end an entry, whose own toast would then push the
+// button out from under the click.
+fn keep_focus(press: PointerEvent) {
+  target = browser.event_of(press.handle)?.target?.as<browser.Element>() else return
+  if target.closest("button") is not none { press.prevent_default() }
 }
 
 view Panels() {

@@ -168,3 +168,11 @@ test "the flags fill the room that a short table leaves, and take no more than t
     (tab.bounding_box(css(".flags")), tab.bounding_box(css(".flags .flag:nth-child(4)")))
   expect 0.0 <= box.y + box.height - (last.y + last.height) < 10.0
 }
+
+test "a toast can be dismissed while an entry that would be refused is half typed" {
+  tab = open_tab("/")
+  fill_in(tab, "Water depth", "0")
+  tab.type("Water depth", "deep")
+  tab.click("Dismiss")
+  expect tab.count(css(".toast")) == 0 and tab.value("Water depth") == "deep"
+}
