@@ -47,3 +47,61 @@ README.md allows each of these, but they could hurt a crew.
 - Accept by a double click, by a held key, and over a half-typed length, name or depth. Undo and Redo of it. A second tab, a frozen tab, and coming back by Back.
 - Odd figures and pasted blocks, files that are cut short, empty or have an id twice, and bringing back a replaced sheet.
 - The largest figures that the limits allow, with no panic. With 604 rows and hardware, Recut all took 4 s.
+
+## 2027-01-08, a second look, of c99a4c0
+
+The code is as it was for the review above, so its four bugs still stand. This one looked at editing by finger, going between sheets, where the keys go after a button, narrow windows and the saved files. It was driven the same way, in headless Chromium at 1280 by 800 unless it says otherwise. Touch was emulated. There are five more bugs.
+
+### Bugs, worst first
+
+**5. On a touch screen, a figure that's typed is lost without a word if the next tap is on another row, and the banner stays green.**
+
+- Input: in the deep-water example, tap row 4's breaking load and change it to 300. Then tap row 6's, as anyone would who's filling in a column. In a test with `add_touch_screen`, that's `tap` on `cell(4, "strength")`, `type`, and `tap` on `cell(6, "strength")`.
+- Right: 300 is kept, and row 4 is flagged red, since it carries 387 kg. That's what Enter, a mouse click on row 6, a tap in the same row and a tap outside the table all give. SPEC.md says that overloaded parts are always flagged.
+- Did: row 4 is back at 1,800, and the banner says "Taut, strong enough and anchored". No message is left once the next cell has opened, and Undo has nothing. It's the same at widths of 390, 1,024 and 1,280, and for a length. Unlike bug 3, it takes no drag.
+- At 1,024 by 768, the tap on row 6 also opens row 5's cell, so the next figure would go to the CTD.
+
+**6. Going back and forth between two sheets loses a third for good.**
+
+- Input: name the deep-water example "Cruise A". Open the shelf example and name it "Cruise B", then open it again and name it "Cruise C". Now use New to bring back B and C in turn, nine times in all, and give each a new water depth every time.
+- Right: A can still be brought back. README.md says that New brings back "any of the last ten sheets that an example or a file replaced, even after a reload". Only two were, and A is one.
+- Did: A is gone from New, with no warning, and after a reload Undo can't reach it either. New lists "Cruise B" five times and "Cruise C" five times, each with "10 parts", and no date or figure tells them apart.
+- With ten sheets kept, one "Bring back" of the newest, with no edit, also loses the oldest. New then lists only nine.
+
+**7. Typing a name after Add a part, Duplicate or Remove adds or removes more rows.**
+
+- Input: in the deep-water example, click row 5's name, click Add a part, and pick the hydrophone. The cursor's box is now round the new row's name. Type "Moored CTD" and press Enter.
+- Right: row 6 is renamed. README.md says "Add a part of the right kind, then type or paste your own name and figures", and that's what happens if the part was added by Ctrl+K.
+- Did: row 6 is still "Hydrophone", and a CTD that nobody asked for is row 7. A paste in place of the typing does nothing, and says nothing.
+- Click row 5 and Duplicate, and type "SBE 37 no 2" and Enter, and there are six CTDs. Click row 5 and Remove, and type "Wire rope, 6 mm" and Enter over the wire that takes its place, and four more rows are removed, with no message. Undo takes each back.
+
+**8. On a phone or a narrow tablet, the green banner doesn't say that the anchor is under its margin.**
+
+- Input: in the deep-water example, make the anchor 460 kg, against its pull of 442.8 kg. Accept the caution, and look at a width of 768 or less.
+- Right: README.md says that the banner "says that the anchor is under its margin if that's among them". At 1,280 it ends "under 1.5× on the anchor".
+- Did: it says only "Taut, strong enough and anchored" and "1 accepted", just as it would for a depth that's 10 cm off. At 1,024 it's cut short, at "under 1.5× on th…".
+
+**9. Both CSV files lack the mark that Excel needs to read anything but ASCII.**
+
+- Input: name row 4 "Wire Ø5 mm", and save the packing list as CSV. Or save the table of the example with faults, where two of the page's own flags have a "×".
+- Right: the names and flags read in a spreadsheet as they do on the page. `stet doc csv.Writer` says that such a file has to begin with a byte-order mark, or Excel shows these letters incorrectly.
+- Did: each file is UTF-8 with no mark. Read as Windows-1252, they say "Wire Ã˜5 mm" and "A margin of 3Ã— needs 1,160 kg". That's from the files' bytes, since there was no Excel to try.
+
+### For the owner to decide
+
+- **A pasted block takes no notice of the rows' kinds.** Copy the names and figures of rows 4 and 5 over rows 8 and 9. "Wire rope, 5 mm" is then an instrument that's 298 m long and weighs 0.07 kg in all, and "CTD" is a rope of 3 kg/m. The toolbar says only that 9 cells changed and 1 can't be edited.
+- **A block that's pasted into an open cell goes into that cell alone.** Over a name, the whole block becomes the name, and no figure changes. A tap always opens the cell.
+- **The table's CSV doesn't give the water depth,** though every depth in it depends on that.
+- **Ctrl+Z does nothing just after a desired depth is entered,** until the crew clicks outside the field. The Undo button is the only other way to take back that cut.
+
+### Tried, and found sound
+
+- Pasting past the last row, names with inch marks, a row with its results, and a column of 120 lengths. A bad figure followed by a click, another tab, Remove or Undo.
+- A half-typed cell or depth that's scrolled out of sight, in a sheet of 126 rows. A half-typed depth while another tab opens another sheet.
+- Double clicks on Delete, Remove piece, Save the set and Take back, each of which acts once. One on Remove removes two rows. Ctrl+Z in the set's dialog and Ctrl+D in the picker leave the sheet alone.
+- Dragging a row by finger. A drag by mouse doesn't scroll the page at the window's edge.
+- Printing Parts, Depths and the packing list with long names, and the break check in dark mode. Only a very long title is cut short.
+- A file that begins with a byte-order mark, and a mooring's name with a slash and quotes.
+- Killing the browser a second after an edit, which lost neither the sheet nor the one that it replaced. With the storage full, the page says that it couldn't save, but an example still replaces the sheet, which is gone after a reload.
+
+The calculations were read again, but not compared again with a separate one.
