@@ -1,6 +1,6 @@
 // What the page tests share.
 import json
-import test_tabs { BrowserTab, css, open_tab }
+import test_tabs { BrowserTab, css, open_blank_tab, open_tab }
 import ./rules/mooring { Mooring }
 import ./rules/parts { Part }
 import ./rules/samples { around_release, joined, plain_stack, with_ctd }
@@ -27,6 +27,15 @@ pub fn open_deep_with_hardware() -> BrowserTab {
   tab = open_tab("/")
   tab.click("Hardware")
   tab.type("Standard set", "“Shackle, link, shackle”")
+  tab
+}
+
+// The deep-water example, on a touch screen of this size.
+pub fn open_touch(width: Int, height: Int) -> BrowserTab {
+  tab = open_blank_tab()
+  tab.add_touch_screen()
+  tab.resize(width, height)
+  tab.visit("/")
   tab
 }
 
