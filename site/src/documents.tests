@@ -4,6 +4,7 @@ import test_tabs { BrowserTab, TestFile, css, open_tab }
 import ./driver {
   accept, accept_deep_depths, open_deep_with_hardware, banner, open_too_deep, cell, choose_under,
   enter, fill_in, flags, open_joined, open_plain, open_with, packed_fittings, read_column,
+  stored_sheet,
 }
 import ./rules/packing { Lot }
 import ./rules/parts { Part }
@@ -82,10 +83,6 @@ test "a sheet that an example replaced can be brought back after a reload" {
   tab.click("New")
   tab.click("Bring back “Test”, 7 parts")
   expect read_column(tab, "length") == ["1", "100", "1", "1", "200", "1", "1"]
-}
-
-fn stored_sheet(tab: BrowserTab) -> Mooring {
-  json.decode<Mooring>(tab.stored(:unsent, "mooring") else "")
 }
 
 // Opens an example or a file over what's there.

@@ -39,6 +39,10 @@ pub fn open_touch(width: Int, height: Int) -> BrowserTab {
   tab
 }
 
+pub fn stored_sheet(tab: BrowserTab) -> Mooring {
+  json.decode<Mooring>(tab.stored(:unsent, "mooring") else "")
+}
+
 // Rows are numbered from 1, as they are on the page.
 pub fn cell(number: Int, field: Str) -> Text {
   css(".parts tr[aria-rowindex='{number + 1}'] .{field}")

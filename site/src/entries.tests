@@ -1,6 +1,11 @@
 // Leaving a cell or a field that's half typed.
+import json
 import test_tabs { BrowserTab, css, open_tab }
-import ./driver { cell, fill_in, flags, newest_toast, open_touch, read_column }
+import ./driver {
+  banner, cell, enter, fill_in, flags, newest_toast, open_touch, read_column, stored_sheet,
+}
+import ./rules/examples { Example }
+import ./rules/mooring { Mooring }
 
 with test_tabs
 
@@ -65,4 +70,169 @@ test "all three margins are kept by a click or a tap outside" {
     css(".flags"),
     "below 4 joints. The worst is under row 1 (Foam sphere, 45 in), and needs 13 kg more.",
   )
+}
+
+// Everywhere that an entry goes straight into the sheet. Any text will do for the mooring's name.
+table Place    | good: Str | bad: Str? {
+  tapped_cell  | "300"     | "ten"
+  clicked_cell | "300"     | "ten"
+  name         | "Ridge"   | none
+  water        | "2500"    | "0"
+  desired      | "460"     | "deep"
+  strength     | "5"       | "25"
+  anchor       | "2"       | "0"
+  reserve      | "50"      | "-1"
+}
+
+fn Place.type_in(self, tab: BrowserTab, text: Str) {
+  match self {
+    :tapped_cell => tab.tap(cell(4, "strength"))
+    :clicked_cell => tab.double_click(cell(4, "strength"))
+    :desired => tab.click("Depths")
+    :strength | :anchor | :reserve => tab.click("Margins")
+    else => {}
+  }
+
+  field = match self {
+    :tapped_cell | :clicked_cell => editor()
+    :name => "Mooring's name"
+    :water => "Water depth"
+    :desired => "Desired depth of 5. CTD"
+    :strength => css("#strength-factor")
+    :anchor => css("#anchor-factor")
+    :reserve => css("#reserve")
+  }
+
+  tab.type(field, text)
+}
+
+// All that those places can change. No way out moves or adds a row above the seventh.
+fn what_was_entered(mooring: Mooring) -> Text {
+  json.encode((mooring.name, mooring.water_depth, mooring.margins, mooring.stack.entries[..6]))
+}
+
+type WayOut =
+  | tab_key
+  | click_away
+  | tap_away
+  | click_row
+  | tap_row
+  | click_panel
+  | tap_panel
+  | click_drawing
+  | drag_row
+  | shortcut
+  | menu
+  | reload
+
+fn WayOut.go(self, tab: BrowserTab) {
+  row = css(".figures .name", text: "Current meter")
+  match self {
+    :tab_key => tab.press("tab")
+    :click_away => tab.click(css("h1"))
+    :tap_away => tab.tap(css("h1"))
+    :click_row => tab.click(row)
+    :tap_row => tab.tap(row)
+    :click_panel => tab.click("Hardware")
+    :tap_panel => tab.tap("Hardware")
+    :click_drawing => tab.click(css(".drawing .caption", text: "CTD"))
+    :drag_row => {
+      tab.hover(cell(7, "grip"))
+      tab.pointer_down()
+      for y in [4.0, 8.0] { tab.point_at(cell(8, "grip"), 8.0, y) }
+
+      tab.pointer_up()
+    }
+    :shortcut => tab.press("ctrl+k")
+    :menu => tab.click("Save")
+    :reload => tab.reload()
+  }
+}
+
+// The Depths tab has no grips, and no key that adds a part.
+fn ways_out_of(place: Place) -> List<WayOut> {
+  WayOut.all.filter(way => place != :desired or way is not :drag_row | :shortcut)
+}
+
+fn start_afresh(tab: BrowserTab) {
+  tab.reload()
+  tab.store(:unsent, "mooring", json.encode(Example.deep.mooring()))
+}
+
+test "however a good entry is left, it's kept as Enter would keep it" {
+  set_time_limit(180s)
+  place = each(Place.all)
+  tab = open_touch(1280, 800)
+  place.type_in(tab, place.good)
+  tab.press("enter")
+  entered = what_was_entered(stored_sheet(tab))
+  expect entered != what_was_entered(Example.deep.mooring())
+  var lost = List<WayOut>()
+  for way in ways_out_of(place) {
+    start_afresh(tab)
+    place.type_in(tab, place.good)
+    way.go(tab)
+    if what_was_entered(stored_sheet(tab)) != entered { lost.push(way) }
+  }
+
+  expect lost == []
+}
+
+test "however a bad entry is left, it changes nothing, and the page says what it must be" {
+  set_time_limit(180s)
+  place = each(Place.all)
+  bad = place.bad else return
+  tab = open_touch(1280, 800)
+  var silent = List<WayOut>()
+
+  // After a reload, the page that would say so has gone.
+  for way in ways_out_of(place).filter(way => way != :reload) {
+    start_afresh(tab)
+    place.type_in(tab, bad)
+    way.go(tab)
+    expect what_was_entered(stored_sheet(tab)) == what_was_entered(Example.deep.mooring())
+    if not tab.texts(css(".toast, .problem")).any(it => it.contains("must be")) { silent.push(way) }
+  }
+
+  expect silent == []
+}
+
+test "Escape drops an entry wherever it is, so that moving on doesn't keep it" {
+  set_time_limit(120s)
+  place = each(Place.all)
+  tab = open_touch(1280, 800)
+  place.type_in(tab, place.good)
+  tab.press("escape")
+  tab.click("Hardware")
+  expect tab.is_disabled("Undo") and tab.count(css(".toast")) == 0
+}
+
+// Ending an entry can raise a flag over the finger, or add or take away a line above the table.
+test "whatever ending an entry does to the page, a tap opens the cell that was tapped" {
+  set_time_limit(180s)
+  (width, height) = each((390, 800), (800, 1000), (1024, 768))
+  tab = open_touch(width, height)
+  for (typed, is_entered) in [("300", false), ("ten", false), ("ten", true)] {
+    for number in [2, 6, 11] {
+      start_afresh(tab)
+      tab.tap(cell(4, "strength"))
+      tab.type(editor(), typed)
+      if is_entered { tab.press("enter") }
+      tab.tap(cell(number, "weight"))
+      expect tab.texts(css(".parts tr:has(input) .part small")) == ["{number}"]
+      expect tab.name_of(editor()) == "Weight in water, kg" and tab.is_focused(editor())
+    }
+  }
+}
+
+test "a tap that ends an entry doesn't accept the caution that the entry brings" {
+  set_time_limit(120s)
+  tab = open_touch(1280, 800)
+  enter(tab, 16, "weight", "460")
+  Place.anchor.type_in(tab, "2")
+  tab.tap("Accept “The anchor is too light for its margin”")
+  expect banner(tab) == "amber, 1 caution, none accepted"
+  expect tab.has_text(css(".overall"), "2× on the anchor")
+  tab.tap("Accept “The anchor is too light for its margin”")
+  expect banner(tab) == "green, 1 accepted"
 }
