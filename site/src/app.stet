@@ -16,6 +16,7 @@ import ./sets { Sets }
 import ./sheet
 import ./stack_table { StackTable }
 import ./summary { AcceptedOnPaper, Flags, Site, Totals, Verdict }
+import ./table
 
 view Page() {
   var listener = shortcuts.Listener()
@@ -66,7 +67,10 @@ view Panels() {
     aria-label="Sheets"
     items={Panel.all}
     selected={panels.shown}
-    on.select={panels.show(value)}
+    on.select={
+      table.end_entry()
+      panels.show(value)
+    }
   >
     view label(panel) { {panel.label} }
   </tabs.Tabs>

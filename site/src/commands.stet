@@ -38,7 +38,7 @@ pub fn can_run(action: Action) -> Bool {
 }
 
 pub fn run(action: Action) {
-  if table.cursor.editing is not none and not table.cursor.keep() { table.cursor.cancel() }
+  table.end_entry()
   if not can_run(action) { return }
   match action {
     :add => @is_adding = true

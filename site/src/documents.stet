@@ -12,10 +12,9 @@ import ./sheet
 import ./table
 
 fn replace_sheet(opened: Mooring) {
-  if opened == sheet.current { return toasts.show("That's the sheet that's open.") }
-
   // The new sheet's rows have the same ids, so an unfinished edit would land on one of them.
-  table.cursor.cancel()
+  table.end_entry()
+  if opened == sheet.current { return toasts.show("That's the sheet that's open.") }
   sheet.replace_with(opened)
   toasts.show("Opened “{opened.name}”. Undo brings back the last sheet.")
 }

@@ -197,6 +197,13 @@ test "however a bad entry is left, it changes nothing, and the page says what it
   expect silent == []
 }
 
+test "a bad figure in a cell doesn't take the keys from the field that's clicked next" {
+  tab = open_touch(1280, 800)
+  Place.clicked_cell.type_in(tab, "ten")
+  tab.click("Water depth")
+  expect tab.is_focused("Water depth") and tab.has_text(css(".row-buttons .problem"), "must be")
+}
+
 test "Escape drops an entry wherever it is, so that moving on doesn't keep it" {
   set_time_limit(120s)
   place = each(Place.all)

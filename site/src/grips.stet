@@ -62,7 +62,6 @@ pub view Grip(row: Row) {
       // Otherwise the grid would select a block of cells as the pointer moved.
       if @drag.begin(row.id, event.handle, on_handle: true) { event.prevent_default() }
     }
-    on.click={event.stop_propagation()}
   >
     <Icon name={icons.grip_vertical}/>
   </span>

@@ -1,19 +1,17 @@
 // The table of parts, from the top of the mooring down.
+import browser
 import icons { Icon }
 import extra/data_table/grid
 import ./glyphs { Badge }
 import ./grips { Grip }
+import ./presses
 import ./rules/figures { exact, rounded }
 import ./rules/survey { Row }
 import ./sheet
 import ./table
 
 pub view StackTable() {
-  // The grid begins an edit at a key or a double click, and a finger has neither.
-  <div
-    role="presentation"
-    on.click={if event.touch and table.cursor.editing is none { table.cursor.open() }}
-  >
+  <div role="presentation" on.mount={presses.listen(element)}>
     <grid.Grid
       table={table.state}
       cursor={table.cursor}
@@ -44,12 +42,11 @@ view Cell(row: Row, field: Str) {
       <Figure row={row} field={field}/>
       if field == "name" { <Joint row={row} pieces={pieces}/> }
     </div>
-    // A click here mustn't begin an edit of the row's own figure.
+    // A double click here mustn't begin an edit of the row's own figure.
     <div
       class="pieces"
       class.closed={not table.opened.has(row.id)}
       role="presentation"
-      on.click={event.stop_propagation()}
       on.dblclick={event.stop_propagation()}
     >
       for piece in pieces key piece.piece {
@@ -70,10 +67,7 @@ view Joint(row: Row, pieces: [Row]) {
     class.over={pieces.any(piece => piece.loading.grade == :under_margin)}
     tabindex="-1"
     aria-expanded={is_open}
-    on.click={
-      event.stop_propagation()
-      table.toggle_joint(row.id)
-    }
+    on.click={table.toggle_joint(row.id)}
     on.dblclick={event.stop_propagation()}
   >
     <Icon name={if is_open { icons.chevron_down } else { icons.chevron_right }}/>

@@ -1,7 +1,7 @@
 import test_tabs { css, open_blank_tab, open_tab }
 import ./driver {
   add_hook, cell, choose_under, read_column, enter, fill_in, flags, open_joined, open_plain,
-  open_with,
+  open_touch, open_with,
 }
 
 with test_tabs
@@ -65,6 +65,23 @@ test "one tap of a finger edits a cell" {
   tab.visit("/")
   tab.tap(cell(3, "weight"))
   expect tab.value(css(".parts td input")) == "28"
+}
+
+test "a tap on a heading, a grip, a joint or a piece begins no edit" {
+  set_time_limit(120s)
+  tab = open_touch(1280, 800)
+  choose_under(tab, 2, "“Shackle, link, shackle”")
+  for target in [
+    css(".parts th:first-child"),
+    cell(3, "grip"),
+    cell(2, "joint"),
+    cell(2, "piece:first-child .length"),
+  ] {
+    tab.tap(target)
+    expect tab.count(css(".parts td input")) == 0
+  }
+
+  expect read_column(tab, "piece .name").size == 3 and tab.has_text(css(".under"), "Under row 2")
 }
 
 test "trying to edit an instrument's depth leads to its desired depth" {

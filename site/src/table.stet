@@ -115,7 +115,16 @@ fn open(cells: Cells) {
 pub live selected: Row? = sheet.results.rows.get(@cursor.cell?.line else 0)
 
 pub fn select(at: Size) {
+  end_entry()
   @cursor.go_to(Cell { line: at, column: @cursor.cell?.column else 0 })
+}
+
+// Keeps what's being typed in a cell, as Enter would, or else drops it and says why.
+pub fn end_entry() {
+  if @cursor.editing is none or @cursor.keep() { return }
+  refused = @cursor.editing else return
+  toasts.show("“{refused.text}” wasn't kept. {refused.problem else ""}", kind: :error)
+  @cursor.cancel()
 }
 
 // Only the cells that were edited are taken, since another tab may have changed the rest.
