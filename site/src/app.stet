@@ -12,6 +12,7 @@ import ./commands
 import ./picker { Picker }
 import ./documents { DocumentButtons }
 import ./drawing { Drawing }
+import ./entries
 import ./sets { Sets }
 import ./sheet
 import ./stack_table { StackTable }
@@ -23,6 +24,7 @@ view Page() {
 
   <div
     class="app"
+    on.mount={entries.listen()}
     on.keydown={
       if @listener.press(event, commands.with_keys) is some(action) { commands.run(action) }
     }

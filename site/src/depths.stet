@@ -2,6 +2,7 @@
 import icons { Icon }
 import extra/data_table { column }
 import widgets/toasts
+import ./entries { Field }
 import ./rules/figures { exact, meters }
 import ./rules/mooring { Mooring }
 import ./rules/parts { Length }
@@ -114,13 +115,13 @@ view Cell(row: Row, field: Str) {
     } else {
       <span class="muted">"No line is below it"</span>
     }
-    "desired" => <input
+    "desired" => <Field
       class="desired"
       id="desired-{row.id}"
       inputmode="decimal"
       aria-label="Desired depth of {row.title()}"
-      value={row.desired.map(depth => "{depth}") else ""}
-      on.change={enter_desired(row.id, value)}
+      kept={row.desired.map(depth => "{depth}") else ""}
+      on.enter={enter_desired(row.id, value)}
     />
     "cut" => if line is some(chosen) { <span class="cut">"{exact(chosen.part.length)} m"</span> }
     "depth" => <strong class="now">

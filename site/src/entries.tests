@@ -2,10 +2,12 @@
 import json
 import test_tabs { BrowserTab, css, open_tab }
 import ./driver {
-  banner, cell, enter, fill_in, flags, newest_toast, open_touch, read_column, stored_sheet,
+  banner, cell, enter, fill_in, flags, newest_toast, open_touch, open_with, read_column,
+  stored_sheet,
 }
 import ./rules/examples { Example }
 import ./rules/mooring { Mooring }
+import ./rules/samples { instrument_string }
 
 with test_tabs
 
@@ -117,6 +119,7 @@ type WayOut =
   | tap_away
   | click_row
   | tap_row
+  | tap_result
   | click_panel
   | tap_panel
   | click_drawing
@@ -133,6 +136,7 @@ fn WayOut.go(self, tab: BrowserTab) {
     :tap_away => tab.tap(css("h1"))
     :click_row => tab.click(row)
     :tap_row => tab.tap(row)
+    :tap_result => tab.tap(cell(9, "tension"))
     :click_panel => tab.click("Hardware")
     :tap_panel => tab.tap("Hardware")
     :click_drawing => tab.click(css(".drawing .caption", text: "CTD"))
@@ -149,9 +153,9 @@ fn WayOut.go(self, tab: BrowserTab) {
   }
 }
 
-// The Depths tab has no grips, and no key that adds a part.
+// The Depths tab has no tensions or grips, and no key that adds a part.
 fn ways_out_of(place: Place) -> List<WayOut> {
-  WayOut.all.filter(way => place != :desired or way is not :drag_row | :shortcut)
+  WayOut.all.filter(way => place != :desired or way is not :tap_result | :drag_row | :shortcut)
 }
 
 fn start_afresh(tab: BrowserTab) {
@@ -230,6 +234,27 @@ test "whatever ending an entry does to the page, a tap opens the cell that was t
       expect tab.name_of(editor()) == "Weight in water, kg" and tab.is_focused(editor())
     }
   }
+}
+
+test "a tap doesn't keep an entry on a row that another tab has put another part in" {
+  set_time_limit(120s)
+  (tab, other) = (open_touch(1280, 800), open_tab("/"))
+  Place.tapped_cell.type_in(tab, "300")
+  other.click("New")
+  other.click("Shelf example")
+  tab.tap(cell(6, "strength"))
+  expect stored_sheet(tab) == Example.shelf.mooring() and newest_toast(tab).contains("wasn't kept")
+}
+
+test "an entry that's been scrolled out of sight is kept by a tap or by leaving the table" {
+  set_time_limit(120s)
+  tab = open_with(instrument_string(60))
+  tab.tap(cell(2, "strength"))
+  tab.type(editor(), "300")
+  tab.scroll_by(cell(2, "name"), 0.0, 3500.0)
+  if each(true, false) { tab.tap(cell(100, "strength")) } else { tab.click("Hardware") }
+
+  expect stored_sheet(tab).stack.entries[1].part.strength == 300
 }
 
 test "a tap that ends an entry doesn't accept the caution that the entry brings" {

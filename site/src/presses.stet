@@ -4,9 +4,12 @@ import browser
 import extra/data_table/cells { Cell }
 import ./table
 
+// Not every browser says of a click whether a finger made it.
+var is_finger = false
+
 pub fn listen(around: HTMLElement) {
   around.on_pointerdown(event => press(event), capture: true)
-  around.on_click(event => if event.pointer_type == "touch" { tap(event) }, capture: true)
+  around.on_click(event => if @is_finger { tap(event) }, capture: true)
 }
 
 fn nearest(event: browser.PointerEvent, selector: Str) -> Element? {
@@ -14,8 +17,9 @@ fn nearest(event: browser.PointerEvent, selector: Str) -> Element? {
 }
 
 fn press(event: browser.PointerEvent) {
+  @is_finger = event.pointer_type == "touch"
   if nearest(event, "input") is not none { return }
-  if event.pointer_type != "touch" or nearest(event, ".grip") is not none {
+  if not @is_finger or nearest(event, ".grip") is not none {
     return table.end_entry()
   }
 
@@ -29,6 +33,7 @@ fn tap(event: browser.PointerEvent) {
   if nearest(event, "input") is not none { return }
   table.end_entry()
   table.cursor.go_to(cell_under(event) else return)
+  table.focus()
   if nearest(event, ".grip, .joint, .pieces") is none { table.cursor.open() }
 }
 

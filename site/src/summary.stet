@@ -3,6 +3,7 @@ import icons { Icon }
 import widgets/dialog
 import widgets/menus
 import widgets/toasts
+import ./entries { Field }
 import ./rules/acceptance { Caution, caution_of }
 import ./rules/figures { exact, kg, meters }
 import ./rules/flags { Flag }
@@ -39,26 +40,26 @@ pub view Site() {
   mooring = sheet.current
 
   <div class="site">
-    <input
+    <Field
       class="title"
       aria-label="Mooring's name"
       placeholder="Name this mooring"
-      value={mooring.name}
-      on.change={sheet.change(it => it.name = copy value)}
+      kept={mooring.name}
+      on.enter={sheet.change(it => it.name = copy value)}
     />
     <label class="water">
       "Water depth"
       <span class="input">
-        <input
+        <Field
           aria-label="Water depth"
           inputmode="decimal"
-          value="{mooring.water_depth}"
-          on.change={enter_water_depth(value)}
+          kept="{mooring.water_depth}"
+          on.enter={enter_water_depth(value)}
         />
         <span>"m"</span>
       </span>
     </label>
-    <menus.Popover class="screen-only" popup_label="Safety margins">
+    <menus.Popover class="screen-only" popup_label="Safety margins" popup_class="margins">
       view label() { <Icon name={icons.sliders_horizontal}/>"Margins" }
       <Margins/>
     </menus.Popover>
@@ -71,31 +72,31 @@ view Margins() {
   <div class="stack">
     <label>
       "Strength factor"
-      <input
+      <Field
         id="strength-factor"
         inputmode="decimal"
-        value="{margins.strength}"
-        on.change={enter_factor("strength factor", value, (it, factor) => it.strength = factor)}
+        kept="{margins.strength}"
+        on.enter={enter_factor("strength factor", value, (it, factor) => it.strength = factor)}
       />
       <small>"Each part has to be this many times as strong as its load."</small>
     </label>
     <label>
       "Anchor factor"
-      <input
+      <Field
         id="anchor-factor"
         inputmode="decimal"
-        value="{margins.anchor}"
-        on.change={enter_factor("anchor factor", value, (it, factor) => it.anchor = factor)}
+        kept="{margins.anchor}"
+        on.enter={enter_factor("anchor factor", value, (it, factor) => it.anchor = factor)}
       />
       <small>"The anchor has to weigh this many times the pull on it."</small>
     </label>
     <label>
       "Reserve lift, kg"
-      <input
+      <Field
         id="reserve"
         inputmode="numeric"
-        value="{margins.reserve}"
-        on.change={enter_reserve(value)}
+        kept="{margins.reserve}"
+        on.enter={enter_reserve(value)}
       />
       <small>"What's left after a break should have this much lift."</small>
     </label>
@@ -261,7 +262,15 @@ view Words(flag: Flag) {
 }
 
 view CautionButton(label: Str, flag: Flag, on.press) {
-  <button class="small screen-only" aria-label="{label} “{flag.title}”" on.click={on.press()}>
+  // A finger's click goes to whatever is there when it lifts, even a button that's only just come.
+  var was_touched = false
+
+  <button
+    class="small screen-only"
+    aria-label="{label} “{flag.title}”"
+    on.pointerdown={@was_touched = true}
+    on.click={if @was_touched or not event.touch { on.press() }}
+  >
     {label}
   </button>
 }

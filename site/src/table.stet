@@ -119,6 +119,9 @@ pub fn select(at: Size) {
   @cursor.go_to(Cell { line: at, column: @cursor.cell?.column else 0 })
 }
 
+// Sends typing and pasting to the cell that has the cursor.
+pub fn focus() { Window.focus(@cursor.id) }
+
 // Keeps what's being typed in a cell, as Enter would, or else drops it and says why.
 pub fn end_entry() {
   if @cursor.editing is none or @cursor.keep() { return }
