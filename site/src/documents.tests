@@ -85,6 +85,60 @@ test "a sheet that an example replaced can be brought back after a reload" {
   expect read_column(tab, "length") == ["1", "100", "1", "1", "200", "1", "1"]
 }
 
+fn start_shelf_example(tab: BrowserTab, name: Str) {
+  tab.click("New")
+  tab.click("Shelf example")
+  fill_in(tab, "Mooring's name", name)
+}
+
+fn bring_back(tab: BrowserTab, name: Str) {
+  tab.click("New")
+  tab.click(css("[role=menuitem]", showing: "“{name}”"))
+}
+
+// The names of the sheets that New offers to bring back.
+fn offered(tab: BrowserTab) -> List<Text> {
+  tab.click("New")
+  items = tab.texts(css("[role=menuitem]", showing: "Bring back"))
+  tab.press("escape")
+  items.map(item => "{item.cut_text("”").0.replace("Bring back “", "")}")
+}
+
+test "going back and forth between two sheets doesn't lose a third" {
+  set_time_limit(180s)
+  tab = open_tab("/")
+  fill_in(tab, "Mooring's name", "Cruise A")
+  for name in ["Cruise B", "Cruise C"] { start_shelf_example(tab, name) }
+
+  for depth in 121..=129 {
+    bring_back(tab, if depth % 2 == 1 { "Cruise B" } else { "Cruise C" })
+    fill_in(tab, "Water depth", "{depth}")
+  }
+
+  expect tab.value("Mooring's name") == "Cruise B" and tab.value("Water depth") == "129.00"
+  expect offered(tab) == ["Cruise C", "Cruise A"]
+  tab.reload()
+  expect offered(tab) == ["Cruise C", "Cruise A"]
+  bring_back(tab, "Cruise C")
+  expect tab.value("Water depth") == "128.00"
+  bring_back(tab, "Cruise A")
+  expect read_column(tab, "name").size == 16
+}
+
+test "with ten sheets kept, bringing one back and undoing that pushes none out" {
+  set_time_limit(180s)
+  tab = open_tab("/")
+  for number in 1..=11 { start_shelf_example(tab, "Work {number}") }
+
+  older = List.filled_by(9, at => "Work {9 - at}")
+  expect offered(tab) == ["Work 10"] + older
+  bring_back(tab, "Work 10")
+  expect offered(tab) == ["Work 11"] + older
+  tab.click("Undo")
+  tab.reload()
+  expect tab.value("Mooring's name") == "Work 11" and offered(tab) == ["Work 10"] + older
+}
+
 // Opens an example or a file over what's there.
 fn replace_at_random(tab: BrowserTab, edit rng: random.Rng, number: Int) {
   example = Example.all[rng.below(Example.all.size)]
