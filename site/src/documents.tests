@@ -3,12 +3,13 @@ import random
 import test_tabs { BrowserTab, TestFile, css, open_tab }
 import ./driver {
   accept, accept_deep_depths, open_deep_with_hardware, banner, open_too_deep, cell, choose_under,
-  enter, fill_in, flags, open_joined, open_plain, open_with, packed_fittings, read_column,
-  stored_sheet,
+  enter, fill_in, flags, open_joined, open_plain, open_stack, open_with, packed_fittings,
+  read_column, stored_sheet,
 }
 import ./rules/packing { Lot }
 import ./rules/parts { Part }
 import ./rules/samples { rope, solid }
+import ./rules/shelf { Shelf }
 import ./rules/stack { Stack }
 
 with test_tabs
@@ -342,4 +343,74 @@ test "the table's CSV and the printout give the accepted cautions after the flag
   tab.set_printing(true)
   expect tab.texts(listed) == cautions[..1] + cautions[1..].flat_map(words => ["Accepted", words])
   expect banner(tab) == "amber, 1 caution, 4 accepted"
+}
+
+type Move = edit_depth | open_example | open_file | bring_back | undo | redo
+
+// The whole sheets behind what New offers.
+fn kept_sheets(tab: BrowserTab) -> List<Mooring> {
+  open = stored_sheet(tab)
+  json.decode<Shelf>(tab.stored(:unsent, "replaced") else "").sheets.filter(sheet => sheet != open)
+}
+
+// Returns the move that was made, or else the one that was undone or redone, or none if it can't
+// be.
+fn make_move(
+  tab: BrowserTab,
+  move: Move,
+  number: Int,
+  edit done: List<Move>,
+  edit undone: List<Move>,
+) -> Move? {
+  match move {
+    :undo | :redo => {
+      made = try if move == :undo { done.pop() } else { undone.pop() }
+      if move == :undo { undone.push(made) } else { done.push(made) }
+      tab.click(if move == :undo { "Undo" } else { "Redo" })
+      return made
+    }
+    :edit_depth => fill_in(tab, "Water depth", "{600 + number}")
+    :open_file => choose_file(tab, "{number}.json", json.encode(Mooring {
+      ..sheet_of([]),
+      name: "File {number}",
+    }))
+    :open_example => {
+      if stored_sheet(tab) == Example.empty.mooring() { return none }
+      tab.click("New")
+      tab.click("Empty sheet")
+    }
+    :bring_back => {
+      tab.click("New")
+      place = Example.all.size + 1 + number % kept_sheets(tab).size
+      tab.click(css("[role=menuitem]:nth-of-type({place})"))
+    }
+  }
+
+  done.push(move)
+  undone.clear()
+  move
+}
+
+test "whatever is opened, brought back, undone or redone, only opening pushes a sheet off a full list" {
+  set_time_limit(180s)
+  var rng = random.new(each(1, 2, 3)), done = List<Move>(), undone = List<Move>()
+  tab = open_stack(Stack([]))
+  full = Shelf { sheets: List.filled_by(10, at => Mooring { ..sheet_of([]), name: "Work {at}" }) }
+  tab.store(:unsent, "replaced", json.encode(full))
+  moves = Move.all[..] + [Move.bring_back, :undo, :undo, :redo]
+  for number in 0..50 {
+    (was_open, was_kept) = (stored_sheet(tab), kept_sheets(tab))
+    move = moves[rng.below(moves.size)]
+    made = make_move(tab, move, number, edit done, edit undone) else continue
+    others = was_kept.filter(sheet => sheet != stored_sheet(tab))
+    all = if was_open == Example.empty.mooring() { others } else { [was_open] + others }
+    expected = match made {
+      :edit_depth => was_kept
+      :bring_back => all
+      else => if move == :undo { others } else { all[..min(all.size, 10)] }
+    }
+
+    expect kept_sheets(tab).map(sheet => (sheet.name, sheet.water_depth))
+      == expected.map(sheet => (sheet.name, sheet.water_depth))
+  }
 }
