@@ -7,7 +7,12 @@ import ./rules/mooring { Mooring, read_mooring }
 import ./rules/packing { packing_list }
 import ./rules/shelf { Shelf, read_shelf }
 
-var history = undo.History<Mooring>.new(max_steps: 200)
+// How the open sheet came to be open. A step of the history that changes this changed sheets.
+data Opening { number: Int = 0, is_from_shelf: Bool = false }
+data Version { mooring: Mooring, opening: Opening }
+
+var opening = Opening {}
+var history = undo.History<Version>.new(max_steps: 200)
 
 // Undo would erase another tab's work, so a change from there ends the history.
 live saved = storage.slot(
@@ -21,7 +26,10 @@ live saved = storage.slot(
 live shelf = storage.slot("replaced", Shelf {}, from_text: read_shelf, area: :unsent)
 
 pub live current = @saved.value
+
+// An earlier version of the page left the open sheet on the shelf.
 pub live replaced = @shelf.value.sheets.filter(sheet => sheet != @current)
+
 live assessed = Assessment(@current)
 pub live results = @assessed.survey
 pub live raised = @assessed.flags
@@ -33,30 +41,55 @@ pub live can_undo = @history.can_undo()
 pub live can_redo = @history.can_redo()
 pub live is_unreadable = @saved.is_unreadable
 
-// Every change goes through here, as one step for Undo.
+fn version() -> Version { Version { mooring: @current, opening: @opening } }
+
+fn go_to(next: Version) {
+  @opening = next.opening
+  @saved.set(next.mooring)
+}
+
+// Every change to the open sheet goes through here, as one step for Undo.
 pub fn change(make_change: fn(edit Mooring)) {
-  var changed = copy @current
-  @history.change(edit changed, mooring => {
-    make_change(edit mooring)
-    mooring.tidy()
+  var changed = version()
+  @history.change(edit changed, it => {
+    make_change(edit it.mooring)
+    it.mooring.tidy()
   })
 
-  if changed != @current { @saved.set(changed) }
+  if changed.mooring != @current { go_to(changed) }
 }
 
 // Puts another sheet in this one's place, and keeps this one to be brought back.
 pub fn replace_with(opened: Mooring) {
+  opening_now = Opening { number: @opening.number + 1, is_from_shelf: @replaced.has(opened) }
+  @history.record(version())
+  exchange_for(opened)
+  go_to(Version { mooring: opened, opening: opening_now })
+}
+
+fn exchange_for(opened: Mooring) {
   leaving = copy @current
-  @shelf.change(it => it.keep(leaving))
-  change(mooring => mooring = copy opened)
+  @shelf.change(it => it.exchange(opened, leaving))
 }
 
 pub fn step_back() {
-  var earlier = copy @current
-  if @history.undo(edit earlier) { @saved.set(earlier) }
+  var earlier = version()
+  if not @history.undo(edit earlier) { return }
+  if earlier.opening != @opening {
+    // A file or an example can be opened again, so undoing that takes up no room on the shelf.
+    if @opening.is_from_shelf {
+      exchange_for(earlier.mooring)
+    } else {
+      @shelf.change(it => it.take_out(earlier.mooring))
+    }
+  }
+
+  go_to(earlier)
 }
 
 pub fn step_forward() {
-  var later = copy @current
-  if @history.redo(edit later) { @saved.set(later) }
+  var later = version()
+  if not @history.redo(edit later) { return }
+  if later.opening != @opening { exchange_for(later.mooring) }
+  go_to(later)
 }
