@@ -100,3 +100,31 @@ test "Undo can't erase another tab's work" {
   enter(other, 5, "length", "60")
   expect tab.is_disabled("Undo")
 }
+
+// Presses a key for each letter, wherever the focus is, and then Enter.
+fn type_blind(tab: BrowserTab, text: Str) {
+  for letter in text.chars {
+    tab.press(if letter == ' ' { "space" } else { "{letter}" })
+  }
+
+  tab.press("enter")
+}
+
+test "a name that's typed or pasted after a row's button goes to the cell that has the cursor" {
+  set_time_limit(120s)
+  (button, name, rows, named) = each(
+    ("Add a part", "Moored CTD", 17, 6),
+    ("Duplicate", "SBE 37 no 2", 17, 6),
+    ("Remove", "Wire rope, 6 mm", 15, 5),
+    ("Move down", "SBE 37 no 2", 16, 6),
+  )
+  tab = open_tab("/")
+  tab.click(cell(5, "name"))
+  tab.click(button)
+  if button == "Add a part" { tab.click(css("dialog .name", text: "Hydrophone")) }
+  if each(true, false) { type_blind(tab, name) } else { tab.paste(css(":focus"), name) }
+
+  names = read_column(tab, "name")
+  expect names.size == rows and names[named - 1] == name
+  expect names.has("CTD") == (rows == 17) and (rows < 17 or names[4] == "CTD")
+}
