@@ -1,5 +1,5 @@
 import test_tabs { BrowserTab, css, open_tab }
-import ./driver { cell, read_column, enter, fill_in, flags, open_plain, open_with }
+import ./driver { cell, read_column, enter, fill_in, flags, open_plain, open_with, stored_sheet }
 
 with test_tabs
 
@@ -127,4 +127,45 @@ test "a name that's typed or pasted after a row's button goes to the cell that h
   names = read_column(tab, "name")
   expect names.size == rows and names[named - 1] == name
   expect names.has("CTD") == (rows == 17) and (rows < 17 or names[4] == "CTD")
+}
+
+type Press = click | tap | key
+
+// The name goes to the row that has the cursor, and every row stays where it is.
+fn expect_only_renames(tab: BrowserTab) {
+  before = stored_sheet(tab).stack.entries
+  at = tab.texts(css(".under"))[0].words().list()[2].to_int() else panic("it names the row")
+  type_blind(tab, "C T D")
+  after = stored_sheet(tab).stack.entries
+  expect after.map(entry => entry.id) == before.map(entry => entry.id)
+  expect after[at - 1].part.name == "C T D"
+}
+
+test "whichever command came last, and however it was given, typing a name only renames" {
+  set_time_limit(180s)
+  press = each(Press.all)
+  tab = open_plain()
+  tab.click(cell(3, "name"))
+  for action in Action.all {
+    // This gives Undo and Redo a row to remove or add, and more than once.
+    for key in ["ctrl+d", "ctrl+d", "ctrl+d", "ctrl+d", "ctrl+z", "ctrl+z"] { tab.press(key) }
+
+    tab.click(cell(3, "name"))
+    match press {
+      :click => tab.click(action.label)
+      :tap => tab.tap(action.label)
+      :key => tab.press_in(action.label, "enter")
+    }
+
+    if action == :add { fill_in(tab, "Search the parts", "hydrophone") }
+    expect_only_renames(tab)
+  }
+}
+
+test "so it does after the picker is left with nothing added" {
+  tab = open_plain()
+  tab.click("Add a part")
+  if each(true, false) { tab.click("Cancel") } else { tab.press("escape") }
+
+  expect_only_renames(tab)
 }
