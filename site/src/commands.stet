@@ -49,6 +49,9 @@ pub fn run(action: Action) {
     :undo => sheet.step_back()
     :redo => sheet.step_forward()
   }
+
+  // If a button kept the focus, each space in a name would press it again.
+  if panels.shown == :parts and not @is_adding { table.focus() }
 }
 
 // A new part goes under the selected one, but an anchor goes last, and nothing goes below that.
@@ -59,11 +62,16 @@ fn place_for(part: Part) -> Size {
 }
 
 pub fn add(part: Part) {
-  @is_adding = false
+  stop_adding()
   insert(place_for(part), part, :standard)
 }
 
-pub fn stop_adding() { @is_adding = false }
+pub fn stop_adding() {
+  @is_adding = false
+
+  // This waits for the picker to close, which gives the focus back to its button.
+  Window.focus(table.cursor.id)
+}
 
 fn insert(at: Size, part: Part, under: Under) {
   sheet.change(mooring => {
@@ -92,4 +100,7 @@ pub fn move(id: Int, to: Size) {
 fn remove() {
   id = table.selected?.id else return
   sheet.change(mooring => mooring.stack.remove(id))
+
+  // A block that stayed selected would take a paste in all its cells.
+  if table.selected?.at is some(at) { table.select(at) }
 }

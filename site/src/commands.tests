@@ -169,3 +169,21 @@ test "so it does after the picker is left with nothing added" {
 
   expect_only_renames(tab)
 }
+
+test "a paste after Remove goes to one cell, though a block was selected" {
+  tab = open_plain()
+  tab.click(cell(2, "name"))
+  tab.press("shift+down")
+  tab.click("Remove")
+  tab.paste(css(":focus"), "Sphere")
+  expect read_column(tab, "name")[..4] == ["Float", "Rope", "Sphere", "Rope"]
+}
+
+test "Undo stays under the pointer when the table is below the window's edge" {
+  tab = open_plain()
+  tab.resize(360, 500)
+  fill_in(tab, "Water depth", "600")
+  before = tab.bounding_box("Undo")
+  tab.click("Undo")
+  expect tab.bounding_box("Undo") == before
+}

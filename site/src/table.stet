@@ -1,4 +1,5 @@
 // The state of the table of parts: its cells, its cursor, and what an edit does.
+import browser
 import fields
 import unicode
 import extra/data_table { Column, Width }
@@ -119,8 +120,11 @@ pub fn select(at: Size) {
   @cursor.go_to(Cell { line: at, column: @cursor.cell?.column else 0 })
 }
 
-// Sends typing and pasting to the cell that has the cursor.
-pub fn focus() { Window.focus(@cursor.id) }
+// Sends typing and pasting to the cell that has the cursor. Scrolling to it could take Undo out of sight.
+pub fn focus() {
+  grid_box = document.get_element_by_id(@cursor.id)?.as<HTMLElement>() else return
+  grid_box.focus(prevent_scroll: true)
+}
 
 // Keeps what's being typed in a cell, as Enter would, or else drops it and says why.
 pub fn end_entry() {
