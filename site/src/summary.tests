@@ -301,3 +301,33 @@ test "accepting a caution under a long table doesn't scroll the page" {
   expect banner(tab) == "amber, 3 cautions, 1 accepted"
   expect tab.bounding_box(cell(1, "name")) == before
 }
+
+const light_anchor = "The anchor is too light for its margin"
+const let_off = "The anchor is under its margin"
+
+// Whether the banner has those words in an element that shows them all.
+fn says_let_off(tab: BrowserTab) -> Bool {
+  words = css(".overall > *", showing: let_off)
+  if tab.count(words) == 0 { return false }
+  (inner, outer) = (tab.bounding_box(words), tab.bounding_box(css(".overall")))
+  not tab.overflows_horizontally(words)
+    and inner.x + inner.width <= outer.x + outer.width
+    and inner.y + inner.height <= outer.y + outer.height
+}
+
+test "a green banner says in full that the anchor is under its margin, on any screen and on paper" {
+  set_time_limit(120s)
+  tab = open_tab("/")
+  enter(tab, 16, "weight", "460")
+  accept(tab, light_anchor)
+  for width in [360, 768, 1024, 1280] {
+    tab.resize(width, 800)
+    for is_printing in [true, false] {
+      tab.set_printing(is_printing)
+      expect banner(tab) == "green, 1 accepted" and says_let_off(tab)
+    }
+  }
+
+  enter(tab, 16, "weight", "900")
+  expect not tab.has_text(css(".overall"), "under")
+}
