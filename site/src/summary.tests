@@ -1,7 +1,7 @@
 import test_tabs { BrowserTab, css, open_tab }
 import ./driver {
   accept, accept_deep_depths, banner, cell, read_column, enter, fill_in, flags, newest_toast,
-  open_deep_with_hardware, open_plain, open_too_deep, open_with,
+  open_deep_with_hardware, open_plain, open_too_deep, open_touch, open_with,
 }
 import ./rules/samples { around_release, ctd, rope, solid, wheel, with_ctd }
 
@@ -330,4 +330,35 @@ test "a green banner says in full that the anchor is under its margin, on any sc
 
   enter(tab, 16, "weight", "900")
   expect not tab.has_text(css(".overall"), "under")
+}
+
+// The banner also keeps its height, or an entry that ended the acceptance would move the page.
+test "at every width, and beside any flags, the banner's counts and its anchor's margin are whole" {
+  set_time_limit(180s)
+  tab = if each(true, false) { open_touch(1280, 800) } else { open_tab("/") }
+  enter(tab, 16, "weight", "460")
+  if each(false, true) {
+    // Now there are a fault and a caution too, which make the longest headline.
+    for (number, strength) in [(4, "300"), (6, "1000"), (9, "1000")] {
+      enter(tab, number, "strength", strength)
+    }
+  }
+
+  accept(tab, light_anchor)
+  widths = List.filled_by(30, at => 360 + 40 * at)
+  var heights = List<F64>(), cut_short = List<Int>()
+  for width in widths {
+    tab.resize(width, 800)
+    heights.push(tab.bounding_box(css(".overall")).height)
+    if not says_let_off(tab) or tab.overflows_horizontally(css("html, .overall, .overall > *")) {
+      cut_short.push(width)
+    }
+  }
+
+  expect cut_short == []
+  tab.click("Undo")
+  for at, width in widths {
+    tab.resize(width, 800)
+    expect not says_let_off(tab) and tab.bounding_box(css(".overall")).height == heights[at]
+  }
 }
