@@ -66,7 +66,7 @@
 @media (width < 60rem) { .row-buttons:has(.problem) { flex-wrap: wrap; } }
 
 /* On a phone the choice of hardware takes a second line. */
-@media (width < 40rem) {
+@media (width < 43rem) {
   :root { scroll-padding-top: 5rem; }
   .row-buttons { flex-wrap: wrap; }
   .row-buttons .under { flex: 1 0 100%; }
