@@ -153,7 +153,7 @@ pub view Verdict() {
   margins = sheet.current.margins
   faults = sheet.raised.count(flag => flag.is_grave)
   cautions = sheet.raised.size - faults
-  under = if sheet.accepted.any(flag => flag.fault == :light_anchor) { "under " } else { "" }
+  is_anchor_let_off = sheet.accepted.any(flag => flag.fault == :light_anchor)
 
   <p
     class="flag overall"
@@ -173,9 +173,12 @@ pub view Verdict() {
         "{sheet.accepted.size} accepted"
       </button>
     }
+    if is_anchor_let_off {
+      <span class="let-off">"The anchor is under its margin"</span>
+    }
     <span class="terms wide-only">
-      "In still water, with {exact(margins.strength)}× on strength "
-      "and {under}{exact(margins.anchor)}× on the anchor"
+      "In still water, with {exact(margins.strength)}× on strength"
+      if not is_anchor_let_off { " and {exact(margins.anchor)}× on the anchor" }
     </span>
   </p>
   if @is_reading { <AcceptedDialog on.close={@is_reading = false}/> }

@@ -240,7 +240,8 @@ test "a green banner doesn't say that the anchor has a margin that it was let of
   tab.resize(1280, 800)
   accept(tab, "The anchor is too light for its margin")
   expect banner(tab) == "green, 1 accepted"
-  expect tab.has_text(css(".overall"), "and under 1.5× on the anchor")
+  expect tab.texts(css(".overall > span"))
+    == ["The anchor is under its margin", "In still water, with 3× on strength"]
 }
 
 test "a click that ends an entry doesn't accept the figure that the entry brings" {
