@@ -1,6 +1,8 @@
 import test_tabs { css }
-import ./driver { flags, open_plain, open_with }
-import ./rules/samples { around_release, chain, ctd, rope, solid }
+import ./driver { flags, open_plain, open_stack, open_with }
+import ./rules/parts { Kilograms }
+import ./rules/samples { add_set, around_release, chain, ctd, fitting, rope, solid }
+import ./rules/stack { Stack }
 
 with test_tabs
 
@@ -62,4 +64,24 @@ test "one part has no joints" {
   tab = open_with([rope(10)])
   tab.click("Break check")
   expect tab.is_visible("It takes two parts to make a joint.")
+}
+
+test "an upper section surfaces only if it has lift left with all the joint's hardware on it" {
+  set_time_limit(120s)
+  (lift, tension, verdict) = each(
+    (13, "2.0 kg", "Doesn't float"),
+    (15, "4.0 kg", "Doesn't float"),
+    (16, "5.0 kg", "Surfaces, adrift"),
+  )
+  var parts = around_release([], [])
+  parts[0].weight = Kilograms(-lift)
+  var stack = Stack(parts)
+  set = add_set(edit stack, "Link", [fitting("Link", 0.2, 4, strength: 8000)])
+  stack.set_standard(set)
+  tab = open_stack(stack)
+  tab.click("Break check")
+  expect tab.texts(css(".upper"))
+    == ["Surfaces, adrift", verdict, "Surfaces, adrift", "Surfaces, adrift"]
+  expect tab.texts(css(".tension"))[1] == tension
+  expect tab.texts(css(".lift"))[1] == "120.0 kg" and tab.texts(css(".verdict"))[1] == "Floats back"
 }
