@@ -19,9 +19,7 @@ fn nearest(event: browser.PointerEvent, selector: Str) -> Element? {
 fn press(event: browser.PointerEvent) {
   @is_finger = event.pointer_type == "touch"
   if nearest(event, "input") is not none { return }
-  if not @is_finger or nearest(event, ".grip") is not none {
-    return table.end_entry()
-  }
+  if not @is_finger or nearest(event, ".grip") is not none { return table.end_entry() }
 
   // A tap lands on whatever is under the finger when it lifts, so nothing may move until then.
   event.stop_propagation()

@@ -120,7 +120,8 @@ pub fn select(at: Size) {
   @cursor.go_to(Cell { line: at, column: @cursor.cell?.column else 0 })
 }
 
-// Sends typing and pasting to the cell that has the cursor. Scrolling to it could take Undo out of sight.
+// Sends typing and pasting to the cell that has the cursor. Scrolling to it could take Undo out of
+// sight.
 pub fn focus() {
   grid_box = document.get_element_by_id(@cursor.id)?.as<HTMLElement>() else return
   grid_box.focus(prevent_scroll: true)
