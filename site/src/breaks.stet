@@ -69,7 +69,7 @@ view Cell(row: Row, field: Str) {
       if row.is_on_seabed { "–" } else { {kg(row.stance.below)} }
     </span>
     "upper" => <span class="upper muted">
-      if row.stance.below > 0 { "Surfaces, adrift" } else { "Doesn't float" }
+      if sheet.results.upper_surfaces(row.at) { "Surfaces, adrift" } else { "Doesn't float" }
     </span>
     "lift" => if outcome is :rises(lift) | :marginal(lift) | :stays_down(lift) {
       <strong class="lift">{kg(lift)}</strong>

@@ -90,6 +90,9 @@ pub fn Assessment.new(mooring: Mooring) -> Assessment {
   // A break is never said to float back if it wouldn't, wherever in that joint's hardware it parts.
   claim floats_wherever_it_parts(result.survey, parts)
 
+  // The upper section is said to surface just when it would, wherever in that hardware it parts.
+  claim surfaces_wherever_it_parts(result.survey, parts)
+
   // The depths are given as known just when there's no red flag.
   claim if parts.size > 0 {
     result.survey.can_stand() == every flag in result.flags { not flag.is_grave }
@@ -143,6 +146,14 @@ spec fn floats_wherever_it_parts(survey: Survey, parts: [Part]) -> Bool {
       release_of(parts) is some(release)
         and index < release
         and lift(parts[index + 1..release + 1]) > 0
+    }
+  }
+}
+
+spec fn surfaces_wherever_it_parts(survey: Survey, parts: [Part]) -> Bool {
+  every at in 0..survey.rows.size {
+    survey.upper_surfaces(at) == every index, above in survey.all {
+      if above.at == at { pull_under(parts, index) > 0 }
     }
   }
 }
