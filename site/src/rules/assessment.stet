@@ -100,6 +100,7 @@ pub fn Assessment.new(mooring: Mooring) -> Assessment {
 
   survey = Survey(mooring)
   proof breaks_take_the_worst_case(survey, parts, margins.reserve)
+  proof upper_sections_take_the_worst_case(survey, parts)
   prove every at, row in survey.all { row.is_slack == (at < base and pull_under(parts, at) <= 0) }
   prove every at, row in survey.all { row.loading.load >= greater_pull(parts, at) }
   prove every at, row in survey.all {
@@ -178,6 +179,13 @@ proof fn breaks_take_the_worst_case(survey: Survey, parts: [Part], reserve: Rese
       }
     }
   }
+}
+
+proof fn upper_sections_take_the_worst_case(survey: Survey, parts: [Part]) {
+  require survey.all.size == parts.size and survey.has_joints_of(parts)
+  require every index, row in survey.all { row.stance.below == pull_under(parts, index) }
+
+  claim surfaces_wherever_it_parts(survey, parts)
 }
 
 spec fn pull_under(parts: [Part], at: Int) -> Force { lift(parts[..at + 1]) }

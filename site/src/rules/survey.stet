@@ -140,11 +140,13 @@ pub fn Survey.pieces_under(self, at: Size) -> List<Row> {
   @all[row.index + 1..(@rows.get(at + 1)?.index else @all.size)]
 }
 
-// Whether the upper section surfaces after a break under the row at this place in the table.
+// Whether the upper section surfaces after a break under the row at this place in the table. At
+// worst, all that joint's hardware goes with it.
 pub fn Survey.upper_surfaces(self, at: Size) -> Bool {
   require at < @rows.size
 
-  @rows[at].stance.below > 0
+  lowest = @all.last_where(it => it.at == at and it.piece > 0) else @rows[at]
+  lowest.stance.below > 0
 }
 
 // The lowest release's place in the table.
