@@ -32,10 +32,10 @@ pub view Breaks() {
 
   <p class="hint">
     "The lower section runs from the break down to the lowest release, and has to lift that too. "
+    "With less than {sheet.current.margins.reserve} kg to spare, it barely floats. "
     if sheet.sets_in_use.any(set => set is not none) {
       "Each section is judged at its worst, with all the joint's hardware on it. "
     }
-    "With less than {sheet.current.margins.reserve} kg to spare, it barely floats. "
     <span class="screen-only">"Pick a joint to see it part."</span>
   </p>
   <data_table.Table
