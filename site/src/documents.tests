@@ -8,7 +8,7 @@ import ./driver {
 }
 import ./rules/packing { Lot }
 import ./rules/parts { Part }
-import ./rules/samples { rope, solid }
+import ./rules/samples { moored, rope, solid }
 import ./rules/shelf { Shelf }
 import ./rules/stack { Stack }
 
@@ -186,7 +186,7 @@ test "a long name is shown whole in the menu on a phone" {
 fn named(name: Str) -> Part { Part { ..solid(:instrument, 10), name } }
 
 fn sheet_of(names: [Text]) -> Mooring {
-  Mooring { name: "Earlier", water_depth: 500, stack: Stack(names.map(name => named(name))) }
+  Mooring { ..moored(names.map(name => named(name))), name: "Earlier" }
 }
 
 // The packing list and its CSV both have these counts and names.

@@ -3,7 +3,7 @@ import json
 import test_tabs { BrowserTab, css, open_blank_tab, open_tab }
 import ./rules/mooring { Mooring }
 import ./rules/parts { Part }
-import ./rules/samples { around_release, joined, plain_stack, with_ctd }
+import ./rules/samples { around_release, joined, mooring_of, plain_stack, with_ctd }
 import ./rules/stack { Stack }
 
 // Opens the page on these parts, in 500 m of water.
@@ -11,7 +11,7 @@ pub fn open_with(parts: [Part]) -> BrowserTab { open_stack(Stack(parts)) }
 
 pub fn open_stack(stack: Stack) -> BrowserTab {
   tab = open_tab("/")
-  tab.store(:unsent, "mooring", json.encode(Mooring { name: "Test", water_depth: 500, stack }))
+  tab.store(:unsent, "mooring", json.encode(mooring_of(stack)))
 
   tab.reload()
   tab

@@ -1,11 +1,11 @@
 import ./rules/examples { Example }
 import ./rules/mooring { Mooring, WaterDepth }
 import ./rules/parts { Part }
-import ./rules/samples { instrument_string, joined, solid }
+import ./rules/samples { instrument_string, joined, moored, mooring_of, solid }
 import ./rules/stack { Stack }
 
 fn survey_of(parts: [Part], water_depth: WaterDepth) -> Survey {
-  Survey(Mooring { name: "", water_depth, stack: Stack(parts) })
+  Survey(moored(parts, water_depth: water_depth))
 }
 
 expect Layout(survey_of([], 2400)).ticks() == [500, 1000, 1500, 2000]
@@ -34,7 +34,7 @@ test "with a hundred instruments, each has a level leader, between the right mar
   rows = instrument_string(100)
   var stack = each(Stack(rows), joined(rows))
   stack.set_part(1, solid(:float, -1200))
-  survey = Survey(Mooring { name: "", water_depth: each(WaterDepth(600), 1000, 12_000), stack })
+  survey = Survey(mooring_of(stack, water_depth: each(WaterDepth(600), 1000, 12_000)))
   layout = Layout(survey)
   (leaders, ticks) = (layout.leaders(survey), layout.ticks())
   expect leaders.size == 100 and ticks.size >= 3

@@ -4,13 +4,10 @@ import ./mooring { Mooring, read_mooring }
 import ./examples { Example }
 import ./flags { flags_of }
 import ./parts { Kilograms, Meters, Part }
-import ./samples { add_set, around_release, ctd, fitting, joined, rope, solid, wheel, with_ctd }
-import ./safety { Ratio }
-import ./stack { Stack }
-
-fn moored(parts: [Part]) -> Mooring {
-  Mooring { name: "Test", water_depth: 500, stack: Stack(parts) }
+import ./samples {
+  add_set, around_release, ctd, fitting, joined, moored, mooring_of, rope, solid, wheel, with_ctd,
 }
+import ./safety { Ratio }
 
 // As the page does, this tidies the sheet after a change.
 fn change(edit mooring: Mooring, make_change: fn(edit Mooring)) {
@@ -227,7 +224,7 @@ test "after any edits, just those cautions are accepted whose words have stayed 
   var rng = random.new(seed), parts = with_ctd(), seen = List<Text>()
   for part in [ctd(), wheel(), solid(:float, 0)] { parts.insert(2, part) }
 
-  var mooring = Mooring { ..moored([]), stack: joined(parts) }
+  var mooring = mooring_of(joined(parts))
   mooring.stack.set_desired(2, 390)
   for _ in 0..40 {
     found = Assessment(mooring)

@@ -1,6 +1,7 @@
 import ./flags { Fault }
 import ./parts { Kilograms, Kind, Meters }
 import ./safety { Margins, Ratio }
+import ./samples { moored, mooring_of }
 import ./stack { Stack }
 
 // The figures are small and whole, so that a load often ties with a strength.
@@ -56,7 +57,7 @@ test "at any margins, each flag is red, amber or absent as a plain tally says" (
 
   if parts.is_empty() { return }
   margins = Margins { strength: Ratio.units(strength_tenths), anchor: Ratio.units(anchor_tenths) }
-  flags = Assessment(Mooring { name: "Test", water_depth: 500, stack: Stack(parts), margins }).flags
+  flags = Assessment(Mooring { ..moored(parts), margins }).flags
 
   var hanging = parts.size
   while hanging > 0 and parts[hanging - 1].kind == :anchor { hanging -= 1 }
@@ -84,7 +85,7 @@ test "the cautions about recovery are those that a plain tally gives" (
   drawn = upper + [release] + lower
   stack = Stack(drawn.map(it => it.part()))
   margins = Margins { reserve }
-  flags = Assessment(Mooring { name: "Test", water_depth: 500, stack, margins }).flags
+  flags = Assessment(Mooring { ..mooring_of(stack), margins }).flags
 
   // This climbs from the seabed, and looks at each part and then the joint on top of it.
   var is_released = false, has_gear = false, left = 0, joints = 0, worst = (0, 0)

@@ -1,20 +1,24 @@
 import ./mooring { Mooring }
 import ./parts { Kilograms, Kind, Length, Part }
-import ./samples { add_set, around_release, ctd, fitting, joined, plain_stack, rope, solid }
+import ./samples {
+  add_set, around_release, ctd, fitting, joined, mooring_of, plain_stack, rope, solid,
+}
 import ./safety { Margins, Reserve }
 import ./stack { Stack }
 
-fn flags_for(parts: [Part]) -> List<Flag> {
-  flags_of(Survey(Mooring { name: "Test", water_depth: 500, stack: Stack(parts) }))
+fn flags_for(stack: Stack, margins: Margins = Margins {}) -> List<Flag> {
+  flags_of(Survey(Mooring { ..mooring_of(stack), margins }))
 }
 
-fn titles(parts: [Part]) -> List<Text> { flags_for(parts).map(flag => flag.title) }
+fn titles(parts: [Part]) -> List<Text> { flags_for(Stack(parts)).map(flag => flag.title) }
+
+fn details(parts: [Part]) -> List<Text> { flags_for(Stack(parts)).map(flag => flag.detail) }
 
 expect titles([]).is_empty()
 expect titles([solid(:float, -90), solid(:release, 30), solid(:anchor, 90)]).is_empty()
 
 test "the joints that a float could save are counted" {
-  [flag] = flags_for(plain_stack()) else panic("there's one flag")
+  [flag] = flags_for(Stack(plain_stack())) else panic("there's one flag")
   expect flag.detail.starts_with("There's too little lift left below 3 joints.")
 }
 
@@ -41,8 +45,8 @@ test "each slack section has its own flag, with the lift that it lacks" {
   ]
 
   expect titles(parts)[..2] == ["Slack under parts 1 to 2", "Slack under 4. Release"]
-  expect flags_for(parts)[0].detail.contains("more than 25.0 kg")
-  expect flags_for(parts)[1].detail.contains("more than 35.0 kg")
+  expect details(parts)[0].contains("more than 25.0 kg")
+  expect details(parts)[1].contains("more than 35.0 kg")
 }
 
 test "the grave flags come first" {
@@ -53,19 +57,19 @@ test "the grave flags come first" {
   ]
   expect titles(parts)
     == ["2. Release would break", "The anchor is too light to hold", "1. Float is overloaded"]
-  expect flags_for(parts)[1].detail.ends_with("A margin of 1.5× needs 600 kg.")
-  expect flags_for(parts)[2].detail.ends_with("A margin of 3× needs 1,200 kg.")
+  expect details(parts)[1].ends_with("A margin of 1.5× needs 600 kg.")
+  expect details(parts)[2].ends_with("A margin of 3× needs 1,200 kg.")
 }
 
 test "an overload is given with the load at the part's worse end" {
   parts = [solid(:float, -400), solid(:release, 30, strength: 1000), solid(:anchor, 900)]
-  expect flags_for(parts).map(flag => flag.detail)
+  expect details(parts)
     == ["It carries 400.0 kg and breaks at 1,000 kg. A margin of 3× needs 1,200 kg."]
 }
 
 test "stretch alone can bring a mooring to the surface" {
   parts = [solid(:float, -400), rope(490), solid(:anchor, 900)]
-  expect flags_for(parts)[0].detail.starts_with("It's 1.8 m taller")
+  expect details(parts)[0].starts_with("It's 1.8 m taller")
 }
 
 test "likely slips are pointed out" {
@@ -85,7 +89,8 @@ test "slack, overload and a light anchor are flagged just when a plain tally fin
   hanging = drawn.map(
     ((weight, strength)) => solid(:fitting, Kilograms(weight), strength: Int(strength) + 1)
   )
-  faults = flags_for(hanging + [solid(:anchor, Kilograms(anchor_weight))]).map(flag => flag.fault)
+  stack = Stack(hanging + [solid(:anchor, Kilograms(anchor_weight))])
+  faults = flags_for(stack).map(flag => flag.fault)
   var pull = 0
   for at, (weight, strength) in drawn {
     load = max(pull.abs(), (pull - weight).abs())
@@ -100,18 +105,13 @@ test "slack, overload and a light anchor are flagged just when a plain tally fin
 fn depth_titles(desired: Length) -> List<Text> {
   var stack = Stack(plain_stack())
   stack.set_desired(3, desired)
-  flags = flags_of(Survey(Mooring { name: "Test", water_depth: 500, stack }))
-  flags.filter(flag => flag.fault is :off_depth(_)).map(flag => flag.title)
+  flags_for(stack).filter(flag => flag.fault is :off_depth(_)).map(flag => flag.title)
 }
 
 test "an instrument is flagged once it's over 5 cm from its desired depth" {
   expect depth_titles(292.35).is_empty()
   expect depth_titles(292.36) == ["3. Instrument is 0.1 m too shallow"]
   expect depth_titles(290) == ["3. Instrument is 2.3 m too deep"]
-}
-
-fn flags_with(stack: Stack) -> List<Flag> {
-  flags_of(Survey(Mooring { name: "Test", water_depth: 500, stack }))
 }
 
 test "a piece is graded as a part is, and named with the row that it's under" {
@@ -124,7 +124,7 @@ test "a piece is graded as a part is, and named with the row that it's under" {
   var stack = joined(around_release([], []))
   hook = add_set(edit stack, "Hook", [fitting("Snap hook", 0.1, 1, strength: strength)])
   stack.choose_under(2, :named(hook))
-  expect flags_with(stack)
+  expect flags_for(stack)
       .map(it => "{if it.is_grave { "red" } else { "amber" }}: {it.title}")
       .join("; ")
     == expected
@@ -139,7 +139,7 @@ test "slack in a joint is flagged though the rows on both sides of it are taut" 
   )
   var parts = around_release([], [])
   parts[0].weight = weight
-  flags = flags_with(joined(parts))
+  flags = flags_for(joined(parts))
   expect flags.map(it => it.title).join("; ") == expected and flags.all(it => it.is_grave)
 }
 
@@ -153,13 +153,13 @@ test "rows keep their numbers in a flag, whatever hardware is above them" {
     solid(:anchor, 900),
   ])
   stack.choose_under(3, :bare)
-  expect flags_with(stack).map(it => it.title)
+  expect flags_for(stack).map(it => it.title)
     == ["Slack under parts 2 to 3", "5. Release would break"]
 }
 
 fn caution_about_breaks(stack: Stack, reserve: Reserve) -> Text {
-  mooring = Mooring { name: "Test", water_depth: 500, stack, margins: Margins { reserve } }
-  flags_of(Survey(mooring)).first_where(flag => flag.fault == :unrecoverable)?.detail else ""
+  flags = flags_for(stack, margins: Margins { reserve })
+  flags.first_where(flag => flag.fault == :unrecoverable)?.detail else ""
 }
 
 test "the caution about breaks counts each joint once, and names the worst and what it lacks" {

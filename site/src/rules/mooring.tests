@@ -1,7 +1,7 @@
 import random
 import ./catalog { Stock }
 import ./parts { Kilograms, Length, Percent }
-import ./samples { add_set, draw_heavy_rig, fitting, rope, solid }
+import ./samples { add_set, draw_heavy_rig, fitting, moored, mooring_of, rope, solid }
 import ./survey { Survey }
 
 fn two_instruments() -> Mooring {
@@ -15,7 +15,7 @@ fn two_instruments() -> Mooring {
   ])
   stack.set_desired(2, 567.5)
   stack.set_desired(4, 968.5)
-  Mooring { name: "Test", water_depth: 2000, stack }
+  mooring_of(stack, water_depth: 2000)
 }
 
 fn depths(mooring: Mooring) -> (Meters, Meters) {
@@ -72,7 +72,7 @@ test "two instruments whose lines both move them don't wear those lines away" {
   stack.set_desired(2, 87.5)
   stack.set_desired(4, 150)
   stack.choose_line(2, 6)
-  var mooring = Mooring { name: "Test", water_depth: 500, stack }
+  var mooring = mooring_of(stack)
   mooring.recut_all()
 
   // The ropes have to span 500 − 87.5 − 2.5 = 410 m, and each stretches by 2%.
@@ -93,7 +93,7 @@ fn strung(sections: [Section], length_of: fn(Section) -> Span) -> Mooring {
     parts += [Stock.ctd.part(), stock.cut(Meters(length_of(section)))]
   }
 
-  Mooring { name: "Test", water_depth: 12_000, stack: Stack(parts + [solid(:anchor, 2000)]) }
+  moored(parts + [solid(:anchor, 2000)], water_depth: 12_000)
 }
 
 // The desired depths are those that the needed lengths give, so they can all be met.
@@ -270,7 +270,7 @@ fn Rig.mooring(self) -> Mooring {
     solid(:anchor, 3000),
   ])
 
-  Mooring { name: "Test", water_depth: 12_000, stack }
+  mooring_of(stack, water_depth: 12_000)
 }
 
 fn expect_standing_cut(rig: Rig) { expect_stands_again(rig.mooring()) }
@@ -334,15 +334,13 @@ test "so is any of a thousand moorings whose figures are spread evenly" {
   }
 }
 
-fn moored(parts: [Part]) -> Mooring {
-  Mooring { name: "Test", water_depth: 12_000, stack: Stack(parts) }
-}
+fn in_deepest_water(parts: [Part]) -> Mooring { moored(parts, water_depth: 12_000) }
 
 test "so is one with several parts below its line, whichever of them sets the limit" (seed: u64) {
   set_time_limit(120s)
   var rng = random.new(seed)
   for _ in 0..20 {
-    expect_stands_again(moored(draw_heavy_rig(edit rng) + [solid(:anchor, 5000)]))
+    expect_stands_again(in_deepest_water(draw_heavy_rig(edit rng) + [solid(:anchor, 5000)]))
   }
 }
 
@@ -356,7 +354,7 @@ test "a cut spares a rope that's further down than the next part" {
   ]
 
   // 17.15 m gives this depth too, and breaks the rope.
-  var mooring = Mooring { ..moored(parts), water_depth: 3000 }
+  var mooring = moored(parts, water_depth: 3000)
   mooring.stack.choose_line(4, 5)
   mooring.stack.set_desired(4, 580)
   mooring.recut(3)
@@ -365,7 +363,7 @@ test "a cut spares a rope that's further down than the next part" {
 }
 
 fn over(lift: Kilograms, lines: [Part], anchors: [Part]) -> Mooring {
-  moored([solid(:float, -lift), solid(:instrument, 0)] + lines + anchors)
+  in_deepest_water([solid(:float, -lift), solid(:instrument, 0)] + lines + anchors)
 }
 
 test "of the cuts that give a depth, one that neither lifts nor breaks an anchor is taken" {
@@ -408,7 +406,7 @@ test "so is one that rounding hides from a search by halves" {
 // Leaves next to nothing to spare in the anchors' weight, one part's strength or the water's depth.
 fn barely_standing(edit rng: random.Rng) -> Mooring {
   var parts = draw_heavy_rig(edit rng) + [solid(:anchor, 1), solid(:anchor, 5000)]
-  survey = Survey(moored(parts))
+  survey = Survey(in_deepest_water(parts))
   match rng.below(3) {
     0 => parts[parts.size - 1].weight =
       Kilograms.units(survey.rows[parts.size - 1].stance.above.units / 100 + 1 + rng.below(100))
@@ -416,13 +414,10 @@ fn barely_standing(edit rng: random.Rng) -> Mooring {
       row = survey.rows[3 + rng.below(parts.size - 3)]
       parts[row.at].strength = row.loading.load.to_int(:down) + 1
     }
-    else => return Mooring {
-      ..moored(parts),
-      water_depth: 12_000 - max(survey.rows[0].stance.top, 0),
-    }
+    else => return moored(parts, water_depth: 12_000 - max(survey.rows[0].stance.top, 0))
   }
 
-  moored(parts)
+  in_deepest_water(parts)
 }
 
 test "a mooring that only just stands is cut so that it still does" (seed: u64) {
@@ -433,7 +428,7 @@ test "a mooring that only just stands is cut so that it still does" (seed: u64) 
 
 // Asks for the depths that two instruments have now, once the lines under them have been cut short.
 fn expect_both_stand_again(parts: [Part], lower: Size) {
-  var mooring = moored(parts)
+  var mooring = in_deepest_water(parts)
   goal = Survey(mooring)
   if not goal.can_stand() { return }
   for at in [1, lower] {
@@ -488,7 +483,7 @@ test "Recut all spares a joint that's below the next instrument" {
     solid(:anchor, 5000),
   ]
 
-  expect Survey(moored(parts)).can_stand()
+  expect Survey(in_deepest_water(parts)).can_stand()
   expect_both_stand_again(parts, 7)
 }
 
@@ -523,8 +518,7 @@ test "a piece's name is tidied as a sheet is read, and is then packed with a row
   var stack = Stack([fitting("Pear link", 0.1, 1), rope(1)])
   id = add_set(edit stack, "Link", [fitting(" Pear\u{a0}link", 0.1, 1)])
   stack.set_standard(id)
-  read = read_mooring(json.encode(Mooring { name: "Test", water_depth: 500, stack }))
-    else panic("it reads")
+  read = read_mooring(json.encode(mooring_of(stack))) else panic("it reads")
   expect packing_list(read.stack.all_parts()).map(lot => (lot.part.name, lot.count))
     == [("Rope", 1), ("Pear link", 2)]
 }

@@ -5,7 +5,7 @@ import ./hardware { Piece, Under }
 import ./mooring { Mooring }
 import ./packing { packing_list }
 import ./parts { Kilograms, Kind, Length, Meters }
-import ./samples { add_set, draw_heavy_rig, fitting, rope, solid }
+import ./samples { add_set, draw_heavy_rig, fitting, mooring_of, rope, solid }
 import ./stack { Stack }
 import ./survey { Survey }
 
@@ -44,13 +44,13 @@ fn draw_sheet(edit rng: random.Rng) -> Mooring {
   for id in 1..=stack.entries.size { stack.choose_under(id, choices[rng.below(choices.size)]) }
 
   // The depths are within some meters of what they are now, so that most can be met.
-  for row in Survey(Mooring { name: "", water_depth: 12_000, stack }).rows {
+  for row in Survey(mooring_of(stack, water_depth: 12_000)).rows {
     if row.part.kind != :instrument or rng.below(4) == 0 { continue }
     stack.set_desired(row.id, Length.of(row.stance.depth() + Meters.units(rng.below(2000) - 1000)))
     if rng.below(4) == 0 { stack.choose_line(row.id, row.id + 1 + rng.below(4)) }
   }
 
-  Mooring { name: "Test", water_depth: 12_000, stack }
+  mooring_of(stack, water_depth: 12_000)
 }
 
 // Adds each piece as a crew would by hand, going by the ticket's words. The rows keep their ids.

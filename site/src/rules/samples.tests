@@ -1,6 +1,7 @@
 // Parts with round figures, so that the tests' answers can be worked out by hand.
 import random
 import ./hardware { HardwareSet, Piece, Pieces }
+import ./mooring { Mooring, WaterDepth }
 import ./stack { Stack }
 import ./parts { Kilograms, Kind, Length, Meters, Part, Percent, Strength, Stretch, Weight }
 
@@ -105,6 +106,14 @@ pub fn joined(parts: [Part]) -> Stack {
   id = add_set(edit stack, "Plain", [shackle(), fitting("Link", 0.2, 2), shackle()])
   stack.set_standard(id)
   stack
+}
+
+pub fn mooring_of(stack: Stack, water_depth: WaterDepth = 500) -> Mooring {
+  Mooring { name: "Test", water_depth, stack }
+}
+
+pub fn moored(parts: [Part], water_depth: WaterDepth = 500) -> Mooring {
+  mooring_of(Stack(parts), water_depth: water_depth)
 }
 
 // A mooring that stands, with instruments 3 m apart.

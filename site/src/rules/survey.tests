@@ -1,9 +1,9 @@
-import ./samples { around_release, joined, rope, solid }
+import ./samples { around_release, joined, mooring_of, rope, solid }
 import ./stack { Stack }
 
 fn stands_with(line: Part, anchor: Part) -> Bool {
   stack = Stack([solid(:float, -400), line, anchor])
-  Survey(Mooring { name: "Test", water_depth: 500, stack }).can_stand()
+  Survey(mooring_of(stack)).can_stand()
 }
 
 test "thin margins leave the depths known, but any one real failure doesn't" {
@@ -16,7 +16,7 @@ test "thin margins leave the depths known, but any one real failure doesn't" {
 }
 
 test "a row's tension is above its hardware, and a break leaves all of that on the lower section" {
-  survey = Survey(Mooring { name: "Test", water_depth: 500, stack: joined(around_release([], [])) })
+  survey = Survey(mooring_of(joined(around_release([], []))))
   expect survey.rows[..4].map(row => row.stance.below) == [400, 389, 535, 509]
   expect survey.pieces_under(1).map(piece => piece.stance.below) == [388, 386, 385]
   expect survey.pieces_under(4).is_empty() and survey.release_row() == 3
