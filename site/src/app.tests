@@ -1,5 +1,5 @@
 import test_tabs { BrowserTab, css, open_tab }
-import ./driver { cell, enter, fill_in, open_plain, open_stack, open_with }
+import ./driver { cell, enter, fill_in, open_plain, open_stack, open_with, save }
 import ./rules/samples { instrument_string, joined, rope, solid }
 
 with test_tabs
@@ -92,11 +92,7 @@ fn all_that_is_told(tab: BrowserTab, water_depth: Str) -> List<Text> {
   tab.press("ctrl+a")
   tab.press("ctrl+c")
   told.push(tab.copied() else panic("the table was copied"))
-  for item in ["Table as CSV", "Packing list as CSV"] {
-    tab.click("Save")
-    tab.click(item)
-    told.push(tab.downloads().last()?.text() else panic("it was saved"))
-  }
+  for item in ["Table as CSV", "Packing list as CSV"] { told.push(save(tab, item).text()) }
 
   told
 }

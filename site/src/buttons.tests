@@ -1,7 +1,6 @@
-import test_tabs { BrowserTab, css }
+import test_tabs { css }
 import ./driver {
-  add_hook, cell, choose_under, fill_in, flags, newest_toast, open_joined, packed_fittings,
-  read_column,
+  add_hook, add_part, choose_under, flags, newest_toast, open_joined, packed_fittings, read_column,
 }
 
 with test_tabs
@@ -35,8 +34,7 @@ test "a choice moves with its row, and a new row gets Standard" {
   tab.click("Move down")
   expect read_column(tab, "tension") == ["400.0", "546.0", "535.0", "513.0", "seabed"]
   expect tab.texts(css(".under option:checked")) == ["None"]
-  tab.click("Add a part")
-  fill_in(tab, "Search the parts", "swivel")
+  add_part(tab, "swivel")
   expect tab.texts(css(".under option:checked")) == ["Standard (Plain)"]
 }
 

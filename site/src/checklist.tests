@@ -1,5 +1,5 @@
 import test_tabs { BrowserTab, css }
-import ./driver { cell, enter, fill_in, open_with }
+import ./driver { add_part, cell, enter, fill_in, open_with }
 import ./rules/catalog { Stock }
 import ./rules/samples { rope, solid }
 
@@ -84,8 +84,7 @@ test "a part that's taken out of the mooring, and added again later, isn't alrea
   tab.click(cell(2, "name"))
   tab.click("Remove")
   tab.reload()
-  tab.click("Add a part")
-  fill_in(tab, "Search the parts", "ctd")
+  add_part(tab, "ctd")
   tab.click("Packing list")
   expect tab.texts(css(".progress")) == ["0 of 2 parts packed"]
 }

@@ -1,12 +1,9 @@
 import test_tabs { BrowserTab, css, open_tab }
-import ./driver { cell, read_column, enter, fill_in, flags, open_plain, open_with, stored_sheet }
+import ./driver {
+  add_part, cell, editor, enter, fill_in, flags, open_plain, open_with, read_column, stored_sheet,
+}
 
 with test_tabs
-
-fn add_part(tab: BrowserTab, search: Str) {
-  tab.click("Add a part")
-  fill_in(tab, "Search the parts", search)
-}
 
 test "a mooring is built from nothing, and new parts stay above the anchor" {
   tab = open_with([])
@@ -61,7 +58,7 @@ test "duplicating and removing can be undone and redone" {
 test "an edit that's half done is kept with its own part when the rows move" {
   tab = open_plain()
   tab.double_click(cell(2, "length"))
-  tab.type(css(".parts td input"), "77")
+  tab.type(editor(), "77")
   tab.click("Move down")
   expect read_column(tab, "length")[..3] == ["1", "1", "77"]
 }
@@ -69,7 +66,7 @@ test "an edit that's half done is kept with its own part when the rows move" {
 test "a key that duplicates a part takes in what was being typed" {
   tab = open_plain()
   tab.double_click(cell(2, "length"))
-  tab.type(css(".parts td input"), "77")
+  tab.type(editor(), "77")
   tab.press("ctrl+d")
   expect read_column(tab, "length")[..3] == ["1", "77", "77"]
 }
@@ -77,7 +74,7 @@ test "a key that duplicates a part takes in what was being typed" {
 test "a figure that can't be right is dropped when a key moves its row" {
   tab = open_plain()
   tab.double_click(cell(2, "length"))
-  tab.type(css(".parts td input"), "ten")
+  tab.type(editor(), "ten")
   tab.press("ctrl+d")
   expect read_column(tab, "length") == ["1", "100", "100", "1", "1", "200", "1", "1"]
 }

@@ -1,10 +1,10 @@
 import csv
 import random
-import test_tabs { BrowserTab, TestFile, css, open_tab }
+import test_tabs { BrowserTab, css, open_tab }
 import ./driver {
-  accept, accept_deep_depths, open_deep_with_hardware, banner, open_too_deep, cell, choose_under,
-  enter, fill_in, flags, open_joined, open_plain, open_stack, open_with, packed_fittings,
-  read_column, stored_sheet,
+  accept, accept_deep_depths, add_part, banner, cell, choose_file, choose_new, choose_under, enter,
+  fill_in, flags, open_deep_with_hardware, open_joined, open_plain, open_stack, open_too_deep,
+  open_with, packed_fittings, read_column, save, store_sheet, stored_sheet,
 }
 import ./rules/packing { Lot }
 import ./rules/parts { Part }
@@ -14,23 +14,11 @@ import ./rules/stack { Stack }
 
 with test_tabs
 
-fn save(tab: BrowserTab, item: Str) -> TestFile {
-  tab.click("Save")
-  tab.click(item)
-  tab.downloads().last() else panic("something was saved")
-}
-
-fn choose_file(tab: BrowserTab, name: Str, contents: [u8]) {
-  tab.add_file(name, "application/json", contents)
-  tab.type(css("input[type=file]"), name)
-}
-
 test "a saved sheet opens again" {
   tab = open_plain()
   file = save(tab, "Sheet, to open again")
   expect file.name == "Test.json"
-  tab.click("New")
-  tab.click("Empty sheet")
+  choose_new(tab, "Empty sheet")
   expect read_column(tab, "name").is_empty()
   choose_file(tab, file.name, file.body)
   expect read_column(tab, "depth")[2] == "292.3"
@@ -45,8 +33,7 @@ test "a file with an impossible figure changes nothing" {
 
 test "Undo brings back the sheet that an example replaced" {
   tab = open_plain()
-  tab.click("New")
-  tab.click("Example with faults to mend")
+  choose_new(tab, "Example with faults to mend")
   expect flags(tab)[0] == "Slack under parts 2 to 3."
   tab.click("Undo")
   expect tab.value("Mooring's name") == "Test"
@@ -78,23 +65,19 @@ test "the packing list's CSV has the counts" {
 
 test "a sheet that an example replaced can be brought back after a reload" {
   tab = open_plain()
-  tab.click("New")
-  tab.click("Shelf example")
+  choose_new(tab, "Shelf example")
   tab.reload()
-  tab.click("New")
-  tab.click("Bring back “Test”, 7 parts")
+  choose_new(tab, "Bring back “Test”, 7 parts")
   expect read_column(tab, "length") == ["1", "100", "1", "1", "200", "1", "1"]
 }
 
 fn start_shelf_example(tab: BrowserTab, name: Str) {
-  tab.click("New")
-  tab.click("Shelf example")
+  choose_new(tab, "Shelf example")
   fill_in(tab, "Mooring's name", name)
 }
 
 fn bring_back(tab: BrowserTab, name: Str) {
-  tab.click("New")
-  tab.click(css("[role=menuitem]", showing: "“{name}”"))
+  choose_new(tab, css("[role=menuitem]", showing: "“{name}”"))
 }
 
 // The names of the sheets that New offers to bring back.
@@ -144,8 +127,7 @@ test "with ten sheets kept, bringing one back and undoing that pushes none out" 
 fn replace_at_random(tab: BrowserTab, edit rng: random.Rng, number: Int) {
   example = Example.all[rng.below(Example.all.size)]
   if rng.below(2) == 0 {
-    tab.click("New")
-    tab.click(example.label)
+    choose_new(tab, example.label)
   } else {
     choose_file(tab, "{number}.json", json.encode(example.mooring()))
   }
@@ -167,8 +149,7 @@ test "however sheets are replaced, in either of two tabs, each of the last ten c
 
   for work in made {
     tab = tabs[rng.below(2)]
-    tab.click("New")
-    tab.click("Bring back “{work.name}”, {work.stack.entries.size} parts")
+    choose_new(tab, "Bring back “{work.name}”, {work.stack.entries.size} parts")
     expect stored_sheet(tab) == work
   }
 }
@@ -177,8 +158,7 @@ test "a long name is shown whole in the menu on a phone" {
   tab = open_plain()
   tab.resize(360, 800)
   fill_in(tab, "Mooring's name", "Denmark Strait overflow mooring DS2, as redeployed, second draft")
-  tab.click("New")
-  tab.click("Empty sheet")
+  choose_new(tab, "Empty sheet")
   tab.click("New")
   expect not tab.overflows_horizontally(css("[role=menu]", showing: "Bring back"))
 }
@@ -215,7 +195,7 @@ fn bring_in(tab: BrowserTab, route: Route, names: [Text]) {
   text = json.encode(sheet_of(names))
   match route {
     :typed | :pasted => {
-      tab.store(:unsent, "mooring", json.encode(sheet_of(names.map(_ => "Plain"))))
+      store_sheet(tab, sheet_of(names.map(_ => "Plain")))
       if route == :typed {
         for at, name in names { enter(tab, at + 1, "name", name) }
       } else {
@@ -230,8 +210,7 @@ fn bring_in(tab: BrowserTab, route: Route, names: [Text]) {
     }
     :brought_back => {
       tab.store(:unsent, "replaced", "\{\"sheets\":[{text}]}")
-      tab.click("New")
-      tab.click("Bring back “Earlier”, {names.size} parts")
+      choose_new(tab, "Bring back “Earlier”, {names.size} parts")
     }
   }
 }
@@ -273,7 +252,7 @@ test "an old tick outlasts the tidying of its name, unless its lot grows, and th
   packed = ["CTD 37", "Sonde e\u{301}"].map(name => Lot { part: named(name), count: 1 })
   earlier = Mooring { ..sheet_of(["CTD\u{a0}37", "CTD 37", "Sonde e\u{301}"]), packed }
   tab = open_plain()
-  tab.store(:unsent, "mooring", json.encode(earlier))
+  store_sheet(tab, earlier)
   tab.click("Packing list")
   expect tab.texts(css(".progress")) == ["1 of 3 parts packed"]
   tab.click("Parts")
@@ -291,8 +270,7 @@ test "pieces are packed with a fitting that's typed as a row, and a file keeps s
   expect tab.is_visible("8 of 17 parts packed")
   tab.click("Parts")
   tab.click(cell(4, "name"))
-  tab.click("Add a part")
-  fill_in(tab, "Search the parts", "swivel")
+  add_part(tab, "swivel")
   tab.paste(css("[role=grid]"), "Shackle\t0.1\t1\t6000")
   expect packed_fittings(tab) == "11 Shackle, 5 Link"
     and not tab.is_checked("Packed Shackle, 0.1 m")
@@ -301,8 +279,7 @@ test "pieces are packed with a fitting that's typed as a row, and a file keeps s
 
   expect packed_fittings(tab) == "7 Shackle, 3 Link"
   (before, file) = (stored_sheet(tab), save(tab, "Sheet, to open again"))
-  tab.click("New")
-  tab.click("Empty sheet")
+  choose_new(tab, "Empty sheet")
   choose_file(tab, file.name, file.body)
   expect stored_sheet(tab) == before and packed_fittings(tab) == "7 Shackle, 3 Link"
 }
@@ -321,8 +298,7 @@ test "a file keeps an acceptance, and an example that replaces the sheet has non
   tab = open_too_deep()
   accept(tab, "2. CTD is 2.0 m too deep")
   file = save(tab, "Sheet, to open again")
-  tab.click("New")
-  tab.click("Shelf example")
+  choose_new(tab, "Shelf example")
   expect banner(tab) == "green, none accepted"
   choose_file(tab, file.name, file.body)
   expect flags(tab).is_empty() and banner(tab) == "green, 1 accepted"
@@ -376,13 +352,11 @@ fn make_move(
     }))
     :open_example => {
       if stored_sheet(tab) == Example.empty.mooring() { return none }
-      tab.click("New")
-      tab.click("Empty sheet")
+      choose_new(tab, "Empty sheet")
     }
     :bring_back => {
-      tab.click("New")
       place = Example.all.size + 1 + number % kept_sheets(tab).size
-      tab.click(css("[role=menuitem]:nth-of-type({place})"))
+      choose_new(tab, css("[role=menuitem]:nth-of-type({place})"))
     }
   }
 

@@ -1,6 +1,6 @@
 // What the page tests share.
 import json
-import test_tabs { BrowserTab, css, open_blank_tab, open_tab }
+import test_tabs { BrowserTab, TestFile, css, open_blank_tab, open_tab }
 import ./rules/mooring { Mooring }
 import ./rules/parts { Part }
 import ./rules/samples { around_release, joined, mooring_of, plain_stack, with_ctd }
@@ -11,7 +11,7 @@ pub fn open_with(parts: [Part]) -> BrowserTab { open_stack(Stack(parts)) }
 
 pub fn open_stack(stack: Stack) -> BrowserTab {
   tab = open_tab("/")
-  tab.store(:unsent, "mooring", json.encode(mooring_of(stack)))
+  store_sheet(tab, mooring_of(stack))
 
   tab.reload()
   tab
@@ -43,21 +43,58 @@ pub fn stored_sheet(tab: BrowserTab) -> Mooring {
   json.decode<Mooring>(tab.stored(:unsent, "mooring") else "")
 }
 
+// The page takes this for another tab's change.
+pub fn store_sheet(tab: BrowserTab, mooring: Mooring) {
+  tab.store(:unsent, "mooring", json.encode(mooring))
+}
+
+// Opens an example, or brings a sheet back.
+pub fn choose_new(tab: BrowserTab, item: Str) {
+  tab.click("New")
+  tab.click(item)
+}
+
+pub fn save(tab: BrowserTab, item: Str) -> TestFile {
+  tab.click("Save")
+  tab.click(item)
+  tab.downloads().last() else panic("something was saved")
+}
+
+pub fn choose_file(tab: BrowserTab, name: Str, contents: [u8]) {
+  tab.add_file(name, "application/json", contents)
+  tab.type(css("input[type=file]"), name)
+}
+
 // Rows are numbered from 1, as they are on the page.
 pub fn cell(number: Int, field: Str) -> Text {
   css(".parts tr[aria-rowindex='{number + 1}'] .{field}")
 }
 
+// The field of the cell that's being typed in.
+pub fn editor() -> Text { css(".parts td input") }
+
 pub fn read_column(tab: BrowserTab, field: Str) -> List<Text> { tab.texts(css(".parts .{field}")) }
 
 pub fn enter(tab: BrowserTab, number: Int, field: Str, text: Str) {
   tab.double_click(cell(number, field))
-  fill_in(tab, css(".parts td input"), text)
+  fill_in(tab, editor(), text)
 }
 
 pub fn fill_in(tab: BrowserTab, target: Str, text: Str) {
   tab.type(target, text)
   tab.press("enter")
+}
+
+pub fn add_part(tab: BrowserTab, search: Str) {
+  tab.click("Add a part")
+  fill_in(tab, "Search the parts", search)
+}
+
+// Drags a row by its grip, and doesn't let go.
+pub fn carry_row(tab: BrowserTab, from: Int, to: Int) {
+  tab.point_at(cell(from, "grip"), 8.0, 8.0)
+  tab.pointer_down()
+  for y in [4.0, 8.0] { tab.point_at(cell(to, "grip"), 8.0, y) }
 }
 
 pub fn flags(tab: BrowserTab) -> List<Text> { tab.texts(css(".flags strong")) }

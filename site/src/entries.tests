@@ -2,16 +2,14 @@
 import json
 import test_tabs { BrowserTab, css, open_tab }
 import ./driver {
-  banner, cell, enter, fill_in, flags, newest_toast, open_touch, open_with, read_column,
-  stored_sheet,
+  banner, carry_row, cell, choose_new, editor, enter, fill_in, flags, newest_toast, open_touch,
+  open_with, read_column, store_sheet, stored_sheet,
 }
 import ./rules/examples { Example }
 import ./rules/mooring { Mooring }
 import ./rules/samples { instrument_string }
 
 with test_tabs
-
-fn editor() -> Text { css(".parts td input") }
 
 test "a tap on another row keeps the figure that was typed, and opens the cell that was tapped" {
   set_time_limit(120s)
@@ -141,10 +139,7 @@ fn WayOut.go(self, tab: BrowserTab) {
     :tap_panel => tab.tap("Hardware")
     :click_drawing => tab.click(css(".drawing .caption", text: "CTD"))
     :drag_row => {
-      tab.hover(cell(7, "grip"))
-      tab.pointer_down()
-      for y in [4.0, 8.0] { tab.point_at(cell(8, "grip"), 8.0, y) }
-
+      carry_row(tab, 7, 8)
       tab.pointer_up()
     }
     :shortcut => tab.press("ctrl+k")
@@ -160,7 +155,7 @@ fn ways_out_of(place: Place) -> List<WayOut> {
 
 fn start_afresh(tab: BrowserTab) {
   tab.reload()
-  tab.store(:unsent, "mooring", json.encode(Example.deep.mooring()))
+  store_sheet(tab, Example.deep.mooring())
 }
 
 test "however a good entry is left, it's kept as Enter would keep it" {
@@ -240,8 +235,7 @@ test "a tap doesn't keep an entry on a row that another tab has put another part
   set_time_limit(120s)
   (tab, other) = (open_touch(1280, 800), open_tab("/"))
   Place.tapped_cell.type_in(tab, "300")
-  other.click("New")
-  other.click("Shelf example")
+  choose_new(other, "Shelf example")
   tab.tap(cell(6, "strength"))
   expect stored_sheet(tab) == Example.shelf.mooring() and newest_toast(tab).contains("wasn't kept")
 }

@@ -1,5 +1,5 @@
 import ./rules/examples { Example }
-import ./rules/mooring { Mooring, WaterDepth }
+import ./rules/mooring { WaterDepth }
 import ./rules/parts { Part }
 import ./rules/samples { instrument_string, joined, moored, mooring_of, solid }
 import ./rules/stack { Stack }

@@ -1,7 +1,5 @@
 import test_tabs { css, open_tab }
-import ./driver {
-  cell, enter, fill_in, flags, newest_toast, open_joined, packed_fittings, read_column,
-}
+import ./driver { cell, fill_in, flags, newest_toast, open_joined, packed_fittings, read_column }
 
 with test_tabs
 

@@ -1,8 +1,7 @@
 // The code between a click and the proved rules, tried against a plain list of parts.
-import json
 import random
 import test_tabs { BrowserTab, css }
-import ./driver { cell, enter, fill_in, open_with, read_column }
+import ./driver { add_part, cell, enter, open_with, read_column, stored_sheet }
 import ./rules/catalog { Stock }
 import ./rules/parts { Kilograms, Meters, Part, Percent }
 import ./rules/samples { rope, solid }
@@ -47,8 +46,7 @@ fn make(change: Change, tab: BrowserTab, edit parts: List<Part>, at: Size) {
   tab.click(cell(at + 1, "name"))
   match change {
     :add => {
-      tab.click("Add a part")
-      fill_in(tab, "Search the parts", "hydrophone")
+      add_part(tab, "hydrophone")
       var place = at + 1
       while place > 0 and parts[place - 1..].all(part => part.kind == :anchor) { place -= 1 }
 
@@ -94,8 +92,7 @@ fn make(change: Change, tab: BrowserTab, edit parts: List<Part>, at: Size) {
 }
 
 fn expect_shows(tab: BrowserTab, parts: [Part]) {
-  kept = json.decode<Mooring>(tab.stored(:unsent, "mooring") else "")
-  expect kept.stack.entries.map(entry => entry.part) == parts
+  expect stored_sheet(tab).stack.entries.map(entry => entry.part) == parts
   expect read_column(tab, "name") == parts.map(part => part.name)
 
   var pull = 0

@@ -1,7 +1,7 @@
-import test_tabs { css, open_blank_tab, open_tab }
+import test_tabs { css, open_tab }
 import ./driver {
-  add_hook, cell, choose_under, read_column, enter, fill_in, flags, open_joined, open_plain,
-  open_touch, open_with,
+  add_hook, add_part, cell, choose_new, choose_under, editor, enter, flags, open_joined, open_plain,
+  open_touch, open_with, read_column,
 }
 
 with test_tabs
@@ -45,7 +45,7 @@ test "an entry that can't be right is refused" {
   mistakes = [("length", "-5"), ("length", "ten"), ("strength", "0"), ("weight", ""), ("name", " ")]
   for (field, text) in mistakes {
     enter(tab, 2, field, text)
-    expect tab.attribute(css(".parts td input"), "aria-invalid") == "true"
+    expect tab.attribute(editor(), "aria-invalid") == "true"
     expect tab.is_visible(css(".row-buttons .problem"))
     tab.press("escape")
     expect tab.stored(:unsent, "mooring") == before
@@ -60,11 +60,9 @@ test "figures can be typed as the table writes them" {
 }
 
 test "one tap of a finger edits a cell" {
-  tab = open_blank_tab()
-  tab.add_touch_screen()
-  tab.visit("/")
+  tab = open_touch(1280, 800)
   tab.tap(cell(3, "weight"))
-  expect tab.value(css(".parts td input")) == "28"
+  expect tab.value(editor()) == "28"
 }
 
 test "a tap on a heading, a grip, a joint or a piece begins no edit" {
@@ -78,7 +76,7 @@ test "a tap on a heading, a grip, a joint or a piece begins no edit" {
     cell(2, "piece:first-child .length"),
   ] {
     tab.tap(target)
-    expect tab.count(css(".parts td input")) == 0
+    expect tab.count(editor()) == 0
   }
 
   expect read_column(tab, "piece .name").size == 3 and tab.has_text(css(".under"), "Under row 2")
@@ -117,7 +115,7 @@ test "a pasted block with a bad figure changes nothing, and says so above the ta
 test "an edit that's under way keeps what another tab changes meanwhile" {
   (tab, other) = (open_plain(), open_tab("/"))
   tab.double_click(cell(2, "length"))
-  tab.type(css(".parts td input"), "50")
+  tab.type(editor(), "50")
   enter(other, 2, "weight", "1")
   tab.press("enter")
   expect read_column(tab, "tension")[1] == "350.0"
@@ -148,9 +146,8 @@ test "a depth that's struck through isn't copied" {
 test "an edit that's under way doesn't land on a sheet that another tab opens" {
   (tab, other) = (open_plain(), open_tab("/"))
   tab.double_click(cell(2, "length"))
-  tab.type(css(".parts td input"), "77")
-  other.click("New")
-  other.click("Shelf example")
+  tab.type(editor(), "77")
+  choose_new(other, "Shelf example")
   tab.press("enter")
   expect tab.texts(cell(2, "name")) + tab.texts(cell(2, "length")) == ["Swivel", "0.2"]
 }
@@ -161,14 +158,12 @@ test "whatever gives a row's id to another part, an edit that's under way leaves
   (tab, other) = (open_plain(), open_tab("/"))
   other.click("Duplicate")
   tab.double_click(cell(2, field))
-  tab.type(css(".parts td input"), "77")
+  tab.type(editor(), "77")
   if is_new_sheet {
-    other.click("New")
-    other.click("Deep-water example")
+    choose_new(other, "Deep-water example")
   } else {
     other.click("Undo")
-    other.click("Add a part")
-    fill_in(other, "Search the parts", "swivel")
+    add_part(other, "swivel")
   }
 
   before = tab.stored(:unsent, "mooring")
@@ -192,7 +187,7 @@ test "a joint shows its set, and opens to show each piece's tension and strength
 
   // A piece's figure isn't the row's to edit.
   tab.double_click(cell(2, "piece:first-child .length"))
-  expect tab.count(css(".parts td input")) == 0
+  expect tab.count(editor()) == 0
   tab.click(cell(2, "own .tension"))
   tab.press("enter")
   expect read_column(tab, "piece").is_empty()
