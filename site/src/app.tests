@@ -1,5 +1,8 @@
 import test_tabs { BrowserTab, css, open_tab }
-import ./driver { cell, enter, fill_in, open_plain, open_stack, open_with, save }
+import ./driver {
+  add_part, banner, cell, choose_new, enter, fill_in, newest_toast, open_plain, open_stack,
+  open_with, read_column, save,
+}
 import ./rules/samples { instrument_string, joined, rope, solid }
 
 with test_tabs
@@ -171,4 +174,35 @@ test "a toast can be dismissed while an entry that would be refused is half type
   tab.type("Water depth", "deep")
   tab.click("Dismiss")
   expect tab.count(css(".toast")) == 0 and tab.value("Water depth") == "deep"
+}
+
+test "README.md's example runs as shown" {
+  set_time_limit(120s)
+  tab = open_tab("/")
+  choose_new(tab, "Empty sheet")
+  fill_in(tab, "Water depth", "200")
+  for name in [
+    "Steel sphere, 28 in",
+    "CTD",
+    "Wire rope, 5 mm",
+    "Four glass floats",
+    "Acoustic release",
+    "One train wheel",
+  ] {
+    add_part(tab, name)
+  }
+
+  expect tab.texts(cell(2, "depth")) == ["94.2"]
+  tab.click("Depths")
+  fill_in(tab, "Desired depth of 2. CTD", "50")
+  expect newest_toast(tab).contains("3. Wire rope, 5 mm goes from 100 m to 144.2 m.")
+  expect tab.texts(css(".totals .figure"))[0] == "48.7 m" and banner(tab) == "green, none accepted"
+  tab.click("Parts")
+  expect read_column(tab, "tension") == ["135.0", "132.0", "121.9", "209.9", "187.9", "seabed"]
+  tab.click("Break check")
+  expect tab.texts(css(".lift")) == ["52.9 kg", "55.9 kg", "66.0 kg", "−22.0 kg"]
+  expect tab.texts(css(".verdict"))
+    == ["Floats back", "Floats back", "Floats back", "Stays down", "Below the release"]
+  tab.click("Packing list")
+  expect tab.is_visible("0 of 6 parts packed")
 }

@@ -1,5 +1,5 @@
-import test_tabs { css }
-import ./driver { flags, open_plain, open_stack, open_with }
+import test_tabs { css, open_tab }
+import ./driver { cell, flags, open_plain, open_stack, open_with }
 import ./rules/parts { Kilograms }
 import ./rules/samples { add_set, around_release, chain, ctd, fitting, rope, solid }
 import ./rules/stack { Stack }
@@ -64,6 +64,18 @@ test "one part has no joints" {
   tab = open_with([rope(10)])
   tab.click("Break check")
   expect tab.is_visible("It takes two parts to make a joint.")
+}
+
+test "the joint between two anchors has a line but no tension, and isn't in the totals" {
+  tab = open_tab("/")
+  tab.click(cell(16, "name"))
+  tab.click("Duplicate")
+  tab.click("Break check")
+  expect tab.count(css(".verdict")) == 16
+  expect ["tension", "upper", "verdict"].map(field => tab.texts(css(".{field}"))[15])
+    == ["–", "Doesn't float", "Below the release"]
+  expect tab.texts(css(".totals dd"))[4..7]
+    == ["442.8 kg", "It weighs 1,800.0 kg in water", "12 of 13"]
 }
 
 test "an upper section surfaces only if it has lift left with all the joint's hardware on it" {

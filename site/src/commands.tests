@@ -1,6 +1,7 @@
 import test_tabs { BrowserTab, css, open_tab }
 import ./driver {
-  add_part, cell, editor, enter, fill_in, flags, open_plain, open_with, read_column, stored_sheet,
+  add_part, cell, editor, enter, fill_in, flags, open_deep_with_hardware, open_plain, open_with,
+  packed_fittings, read_column, stored_sheet,
 }
 
 with test_tabs
@@ -25,6 +26,20 @@ test "the picker offers the crew's own parts, and adds nothing if it's left" {
   add_part(tab, "camera")
   expect read_column(tab, "name")
     == ["Float", "Camera", "Rope", "Camera", "Float", "Rope", "Release", "Anchor"]
+}
+
+test "the picker offers a piece of hardware once, and its row is packed with the other pieces" {
+  tab = open_deep_with_hardware()
+  tab.click("Parts")
+  tab.click(cell(5, "own .name"))
+  tab.click("Add a part")
+  tab.type("Search the parts", "pear")
+  expect tab.texts(css("dialog .group, dialog .name"))
+    == ["Another like one in this mooring", "Pear link"]
+  tab.click(css("dialog .name"))
+  expect read_column(tab, "name")[5] == "Pear link"
+  expect packed_fittings(tab) == "32 Shackle, 16 mm, 17 Pear link"
+  expect tab.is_visible("0 of 65 parts packed")
 }
 
 test "the selection follows a part that's moved, by a button or the keys" {

@@ -24,6 +24,15 @@ test "a saved sheet opens again" {
   expect read_column(tab, "depth")[2] == "292.3"
 }
 
+test "the files are named for the mooring, without its outer spaces, or else are called Mooring" {
+  (typed, name) = each(("  M2 ", "M2"), (" ", "Mooring"))
+  tab = open_tab("/")
+  fill_in(tab, "Mooring's name", typed)
+  expect save(tab, "Sheet, to open again").name == "{name}.json"
+  expect save(tab, "Table as CSV").name == "{name}.csv"
+  expect save(tab, "Packing list as CSV").name == "{name} packing list.csv"
+}
+
 test "a file with an impossible figure changes nothing" {
   tab = open_plain()
   text = save(tab, "Sheet, to open again").text().replace(`"strength":2000`, `"strength":0`)
@@ -121,6 +130,21 @@ test "with ten sheets kept, bringing one back and undoing that pushes none out" 
   tab.click("Undo")
   tab.reload()
   expect tab.value("Mooring's name") == "Work 11" and offered(tab) == ["Work 10"] + older
+}
+
+test "opening the file of a listed sheet brings that back, and Undo and Redo swap the two" {
+  set_time_limit(120s)
+  tab = open_tab("/")
+  fill_in(tab, "Mooring's name", "Cruise A")
+  file = save(tab, "Sheet, to open again")
+  start_shelf_example(tab, "Cruise B")
+  choose_file(tab, file.name, file.body)
+  expect tab.value("Mooring's name") == "Cruise A" and offered(tab) == ["Cruise B"]
+  tab.click("Undo")
+  expect tab.value("Mooring's name") == "Cruise B" and offered(tab) == ["Cruise A"]
+  tab.click(cell(1, "name"))
+  tab.press("ctrl+shift+z")
+  expect tab.value("Mooring's name") == "Cruise A" and offered(tab) == ["Cruise B"]
 }
 
 // Opens an example or a file over what's there.

@@ -1,4 +1,4 @@
-import test_tabs { css }
+import test_tabs { css, open_tab }
 import ./driver { cell, choose_under, enter, open_joined, open_plain }
 
 with test_tabs
@@ -18,6 +18,15 @@ test "the drawing has every part in order, with cut lengths and depths" {
   enter(tab, 1, "weight", "-10")
   expect tab.texts(css(".piece.failing .caption")) == ["Rope", "Instrument", "Release"]
   expect tab.count(css(".ruler circle")) == 0
+}
+
+test "a long name is shortened, and an overloaded line shows its load in place of its length" {
+  tab = open_tab("/")
+  enter(tab, 4, "name", "Jacketed wire, 5 mm")
+  enter(tab, 6, "name", "Jacketed wire, 10 mm")
+  enter(tab, 6, "strength", "1000")
+  expect tab.texts(css(".caption"))[3..6] == ["Jacketed wire, 5 mm", "CTD", "Jacketed wire, 10…"]
+  expect tab.texts(css(".caption.minor + .remark"))[1..3] == ["298.12 m", "37% load"]
 }
 
 test "the drawing and the table share their selection" {

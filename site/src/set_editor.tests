@@ -1,5 +1,8 @@
 import test_tabs { BrowserTab, css, open_tab }
-import ./driver { add_hook, fill_in, flags, newest_toast, open_joined, open_stack, packed_fittings }
+import ./driver {
+  add_hook, fill_in, flags, newest_toast, open_deep_with_hardware, open_joined, open_stack,
+  packed_fittings,
+}
 import ./rules/samples { around_release, ctd, joined }
 
 with test_tabs
@@ -25,6 +28,19 @@ test "editing a set changes every joint that has it, and recuts nothing" {
   expect flags(tab) == ["2. CTD is 0.4 m too shallow."]
   tab.click("Recut all")
   expect tab.texts(css(".cut, .now")) == ["294.5 m", "200.0 m"]
+}
+
+test "of a joint's two shackles, the flag says which is overloaded" {
+  tab = open_deep_with_hardware()
+  begin_edit(tab, "Shackle, link, shackle")
+  fill_in(tab, "Breaking load of piece 3", "1400")
+  expect flags(tab).count(title => title.contains("under row")) == 1
+  expect tab.texts(css(".flag:has(.always) > :not(svg)")) == [
+    "Shackle, 16 mm under row 13 is overloaded. Piece 3 of that joint carries 481.3 kg "
+      + "and breaks at 1,400 kg. A margin of 3× needs 1,444 kg.",
+    "Always flagged",
+  ]
+  expect tab.texts(css(".totals .figure"))[1] == "35%"
 }
 
 test "pieces are added, ordered and removed, all as one step for Undo" {

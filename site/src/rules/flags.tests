@@ -143,6 +143,16 @@ test "slack in a joint is flagged though the rows on both sides of it are taut" 
   expect flags.map(it => it.title).join("; ") == expected and flags.all(it => it.is_grave)
 }
 
+test "slack that begins in a joint says at which piece" {
+  var parts = around_release([], [])
+  parts[0].weight = -14
+  [flag] = flags_for(joined(parts)) else panic("there's one flag")
+  expect flag.title == "Slack from Link under row 2 to Shackle under row 2"
+  expect flag.detail
+    == "Nothing holds this section up. It needs more than 1.0 kg of extra lift above it. "
+      + "It begins at piece 2 of its joint."
+}
+
 test "rows keep their numbers in a flag, whatever hardware is above them" {
   var stack = joined([
     solid(:float, -20),
