@@ -52,6 +52,20 @@ test "an entry that can't be right is refused" {
   }
 }
 
+test "a figure that's refused is told its range" {
+  tab = open_plain()
+  for (field, range) in [
+    ("length", "must be from 0 to 12000, to the centimeter"),
+    ("weight", "must be within 100000 of zero, written like 1800 or -0.004"),
+    ("strength", "must be a whole number from 1 to 10 million"),
+    ("stretch", "must be from 0 to 500, to one decimal place"),
+  ] {
+    enter(tab, 2, field, "10000001")
+    expect tab.has_text(css(".row-buttons .problem"), range)
+    tab.press("escape")
+  }
+}
+
 test "figures can be typed as the table writes them" {
   tab = open_plain()
   enter(tab, 1, "weight", "−450")

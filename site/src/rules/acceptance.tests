@@ -167,6 +167,27 @@ test "a file keeps an acceptance unless it has lapsed, and an earlier one has no
   expect Example.all.all(example => example.mooring().accepted.is_empty())
 }
 
+// If these were written any other way, the acceptances in earlier sheets would lapse.
+test "each kind of acceptance is saved with the figures that earlier sheets have" {
+  var mooring = moored([
+    solid(:float, -400), ctd(), solid(:float, 0), wheel(), solid(:float, -70), solid(:release, 30),
+    solid(:anchor, 500),
+  ])
+  mooring.stack.set_desired(2, 490)
+  accept_all(edit mooring)
+  expect mooring.accepted.map(caution => json.encode(caution)) == [
+    `{"concern":"anchor_margin","figures":["500.0 kg","410.0 kg","1.5","615"]}`,
+    `{"concern":"breaks","row_id":1,"figures":["3 joints","15"]}`,
+    `{"concern":"sinking_float","row_id":3,"figures":[]}`,
+    `{"concern":"hanging_anchor","row_id":4,"figures":[]}`,
+    `{"concern":"off_depth","row_id":2,"figures":["4.5 m too deep","490"]}`,
+  ]
+
+  var unreleased = moored([rope(100, weight: -1), solid(:anchor, 900)])
+  accept_all(edit unreleased)
+  expect json.encode(unreleased.accepted) == `[{"concern":"no_release","figures":[]}]`
+}
+
 // A flag's words, with a row's id in place of its number and its name.
 fn words_of(flag: Flag, mooring: Mooring) -> Text {
   var words = "|{flag.title}. {flag.detail}"
