@@ -1,6 +1,7 @@
 // The cautions that the crew can live with, and which flags its acceptances cover.
 import json { Json }
-import ./flags { Fault, Flag, are_due, is_flagged, is_red, is_red_slack, worst_break }
+import ./flags { Fault, Flag, are_due, is_flagged, is_red, is_red_slack }
+import ./shortfall { shortfall_of }
 import ./survey { Row, Survey }
 
 pub type Concern = anchor_margin | no_release | breaks | hanging_anchor | sinking_float | off_depth
@@ -27,7 +28,7 @@ pub fn caution_of(flag: Flag, survey: Survey) -> Caution? {
     :light_anchor => about(:anchor_margin, none, flag)
     :no_release if not survey.all.any(is_gear) => about(:no_release, none, flag)
     :unrecoverable if not can_break_strand_gear(survey) =>
-      about(:breaks, worst_break(survey)?.id, flag)
+      about(:breaks, shortfall_of(survey)?.worst.id, flag)
     else => none
   }
 }
@@ -55,7 +56,7 @@ pub spec fn Caution.is_of(self, flag: Flag, survey: Survey) -> Bool {
     :off_depth => flag.fault is :off_depth(at) and @row_id == survey.all.get(at)?.id
     :hanging_anchor => flag.fault is :hanging_anchor(at) and @row_id == survey.all.get(at)?.id
     :sinking_float => flag.fault is :sinking_float(at) and @row_id == survey.all.get(at)?.id
-    :breaks => flag.fault == :unrecoverable and @row_id == worst_break(survey)?.id
+    :breaks => flag.fault == :unrecoverable and @row_id == shortfall_of(survey)?.worst.id
     :anchor_margin => flag.fault == :light_anchor and @row_id is none
     :no_release => flag.fault == :no_release and @row_id is none
   }

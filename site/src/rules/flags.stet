@@ -1,8 +1,8 @@
 // What's wrong with a mooring, in words, with what would put it right.
 import ./figures { exact, kg, meters }
 import ./parts { Force }
-import ./recovery { lift_lacking }
 import ./safety { Grade, least_sound }
+import ./shortfall { is_only_tackle, shortfall_of }
 import ./survey { Row, Survey }
 
 // A Size is the position of what's at fault, among all the parts, hardware included.
@@ -242,13 +242,6 @@ spec fn due(fault: Fault, survey: Survey) -> Grade {
   }
 }
 
-// Whether nothing but fittings, chain and other releases lies between these two rows.
-spec fn is_only_tackle(rows: [Row], upper: Int, release: Int) -> Bool {
-  every at, row in rows {
-    if upper < at < release { row.part.kind is :fitting | :chain | :release }
-  }
-}
-
 spec fn red_if(is_so: Bool) -> Grade {
   if is_so { :failing } else { :sound }
 }
@@ -377,17 +370,19 @@ fn surface_flag(survey: Survey) -> Flag? {
 }
 
 fn recovery_flag(survey: Survey) -> Flag? {
-  release = survey.release else return Flag {
-    fault: :no_release,
-    is_grave: false,
-    title: "There's no release",
-    detail: "Without one, the anchor can't be let go.",
+  if survey.release is none {
+    return Flag {
+      fault: :no_release,
+      is_grave: false,
+      title: "There's no release",
+      detail: "Without one, the anchor can't be let go.",
+    }
   }
 
-  doubtful = doubtful_joints(survey.all, release)
-  worst = try worst_of(doubtful)
-  joints = doubtful.size.with_noun("joint", "joints")
-  lacking = lift_lacking(lift_below(worst), survey.margins.reserve).with_commas()
+  shortfall = try shortfall_of(survey)
+  worst = shortfall.worst
+  joints = shortfall.joint_count.with_noun("joint", "joints")
+  lacking = shortfall.lacking.with_commas()
   Flag {
     fault: :unrecoverable,
     is_grave: false,
@@ -397,46 +392,6 @@ fn recovery_flag(survey: Survey) -> Flag? {
       + "and needs {lacking} kg more. Add floats just above the release.",
     figures: [joints, lacking],
   }
-}
-
-// Returns the row that the caution about breaks names.
-pub fn worst_break(survey: Survey) -> Row? {
-  worst_of(doubtful_joints(survey.all, try survey.release))
-}
-
-// Returns the row above each joint that the caution about breaks counts.
-fn doubtful_joints(all: [Row], release: Size) -> List<Row> {
-  proved require every index, row in all { row.index == index }
-  claim result == all.filter(
-    row => row.piece == 0
-      and row.if_broken is not some(:rises(_))
-      and not is_only_tackle(all, row.index, release)
-  )
-
-  // Floats are shackled or chained to their release, and no lift could help a break in that tackle.
-  lowest_gear = all.find_last_where(
-    row => row.index < release and row.part.kind is not :fitting | :chain | :release
-  ) else return []
-  all.filter(
-    row => row.index < lowest_gear and row.piece == 0 and row.if_broken is not some(:rises(_))
-  )
-}
-
-// Of joints that are tied, this is the highest.
-fn worst_of(joints: [Row]) -> Row? {
-  claim (result is none) == joints.is_empty()
-  claim if result is some(worst) {
-    joints.has(worst) and every other in joints {
-      lift_below(worst) < lift_below(other)
-        or (lift_below(worst) == lift_below(other) and worst.index <= other.index)
-    }
-  }
-
-  joints.min_by(row => (lift_below(row), row.index))
-}
-
-fn lift_below(row: Row) -> Force {
-  row.if_broken?.lift_left() else panic("a joint above the release has a lift")
 }
 
 fn stranded_flag(row: Row, release: Size) -> Flag? {
