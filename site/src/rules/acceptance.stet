@@ -1,6 +1,7 @@
 // The cautions that the crew can live with, and which flags its acceptances cover.
 import json { Json }
-import ./flags { Fault, Flag, are_due, is_flagged, is_red, is_red_slack }
+import ./flags { Fault, Flag }
+import ./flags/specification { are_due, is_flagged, is_red, is_red_slack }
 import ./shortfall { shortfall_of }
 import ./survey { Row, Survey }
 

@@ -2,9 +2,10 @@
 // flags, and speak of lifts and strengths, and not of the findings in between. Their
 // parts are the rows and every piece of hardware alike.
 import ./acceptance { accepting_hides_no_danger, is_covered, some_break_leaves_gear }
-import ./flags {
-  Flag, flags_follow_breaks, flags_follow_findings, flags_follow_release, flags_of, is_flagged,
-  is_red, is_red_slack,
+import ./flags { Flag, flags_of }
+import ./flags/specification {
+  flags_follow_breaks, flags_follow_findings, flags_follow_release, is_flagged, is_red,
+  is_red_slack,
 }
 import ./mooring { Mooring }
 import ./parts { Force, Part }

@@ -1,4 +1,5 @@
 // The breaks that would leave too little lift, and the worst of them.
+import ./flags/specification { is_only_tackle }
 import ./parts { Force }
 import ./recovery { lift_lacking }
 import ./survey { Row, Survey }
@@ -33,13 +34,6 @@ fn doubtful_joints(all: [Row], release: Size) -> List<Row> {
   all.filter(
     row => row.index < lowest_gear and row.piece == 0 and row.if_broken is not some(:rises(_))
   )
-}
-
-// Whether nothing but fittings, chain and other releases lies between these two rows.
-pub spec fn is_only_tackle(rows: [Row], upper: Int, release: Int) -> Bool {
-  every at, row in rows {
-    if upper < at < release { row.part.kind is :fitting | :chain | :release }
-  }
 }
 
 // Of joints that are tied, this is the highest.
