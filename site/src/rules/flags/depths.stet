@@ -1,0 +1,35 @@
+// The flags for a mooring that reaches the surface, and an instrument that's off its depth.
+import ../figures { exact, meters }
+import ../flags { Flag }
+import ../survey { Row, Survey }
+import ./specification { are_due, covers }
+
+pub fn surface_flag(survey: Survey) -> Flag? {
+  top = (try survey.all.first()).stance.top
+  if top >= 0 { return none }
+  Flag {
+    fault: :at_surface,
+    is_grave: true,
+    title: "The mooring would go slack at the surface",
+    detail: "It's {exact(-top)} m taller than the water is deep, and a float can't lift in the air.",
+  }
+}
+
+pub fn depth_flags(survey: Survey) -> List<Flag> {
+  claim are_due(result, survey)
+  claim every at: Size { covers(result, :off_depth(at), survey) }
+
+  if survey.can_stand() { survey.all.filter_map(depth_flag) } else { [] }
+}
+
+fn depth_flag(row: Row) -> Flag? {
+  (miss, desired) = (try row.miss(), exact(try row.desired))
+  distance = "{meters(miss.abs())} too {if miss > 0 { "deep" } else { "shallow" }}"
+  Flag {
+    fault: :off_depth(row.index),
+    is_grave: false,
+    title: "{row.title()} is {distance}",
+    detail: "Its desired depth is {desired} m. The Depths tab can recut its line.",
+    figures: [distance, desired],
+  }
+}

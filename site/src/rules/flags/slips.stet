@@ -1,0 +1,31 @@
+// The cautions about the two likely slips in filling in the table.
+import ../flags { Flag }
+import ../survey { Row, Survey }
+import ./specification { are_due, covers }
+
+pub fn slip_flags(survey: Survey) -> List<Flag> {
+  claim are_due(result, survey)
+  claim every at: Size { covers(result, :hanging_anchor(at), survey) }
+  claim every at: Size { covers(result, :sinking_float(at), survey) }
+
+  survey.all.filter_map(slip_flag)
+}
+
+fn slip_flag(row: Row) -> Flag? {
+  if row.part.kind == :float and row.part.weight >= 0 {
+    return Flag {
+      fault: :sinking_float(row.index),
+      is_grave: false,
+      title: "{row.title()} doesn't float",
+      detail: "Type a float's lift as a negative weight in water.",
+    }
+  }
+
+  if row.part.kind != :anchor or row.is_on_seabed { return none }
+  Flag {
+    fault: :hanging_anchor(row.index),
+    is_grave: false,
+    title: "{row.title()} isn't on the seabed",
+    detail: "It has other parts below it, so it counts as a weight that hangs in the line.",
+  }
+}
