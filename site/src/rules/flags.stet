@@ -22,9 +22,44 @@ pub type Fault =
   | unrecoverable
   | off_depth(Size)
 
-// A flag that can be accepted lists the figures in its words, as they're written there, other than
-// a row's number. An acceptance lapses if any of them changes.
-pub data Flag { fault: Fault, is_grave: Bool, title: Text, detail: Text, figures: List<Text> = [] }
+// A flag is worded in these. A Literal can't have a hole, so no figure can slip into the fixed
+// words.
+pub type Phrase =
+  | words(Literal)
+  | figure(Text)
+  | name(Text)  // Which row or piece it is, by its number or its name.
+
+// `figures` has each figure in the words, as it's written there. An acceptance lapses if any of
+// them changes.
+pub type Flag {
+  pub readonly fault: Fault,
+  pub readonly is_grave: Bool,
+  pub readonly title: Text,
+  pub readonly detail: Text,
+  pub readonly figures: List<Text>,
+}
+
+pub fn Flag.new(fault: Fault, title: [Phrase], detail: [Phrase], is_grave: Bool = false) -> Flag {
+  var figures = List<Text>()
+  (heading, explanation) = (write_out(title, edit figures), write_out(detail, edit figures))
+  Flag { fault, is_grave, title: heading, detail: explanation, figures }
+}
+
+fn write_out(phrases: [Phrase], edit figures: List<Text>) -> Text {
+  var text = ""
+  for phrase in phrases {
+    match phrase {
+      :words(words) => text.add(words)
+      :name(name) => text.add(name)
+      :figure(figure) => {
+        text.add(figure)
+        figures.push(figure)
+      }
+    }
+  }
+
+  text
+}
 
 // Returns the grave flags first.
 pub fn flags_of(survey: Survey) -> List<Flag> {

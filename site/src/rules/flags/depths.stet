@@ -7,12 +7,16 @@ import ./specification { are_due, covers }
 pub fn surface_flag(survey: Survey) -> Flag? {
   top = (try survey.all.first()).stance.top
   if top >= 0 { return none }
-  Flag {
-    fault: :at_surface,
+  Flag(
+    :at_surface,
+    [:words("The mooring would go slack at the surface")],
+    [
+      :words("It's "),
+      :figure(exact(-top)),
+      :words(" m taller than the water is deep, and a float can't lift in the air."),
+    ],
     is_grave: true,
-    title: "The mooring would go slack at the surface",
-    detail: "It's {exact(-top)} m taller than the water is deep, and a float can't lift in the air.",
-  }
+  )
 }
 
 pub fn depth_flags(survey: Survey) -> List<Flag> {
@@ -23,13 +27,15 @@ pub fn depth_flags(survey: Survey) -> List<Flag> {
 }
 
 fn depth_flag(row: Row) -> Flag? {
-  (miss, desired) = (try row.miss(), exact(try row.desired))
+  (miss, desired) = (try row.miss(), try row.desired)
   distance = "{meters(miss.abs())} too {if miss > 0 { "deep" } else { "shallow" }}"
-  Flag {
-    fault: :off_depth(row.index),
-    is_grave: false,
-    title: "{row.title()} is {distance}",
-    detail: "Its desired depth is {desired} m. The Depths tab can recut its line.",
-    figures: [distance, desired],
-  }
+  Flag(
+    :off_depth(row.index),
+    [:name(row.title()), :words(" is "), :figure(distance)],
+    [
+      :words("Its desired depth is "),
+      :figure(exact(desired)),
+      :words(" m. The Depths tab can recut its line."),
+    ],
+  )
 }

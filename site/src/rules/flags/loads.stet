@@ -15,37 +15,54 @@ pub fn load_flags(survey: Survey) -> List<Flag> {
 fn load_flag(survey: Survey, row: Row) -> Flag? {
   (load, grade, factor) = (row.loading.load, row.loading.grade, survey.margins.strength)
   if grade == :sound { return none }
-
-  // A joint's two shackles have the same title.
-  subject = if row.piece > 0 { "Piece {row.piece} of that joint" } else { "It" }
-  Flag {
-    fault: :overloaded(row.index),
-    is_grave: grade == :failing,
-    title: "{row.title()} {if grade == :failing { "would break" } else { "is overloaded" }}",
-    detail: "{subject} carries {kg(load)} and breaks at {row.part.strength.with_commas()} kg. "
-      + "A margin of {exact(factor)}× needs {exact(least_sound(load, factor))} kg.",
-  }
+  is_grave = grade == :failing
+  Flag(
+    :overloaded(row.index),
+    [:name(row.title()), :words(if is_grave { " would break" } else { " is overloaded" })],
+    [
+      // A joint's two shackles have the same title.
+      if row.piece > 0 { :name("Piece {row.piece} of that joint") } else { :words("It") },
+      :words(" carries "),
+      :figure(kg(load)),
+      :words(" and breaks at "),
+      :figure(row.part.strength.with_commas()),
+      :words(" kg. A margin of "),
+      :figure(exact(factor)),
+      :words("× needs "),
+      :figure(exact(least_sound(load, factor))),
+      :words(" kg."),
+    ],
+    is_grave: is_grave,
+  )
 }
 
 pub fn anchor_flag(survey: Survey) -> Flag? {
-  hold = survey.hold else return Flag {
-    fault: :no_anchor,
+  hold = survey.hold else return Flag(
+    :no_anchor,
+    [:words("Nothing holds the mooring down")],
+    [:words("The last part has to be an anchor.")],
     is_grave: true,
-    title: "Nothing holds the mooring down",
-    detail: "The last part has to be an anchor.",
-  }
+  )
 
   if hold.grade == :sound { return none }
-  factor = survey.margins.anchor
-  (weight, pull) = (kg(hold.weight), kg(hold.pull))
-  (margin, needed) = (exact(factor), exact(least_sound(hold.pull, factor)))
-  purpose = if hold.grade == :failing { "to hold" } else { "for its margin" }
-  Flag {
-    fault: :light_anchor,
-    is_grave: hold.grade == :failing,
-    title: "The anchor is too light {purpose}",
-    detail: "It weighs {weight} in water, against a pull of {pull}. "
-      + "A margin of {margin}× needs {needed} kg.",
-    figures: [weight, pull, margin, needed],
-  }
+  (factor, is_grave) = (survey.margins.anchor, hold.grade == :failing)
+  Flag(
+    :light_anchor,
+    [
+      :words("The anchor is too light "),
+      :words(if is_grave { "to hold" } else { "for its margin" }),
+    ],
+    [
+      :words("It weighs "),
+      :figure(kg(hold.weight)),
+      :words(" in water, against a pull of "),
+      :figure(kg(hold.pull)),
+      :words(". A margin of "),
+      :figure(exact(factor)),
+      :words("× needs "),
+      :figure(exact(least_sound(hold.pull, factor))),
+      :words(" kg."),
+    ],
+    is_grave: is_grave,
+  )
 }

@@ -13,19 +13,17 @@ pub fn slip_flags(survey: Survey) -> List<Flag> {
 
 fn slip_flag(row: Row) -> Flag? {
   if row.part.kind == :float and row.part.weight >= 0 {
-    return Flag {
-      fault: :sinking_float(row.index),
-      is_grave: false,
-      title: "{row.title()} doesn't float",
-      detail: "Type a float's lift as a negative weight in water.",
-    }
+    return Flag(
+      :sinking_float(row.index),
+      [:name(row.title()), :words(" doesn't float")],
+      [:words("Type a float's lift as a negative weight in water.")],
+    )
   }
 
   if row.part.kind != :anchor or row.is_on_seabed { return none }
-  Flag {
-    fault: :hanging_anchor(row.index),
-    is_grave: false,
-    title: "{row.title()} isn't on the seabed",
-    detail: "It has other parts below it, so it counts as a weight that hangs in the line.",
-  }
+  Flag(
+    :hanging_anchor(row.index),
+    [:name(row.title()), :words(" isn't on the seabed")],
+    [:words("It has other parts below it, so it counts as a weight that hangs in the line.")],
+  )
 }

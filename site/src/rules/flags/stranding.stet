@@ -6,27 +6,27 @@ import ./specification { are_due, covers }
 
 pub fn recovery_flag(survey: Survey) -> Flag? {
   if survey.release is none {
-    return Flag {
-      fault: :no_release,
-      is_grave: false,
-      title: "There's no release",
-      detail: "Without one, the anchor can't be let go.",
-    }
+    return Flag(
+      :no_release,
+      [:words("There's no release")],
+      [:words("Without one, the anchor can't be let go.")],
+    )
   }
 
   shortfall = try shortfall_of(survey)
-  worst = shortfall.worst
-  joints = shortfall.joint_count.with_noun("joint", "joints")
-  lacking = shortfall.lacking.with_commas()
-  Flag {
-    fault: :unrecoverable,
-    is_grave: false,
-    title: "A break could leave gear on the seabed",
-    detail: "There's too little lift left below {joints}. "
-      + "The worst is under row {worst.at + 1} ({worst.part.name}), "
-      + "and needs {lacking} kg more. Add floats just above the release.",
-    figures: [joints, lacking],
-  }
+  Flag(
+    :unrecoverable,
+    [:words("A break could leave gear on the seabed")],
+    [
+      :words("There's too little lift left below "),
+      :figure(shortfall.joint_count.with_noun("joint", "joints")),
+      :words(". The worst is under "),
+      :name("row {shortfall.worst.at + 1} ({shortfall.worst.part.name})"),
+      :words(", and needs "),
+      :figure(shortfall.lacking.with_commas()),
+      :words(" kg more. Add floats just above the release."),
+    ],
+  )
 }
 
 pub fn stranded_flags(survey: Survey) -> List<Flag> {
@@ -39,10 +39,9 @@ pub fn stranded_flags(survey: Survey) -> List<Flag> {
 
 fn stranded_flag(row: Row, release: Size) -> Flag? {
   if row.index <= release or row.part.kind is not :instrument | :float { return none }
-  Flag {
-    fault: :below_release(row.index),
-    is_grave: false,
-    title: "{row.title()} would stay on the seabed",
-    detail: "It would be left behind with the anchor. Move it above the release.",
-  }
+  Flag(
+    :below_release(row.index),
+    [:name(row.title()), :words(" would stay on the seabed")],
+    [:words("It would be left behind with the anchor. Move it above the release.")],
+  )
 }
