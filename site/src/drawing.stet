@@ -75,7 +75,7 @@ view Ruler(plan: Layout) {
 fn fate(row: Row) -> Literal {
   above = @broken else return ""
   if row.index <= above.index { return "parted" }
-  if row.index > (sheet.results.release else 0) { return "left-behind" }
+  if row.index > (sheet.results.release_index else 0) { return "left-behind" }
   if above.if_broken?.floats() == true { "rising" } else { "" }
 }
 
@@ -93,7 +93,7 @@ view Break(above: Row, plan: Layout) {
       class="burst"
       d="M0 {joint - 14.0}l2 4l7 -2l-4 5l4 5l-7 -2l-2 4l-2 -4l-7 2l4 -5l-4 -5l7 2z"
     />
-    if sheet.results.release is some(release) and release > above.index {
+    if sheet.results.release_index is some(release) and release > above.index {
       end = plan.spans.get(release)?.bottom else joint
       <g class="bracket {breaks.tone(outcome)}">
         <path d="M-28 {joint}V{end}"/>

@@ -126,7 +126,7 @@ pub view Totals() {
         "It weighs {kg(hold.weight)} in water"
       </Total>
     }
-    if sheet.results.release_row() is some(joints) and joints > 0 {
+    if sheet.results.release_at() is some(joints) and joints > 0 {
       <Total label="Breaks that float back" figure="{recovered} of {joints}">
         "Above the release"
       </Total>

@@ -23,9 +23,9 @@ pub fn caution_of(flag: Flag, survey: Survey) -> Caution? {
 
   if flag.is_grave { return none }
   match flag.fault {
-    :off_depth(at) => about(:off_depth, survey.all[at].id, flag)
-    :hanging_anchor(at) => about(:hanging_anchor, survey.all[at].id, flag)
-    :sinking_float(at) => about(:sinking_float, survey.all[at].id, flag)
+    :off_depth(index) => about(:off_depth, survey.all[index].id, flag)
+    :hanging_anchor(index) => about(:hanging_anchor, survey.all[index].id, flag)
+    :sinking_float(index) => about(:sinking_float, survey.all[index].id, flag)
     :light_anchor => about(:anchor_margin, none, flag)
     :no_release if not survey.all.any(is_gear) => about(:no_release, none, flag)
     :unrecoverable if not can_break_strand_gear(survey) =>
@@ -44,19 +44,19 @@ pub spec fn is_always_flagged(flag: Flag, survey: Survey) -> Bool {
 }
 
 pub spec fn some_break_leaves_gear(survey: Survey) -> Bool {
-  survey.release is some(release) and any at, gear in survey.all {
-    at < release
+  survey.release_index is some(release) and any index, gear in survey.all {
+    index < release
       and gear.part.kind is :instrument | :float
-      and any joint in 0..at { survey.all[joint].if_broken is some(:stays_down(_)) }
+      and any joint in 0..index { survey.all[joint].if_broken is some(:stays_down(_)) }
   }
 }
 
 // It's about the same thing as the flag, on the same row, and has the same figures.
 pub spec fn Caution.is_of(self, flag: Flag, survey: Survey) -> Bool {
   @figures == flag.figures and match @concern {
-    :off_depth => flag.fault is :off_depth(at) and @row_id == survey.all.get(at)?.id
-    :hanging_anchor => flag.fault is :hanging_anchor(at) and @row_id == survey.all.get(at)?.id
-    :sinking_float => flag.fault is :sinking_float(at) and @row_id == survey.all.get(at)?.id
+    :off_depth => flag.fault is :off_depth(index) and @row_id == survey.all.get(index)?.id
+    :hanging_anchor => flag.fault is :hanging_anchor(index) and @row_id == survey.all.get(index)?.id
+    :sinking_float => flag.fault is :sinking_float(index) and @row_id == survey.all.get(index)?.id
     :breaks => flag.fault == :unrecoverable and @row_id == shortfall_of(survey)?.worst.id
     :anchor_margin => flag.fault == :light_anchor and @row_id is none
     :no_release => flag.fault == :no_release and @row_id is none
@@ -71,7 +71,7 @@ fn is_gear(row: Row) -> Bool { row.part.kind is :instrument | :float }
 
 // Whether some break would leave down an instrument or a float that's above the release.
 fn can_break_strand_gear(survey: Survey) -> Bool {
-  release = survey.release else return false
+  release = survey.release_index else return false
   lowest_gear = survey.all[..release].find_last_where(is_gear) else return false
   survey.all[..lowest_gear].any(row => row.if_broken is some(:stays_down(_)))
 }
@@ -90,14 +90,14 @@ pub proof fn accepting_hides_no_danger(flags: [Flag], survey: Survey, accepted: 
   spec left = flags.filter(flag => not is_covered(flag, survey, accepted))
   spec aside = flags.filter(flag => is_covered(flag, survey, accepted))
   claim every fault: Fault { is_red(left, fault) == is_red(flags, fault) }
-  claim every at: Int { is_red_slack(left, at) == is_red_slack(flags, at) }
+  claim every index: Int { is_red_slack(left, index) == is_red_slack(flags, index) }
   claim (every flag in left { not flag.is_grave }) == every flag in flags { not flag.is_grave }
-  claim every at: Size {
-    is_flagged(left, :overloaded(at)) == is_flagged(flags, :overloaded(at))
+  claim every index: Size {
+    is_flagged(left, :overloaded(index)) == is_flagged(flags, :overloaded(index))
   }
 
-  claim every at: Size {
-    is_flagged(left, :below_release(at)) == is_flagged(flags, :below_release(at))
+  claim every index: Size {
+    is_flagged(left, :below_release(index)) == is_flagged(flags, :below_release(index))
   }
 
   claim if is_flagged(flags, :light_anchor) {

@@ -36,24 +36,26 @@ pub fn Assessment.new(mooring: Mooring) -> Assessment {
 
   // Each joint's tension includes every part above it.
   claim result.survey.all.size == parts.size
-  claim every at, row in result.survey.all {
-    row.part == parts[at] and row.stance.below == pull_under(parts, at)
+  claim every index, row in result.survey.all {
+    row.part == parts[index] and row.stance.below == pull_under(parts, index)
   }
 
   // A part that hangs in the water is in a red slack section just when nothing pulls up under it.
-  claim every at in 0..base {
-    is_red_slack(result.flags, at) == (pull_under(parts, at) <= 0)
+  claim every index in 0..base {
+    is_red_slack(result.flags, index) == (pull_under(parts, index) <= 0)
   }
 
   // The parts on both sides of a joint have to bear its pull. One that can't is red, whatever the
   // margin, and one that can't with the crew's margin is flagged.
-  claim every at, part in parts {
-    if greater_pull(parts, at) >= Force(part.strength) { is_red(result.flags, :overloaded(at)) }
+  claim every index, part in parts {
+    if greater_pull(parts, index) >= Force(part.strength) {
+      is_red(result.flags, :overloaded(index))
+    }
   }
 
-  claim every at, part in parts {
-    if greater_pull(parts, at) * margins.strength.units > Force(part.strength) * 10 {
-      is_flagged(result.flags, :overloaded(at))
+  claim every index, part in parts {
+    if greater_pull(parts, index) * margins.strength.units > Force(part.strength) * 10 {
+      is_flagged(result.flags, :overloaded(index))
     }
   }
 
@@ -69,19 +71,19 @@ pub fn Assessment.new(mooring: Mooring) -> Assessment {
 
   // An instrument or a float that would stay on the seabed is always flagged, whether it's below
   // the release or a break above the release would leave it there.
-  claim every at, part in parts {
+  claim every index, part in parts {
     if part.kind is :instrument | :float {
       match release_of(parts) {
         none => is_flagged(result.flags, :no_release)
-        some(release) => is_flagged(result.flags, :below_release(at)) == (at > release)
+        some(release) => is_flagged(result.flags, :below_release(index)) == (index > release)
       }
     }
   }
 
   claim if release_of(parts) is some(release) {
-    every at in 0..release {
-      every joint in 0..at {
-        if parts[at].kind is :instrument | :float and lift(parts[joint + 1..release + 1]) <= 0 {
+    every index in 0..release {
+      every joint in 0..index {
+        if parts[index].kind is :instrument | :float and lift(parts[joint + 1..release + 1]) <= 0 {
           is_flagged(result.flags, :unrecoverable)
         }
       }
@@ -102,15 +104,18 @@ pub fn Assessment.new(mooring: Mooring) -> Assessment {
   survey = Survey(mooring)
   proof breaks_take_the_worst_case(survey, parts, margins.reserve)
   proof upper_sections_take_the_worst_case(survey, parts)
-  prove every at, row in survey.all { row.is_slack == (at < base and pull_under(parts, at) <= 0) }
-  prove every at, row in survey.all { row.loading.load >= greater_pull(parts, at) }
-  prove every at, row in survey.all {
-    if row.loading.load >= Force(parts[at].strength) { row.loading.grade == :failing }
+  prove every index, row in survey.all {
+    row.is_slack == (index < base and pull_under(parts, index) <= 0)
   }
 
-  prove every at, row in survey.all {
+  prove every index, row in survey.all { row.loading.load >= greater_pull(parts, index) }
+  prove every index, row in survey.all {
+    if row.loading.load >= Force(parts[index].strength) { row.loading.grade == :failing }
+  }
+
+  prove every index, row in survey.all {
     if row.loading.grade == :sound {
-      row.loading.load * margins.strength.units <= Force(parts[at].strength) * 10
+      row.loading.load * margins.strength.units <= Force(parts[index].strength) * 10
     }
   }
 
@@ -125,9 +130,9 @@ pub fn Assessment.new(mooring: Mooring) -> Assessment {
   proof flags_follow_release(flags, survey)
   proof flags_follow_breaks(flags, survey)
   prove if release_of(parts) is some(release) {
-    every at in 0..release {
-      every joint in 0..at {
-        if parts[at].kind is :instrument | :float and lift(parts[joint + 1..release + 1]) <= 0 {
+    every index in 0..release {
+      every joint in 0..index {
+        if parts[index].kind is :instrument | :float and lift(parts[joint + 1..release + 1]) <= 0 {
           is_flagged(flags, :unrecoverable) and some_break_leaves_gear(survey)
         }
       }
@@ -189,10 +194,10 @@ proof fn upper_sections_take_the_worst_case(survey: Survey, parts: [Part]) {
   claim surfaces_wherever_it_parts(survey, parts)
 }
 
-spec fn pull_under(parts: [Part], at: Int) -> Force { lift(parts[..at + 1]) }
+spec fn pull_under(parts: [Part], index: Int) -> Force { lift(parts[..index + 1]) }
 
 // Of the pulls in the joints at a part's two ends. There's no joint under the last part.
-spec fn greater_pull(parts: [Part], at: Int) -> Force {
-  above = pull_under(parts, at - 1)
-  if at + 1 < parts.size { max(above, pull_under(parts, at)) } else { above }
+spec fn greater_pull(parts: [Part], index: Int) -> Force {
+  above = pull_under(parts, index - 1)
+  if index + 1 < parts.size { max(above, pull_under(parts, index)) } else { above }
 }

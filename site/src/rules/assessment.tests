@@ -62,12 +62,12 @@ test "at any margins, each flag is red, amber or absent as a plain tally says" (
   var hanging = parts.size
   while hanging > 0 and parts[hanging - 1].kind == :anchor { hanging -= 1 }
 
-  for at, part in parts {
-    (above, below) = (-weights[..at].sum(), -weights[..at + 1].sum())
-    load = if at < hanging { max(above.abs(), below.abs()) } else { max(max(above, below), 0) }
-    slack: Color = if at < hanging and below <= 0 { :red } else { :clear }
-    expect color_of(flags, it => it is :slack(first, last) and first <= at <= last) == slack
-    expect color_of(flags, it => it == :overloaded(at))
+  for index, part in parts {
+    (above, below) = (-weights[..index].sum(), -weights[..index + 1].sum())
+    load = if index < hanging { max(above.abs(), below.abs()) } else { max(max(above, below), 0) }
+    slack: Color = if index < hanging and below <= 0 { :red } else { :clear }
+    expect color_of(flags, it => it is :slack(first, last) and first <= index <= last) == slack
+    expect color_of(flags, it => it == :overloaded(index))
       == color_for(part.strength, load, strength_tenths)
   }
 
@@ -89,17 +89,17 @@ test "the cautions about recovery are those that a plain tally gives" (
 
   // This climbs from the seabed, and looks at each part and then the joint on top of it.
   var is_released = false, has_gear = false, left = 0, joints = 0, worst = (0, 0)
-  for at, it in reverse drawn {
+  for index, it in reverse drawn {
     is_released = is_released or it.kind == :release
     is_lost = not is_released and it.kind is :instrument | :float
-    expect color_of(flags, fault => fault == :below_release(at))
+    expect color_of(flags, fault => fault == :below_release(index))
       == if is_lost { Color.amber } else { Color.clear }
     if not is_released { continue }
     left -= if it.kind is :rope | :chain { it.kilos * it.meters } else { it.kilos }
     has_gear = has_gear or it.kind is :float | :instrument | :rope | :anchor
-    if at > 0 and has_gear and left < reserve {
+    if index > 0 and has_gear and left < reserve {
       joints += 1
-      if reserve - left >= worst.1 { worst = (at, reserve - left) }
+      if reserve - left >= worst.1 { worst = (index, reserve - left) }
     }
   }
 

@@ -13,16 +13,22 @@ const near_enough: Meters = 0.03
 // A depth that's out of reach comes with the nearest that was found.
 pub type Cut = length(Length) | too_deep(Meters) | too_shallow(Meters)
 
+// `instrument` and `line` are indexes of `parts`, which has the hardware too.
 pub data Request { parts: List<Part>, water_depth: Meters, instrument: Size, line: Size }
   where instrument < line < parts.size and parts[line].kind.is_line
 
 // Takes the places in the table of the instrument and its line.
-pub fn request_for(rigging: Rigging, water_depth: Meters, instrument: Size, line: Size) -> Request {
+pub fn request_for(
+  rigging: Rigging,
+  water_depth: Meters,
+  instrument_at: Size,
+  line_at: Size,
+) -> Request {
   Request {
     parts: rigging.parts,
     water_depth,
-    instrument: rigging.starts[instrument],
-    line: rigging.starts[line],
+    instrument: rigging.starts[instrument_at],
+    line: rigging.starts[line_at],
   }
 }
 
@@ -34,8 +40,8 @@ pub fn Request.depth_with(self, length: Length) -> Meters {
 
 pub fn Request.parts_with(self, length: Length) -> List<Part> {
   claim result.size == @parts.size
-  claim every at, part in @parts {
-    result[at] == if at == @line { Part { ..part, length } } else { part }
+  claim every index, part in @parts {
+    result[index] == if index == @line { Part { ..part, length } } else { part }
   }
 
   var parts = copy @parts

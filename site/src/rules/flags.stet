@@ -8,19 +8,19 @@ import ./flags/specification { are_complete, are_due, covers, covers_either }
 import ./flags/stranding { recovery_flag, stranded_flags }
 import ./survey { Survey }
 
-// A Size is the position of what's at fault, among all the parts, hardware included.
+// An index is a place among all the parts, hardware included, and so are a slack section's ends.
 pub type Fault =
   | slack(first: Size, last: Size)
-  | overloaded(Size)
+  | overloaded(index: Size)
   | light_anchor
   | no_anchor
   | at_surface
   | no_release
-  | below_release(Size)
-  | hanging_anchor(Size)
-  | sinking_float(Size)
+  | below_release(index: Size)
+  | hanging_anchor(index: Size)
+  | sinking_float(index: Size)
   | unrecoverable
-  | off_depth(Size)
+  | off_depth(index: Size)
 
 // A flag is worded in these. A Literal can't have a hole, so no figure can slip into the fixed
 // words.
@@ -64,7 +64,7 @@ fn write_out(phrases: [Phrase], edit figures: List<Text>) -> Text {
 // Returns the grave flags first.
 pub fn flags_of(survey: Survey) -> List<Flag> {
   claim are_due(result, survey) and are_complete(result, survey)
-  claim every at in 1..result.size { result[at - 1].is_grave or not result[at].is_grave }
+  claim every later in 1..result.size { result[later - 1].is_grave or not result[later].is_grave }
 
   if survey.all.is_empty() { return [] }
   (slack, loads, whole) = (slack_flags(survey), load_flags(survey), whole_mooring_flags(survey))
@@ -100,7 +100,7 @@ fn grave_first(flags: [Flag]) -> List<Flag> {
     any other in result { other == flag }
   }
 
-  claim every at in 1..result.size { result[at - 1].is_grave or not result[at].is_grave }
+  claim every later in 1..result.size { result[later - 1].is_grave or not result[later].is_grave }
 
   flags.sorted_by(flag => not flag.is_grave)
 }

@@ -92,11 +92,11 @@ test "slack, overload and a light anchor are flagged just when a plain tally fin
   stack = Stack(hanging + [solid(:anchor, Kilograms(anchor_weight))])
   faults = flags_for(stack).map(flag => flag.fault)
   var pull = 0
-  for at, (weight, strength) in drawn {
+  for index, (weight, strength) in drawn {
     load = max(pull.abs(), (pull - weight).abs())
     pull -= weight
-    expect faults.any(it => it is :slack(first, last) and first <= at <= last) == (pull <= 0)
-    expect faults.has(:overloaded(at)) == (load * 3 > Int(strength) + 1)
+    expect faults.any(it => it is :slack(first, last) and first <= index <= last) == (pull <= 0)
+    expect faults.has(:overloaded(index)) == (load * 3 > Int(strength) + 1)
   }
 
   expect faults.has(:light_anchor) == (anchor_weight == 0 or pull * 3 > Int(anchor_weight) * 2)

@@ -33,7 +33,7 @@ pub fn release_of(parts: [Part]) -> Size? {
   claim if result is some(found) {
     found < parts.size
       and parts[found].kind == :release
-      and every at in found + 1..parts.size { parts[at].kind != :release }
+      and every index in found + 1..parts.size { parts[index].kind != :release }
   }
 
   parts.find_last_where(part => part.kind == :release)

@@ -71,8 +71,9 @@ spec fn are_listed(spots: [Spot], joints: [List<Piece>], count: Int) -> Bool {
 
 // Under the first of these two parts, down to the second, there are only fittings that don't float.
 pub spec fn hangs_from(parts: [Part], row: Int, piece: Int) -> Bool {
-  0 <= row <= piece < parts.size
-    and every at in row + 1..=piece { parts[at].kind == :fitting and parts[at].weight >= 0 }
+  0 <= row <= piece < parts.size and every index in row + 1..=piece {
+    parts[index].kind == :fitting and parts[index].weight >= 0
+  }
 }
 
 // A change to one row moves nothing else.

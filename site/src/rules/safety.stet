@@ -20,21 +20,21 @@ pub Margins is Json
 // hangs in the water, even an anchor that's higher up.
 pub fn base_of(parts: [Part]) -> Size {
   claim result <= parts.size
-  claim every at in result..parts.size { parts[at].kind == :anchor }
+  claim every index in result..parts.size { parts[index].kind == :anchor }
   claim result == 0 or parts[result - 1].kind != :anchor
 
-  if parts.find_last_where(part => part.kind != :anchor) is some(at) { at + 1 } else { 0 }
+  if parts.find_last_where(part => part.kind != :anchor) is some(index) { index + 1 } else { 0 }
 }
 
 // Says of each part whether it's slack, because nothing pulls up on the joint under it.
 pub fn find_slack(parts: [Part]) -> List<Bool> {
   claim result.size == parts.size
-  claim every at, is_slack in result {
-    is_slack == (at < base_of(parts) and lift(parts[..at + 1]) <= 0)
+  claim every index, is_slack in result {
+    is_slack == (index < base_of(parts) and lift(parts[..index + 1]) <= 0)
   }
 
   (pulls, base) = (tensions(parts), base_of(parts))
-  List.filled_by(parts.size, at => at < base and pulls[at + 1] <= 0)
+  List.filled_by(parts.size, index => index < base and pulls[index + 1] <= 0)
 }
 
 pub type Grade = sound | under_margin | failing
@@ -58,9 +58,9 @@ pub data Loading { load: Force, grade: Grade }
 // A part's load is the greater of those at its ends. A slack part may hang from a float that's
 // lower down, so a negative tension counts as a pull too. Only the seabed carries an anchor's
 // weight.
-spec fn load_on(parts: [Part], at: Int) -> Force {
-  (above, below) = (lift(parts[..at]), lift(parts[..at + 1]))
-  if at < base_of(parts) {
+spec fn load_on(parts: [Part], index: Int) -> Force {
+  (above, below) = (lift(parts[..index]), lift(parts[..index + 1]))
+  if index < base_of(parts) {
     max(max(above, -above), max(below, -below))
   } else {
     max(max(above, below), 0)
@@ -69,21 +69,21 @@ spec fn load_on(parts: [Part], at: Int) -> Force {
 
 pub fn find_loadings(parts: [Part], factor: Factor) -> List<Loading> {
   claim result.size == parts.size
-  claim every at, loading in result {
-    loading.load == load_on(parts, at)
-      and loading.grade == due_grade(parts[at].breaking_load(), loading.load, factor)
+  claim every index, loading in result {
+    loading.load == load_on(parts, index)
+      and loading.grade == due_grade(parts[index].breaking_load(), loading.load, factor)
   }
 
   // Whatever the margin, a part that the floats above it would tear apart is never passed.
-  claim every at, part in parts {
-    if lift(parts[..at]) >= Force(part.strength) { result[at].grade == :failing }
+  claim every index, part in parts {
+    if lift(parts[..index]) >= Force(part.strength) { result[index].grade == :failing }
   }
 
   (pulls, base) = (tensions(parts), base_of(parts))
-  List.filled_by(parts.size, at => {
-    (above, below) = (pulls[at], pulls[at + 1])
-    load = if at < base { max(above.abs(), below.abs()) } else { max(max(above, below), 0) }
-    Loading { load, grade: grade(parts[at].breaking_load(), load, factor) }
+  List.filled_by(parts.size, index => {
+    (above, below) = (pulls[index], pulls[index + 1])
+    load = if index < base { max(above.abs(), below.abs()) } else { max(max(above, below), 0) }
+    Loading { load, grade: grade(parts[index].breaking_load(), load, factor) }
   })
 }
 

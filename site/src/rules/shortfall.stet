@@ -12,24 +12,24 @@ pub data Shortfall {
 
 // Returns none if every joint that counts has enough lift below it, or if there's no release.
 pub fn shortfall_of(survey: Survey) -> Shortfall? {
-  joints = doubtful_joints(survey.all, try survey.release)
+  joints = doubtful_joints(survey.all, try survey.release_index)
   worst = try worst_of(joints)
   lacking = lift_lacking(lift_below(worst), survey.margins.reserve)
   Shortfall { joint_count: joints.size, worst, lacking }
 }
 
 // Returns the row above each joint that the caution about breaks counts.
-fn doubtful_joints(all: [Row], release: Size) -> List<Row> {
+fn doubtful_joints(all: [Row], release_index: Size) -> List<Row> {
   proved require every index, row in all { row.index == index }
   claim result == all.filter(
     row => row.piece == 0
       and row.if_broken is not some(:rises(_))
-      and not is_only_tackle(all, row.index, release)
+      and not is_only_tackle(all, row.index, release_index)
   )
 
   // Floats are shackled or chained to their release, and no lift could help a break in that tackle.
   lowest_gear = all.find_last_where(
-    row => row.index < release and row.part.kind is not :fitting | :chain | :release
+    row => row.index < release_index and row.part.kind is not :fitting | :chain | :release
   ) else return []
   all.filter(
     row => row.index < lowest_gear and row.piece == 0 and row.if_broken is not some(:rises(_))

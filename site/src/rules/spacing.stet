@@ -38,7 +38,7 @@ pub fn spaced_parts(stack: Stack, water_depth: Meters, draft: [Part]) -> List<Pa
   joints = stack.joints()
   var parts = stack.parts(), aims = List<Aim>(), out_of_reach = List<Aim>(), at: Size = 0
   while at <= parts.size {
-    invariant every index, part in parts { is_allowed(stack, index, part) }
+    invariant every other, part in parts { is_allowed(stack, other, part) }
     invariant every aim in aims { aim.line < parts.size and is_line_to_cut(stack, aim.line) }
 
     next: Aim? = if aim_at(stack, at) is some(aim) and aim.is_free(aims, out_of_reach) {
@@ -91,9 +91,9 @@ fn cut_between(
     height = rigging.parts[held].length
     request.parts.truncate(held + 1)
     request.water_depth = lower.desired + height - height.div(2, :down)
-    for at in held + 1..draft.size {
-      request.parts.push(Part { ..draft[at], stretch: 0 })
-      request.water_depth += draft[at].length
+    for index in held + 1..draft.size {
+      request.parts.push(Part { ..draft[index], stretch: 0 })
+      request.water_depth += draft[index].length
     }
   }
 

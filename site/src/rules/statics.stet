@@ -7,10 +7,10 @@ pub spec fn lift(parts: [Part]) -> Force { -parts.sum(part => part.wet_weight())
 // Returns the pull on the top of each part, and then the pull under the last one.
 pub fn tensions(parts: [Part]) -> List<Force> {
   claim result.size == parts.size + 1
-  claim every at in 0..=parts.size { result[at] == lift(parts[..at]) }
+  claim every index in 0..=parts.size { result[index] == lift(parts[..index]) }
 
   var pulls: List<Force> = [0]
-  for at, part in parts { pulls.push(pulls[at] - part.wet_weight()) }
+  for index, part in parts { pulls.push(pulls[index] - part.wet_weight()) }
 
   pulls
 }
@@ -68,13 +68,13 @@ pub fn stand(parts: [Part], water_depth: Meters) -> List<Stance> {
   claim result.size == parts.size
 
   // Each joint's tension includes every part above it.
-  claim every at, stance in result {
-    stance.above == lift(parts[..at]) and stance.below == lift(parts[..at + 1])
+  claim every index, stance in result {
+    stance.above == lift(parts[..index]) and stance.below == lift(parts[..index + 1])
   }
 
   // Each part takes up its stretched length, with no gaps, and the last ends at the seabed.
-  claim every at, stance in result { stance.fits(parts[at]) }
-  claim every at in 1..result.size { result[at].top == result[at - 1].bottom }
+  claim every index, stance in result { stance.fits(parts[index]) }
+  claim every index in 1..result.size { result[index].top == result[index - 1].bottom }
   claim if result.last() is some(lowest) { lowest.bottom == water_depth }
 
   // No part reaches above one that's listed before it.
@@ -84,15 +84,15 @@ pub fn stand(parts: [Part], water_depth: Meters) -> List<Stance> {
 
   pulls = tensions(parts)
   var stances = List<Stance>(), bottom = water_depth
-  for at, part in reverse parts {
+  for index, part in reverse parts {
     invariant bottom == (stances.first()?.top else water_depth)
     invariant every done, stance in stances {
-      stance.above == pulls[at + done]
-        and stance.below == pulls[at + done + 1]
-        and stance.fits(parts[at + done])
+      stance.above == pulls[index + done]
+        and stance.below == pulls[index + done + 1]
+        and stance.fits(parts[index + done])
     }
 
-    (above, below) = (pulls[at], pulls[at + 1])
+    (above, below) = (pulls[index], pulls[index + 1])
     extra = stretch(part, above, below)
     top = bottom - part.length - extra
     stances.insert(0, Stance { above, below, stretch: extra, top, bottom })

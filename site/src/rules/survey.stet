@@ -7,11 +7,13 @@ import ./safety { Hold, Loading, Margins, base_of, find_hold, find_loadings, fin
 import ./statics { Stance, stand }
 
 // A row of the table, or a piece of the hardware under one, which has that row's `id` and `at`.
+// Throughout the page, a part's `at` is its place in the table, and its `index` is its place among
+// all the parts, hardware included. The two only differ on a sheet that has hardware.
 pub data Row {
   key id: Int,
   at: Size,
   piece: Size,  // It's 0 for the row itself.
-  index: Size,  // Among all the parts, hardware included.
+  index: Size,
   part: Part,
   desired: Length?,
   stance: Stance,
@@ -58,7 +60,7 @@ pub type Survey {
   pub readonly all: List<Row>,   // The rows and their hardware, from the top down.
   pub readonly rows: List<Row>,  // Just those that the table numbers.
   pub readonly hold: Hold?,
-  pub readonly release: Size?,  // Its place in `all`.
+  pub readonly release_index: Size?,
   pub readonly water_depth: Meters,
   pub readonly margins: Margins,
 }
@@ -74,7 +76,7 @@ pub fn Survey.new(mooring: Mooring) -> Survey {
   claim every at, row in result.rows { row.index == mooring.stack.rigging().starts[at] }
   claim result.has_joints_of(mooring.stack.all_parts())
   claim result.hold == find_hold(mooring.stack.all_parts(), mooring.margins.anchor)
-  claim result.release == release_of(mooring.stack.all_parts())
+  claim result.release_index == release_of(mooring.stack.all_parts())
   claim result.water_depth == mooring.water_depth and result.margins == mooring.margins
 
   (rigging, margins) = (mooring.stack.rigging(), mooring.margins)
@@ -105,7 +107,14 @@ pub fn Survey.new(mooring: Mooring) -> Survey {
 
   rows = rigging.starts.map(index => all[index])
   hold = find_hold(parts, margins.anchor)
-  Survey { all, rows, hold, release: release_of(parts), water_depth: mooring.water_depth, margins }
+  Survey {
+    all,
+    rows,
+    hold,
+    release_index: release_of(parts),
+    water_depth: mooring.water_depth,
+    margins,
+  }
 }
 
 // A row has its own part's findings, each made with the margin that the crew set for it.
@@ -150,7 +159,7 @@ pub fn Survey.upper_surfaces(self, at: Size) -> Bool {
 }
 
 // The lowest release's place in the table.
-pub fn Survey.release_row(self) -> Size? { @all[try @release].at }
+pub fn Survey.release_at(self) -> Size? { @all[try @release_index].at }
 
 // The depths take it that the mooring is taut, whole, anchored and all under water.
 pub fn Survey.can_stand(self) -> Bool {

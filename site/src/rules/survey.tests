@@ -19,7 +19,7 @@ test "a row's tension is above its hardware, and a break leaves all of that on t
   survey = Survey(mooring_of(joined(around_release([], []))))
   expect survey.rows[..4].map(row => row.stance.below) == [400, 389, 535, 509]
   expect survey.pieces_under(1).map(piece => piece.stance.below) == [388, 386, 385]
-  expect survey.pieces_under(4).is_empty() and survey.release_row() == 3
+  expect survey.pieces_under(4).is_empty() and survey.release_at() == 3
   expect survey.hold?.pull == 505 and survey.rows[0].stance.top == 394.4
   expect survey.rows.filter_map(row => row.if_broken)
     == [:rises(109), :rises(120), :stays_down(-26), :below_release]

@@ -21,7 +21,7 @@ pub fn surface_flag(survey: Survey) -> Flag? {
 
 pub fn depth_flags(survey: Survey) -> List<Flag> {
   claim are_due(result, survey)
-  claim every at: Size { covers(result, :off_depth(at), survey) }
+  claim every index: Size { covers(result, :off_depth(index), survey) }
 
   if survey.can_stand() { survey.all.filter_map(depth_flag) } else { [] }
 }

@@ -7,7 +7,7 @@ import ./specification { are_due, covers }
 
 pub fn load_flags(survey: Survey) -> List<Flag> {
   claim are_due(result, survey)
-  claim every at: Size { covers(result, :overloaded(at), survey) }
+  claim every index: Size { covers(result, :overloaded(index), survey) }
 
   survey.all.filter_map(row => load_flag(survey, row))
 }

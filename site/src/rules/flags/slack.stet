@@ -6,8 +6,8 @@ import ./specification { are_due, is_red_slack, is_section }
 
 pub fn slack_flags(survey: Survey) -> List<Flag> {
   claim are_due(result, survey)
-  claim every at, row in survey.all {
-    if row.is_slack { is_red_slack(result, at) }
+  claim every index, row in survey.all {
+    if row.is_slack { is_red_slack(result, index) }
   }
 
   slack_runs(survey.all).map(((first, last)) => slack_flag(survey, first, last))
@@ -44,37 +44,41 @@ fn slack_title(top: Row, bottom: Row) -> List<Phrase> {
 // Returns the first and last row of each slack section.
 fn slack_runs(rows: [Row]) -> List<(Size, Size)> {
   claim every run in result { is_section(rows, run.0, run.1) }
-  claim every at, row in rows {
+  claim every index, row in rows {
     if row.is_slack {
-      any run in result { run.0 <= at <= run.1 }
+      any run in result { run.0 <= index <= run.1 }
     }
   }
 
   var runs = List<(Size, Size)>()
-  for at, row in rows {
+  for index, row in rows {
     invariant every run in runs {
-      run.0 <= run.1 < at
+      run.0 <= run.1 < index
         and (every inside in run.0..=run.1 { rows[inside].is_slack })
         and (run.0 == 0 or not rows[run.0 - 1].is_slack)
-        and (run.1 + 1 == at or not rows[run.1 + 1].is_slack)
+        and (run.1 + 1 == index or not rows[run.1 + 1].is_slack)
     }
 
     invariant every later in 0..runs.size {
       every earlier in 0..later { runs[earlier].1 < runs[later].0 }
     }
 
-    invariant if at > 0 and rows[at - 1].is_slack {
-      runs.size > 0 and runs[runs.size - 1].1 == at - 1
+    invariant if index > 0 and rows[index - 1].is_slack {
+      runs.size > 0 and runs[runs.size - 1].1 == index - 1
     }
 
-    invariant every done in 0..at {
+    invariant every done in 0..index {
       if rows[done].is_slack {
         any run in runs { run.0 <= done <= run.1 }
       }
     }
 
     if not row.is_slack { continue }
-    if at > 0 and rows[at - 1].is_slack { runs[runs.size - 1].1 = at } else { runs.push((at, at)) }
+    if index > 0 and rows[index - 1].is_slack {
+      runs[runs.size - 1].1 = index
+    } else {
+      runs.push((index, index))
+    }
   }
 
   runs

@@ -5,8 +5,8 @@ import ./specification { are_due, covers }
 
 pub fn slip_flags(survey: Survey) -> List<Flag> {
   claim are_due(result, survey)
-  claim every at: Size { covers(result, :hanging_anchor(at), survey) }
-  claim every at: Size { covers(result, :sinking_float(at), survey) }
+  claim every index: Size { covers(result, :hanging_anchor(index), survey) }
+  claim every index: Size { covers(result, :sinking_float(index), survey) }
 
   survey.all.filter_map(slip_flag)
 }

@@ -12,30 +12,30 @@ spec fn due(fault: Fault, survey: Survey) -> Grade {
   if rows.is_empty() { return :sound }
   match fault {
     :slack(first, last) => red_if(is_section(rows, first, last))
-    :overloaded(at) => rows.get(at)?.loading.grade else :sound
+    :overloaded(index) => rows.get(index)?.loading.grade else :sound
     :light_anchor => survey.hold?.grade else :sound
     :no_anchor => red_if(survey.hold is none)
     :at_surface => red_if(rows[0].stance.top < 0)
-    :no_release => amber_if(survey.release is none)
-    :below_release(at) => amber_if(
-      survey.release is some(release)
-        and at > release
-        and rows.get(at) is some(row)
+    :no_release => amber_if(survey.release_index is none)
+    :below_release(index) => amber_if(
+      survey.release_index is some(release)
+        and index > release
+        and rows.get(index) is some(row)
         and row.part.kind is :instrument | :float
     )
-    :hanging_anchor(at) =>
-      amber_if(rows.get(at) is some(row) and row.part.kind == :anchor and not row.is_on_seabed)
-    :sinking_float(at) =>
-      amber_if(rows.get(at) is some(row) and row.part.kind == :float and row.part.weight >= 0)
+    :hanging_anchor(index) =>
+      amber_if(rows.get(index) is some(row) and row.part.kind == :anchor and not row.is_on_seabed)
+    :sinking_float(index) =>
+      amber_if(rows.get(index) is some(row) and row.part.kind == :float and row.part.weight >= 0)
     :unrecoverable => amber_if(
-      survey.release is some(release) and any at, row in rows {
+      survey.release_index is some(release) and any index, row in rows {
         row.piece == 0
           and row.if_broken is not some(:rises(_))
-          and not is_only_tackle(rows, at, release)
+          and not is_only_tackle(rows, index, release)
       }
     )
-    :off_depth(at) =>
-      amber_if(survey.can_stand() and rows.get(at) is some(row) and row.is_off_depth())
+    :off_depth(index) =>
+      amber_if(survey.can_stand() and rows.get(index) is some(row) and row.is_off_depth())
   }
 }
 
@@ -50,15 +50,15 @@ spec fn amber_if(is_so: Bool) -> Grade {
 // These rows are all slack, and those on either side of them aren't.
 pub spec fn is_section(rows: [Row], first: Int, last: Int) -> Bool {
   0 <= first <= last < rows.size
-    and (every at in first..=last { rows[at].is_slack })
+    and (every index in first..=last { rows[index].is_slack })
     and (first == 0 or not rows[first - 1].is_slack)
     and (last + 1 == rows.size or not rows[last + 1].is_slack)
 }
 
 // Whether nothing but fittings, chain and other releases lies between these two rows.
 pub spec fn is_only_tackle(rows: [Row], upper: Int, release: Int) -> Bool {
-  every at, row in rows {
-    if upper < at < release { row.part.kind is :fitting | :chain | :release }
+  every index, row in rows {
+    if upper < index < release { row.part.kind is :fitting | :chain | :release }
   }
 }
 
@@ -73,8 +73,8 @@ spec fn grade_of(flag: Flag) -> Grade {
 
 // Nothing that's wrong is left out.
 pub spec fn are_complete(flags: [Flag], survey: Survey) -> Bool {
-  (every at, row in survey.all {
-    if row.is_slack { is_red_slack(flags, at) }
+  (every index, row in survey.all {
+    if row.is_slack { is_red_slack(flags, index) }
   }) and every fault: Fault { fault is :slack(_, _) or covers(flags, fault, survey) }
 }
 
@@ -98,9 +98,9 @@ pub spec fn is_red(flags: [Flag], fault: Fault) -> Bool {
   any flag in flags { flag.fault == fault and flag.is_grave }
 }
 
-pub spec fn is_red_slack(flags: [Flag], at: Int) -> Bool {
+pub spec fn is_red_slack(flags: [Flag], index: Int) -> Bool {
   any flag in flags {
-    flag.is_grave and flag.fault is :slack(first, last) and first <= at <= last
+    flag.is_grave and flag.fault is :slack(first, last) and first <= index <= last
   }
 }
 
@@ -112,8 +112,8 @@ spec fn shows(flags: [Flag], fault: Fault, grade: Grade) -> Bool {
 pub proof fn flags_follow_findings(flags: [Flag], survey: Survey) {
   require are_due(flags, survey) and are_complete(flags, survey) and survey.all.size > 0
   require every row in survey.all { survey.all[0].stance.top <= row.stance.top }
-  claim every at, row in survey.all { is_red_slack(flags, at) == row.is_slack }
-  claim every at, row in survey.all { shows(flags, :overloaded(at), row.loading.grade) }
+  claim every index, row in survey.all { is_red_slack(flags, index) == row.is_slack }
+  claim every index, row in survey.all { shows(flags, :overloaded(index), row.loading.grade) }
   claim if survey.hold is some(hold) {
     shows(flags, :light_anchor, hold.grade)
   } else {
@@ -127,11 +127,11 @@ pub proof fn flags_follow_findings(flags: [Flag], survey: Survey) {
 // What they say of an instrument or a float that no release could bring back.
 pub proof fn flags_follow_release(flags: [Flag], survey: Survey) {
   require are_due(flags, survey) and are_complete(flags, survey)
-  claim every at, gear in survey.all {
+  claim every index, gear in survey.all {
     if gear.part.kind is :instrument | :float {
-      match survey.release {
+      match survey.release_index {
         none => is_flagged(flags, :no_release)
-        some(release) => is_flagged(flags, :below_release(at)) == (at > release)
+        some(release) => is_flagged(flags, :below_release(index)) == (index > release)
       }
     }
   }
@@ -140,10 +140,10 @@ pub proof fn flags_follow_release(flags: [Flag], survey: Survey) {
 // What they say of a break that has an instrument or a float between it and the release.
 pub proof fn flags_follow_breaks(flags: [Flag], survey: Survey) {
   require are_complete(flags, survey)
-  claim every at, gear in survey.all {
-    every joint in 0..at {
-      if survey.release is some(release)
-          and at < release
+  claim every index, gear in survey.all {
+    every joint in 0..index {
+      if survey.release_index is some(release)
+          and index < release
           and gear.part.kind is :instrument | :float
           and survey.all[joint].piece == 0
           and survey.all[joint].if_broken is not some(:rises(_)) {

@@ -5,7 +5,7 @@ import ../survey { Row, Survey }
 import ./specification { are_due, covers }
 
 pub fn recovery_flag(survey: Survey) -> Flag? {
-  if survey.release is none {
+  if survey.release_index is none {
     return Flag(
       :no_release,
       [:words("There's no release")],
@@ -31,14 +31,14 @@ pub fn recovery_flag(survey: Survey) -> Flag? {
 
 pub fn stranded_flags(survey: Survey) -> List<Flag> {
   claim are_due(result, survey)
-  claim every at: Size { covers(result, :below_release(at), survey) }
+  claim every index: Size { covers(result, :below_release(index), survey) }
 
-  release = survey.release else return []
-  survey.all.filter_map(row => stranded_flag(row, release))
+  release_index = survey.release_index else return []
+  survey.all.filter_map(row => stranded_flag(row, release_index))
 }
 
-fn stranded_flag(row: Row, release: Size) -> Flag? {
-  if row.index <= release or row.part.kind is not :instrument | :float { return none }
+fn stranded_flag(row: Row, release_index: Size) -> Flag? {
+  if row.index <= release_index or row.part.kind is not :instrument | :float { return none }
   Flag(
     :below_release(row.index),
     [:name(row.title()), :words(" would stay on the seabed")],
