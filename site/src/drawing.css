@@ -10,11 +10,11 @@ text { fill: #f2f8fc; dominant-baseline: central; }
 .ruler .leader { stroke: var(--instrument); opacity: 0.55; }
 .ruler circle { fill: var(--instrument); }
 
-.piece { cursor: pointer; }
+.drawn-row { cursor: pointer; }
 .band { fill: transparent; }
-.piece:hover .band { fill: #ffffff12; }
-@media screen { .piece.selected .band { fill: #ffffff1c; stroke: #fff6; } }
-.drawing .piece.exposed .band { fill: #8c2a2add; }
+.drawn-row:hover .band { fill: #ffffff12; }
+@media screen { .drawn-row.selected .band { fill: #ffffff1c; stroke: #fff6; } }
+.drawing .drawn-row.exposed .band { fill: #8c2a2add; }
 
 .line { fill: none; stroke: var(--alarm, #f3e6c8); stroke-width: 1.8; }
 .line.chain { stroke: var(--alarm, var(--steel)); stroke-width: 4; stroke-dasharray: 1 4.5; stroke-linecap: round; }
@@ -30,7 +30,7 @@ text { fill: #f2f8fc; dominant-baseline: central; }
 .failing { --alarm: #ffa79e; }
 
 /* After a break. */
-.piece, .joint { transition: translate 0.4s, opacity 0.4s; }
+.drawn-row, .joint { transition: translate 0.4s, opacity 0.4s; }
 .parted { translate: 0 -22px; opacity: 0.45; }
 .rising { translate: 0 -9px; }
 .left-behind { opacity: 0.45; }
@@ -41,4 +41,4 @@ text { fill: #f2f8fc; dominant-baseline: central; }
 .bracket.warning { stroke: #ffd166; }
 .headline { fill: light-dark(#0b2a40, #f2f8fc); font-size: 13px; font-weight: 700; text-anchor: middle; }
 
-@media (prefers-reduced-motion: reduce) { .piece, .joint { transition: none; } }
+@media (prefers-reduced-motion: reduce) { .drawn-row, .joint { transition: none; } }

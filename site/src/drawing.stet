@@ -27,7 +27,7 @@ pub view Drawing() {
     <Ruler plan={@plan}/>
     <g transform="translate({axis} 0)">
       for row in sheet.results.rows {
-        if @plan.spans.get(row.index) is some(span) { <Piece row={row} span={span}/> }
+        if @plan.spans.get(row.index) is some(span) { <DrawnRow row={row} span={span}/> }
       }
       for row in sheet.results.rows {
         <Joint pieces={sheet.results.pieces_under(row.at)} plan={@plan}/>
@@ -108,9 +108,9 @@ view Break(above: Row, plan: Layout) {
 }
 
 // A click here is only a shortcut. The tables select the same rows by the keys.
-view Piece(row: Row, span: Span) {
+view DrawnRow(row: Row, span: Span) {
   <g
-    class="piece {fate(row)}"
+    class="drawn-row {fate(row)}"
     role="presentation"
     class.selected={table.selected?.id == row.id}
     class.failing={row.is_failing()}

@@ -16,7 +16,7 @@ test "the drawing has every part in order, with cut lengths and depths" {
 
   // The joints now carry 10, −10, −30, 30, 30 and 0 kg.
   enter(tab, 1, "weight", "-10")
-  expect tab.texts(css(".piece.failing .caption")) == ["Rope", "Instrument", "Release"]
+  expect tab.texts(css(".drawn-row.failing .caption")) == ["Rope", "Instrument", "Release"]
   expect tab.count(css(".ruler circle")) == 0
 }
 
@@ -32,7 +32,7 @@ test "a long name is shortened, and an overloaded line shows its load in place o
 test "the drawing and the table share their selection" {
   tab = open_plain()
   tab.click(cell(3, "name"))
-  expect tab.texts(css(".piece.selected .caption")) == ["Instrument"]
+  expect tab.texts(css(".drawn-row.selected .caption")) == ["Instrument"]
   tab.click(css(".caption", text: "Release"))
   expect tab.texts(css("td[aria-selected=true] .name")) == ["Release"]
 }

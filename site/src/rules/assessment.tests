@@ -88,7 +88,7 @@ test "the cautions about recovery are those that a plain tally gives" (
   flags = Assessment(Mooring { ..mooring_of(stack), margins }).flags
 
   // This climbs from the seabed, and looks at each part and then the joint on top of it.
-  var is_released = false, has_gear = false, left = 0, joints = 0, worst = (0, 0)
+  var is_released = false, is_past_tackle = false, left = 0, joints = 0, worst = (0, 0)
   for index, it in reverse drawn {
     is_released = is_released or it.kind == :release
     is_lost = not is_released and it.kind is :instrument | :float
@@ -96,8 +96,8 @@ test "the cautions about recovery are those that a plain tally gives" (
       == if is_lost { Color.amber } else { Color.clear }
     if not is_released { continue }
     left -= if it.kind is :rope | :chain { it.kilos * it.meters } else { it.kilos }
-    has_gear = has_gear or it.kind is :float | :instrument | :rope | :anchor
-    if index > 0 and has_gear and left < reserve {
+    is_past_tackle = is_past_tackle or it.kind is :float | :instrument | :rope | :anchor
+    if index > 0 and is_past_tackle and left < reserve {
       joints += 1
       if reserve - left >= worst.1 { worst = (index, reserve - left) }
     }

@@ -28,11 +28,11 @@ fn doubtful_joints(all: [Row], release_index: Size) -> List<Row> {
   )
 
   // Floats are shackled or chained to their release, and no lift could help a break in that tackle.
-  lowest_gear = all.find_last_where(
+  last_above_tackle = all.find_last_where(
     row => row.index < release_index and row.part.kind is not :fitting | :chain | :release
   ) else return []
   all.filter(
-    row => row.index < lowest_gear and row.piece == 0 and row.if_broken is not some(:rises(_))
+    row => row.index < last_above_tackle and row.piece == 0 and row.if_broken is not some(:rises(_))
   )
 }
 
