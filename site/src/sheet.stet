@@ -53,7 +53,7 @@ pub fn change(make_change: fn(edit Mooring)) {
   var changed = version()
   @history.change(edit changed, it => {
     make_change(edit it.mooring)
-    it.mooring.tidy()
+    it.mooring.reconcile()
   })
 
   if changed.mooring != @current { go_to(changed) }

@@ -9,10 +9,10 @@ import ./samples {
 }
 import ./safety { Ratio }
 
-// As the page does, this tidies the sheet after a change.
+// As the page does, this reconciles the sheet after a change.
 fn change(edit mooring: Mooring, make_change: fn(edit Mooring)) {
   make_change(edit mooring)
-  mooring.tidy()
+  mooring.reconcile()
 }
 
 fn accept_all(edit mooring: Mooring) {
@@ -269,7 +269,7 @@ test "after any edits, just those cautions are accepted whose words have stayed 
       expect plain == Mooring { ..mooring, accepted: [] }
     }
 
-    mooring.tidy()
+    mooring.reconcile()
     all = flags_of(Survey(Mooring { ..mooring, accepted: [] }))
     seen.retain(
       words => all.any(it => words_of(it, mooring) == words and not is_always_flagged(it, mooring))

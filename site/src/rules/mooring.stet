@@ -28,23 +28,31 @@ pub Mooring is Json
 // A sheet in a file or in the browser may be older than the tidying of names.
 pub fn read_mooring(text: Str) -> Mooring? {
   var mooring = try json.try_decode<Mooring>(text)
-  mooring.tidy()
+  mooring.reconcile()
   mooring
 }
 
-// Every sheet is tidied as it's read, and after each change.
-pub fn Mooring.tidy(edit self) {
+// Every sheet is reconciled as it's read, and after each change. The names come first, so that a
+// tick outlasts the tidying of its part's.
+pub fn Mooring.reconcile(edit self) {
+  @tidy_names()
+  @drop_lapsed_ticks()
+  @drop_lapsed_acceptances()
+}
+
+fn Mooring.tidy_names(edit self) {
   @stack.tidy_names()
   for edit lot in @packed { lot.part = lot.part.tidied() }
+}
 
-  // A lapsed tick that was kept would count again if its lot came back.
+// A lapsed tick that was kept would count again if its lot came back.
+fn Mooring.drop_lapsed_ticks(edit self) {
   lots = packing_list(@stack.all_parts())
   @packed.retain(lot => lots.has(lot))
-  @drop_lapsed()
 }
 
 // A lapsed acceptance that was kept would count again if its caution came back.
-fn Mooring.drop_lapsed(edit self) {
+fn Mooring.drop_lapsed_acceptances(edit self) {
   claim identical(self, Mooring { ..old self, accepted: @accepted })
   claim every caution: Caution {
     @accepted.has(caution)

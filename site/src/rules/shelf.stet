@@ -14,7 +14,7 @@ pub Shelf is Json
 
 pub fn read_shelf(text: Str) -> Shelf? {
   var shelf = try json.try_decode<Shelf>(text)
-  for edit sheet in shelf.sheets { sheet.tidy() }
+  for edit sheet in shelf.sheets { sheet.reconcile() }
 
   shelf
 }
