@@ -9,7 +9,7 @@ import ./driver {
 import ./rules/packing { Lot }
 import ./rules/parts { Part }
 import ./rules/samples { moored, rope, solid }
-import ./rules/shelf { Shelf }
+import ./rules/replaced_sheets { ReplacedSheets }
 import ./rules/stack { Stack }
 
 with test_tabs
@@ -350,7 +350,8 @@ type Move = edit_depth | open_example | open_file | bring_back | undo | redo
 // The whole sheets behind what New offers.
 fn kept_sheets(tab: BrowserTab) -> List<Mooring> {
   open = stored_sheet(tab)
-  json.decode<Shelf>(tab.stored(:unsent, "replaced") else "").sheets.filter(sheet => sheet != open)
+  json.decode<ReplacedSheets>(tab.stored(:unsent, "replaced") else "").sheets
+    .filter(sheet => sheet != open)
 }
 
 // Returns the move that was made, or else the one that was undone or redone, or none if it can't
@@ -393,7 +394,10 @@ test "whatever is opened, brought back, undone or redone, only opening pushes a 
   set_time_limit(180s)
   var rng = random.new(each(1, 2, 3)), done = List<Move>(), undone = List<Move>()
   tab = open_stack(Stack([]))
-  full = Shelf { sheets: List.filled_by(10, at => Mooring { ..sheet_of([]), name: "Work {at}" }) }
+  full = ReplacedSheets {
+    sheets: List.filled_by(10, at => Mooring { ..sheet_of([]), name: "Work {at}" }),
+  }
+
   tab.store(:unsent, "replaced", json.encode(full))
   moves = Move.all[..] + [Move.bring_back, :undo, :undo, :redo]
   for number in 0..50 {

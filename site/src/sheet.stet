@@ -5,10 +5,10 @@ import ./rules/assessment { Assessment }
 import ./rules/examples { Example }
 import ./rules/mooring { Mooring, read_mooring }
 import ./rules/packing { packing_list }
-import ./rules/shelf { Shelf, read_shelf }
+import ./rules/replaced_sheets { ReplacedSheets, read_replaced_sheets }
 
 // How the open sheet came to be open. A step of the history that changes this changed sheets.
-data Opening { number: Int = 0, is_from_shelf: Bool = false }
+data Opening { number: Int = 0, was_brought_back: Bool = false }
 data Version { mooring: Mooring, opening: Opening }
 
 var opening = Opening {}
@@ -23,12 +23,13 @@ live saved = storage.slot(
   on.outside_change: @history.clear(),
 )
 
-live shelf = storage.slot("replaced", Shelf {}, from_text: read_shelf, area: :unsent)
+live saved_replaced =
+  storage.slot("replaced", ReplacedSheets {}, from_text: read_replaced_sheets, area: :unsent)
 
 pub live current = @saved.value
 
-// An earlier version of the page left the open sheet on the shelf.
-pub live replaced = @shelf.value.sheets.filter(sheet => sheet != @current)
+// An earlier version of the page left the open sheet among the replaced ones.
+pub live replaced = @saved_replaced.value.sheets.filter(sheet => sheet != @current)
 
 live assessed = Assessment(@current)
 pub live results = @assessed.survey
@@ -61,7 +62,7 @@ pub fn change(make_change: fn(edit Mooring)) {
 
 // Puts another sheet in this one's place, and keeps this one to be brought back.
 pub fn replace_with(opened: Mooring) {
-  opening_now = Opening { number: @opening.number + 1, is_from_shelf: @replaced.has(opened) }
+  opening_now = Opening { number: @opening.number + 1, was_brought_back: @replaced.has(opened) }
   @history.record(version())
   exchange_for(opened)
   go_to(Version { mooring: opened, opening: opening_now })
@@ -69,18 +70,18 @@ pub fn replace_with(opened: Mooring) {
 
 fn exchange_for(opened: Mooring) {
   leaving = copy @current
-  @shelf.change(it => it.exchange(opened, leaving))
+  @saved_replaced.change(it => it.exchange(opened, leaving))
 }
 
 pub fn step_back() {
   var earlier = version()
   if not @history.undo(edit earlier) { return }
   if earlier.opening != @opening {
-    // A file or an example can be opened again, so undoing that takes up no room on the shelf.
-    if @opening.is_from_shelf {
+    // A file or an example can be opened again, so undoing that takes up no room on the list.
+    if @opening.was_brought_back {
       exchange_for(earlier.mooring)
     } else {
-      @shelf.change(it => it.take_out(earlier.mooring))
+      @saved_replaced.change(it => it.take_out(earlier.mooring))
     }
   }
 

@@ -8,22 +8,22 @@ import ./mooring { Mooring }
 const max_sheets = 10
 
 // The newest comes first.
-pub data Shelf { sheets: List<Mooring> = [] }
+pub data ReplacedSheets { sheets: List<Mooring> = [] }
 
-pub Shelf is Json
+pub ReplacedSheets is Json
 
-pub fn read_shelf(text: Str) -> Shelf? {
-  var shelf = try json.try_decode<Shelf>(text)
-  for edit sheet in shelf.sheets { sheet.reconcile() }
+pub fn read_replaced_sheets(text: Str) -> ReplacedSheets? {
+  var list = try json.try_decode<ReplacedSheets>(text)
+  for edit sheet in list.sheets { sheet.reconcile() }
 
-  shelf
+  list
 }
 
-// An untouched example can be had again anyway, so it never pushes anyone's work off the shelf.
+// An untouched example can be had again anyway, so it never pushes anyone's work off the list.
 fn is_example(sheet: Mooring) -> Bool { Example.all.any(example => example.mooring() == sheet) }
 
-// The sheet that's opened leaves the shelf, and the one that it replaces goes in at the top.
-pub fn Shelf.exchange(edit self, opened: Mooring, replaced: Mooring) {
+// The sheet that's opened leaves the list, and the one that it replaces goes in at the top.
+pub fn ReplacedSheets.exchange(edit self, opened: Mooring, replaced: Mooring) {
   spec had = old @sheets
   claim is_example(replaced) or @sheets.first() == replaced
   claim every sheet in @sheets {
@@ -42,14 +42,16 @@ pub fn Shelf.exchange(edit self, opened: Mooring, replaced: Mooring) {
   @sheets.truncate(max_sheets)
 }
 
-pub fn Shelf.take_out(edit self, taken: Mooring) { @sheets.retain(sheet => sheet != taken) }
+pub fn ReplacedSheets.take_out(edit self, taken: Mooring) {
+  @sheets.retain(sheet => sheet != taken)
+}
 
 test "the last ten are kept, once each, and no example is" {
-  var shelf = Shelf {}
+  var list = ReplacedSheets {}
   for number in [1, 2, 3, 4, 5, 6, 7, 8, 9, 10, 11, 5] {
-    shelf.exchange(Example.deep.mooring(), Mooring { ..Example.empty.mooring(), name: "{number}" })
-    shelf.exchange(Example.empty.mooring(), Example.deep.mooring())
+    list.exchange(Example.deep.mooring(), Mooring { ..Example.empty.mooring(), name: "{number}" })
+    list.exchange(Example.empty.mooring(), Example.deep.mooring())
   }
 
-  expect shelf.sheets.map(sheet => sheet.name).join(" ") == "5 11 10 9 8 7 6 4 3 2"
+  expect list.sheets.map(sheet => sheet.name).join(" ") == "5 11 10 9 8 7 6 4 3 2"
 }
