@@ -35,7 +35,7 @@ pub view RowButtons() {
 // Chooses the hardware that's under the selected row.
 view UnderChoice(row: Row) {
   stack = sheet.current.stack
-  entry = stack.entries.get(row.at) else return
+  saved = stack.rows.get(row.at) else return
   standard = stack.hardware.set_for(:standard)?.name else "none"
   choices = [(Under.standard, "Standard ({standard})")]
     + stack.hardware.sets.map(set => (Under.named(set.id), "“{set.name}”"))
@@ -46,7 +46,7 @@ view UnderChoice(row: Row) {
     <select
       aria-label="Under {row.title()}"
       value={
-        choices.find_where(choice => choice.0 == entry.under) else panic("its set is the sheet's")
+        choices.find_where(choice => choice.0 == saved.under) else panic("its set is the sheet's")
       }
       on.change={sheet.change(it => it.stack.choose_under(row.id, choices[value].0))}
     >

@@ -84,7 +84,7 @@ fn insert(at: Size, part: Part, under: Under) {
 
 fn duplicate() {
   row = copy (table.selected else return)
-  insert(row.at + 1, row.part, copy sheet.current.stack.entries[row.at].under)
+  insert(row.at + 1, row.part, copy sheet.current.stack.rows[row.at].under)
 }
 
 fn move_by(step: Int) {

@@ -145,11 +145,11 @@ type Press = click | tap | key
 
 // The name goes to the row that has the cursor, and every row stays where it is.
 fn expect_only_renames(tab: BrowserTab) {
-  before = stored_sheet(tab).stack.entries
+  before = stored_sheet(tab).stack.rows
   at = tab.texts(css(".under"))[0].words().list()[2].to_int() else panic("it names the row")
   type_blind(tab, "C T D")
-  after = stored_sheet(tab).stack.entries
-  expect after.map(entry => entry.id) == before.map(entry => entry.id)
+  after = stored_sheet(tab).stack.rows
+  expect after.map(row => row.id) == before.map(row => row.id)
   expect after[at - 1].part.name == "C T D"
 }
 

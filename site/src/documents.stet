@@ -45,7 +45,7 @@ pub view DocumentButtons() {
     }
     for at, earlier in sheet.replaced key at {
       <MenuItem style.white-space="normal" on.click={replace_sheet(earlier)}>
-        "Bring back “{earlier.name}”, {earlier.stack.entries.size.with_noun("part", "parts")}"
+        "Bring back “{earlier.name}”, {earlier.stack.rows.size.with_noun("part", "parts")}"
       </MenuItem>
     }
   </Menu>

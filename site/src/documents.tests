@@ -173,7 +173,7 @@ test "however sheets are replaced, in either of two tabs, each of the last ten c
 
   for work in made {
     tab = tabs[rng.below(2)]
-    choose_new(tab, "Bring back “{work.name}”, {work.stack.entries.size} parts")
+    choose_new(tab, "Bring back “{work.name}”, {work.stack.rows.size} parts")
     expect stored_sheet(tab) == work
   }
 }

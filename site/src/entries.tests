@@ -108,7 +108,7 @@ fn Place.type_in(self, tab: BrowserTab, text: Str) {
 
 // All that those places can change. No way out moves or adds a row above the seventh.
 fn what_was_entered(mooring: Mooring) -> Text {
-  json.encode((mooring.name, mooring.water_depth, mooring.margins, mooring.stack.entries[..6]))
+  json.encode((mooring.name, mooring.water_depth, mooring.margins, mooring.stack.rows[..6]))
 }
 
 type WayOut =
@@ -248,7 +248,7 @@ test "an entry that's been scrolled out of sight is kept by a tap or by leaving 
   tab.scroll_by(cell(2, "name"), 0.0, 3500.0)
   if each(true, false) { tab.tap(cell(100, "strength")) } else { tab.click("Hardware") }
 
-  expect stored_sheet(tab).stack.entries[1].part.strength == 300
+  expect stored_sheet(tab).stack.rows[1].part.strength == 300
 }
 
 test "a tap that ends an entry doesn't accept the caution that the entry brings" {

@@ -92,7 +92,7 @@ fn make(change: Change, tab: BrowserTab, edit parts: List<Part>, at: Size) {
 }
 
 fn expect_shows(tab: BrowserTab, parts: [Part]) {
-  expect stored_sheet(tab).stack.entries.map(entry => entry.part) == parts
+  expect stored_sheet(tab).stack.rows.map(row => row.part) == parts
   expect read_column(tab, "name") == parts.map(part => part.name)
 
   var pull = 0

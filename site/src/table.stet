@@ -147,7 +147,7 @@ fn save(edits: [grid.Edit<Cells>]) {
   sheet.change(mooring => {
     for change in edits {
       at = mooring.stack.position(change.after.id) else continue
-      var part = copy mooring.stack.entries[at].part
+      var part = copy mooring.stack.rows[at].part
       for field in change.fields { take_cell(edit part, change.after, field) }
 
       mooring.stack.set_part(change.after.id, part)

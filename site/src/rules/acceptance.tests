@@ -191,9 +191,9 @@ test "each kind of acceptance is saved with the figures that earlier sheets have
 // A flag's words, with a row's id in place of its number and its name.
 fn words_of(flag: Flag, mooring: Mooring) -> Text {
   var words = "|{flag.title}. {flag.detail}"
-  for at, entry in mooring.stack.entries {
-    words = words.replace("|{at + 1}. {entry.part.name} ", "|#{entry.id} ")
-    words = words.replace("row {at + 1} ({entry.part.name})", "#{entry.id}")
+  for at, row in mooring.stack.rows {
+    words = words.replace("|{at + 1}. {row.part.name} ", "|#{row.id} ")
+    words = words.replace("row {at + 1} ({row.part.name})", "#{row.id}")
   }
 
   words
@@ -215,26 +215,24 @@ fn is_always_flagged(flag: Flag, mooring: Mooring) -> Bool {
 
 // With so few figures, a caution often comes back as it was, or is the same as another row's.
 fn edit_at_random(edit mooring: Mooring, edit rng: random.Rng) {
-  size = mooring.stack.entries.size
+  size = mooring.stack.rows.size
   at = rng.below(size)
-  (entry, few) = (copy mooring.stack.entries[at], rng.below(3))
+  (row, few) = (copy mooring.stack.rows[at], rng.below(3))
   match rng.below(12) {
-    0 => mooring.stack.move(entry.id, at + few - 1)
-    1 => mooring.stack.set_part(entry.id, Part { ..entry.part, name: "Spare {few}" })
-    2 => _ = mooring.stack.insert(at + 1, entry.part)
-    3 => if size > 7 { mooring.stack.remove(entry.id) }
-    4 => mooring.stack.set_part(entry.id, Part {
-      ..entry.part,
-      weight: entry.part.weight + Kilograms(few - 1),
+    0 => mooring.stack.move(row.id, at + few - 1)
+    1 => mooring.stack.set_part(row.id, Part { ..row.part, name: "Spare {few}" })
+    2 => _ = mooring.stack.insert(at + 1, row.part)
+    3 => if size > 7 { mooring.stack.remove(row.id) }
+    4 => mooring.stack.set_part(row.id, Part {
+      ..row.part,
+      weight: row.part.weight + Kilograms(few - 1),
     })
     5 => mooring.water_depth = Meters.units(50_000 + 4 * few)
-    6 => if entry.part.kind == :instrument {
-      mooring.stack.set_desired(entry.id, Meters(390 + few))
-    }
+    6 => if row.part.kind == :instrument { mooring.stack.set_desired(row.id, Meters(390 + few)) }
     7 => mooring.margins.reserve = 25 + 60 * few
     8 => mooring.margins.anchor = Ratio(2 + few)
     9 => mooring.margins.strength = Ratio(3 + 6 * few)
-    10 => mooring.stack.choose_under(entry.id, if few == 0 { :standard } else { :bare })
+    10 => mooring.stack.choose_under(row.id, if few == 0 { :standard } else { :bare })
     else => mooring.recut_all()
   }
 }

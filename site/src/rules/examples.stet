@@ -23,8 +23,8 @@ pub fn Example.mooring(self) -> Mooring {
 // Gives the instruments these depths, from the top down.
 fn with_depths(take mooring: Mooring, depths: [Length]) -> Mooring {
   var aimed = mooring
-  instruments = aimed.stack.entries.filter(entry => entry.part.kind == :instrument)
-  for at, entry in instruments { aimed.stack.set_desired(entry.id, depths[at]) }
+  instruments = aimed.stack.rows.filter(row => row.part.kind == :instrument)
+  for at, row in instruments { aimed.stack.set_desired(row.id, depths[at]) }
 
   aimed.recut_all()
   aimed

@@ -142,7 +142,7 @@ test "the rounding of many cuts doesn't add up" {
 fn with_any_choices(sections: [Section]) -> Mooring {
   var mooring = strung(sections, it => it.has)
   for number, section in sections {
-    id = mooring.stack.entries[2 + 2 * number].id
+    id = mooring.stack.rows[2 + 2 * number].id
     if section.has_depth {
       mooring.stack.set_desired(id, Length.of(Meters(12_000 - section.needs * (5 - number))))
     }
@@ -181,7 +181,7 @@ test "Recut all only cuts a line if that puts an instrument at its depth" (secti
   mooring.recut_all()
   rows = Survey(mooring).rows
   for line in rows {
-    if line.part == before.stack.entries[line.at].part { continue }
+    if line.part == before.stack.rows[line.at].part { continue }
     expect rows.any(
       row => row.desired is not none
         and row.miss() is none

@@ -41,7 +41,7 @@ fn draw_sheet(edit rng: random.Rng) -> Mooring {
     if rng.below(2) == 0 { stack.set_standard(id) }
   }
 
-  for id in 1..=stack.entries.size { stack.choose_under(id, choices[rng.below(choices.size)]) }
+  for id in 1..=stack.rows.size { stack.choose_under(id, choices[rng.below(choices.size)]) }
 
   // The depths are within some meters of what they are now, so that most can be met.
   for row in Survey(mooring_of(stack, water_depth: 12_000)).rows {
@@ -55,15 +55,14 @@ fn draw_sheet(edit rng: random.Rng) -> Mooring {
 
 // Adds each piece as a crew would by hand, going by the ticket's words. The rows keep their ids.
 fn typed_out(mooring: Mooring) -> Mooring {
-  (entries, hardware) = (mooring.stack.entries, mooring.stack.hardware)
+  (rows, hardware) = (mooring.stack.rows, mooring.stack.hardware)
   var stack = copy mooring.stack
   stack.set_standard(none)
-  for at, entry in reverse entries {
-    stack.choose_under(entry.id, :bare)
-    if at + 1 == entries.size or entries[at..].all(it => it.part.kind == :anchor) { continue }
+  for at, row in reverse rows {
+    stack.choose_under(row.id, :bare)
+    if at + 1 == rows.size or rows[at..].all(it => it.part.kind == :anchor) { continue }
     for set in hardware.sets {
-      if entry.under == :named(set.id)
-          or (entry.under == :standard and hardware.standard == set.id) {
+      if row.under == :named(set.id) or (row.under == :standard and hardware.standard == set.id) {
         for piece in reverse set.pieces { _ = stack.insert(at + 1, piece) }
       }
     }
@@ -101,9 +100,9 @@ test "so is each cut, and Recut all" (seed: u64) {
   set_time_limit(120s)
   var rng = random.new(seed)
   mooring = draw_sheet(edit rng)
-  for at, entry in mooring.stack.entries {
+  for at, row in mooring.stack.rows {
     var one = copy mooring, typed = typed_out(mooring)
-    place = typed.stack.position(entry.id) else panic("it kept its id")
+    place = typed.stack.position(row.id) else panic("it kept its id")
     expect one.cut_needed(at) == typed.cut_needed(place)
     one.recut(at)
     typed.recut(place)
@@ -122,7 +121,7 @@ test "the drawn sheets have hardware, and many are cut" {
     before = draw_sheet(edit rng)
     var after = copy before
     after.recut_all()
-    if before.stack.all_parts().size == before.stack.entries.size { continue }
+    if before.stack.all_parts().size == before.stack.rows.size { continue }
     cut += Int(after != before)
     standing += Int(Survey(after).can_stand())
   }

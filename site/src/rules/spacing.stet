@@ -8,7 +8,7 @@ import ./stack { Stack }
 data Aim { instrument: Size, line: Size, desired: Length } where instrument < line
 
 fn aim_at(stack: Stack, instrument: Size) -> Aim? {
-  desired = try stack.entries.get(instrument)?.desired
+  desired = try stack.rows.get(instrument)?.desired
   Aim { instrument, line: try stack.line_for(instrument), desired }
 }
 
@@ -32,7 +32,7 @@ fn Aim.is_free(self, aims: [Aim], out_of_reach: [Aim]) -> Bool {
 // The lines further down haven't been cut yet, so a cut can only spare their joints if it's given a
 // draft of all the parts and their hardware, from an earlier try.
 pub fn spaced_parts(stack: Stack, water_depth: Meters, draft: [Part]) -> List<Part> {
-  claim result.size == stack.entries.size
+  claim result.size == stack.rows.size
   claim every at, part in result { is_allowed(stack, at, part) }
 
   joints = stack.joints()
@@ -59,7 +59,7 @@ pub fn spaced_parts(stack: Stack, water_depth: Meters, draft: [Part]) -> List<Pa
         parts[line].length = length
       } else {
         // Go back, and carry on as if it had no desired depth.
-        parts[line].length = stack.entries[line].part.length
+        parts[line].length = stack.rows[line].part.length
         out_of_reach.push(upper)
         at = upper.instrument + 1
         _ = aims.pop()
@@ -102,10 +102,10 @@ fn cut_between(
 
 // A part stays as it was, but for the length of a line that's cut for some desired depth.
 pub spec fn is_allowed(stack: Stack, at: Int, part: Part) -> Bool {
-  before = stack.entries[at].part
+  before = stack.rows[at].part
   part == before or (is_line_to_cut(stack, at) and part == Part { ..before, length: part.length })
 }
 
 spec fn is_line_to_cut(stack: Stack, line: Int) -> Bool {
-  any at, entry in stack.entries { entry.desired is not none and stack.line_for(at) == line }
+  any at, row in stack.rows { row.desired is not none and stack.line_for(at) == line }
 }

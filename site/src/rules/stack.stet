@@ -5,8 +5,9 @@ import ./parts { Length, Part }
 import ./rigging { Rigging }
 import ./safety { base_of }
 
-// An instrument may have a desired depth, and the id of the line that was chosen to be cut for it.
-pub data Entry {
+// A row as the sheet keeps it. An instrument may have a desired depth, and the id of the line that
+// was chosen to be cut for it.
+pub data SavedRow {
   key id: Int,
   part: Part,
   desired: Length? = none,
@@ -14,149 +15,150 @@ pub data Entry {
   under: Under = :standard,
 }
 
-pub Entry is Json
+pub SavedRow is Json
 
 // No id is ever used twice, so a chosen line can't be mistaken for another.
 pub type Stack {
-  pub readonly entries: List<Entry> = [],
+  pub readonly rows: List<SavedRow> = [],
   pub readonly hardware: Hardware = Hardware(),
   next_id: Int = 1,
 }
-  claim every entry in @entries { entry.id < @next_id }
-  claim every entry in @entries { @hardware.offers(entry.under) }
+  claim every row in @rows { row.id < @next_id }
+  claim every row in @rows { @hardware.offers(row.under) }
   // allow(slow-guard): A mooring has a few hundred parts at most.
-  claim every later in 0..@entries.size {
-    every earlier in 0..later { @entries[earlier].id != @entries[later].id }
+  claim every later in 0..@rows.size {
+    every earlier in 0..later { @rows[earlier].id != @rows[later].id }
   }
 
-pub Stack is Json
+// Saved sheets have always called the rows "entries".
+pub Stack is Json { rows as "entries" }
 
 pub fn Stack.new(parts: [Part]) -> Stack {
-  claim result.entries.map(entry => entry.part) == parts
-  claim every entry in result.entries { entry == Entry { id: entry.id, part: entry.part } }
+  claim result.rows.map(row => row.part) == parts
+  claim every row in result.rows { row == SavedRow { id: row.id, part: row.part } }
   claim result.hardware == Hardware()
 
   var stack = Stack {}
-  for part in parts { _ = stack.insert(stack.entries.size, part) }
+  for part in parts { _ = stack.insert(stack.rows.size, part) }
 
   stack
 }
 
 pub fn Stack.parts(self) -> List<Part> {
-  claim result.size == @entries.size and every at, part in result { part == @entries[at].part }
+  claim result.size == @rows.size and every at, part in result { part == @rows[at].part }
 
-  @entries.map(entry => entry.part)
+  @rows.map(row => row.part)
 }
 
 pub fn Stack.position(self, id: Int) -> Size? {
-  claim if result is some(at) { at < @entries.size }
-  claim every at, entry in @entries { (result == at) == (entry.id == id) }
+  claim if result is some(at) { at < @rows.size }
+  claim every at, row in @rows { (result == at) == (row.id == id) }
 
-  @entries.find_where(entry => entry.id == id)
+  @rows.find_where(row => row.id == id)
 }
 
 // Returns the new row's id.
 pub fn Stack.insert(edit self, at: Size, part: Part) -> Int {
-  require at <= @entries.size
-  claim @entries == (old @entries)[..at] + [Entry { id: result, part }] + (old @entries)[at..]
+  require at <= @rows.size
+  claim @rows == (old @rows)[..at] + [SavedRow { id: result, part }] + (old @rows)[at..]
   claim result == old @next_id and @next_id > result and @hardware == old @hardware
 
-  @entries.insert(at, Entry { id: @next_id, part })
+  @rows.insert(at, SavedRow { id: @next_id, part })
   @next_id += 1
   @next_id - 1
 }
 
 // Every row but this one, in order.
-spec fn others(entries: [Entry], id: Int) -> [Entry] { entries.filter(entry => entry.id != id) }
+spec fn others(rows: [SavedRow], id: Int) -> [SavedRow] { rows.filter(row => row.id != id) }
 
 // The changes from here on do nothing if the row has gone, as it may have in another tab.
 pub fn Stack.remove(edit self, id: Int) {
-  claim @entries == others(old @entries, id)
+  claim @rows == others(old @rows, id)
   claim @next_id == old @next_id and @hardware == old @hardware
 
-  if @position(id) is some(at) { _ = @entries.remove(at) }
+  if @position(id) is some(at) { _ = @rows.remove(at) }
 }
 
 pub fn Stack.move(edit self, id: Int, to: Int) {
-  claim if (old self).position(id) is some(from) and 0 <= to < @entries.size {
-    @entries[to] == (old @entries)[from]
+  claim if (old self).position(id) is some(from) and 0 <= to < @rows.size {
+    @rows[to] == (old @rows)[from]
   } else {
-    @entries == old @entries
+    @rows == old @rows
   }
 
-  claim @entries.size == old @entries.size and others(@entries, id) == others(old @entries, id)
+  claim @rows.size == old @rows.size and others(@rows, id) == others(old @rows, id)
   claim @next_id == old @next_id and @hardware == old @hardware
 
   from = @position(id) else return
-  if not 0 <= to < @entries.size { return }
-  entry = @entries.remove(from)
-  spec rest = @entries
-  prove rest == others(old @entries, id)
-  @entries.insert(to, entry)
+  if not 0 <= to < @rows.size { return }
+  row = @rows.remove(from)
+  spec rest = @rows
+  prove rest == others(old @rows, id)
+  @rows.insert(to, row)
   prove every other in rest { other.id != id }
-  prove @entries == rest[..to] + [(old @entries)[from]] + rest[to..]
-  prove others(@entries, id) == rest
+  prove @rows == rest[..to] + [(old @rows)[from]] + rest[to..]
+  prove others(@rows, id) == rest
 }
 
 pub fn Stack.set_part(edit self, id: Int, part: Part) {
-  claim @entries == (old @entries).map(it => if it.id == id { Entry { ..it, part } } else { it })
+  claim @rows == (old @rows).map(it => if it.id == id { SavedRow { ..it, part } } else { it })
   claim @next_id == old @next_id and @hardware == old @hardware
 
-  if @position(id) is some(at) { @entries[at].part = part }
+  if @position(id) is some(at) { @rows[at].part = part }
 }
 
 pub fn Stack.set_desired(edit self, id: Int, desired: Length?) {
-  claim @entries == (old @entries).map(it => if it.id == id { Entry { ..it, desired } } else { it })
+  claim @rows == (old @rows).map(it => if it.id == id { SavedRow { ..it, desired } } else { it })
   claim @next_id == old @next_id and @hardware == old @hardware
 
-  if @position(id) is some(at) { @entries[at].desired = desired }
+  if @position(id) is some(at) { @rows[at].desired = desired }
 }
 
 pub fn Stack.choose_line(edit self, id: Int, line_id: Int) {
-  claim @entries == (old @entries).map(it => if it.id == id { Entry { ..it, line_id } } else { it })
+  claim @rows == (old @rows).map(it => if it.id == id { SavedRow { ..it, line_id } } else { it })
   claim @next_id == old @next_id and @hardware == old @hardware
 
-  if @position(id) is some(at) { @entries[at].line_id = line_id }
+  if @position(id) is some(at) { @rows[at].line_id = line_id }
 }
 
 pub fn Stack.choose_under(edit self, id: Int, under: Under) {
-  claim @entries == (old @entries).map(it => if it.id == id and @hardware.offers(under) {
-    Entry { ..it, under }
+  claim @rows == (old @rows).map(it => if it.id == id and @hardware.offers(under) {
+    SavedRow { ..it, under }
   } else {
     it
   })
 
   claim @next_id == old @next_id and @hardware == old @hardware
 
-  if @hardware.offers(under) and @position(id) is some(at) { @entries[at].under = under }
+  if @hardware.offers(under) and @position(id) is some(at) { @rows[at].under = under }
 }
 
 // No change to the hardware cuts a line, or touches a row in any other way.
 pub fn Stack.put_set(edit self, set: HardwareSet) {
-  claim @entries == old @entries and @next_id == old @next_id
+  claim @rows == old @rows and @next_id == old @next_id
   claim @hardware.find(set.id) == set
 
   @hardware.put(set)
 }
 
 pub fn Stack.set_standard(edit self, standard: Int?) {
-  claim @entries == old @entries and @next_id == old @next_id
+  claim @rows == old @rows and @next_id == old @next_id
 
   @hardware.set_standard(standard)
 }
 
 // The rows that chose it go back to Standard.
 pub fn Stack.delete_set(edit self, id: Int) {
-  claim @entries == (old @entries).map(it => if it.under == :named(id) {
-    Entry { ..it, under: :standard }
+  claim @rows == (old @rows).map(it => if it.under == :named(id) {
+    SavedRow { ..it, under: :standard }
   } else {
     it
   })
 
   claim @next_id == old @next_id and @hardware.find(id) is none
 
-  for edit entry in @entries {
-    if entry.under == :named(id) { entry.under = :standard }
+  for edit row in @rows {
+    if row.under == :named(id) { row.under = :standard }
   }
 
   @hardware.remove(id)
@@ -165,26 +167,25 @@ pub fn Stack.delete_set(edit self, id: Int) {
 // How many rows, from the top, can have hardware under them. None goes under the last row, or
 // between the anchors at the foot.
 pub fn Stack.joint_count(self) -> Size {
-  claim result <= max(@entries.size - 1, 0)
-  claim every at in 0..@entries.size {
+  claim result <= max(@rows.size - 1, 0)
+  claim every at in 0..@rows.size {
     (at < result)
-      == (at + 1 < @entries.size
-        and any below in at..@entries.size { @entries[below].part.kind != :anchor })
+      == (at + 1 < @rows.size and any below in at..@rows.size { @rows[below].part.kind != :anchor })
   }
 
-  min(base_of(@parts()), max(@entries.size - 1, 0))
+  min(base_of(@parts()), max(@rows.size - 1, 0))
 }
 
 // Returns the set that's under each row.
 pub fn Stack.sets_in_use(self) -> List<HardwareSet?> {
-  claim result.size == @entries.size
+  claim result.size == @rows.size
   claim every at, set in result {
-    set == if at < @joint_count() { @hardware.set_for(@entries[at].under) } else { none }
+    set == if at < @joint_count() { @hardware.set_for(@rows[at].under) } else { none }
   }
 
   joints = @joint_count()
-  List.filled_by(@entries.size, at => if at < joints {
-    @hardware.set_for(@entries[at].under)
+  List.filled_by(@rows.size, at => if at < joints {
+    @hardware.set_for(@rows[at].under)
   } else {
     none
   })
@@ -192,7 +193,7 @@ pub fn Stack.sets_in_use(self) -> List<HardwareSet?> {
 
 // Counts the joints that have another set or other pieces than before a change to the hardware.
 pub fn Stack.joints_changed_since(self, before: Stack) -> Int {
-  require before.entries.size == @entries.size
+  require before.rows.size == @rows.size
 
   (earlier, later) = (before.sets_in_use(), @sets_in_use())
   var changed = 0
@@ -205,7 +206,7 @@ pub fn Stack.joints_changed_since(self, before: Stack) -> Int {
 
 // Returns the pieces that are under each row.
 pub fn Stack.joints(self) -> List<List<Piece>> {
-  claim result.size == @entries.size
+  claim result.size == @rows.size
   claim every at, pieces in result {
     if @sets_in_use()[at] is some(set) { pieces == set.pieces } else { pieces.is_empty() }
   }
@@ -217,9 +218,9 @@ pub fn Stack.rigging(self) -> Rigging { Rigging(@parts(), @joints()) }
 
 // The rows' parts and every piece of hardware, from the top down.
 pub fn Stack.all_parts(self) -> List<Part> {
-  claim result.size == @entries.size + @joints().sum(pieces => pieces.size)
+  claim result.size == @rows.size + @joints().sum(pieces => pieces.size)
   claim every at, start in @rigging().starts {
-    result.get(start) == @entries[at].part
+    result.get(start) == @rows[at].part
       and every below, piece in @joints()[at] { result.get(start + 1 + below) == piece }
   }
 
@@ -227,24 +228,22 @@ pub fn Stack.all_parts(self) -> List<Part> {
 }
 
 pub fn Stack.tidy_names(edit self) {
-  claim @entries.size == old @entries.size and @next_id == old @next_id
-  claim every at, before in old @entries {
-    @entries[at] == Entry { ..before, part: before.part.tidied() }
+  claim @rows.size == old @rows.size and @next_id == old @next_id
+  claim every at, before in old @rows {
+    @rows[at] == SavedRow { ..before, part: before.part.tidied() }
   }
 
-  for edit entry in @entries { entry.part = entry.part.tidied() }
+  for edit row in @rows { row.part = row.part.tidied() }
 
   @hardware.tidy_names()
 }
 
 // The mooring stands on the seabed, so only the lines below a part can set its depth.
 pub fn Stack.lines_below(self, above: Size) -> List<Size> {
-  claim every at in result {
-    above < at < @entries.size and @entries[at].part.kind.is_line
-  }
+  claim every at in result { above < at < @rows.size and @rows[at].part.kind.is_line }
 
-  claim every at in above + 1..@entries.size {
-    if @entries[at].part.kind.is_line { result.has(at) }
+  claim every at in above + 1..@rows.size {
+    if @rows[at].part.kind.is_line { result.has(at) }
   }
 
   claim every later in 0..result.size {
@@ -252,8 +251,8 @@ pub fn Stack.lines_below(self, above: Size) -> List<Size> {
   }
 
   var lines = List<Size>()
-  for at, entry in @entries {
-    if at > above and entry.part.kind.is_line { lines.push(at) }
+  for at, row in @rows {
+    if at > above and row.part.kind.is_line { lines.push(at) }
   }
 
   lines
@@ -262,26 +261,24 @@ pub fn Stack.lines_below(self, above: Size) -> List<Size> {
 // Returns the line to cut for an instrument. That's the chosen one, for as long as it's below the
 // instrument, or else the nearest rope, or else the nearest chain.
 pub fn Stack.line_for(self, instrument: Size) -> Size? {
-  require instrument < @entries.size
-  claim if result is some(at) {
-    instrument < at < @entries.size and @entries[at].part.kind.is_line
-  }
+  require instrument < @rows.size
+  claim if result is some(at) { instrument < at < @rows.size and @rows[at].part.kind.is_line }
 
   // No line below the instrument has a better claim to be cut, or as good a one and is nearer.
-  claim every other in instrument + 1..@entries.size {
-    if @entries[other].part.kind.is_line {
+  claim every other in instrument + 1..@rows.size {
+    if @rows[other].part.kind.is_line {
       result is some(at) and (@rank(instrument, at), at) <= (@rank(instrument, other), other)
     }
   }
 
   lines = @lines_below(instrument)
-  chosen = @entries[instrument].line_id
-  if lines.first_where(at => @entries[at].id == chosen) is some(at) { return at }
-  if lines.first_where(at => @entries[at].part.kind == :rope) is some(at) { return at }
+  chosen = @rows[instrument].line_id
+  if lines.first_where(at => @rows[at].id == chosen) is some(at) { return at }
+  if lines.first_where(at => @rows[at].part.kind == :rope) is some(at) { return at }
   lines.first()
 }
 
 spec fn Stack.rank(self, instrument: Int, line: Int) -> Int {
-  if @entries[line].id == @entries[instrument].line_id { return 1 }
-  if @entries[line].part.kind == :rope { 2 } else { 3 }
+  if @rows[line].id == @rows[instrument].line_id { return 1 }
+  if @rows[line].part.kind == :rope { 2 } else { 3 }
 }

@@ -1,6 +1,6 @@
 import ./samples { add_set, joined, rope, shackle, solid }
 
-fn ids(stack: Stack) -> List<Int> { stack.entries.map(entry => entry.id) }
+fn ids(stack: Stack) -> List<Int> { stack.rows.map(row => row.id) }
 
 test "a row moves either way, but not off either end" {
   var stack = Stack([rope(1), rope(2), rope(3)])

@@ -71,7 +71,7 @@ pub type Survey {
 
 pub fn Survey.new(mooring: Mooring) -> Survey {
   claim result.all.size == mooring.stack.all_parts().size
-  claim result.rows.size == mooring.stack.entries.size
+  claim result.rows.size == mooring.stack.rows.size
   claim every index, row in result.all { row.is_of(mooring, index) }
   claim every at, row in result.rows { row.index == mooring.stack.rigging().starts[at] }
   claim result.has_joints_of(mooring.stack.all_parts())
@@ -88,14 +88,14 @@ pub fn Survey.new(mooring: Mooring) -> Survey {
   base = base_of(parts)
   all = List.filled_by(parts.size, index => {
     spot = rigging.spots[index]
-    entry = mooring.stack.entries[spot.row]
+    saved = mooring.stack.rows[spot.row]
     Row {
-      id: entry.id,
+      id: saved.id,
       at: spot.row,
       piece: spot.piece,
       index,
       part: parts[index],
-      desired: if spot.piece == 0 { entry.desired } else { none },
+      desired: if spot.piece == 0 { saved.desired } else { none },
       stance: stances[index],
       loading: loadings[index],
       is_slack: slack[index],
@@ -121,12 +121,12 @@ pub fn Survey.new(mooring: Mooring) -> Survey {
 spec fn Row.is_of(self, mooring: Mooring, index: Size) -> Bool {
   (parts, margins) = (mooring.stack.all_parts(), mooring.margins)
   spot = mooring.stack.rigging().spots[index]
-  entry = mooring.stack.entries[spot.row]
-  @id == entry.id
+  saved = mooring.stack.rows[spot.row]
+  @id == saved.id
     and @at == spot.row
     and @piece == spot.piece
     and @part == parts[index]
-    and @desired == (if @piece == 0 { entry.desired } else { none })
+    and @desired == (if @piece == 0 { saved.desired } else { none })
     and @stance == stand(parts, mooring.water_depth)[index]
     and @loading == find_loadings(parts, margins.strength)[index]
     and @is_slack == find_slack(parts)[index]
