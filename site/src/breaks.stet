@@ -71,7 +71,7 @@ view Cell(row: Row, field: Str) {
     "upper" => <span class="upper muted">
       if sheet.results.upper_surfaces(row.at) { "Surfaces, adrift" } else { "Doesn't float" }
     </span>
-    "lift" => if outcome is :rises(lift) | :marginal(lift) | :stays_down(lift) {
+    "lift" => if outcome.lift_left() is some(lift) {
       <strong class="lift">{kg(lift)}</strong>
     }
     else => <span class="verdict badge {tone(outcome)}">{outcome.label()}</span>

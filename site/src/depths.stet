@@ -3,7 +3,7 @@ import icons { Icon }
 import extra/data_table { column }
 import widgets/toasts
 import ./entries { Field }
-import ./rules/figures { exact, meters }
+import ./rules/figures { describe_miss, exact, meters }
 import ./rules/mooring { Mooring }
 import ./rules/parts { Length }
 import ./rules/survey { Row }
@@ -156,9 +156,7 @@ view Result(row: Row) {
       some(:too_shallow(limit)) => <span class="danger">
         "This line can't take it above {exact(limit)} m"
       </span>
-      some(:length(_)) => <span class="warning">
-        "{meters(miss.abs())} too {if miss > 0 { "deep" } else { "shallow" }}"
-      </span>
+      some(:length(_)) => <span class="warning">{describe_miss(miss)}</span>
       none => <span class="danger">"There's nothing to cut"</span>
     }
   } else {

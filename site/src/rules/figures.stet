@@ -27,6 +27,11 @@ pub fn kg(force: Force) -> Text { "{rounded(force, 1)} kg" }
 
 pub fn meters(length: Meters) -> Text { "{rounded(length, 1)} m" }
 
+// Takes how much deeper an instrument is than desired.
+pub fn describe_miss(miss: Meters) -> Text {
+  "{meters(miss.abs())} too {if miss > 0 { "deep" } else { "shallow" }}"
+}
+
 pub fn weight_of(part: Part) -> Text {
   "{exact(part.weight)} {if part.kind.is_line { "kg/m" } else { "kg" }}"
 }

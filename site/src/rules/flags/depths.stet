@@ -1,5 +1,5 @@
 // The flags for a mooring that reaches the surface, and an instrument that's off its depth.
-import ../figures { exact, meters }
+import ../figures { describe_miss, exact }
 import ../flags { Flag }
 import ../survey { Row, Survey }
 import ./specification { are_due, covers }
@@ -28,10 +28,9 @@ pub fn depth_flags(survey: Survey) -> List<Flag> {
 
 fn depth_flag(row: Row) -> Flag? {
   (miss, desired) = (try row.miss(), try row.desired)
-  distance = "{meters(miss.abs())} too {if miss > 0 { "deep" } else { "shallow" }}"
   Flag(
     :off_depth(row.index),
-    [:name(row.title()), :words(" is "), :figure(distance)],
+    [:name(row.title()), :words(" is "), :figure(describe_miss(miss))],
     [
       :words("Its desired depth is "),
       :figure(exact(desired)),
