@@ -5,7 +5,7 @@ import ./glyphs { Glyph }
 import ./layout { Layout, Span, leader_run, width }
 import ./rules/figures { exact, meters }
 import ./rules/parts { Meters }
-import ./rules/survey { Row }
+import ./rules/survey { Row, worst_trouble }
 import ./sheet
 import ./table
 
@@ -137,6 +137,7 @@ view DrawnRow(row: Row, span: Span) {
 // One ring stands for all of a joint's hardware, and takes the color of its worst piece.
 view Joint(pieces: [Row], plan: Layout) {
   (first, last) = (pieces.first() else return, pieces.last() else return)
+  trouble = worst_trouble(pieces)
   span = Span {
     top: plan.spans.get(first.index)?.top else return,
     bottom: plan.spans.get(last.index)?.bottom else return,
@@ -144,8 +145,8 @@ view Joint(pieces: [Row], plan: Layout) {
 
   <g
     class="joint {fate(first)}"
-    class.failing={pieces.any(piece => piece.is_failing())}
-    class.over={pieces.any(piece => piece.loading.grade == :under_margin)}
+    class.failing={trouble?.is_grave == true}
+    class.over={trouble == :overloaded}
   >
     <path class="line" d="M0 {span.top}V{span.bottom}"/>
     <circle cy={span.middle()} r="3"/>

@@ -6,7 +6,7 @@ import ./glyphs { Badge }
 import ./grips { Grip }
 import ./presses
 import ./rules/figures { exact, rounded }
-import ./rules/survey { Row }
+import ./rules/survey { Row, worst_trouble }
 import ./sheet
 import ./table
 
@@ -60,11 +60,12 @@ view Cell(row: Row, field: Str) {
 view Joint(row: Row, pieces: [Row]) {
   some(some(set)) = sheet.sets_in_use.get(row.at) else return
   is_open = table.opened.has(row.id)
+  trouble = worst_trouble(pieces)
 
   <button
     class="plain joint"
-    class.failing={pieces.any(piece => piece.is_failing())}
-    class.over={pieces.any(piece => piece.loading.grade == :under_margin)}
+    class.failing={trouble?.is_grave == true}
+    class.over={trouble == :overloaded}
     tabindex="-1"
     aria-expanded={is_open}
     on.click={table.toggle_joint(row.id)}
@@ -72,14 +73,8 @@ view Joint(row: Row, pieces: [Row]) {
   >
     <Icon name={if is_open { icons.chevron_down } else { icons.chevron_right }}/>
     <span class="set">{set.name}</span>
-    if trouble(pieces) is some(word) { <span class="trouble">{word}</span> }
+    if trouble is some(worst) { <span class="trouble">{worst.label}</span> }
   </button>
-}
-
-fn trouble(pieces: [Row]) -> Literal? {
-  if pieces.any(piece => piece.loading.grade == :failing) { return "would break" }
-  if pieces.any(piece => piece.is_slack) { return "slack" }
-  if pieces.any(piece => piece.loading.grade == :under_margin) { "overloaded" } else { none }
 }
 
 view Figure(row: Row, field: Str) {

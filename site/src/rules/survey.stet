@@ -30,6 +30,19 @@ pub fn Row.title(self) -> Text {
 
 pub fn Row.is_failing(self) -> Bool { @is_slack or @loading.grade == :failing }
 
+// What can be wrong with a joint's hardware, from the worst down.
+pub table Trouble | label: Str    | is_grave: Bool {
+  breaking        | "would break" | true
+  slack           | "slack"       | true
+  overloaded      | "overloaded"  | false
+}
+
+pub fn worst_trouble(pieces: [Row]) -> Trouble? {
+  if pieces.any(piece => piece.loading.grade == :failing) { return Trouble.breaking }
+  if pieces.any(piece => piece.is_slack) { return Trouble.slack }
+  if pieces.any(piece => piece.loading.grade == :under_margin) { Trouble.overloaded } else { none }
+}
+
 // How much of its strength it uses. This rounds up, so that it never flatters a part.
 pub fn Row.load_percent(self) -> Int {
   spec strength = Force(@part.strength)

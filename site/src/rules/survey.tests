@@ -1,4 +1,5 @@
-import ./samples { around_release, joined, mooring_of, rope, solid }
+import ./parts { Kilograms }
+import ./samples { add_set, around_release, fitting, joined, mooring_of, rope, solid }
 import ./stack { Stack }
 
 fn stands_with(line: Part, anchor: Part) -> Bool {
@@ -23,4 +24,17 @@ test "a row's tension is above its hardware, and a break leaves all of that on t
   expect survey.hold?.pull == 505 and survey.rows[0].stance.top == 394.4
   expect survey.rows.filter_map(row => row.if_broken)
     == [:rises(109), :rises(120), :stays_down(-26), :below_release]
+}
+
+test "a joint's trouble is the worst that any of its pieces has" {
+  // The hook carries the float's 10 kg, and a sinker of 10 kg leaves nothing to hold itself up.
+  (strength, weight, expected) =
+    each((30, 1, ""), (29, 1, "overloaded"), (29, 10, "slack"), (10, 10, "would break"))
+  var stack = Stack([solid(:float, -10), solid(:anchor, 900)])
+  set = add_set(edit stack, "Hook", [
+    fitting("Hook", 0.1, 0, strength: strength),
+    fitting("Sinker", 0.1, Kilograms(weight)),
+  ])
+  stack.set_standard(set)
+  expect (worst_trouble(Survey(mooring_of(stack)).pieces_under(0))?.label else "") == expected
 }
