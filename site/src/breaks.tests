@@ -1,6 +1,6 @@
 import test_tabs { css, open_tab }
 import ./driver { cell, flags, open_plain, open_stack, open_with }
-import ./rules/parts { Kilograms }
+import ./rules/quantities { Kilograms }
 import ./rules/samples { add_set, around_release, chain, ctd, fitting, rope, solid }
 import ./rules/stack { Stack }
 

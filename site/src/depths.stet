@@ -5,9 +5,8 @@ import widgets/toasts
 import ./entries { Field }
 import ./rules/figures { describe_miss, exact, meters }
 import ./rules/mooring { Mooring }
-import ./rules/parts { Length }
+import ./rules/quantities { Length, length_range, read_length }
 import ./rules/survey { Row }
-import ./rules/typing { read_length }
 import ./sheet
 import ./stack_table { PartName }
 import ./table
@@ -42,7 +41,7 @@ fn enter_desired(id: Int, typed: Str) {
   if desired is not none or typed.is_blank() {
     aim(id, desired)
   } else {
-    toasts.show("A desired depth must be from 0 to 12,000 m, to the centimeter.", kind: :error)
+    toasts.show("A desired depth must be {length_range}.", kind: :error)
   }
 }
 

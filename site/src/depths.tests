@@ -2,7 +2,8 @@ import test_tabs { BrowserTab, css, open_blank_tab, open_tab }
 import ./driver {
   read_column, enter, fill_in, flags, open_deep_with_hardware, open_plain, open_stack, open_with,
 }
-import ./rules/parts { Meters, Part }
+import ./rules/parts { Part }
+import ./rules/quantities { Meters }
 import ./rules/samples { instrument_string, rope, solid }
 import ./rules/stack { Stack }
 

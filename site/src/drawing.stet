@@ -4,7 +4,7 @@ import ./panels
 import ./glyphs { Glyph }
 import ./layout { Layout, Span, leader_run, width }
 import ./rules/figures { exact, meters }
-import ./rules/parts { Meters }
+import ./rules/quantities { Meters }
 import ./rules/survey { Row, worst_trouble }
 import ./sheet
 import ./table

@@ -1,6 +1,6 @@
 // Where things go in the drawing. At true scale an instrument would be under a pixel high, so each
 // part gets enough room to be seen, and the rest is shared out by length.
-import ./rules/parts { Meters }
+import ./rules/quantities { Meters }
 import ./rules/survey { Row, Survey }
 
 pub const width = 300.0

@@ -1,6 +1,6 @@
 import ./rules/examples { Example }
-import ./rules/mooring { WaterDepth }
 import ./rules/parts { Part }
+import ./rules/quantities { WaterDepth }
 import ./rules/samples { instrument_string, joined, moored, mooring_of, solid }
 import ./rules/stack { Stack }
 

@@ -3,7 +3,8 @@ import random
 import test_tabs { BrowserTab, css }
 import ./driver { add_part, cell, enter, open_with, read_column, stored_sheet }
 import ./rules/catalog { Stock }
-import ./rules/parts { Kilograms, Meters, Part, Percent }
+import ./rules/parts { Part }
+import ./rules/quantities { Kilograms, Meters, Percent }
 import ./rules/samples { rope, solid }
 
 with test_tabs

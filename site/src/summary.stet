@@ -7,16 +7,18 @@ import ./entries { Field }
 import ./rules/acceptance { Caution, caution_of }
 import ./rules/figures { exact, kg, meters }
 import ./rules/flags { Flag }
-import ./rules/mooring { WaterDepth }
-import ./rules/safety { Factor }
-import ./rules/typing { read_factor, read_length, read_reserve }
+import ./rules/quantities {
+  Factor, factor_range, read_factor, read_reserve, read_water_depth, reserve_range,
+  water_depth_range,
+}
+import ./rules/safety
 import ./sheet
 
 fn enter_water_depth(typed: Str) {
-  if read_length(typed) is some(length) and WaterDepth.of(length) is some(depth) {
+  if read_water_depth(typed) is some(depth) {
     sheet.change(it => it.water_depth = depth)
   } else {
-    toasts.show("The water depth must be from 1 to 12,000 m, to the centimeter.", kind: :error)
+    toasts.show("The water depth must be {water_depth_range}.", kind: :error)
   }
 }
 
@@ -24,7 +26,7 @@ fn enter_factor(label: Str, typed: Str, set: fn(edit safety.Margins, Factor)) {
   if read_factor(typed) is some(factor) {
     sheet.change(it => set(edit it.margins, factor))
   } else {
-    toasts.show("The {label} must be from 1 to 20, to one decimal place.", kind: :error)
+    toasts.show("The {label} must be {factor_range}.", kind: :error)
   }
 }
 
@@ -32,7 +34,7 @@ fn enter_reserve(typed: Str) {
   if read_reserve(typed) is some(reserve) {
     sheet.change(it => it.margins.reserve = reserve)
   } else {
-    toasts.show("The reserve lift must be a whole number from 0 to 100,000 kg.", kind: :error)
+    toasts.show("The reserve lift must be {reserve_range}.", kind: :error)
   }
 }
 

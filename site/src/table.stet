@@ -6,26 +6,17 @@ import extra/data_table { Column, Width }
 import extra/data_table/cells { Cell }
 import extra/data_table/grid
 import widgets/toasts
-import ./rules/parts { Force, Meters, Part }
+import ./rules/parts { Part }
 import ./rules/figures { plain }
-import ./rules/typing { read_length, read_strength, read_stretch, read_weight }
 import ./panels
+import ./rules/quantities {
+  Force, Meters, TypedLength, TypedStrength, TypedStretch, TypedWeight, read_length, read_strength,
+  read_stretch, read_weight,
+}
 import ./rules/survey { Row }
 import ./sheet
 
 type Name = Text where not unicode.trim(it).is_empty(), "can't be blank"
-
-type TypedLength = Text
-  where read_length(it) is not none, "must be from 0 to 12000, to the centimeter"
-
-type TypedWeight = Text
-  where read_weight(it) is not none, "must be within 100000 of zero, written like 1800 or -0.004"
-
-type TypedStrength = Text
-  where read_strength(it) is not none, "must be a whole number from 1 to 10 million"
-
-type TypedStretch = Text
-  where read_stretch(it) is not none, "must be from 0 to 500, to one decimal place"
 
 // A row as the grid edits and copies it.
 pub data Cells {

@@ -3,11 +3,11 @@ import ./assessment { Assessment }
 import ./mooring { Mooring, read_mooring }
 import ./examples { Example }
 import ./flags { flags_of }
-import ./parts { Kilograms, Meters, Part }
+import ./parts { Part }
+import ./quantities { Kilograms, Meters, Ratio }
 import ./samples {
   add_set, around_release, ctd, fitting, joined, moored, mooring_of, rope, solid, wheel, with_ctd,
 }
-import ./safety { Ratio }
 
 // As the page does, this reconciles the sheet after a change.
 fn change(edit mooring: Mooring, make_change: fn(edit Mooring)) {

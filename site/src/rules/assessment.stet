@@ -8,9 +8,10 @@ import ./flags/specification {
   is_red_slack,
 }
 import ./mooring { Mooring }
-import ./parts { Force, Part }
+import ./parts { Part }
+import ./quantities { Force, Reserve }
 import ./recovery { outcomes, release_of }
-import ./safety { Reserve, base_of }
+import ./safety { base_of }
 import ./statics { lift }
 import ./survey { Survey }
 

@@ -1,6 +1,7 @@
 import ./flags { Fault }
-import ./parts { Kilograms, Kind, Meters }
-import ./safety { Margins, Ratio }
+import ./parts { Kind }
+import ./quantities { Kilograms, Meters, Ratio }
+import ./safety { Margins }
 import ./samples { moored, mooring_of }
 import ./stack { Stack }
 

@@ -1,5 +1,6 @@
 // Typical parts to start from. Their figures are plausible, but aren't from any maker's data sheet.
-import ./parts { Kind, Length, Part, Strength, Stretch, Weight }
+import ./parts { Kind, Part }
+import ./quantities { Length, Strength, Stretch, Weight }
 
 pub table Stock | kind: Kind | title: Str | length: Length | weight: Weight | strength: Strength
     | stretch: Stretch {

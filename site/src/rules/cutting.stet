@@ -1,5 +1,6 @@
 // Finds how long to cut a line, so that an instrument above it sits at a desired depth.
-import ./parts { Force, Length, Meters, Part, max_length }
+import ./parts { Part }
+import ./quantities { Force, Length, Meters, max_length }
 import ./rigging { Rigging }
 import ./safety { base_of }
 import ./statics { lift, stand, tensions }

@@ -1,6 +1,6 @@
 import random
 import ./catalog { Stock }
-import ./parts { Kilograms }
+import ./quantities { Kilograms }
 import ./safety { find_loadings, find_slack }
 import ./samples { draw_heavy_rig, plain_stack, rope, solid }
 

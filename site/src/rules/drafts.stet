@@ -1,8 +1,11 @@
 // A set of hardware as it's being typed, which is only kept once all of it can be read.
 import ./figures { plain }
 import ./hardware { Hardware, HardwareSet, Piece, Pieces }
-import ./parts { Part, Weight, tidied_name }
-import ./typing { read_length, read_strength, read_weight }
+import ./parts { Part, tidied_name }
+import ./quantities {
+  length_range, read_length, read_sinking_weight, read_strength, sinking_weight_range,
+  strength_range,
+}
 
 pub data PieceDraft { name: Text, length: Text, weight: Text, strength: Text }
 
@@ -19,28 +22,20 @@ pub data SetDraft { id: Int, name: Text, pieces: List<PieceDraft> }
 
 pub data Mistake { reason: Text }
 
-fn read_sinking_weight(typed: Str) -> Weight? {
-  weight = try read_weight(typed)
-  if weight >= 0 { weight } else { none }
-}
-
 fn PieceDraft.read(self, number: Int) -> Piece {
   name = tidied_name(@name)
   if name.is_empty() {
     fail Mistake { reason: "Piece {number}'s name can't be blank." }
   }
 
-  length = read_length(@length) else fail Mistake {
-    reason: "Piece {number}'s length must be from 0 to 12,000 m, to the centimeter.",
-  }
+  length = read_length(@length)
+    else fail Mistake { reason: "Piece {number}'s length must be {length_range}." }
 
-  weight = read_sinking_weight(@weight) else fail Mistake {
-    reason: "Piece {number}'s weight must be from 0 to 100,000 kg, written like 1800 or 0.6.",
-  }
+  weight = read_sinking_weight(@weight)
+    else fail Mistake { reason: "Piece {number}'s weight must be {sinking_weight_range}." }
 
-  strength = read_strength(@strength) else fail Mistake {
-    reason: "Piece {number}'s breaking load must be a whole number from 1 to 10 million.",
-  }
+  strength = read_strength(@strength)
+    else fail Mistake { reason: "Piece {number}'s breaking load must be {strength_range}." }
 
   Part { kind: :fitting, name, length, weight, strength }
 }

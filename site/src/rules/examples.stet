@@ -1,7 +1,7 @@
 // The sheets that a crew can start from.
 import ./catalog { Stock }
 import ./mooring { Mooring }
-import ./parts { Length }
+import ./quantities { Length }
 import ./stack { Stack }
 
 pub table Example | label: Str {

@@ -1,5 +1,6 @@
 // Numbers as the page writes them.
-import ./parts { Force, Meters, Part }
+import ./parts { Part }
+import ./quantities { Force, Meters }
 
 // Rounds to a number of places, with commas and a true minus sign, as in "−1,204.5".
 pub fn rounded<D: Decimal>(value: D, places: Int) -> Text {

@@ -1,9 +1,10 @@
 import ./mooring { Mooring }
-import ./parts { Kilograms, Kind, Length, Part }
+import ./parts { Kind, Part }
+import ./quantities { Kilograms, Length, Reserve }
 import ./samples {
   add_set, around_release, ctd, fitting, joined, mooring_of, plain_stack, rope, solid,
 }
-import ./safety { Margins, Reserve }
+import ./safety { Margins }
 import ./stack { Stack }
 
 fn flags_for(stack: Stack, margins: Margins = Margins {}) -> List<Flag> {

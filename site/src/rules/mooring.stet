@@ -4,15 +4,14 @@ import ./acceptance { Caution, caution_of }
 import ./cutting { Cut, Request, request_for }
 import ./flags { flags_of }
 import ./packing { Lot, packing_list }
-import ./parts { Length, Meters, Part, max_length }
+import ./parts { Part }
+import ./quantities { Length, WaterDepth }
 import ./rigging { one_row_changes }
 import ./safety { Margins }
 import ./spacing { is_allowed, spaced_parts }
 import ./stack { SavedRow, Stack }
 import ./statics { stand }
 import ./survey { Survey }
-
-pub type WaterDepth = Meters where 1 <= it <= max_length, "must be from 1 to 12,000 m"
 
 pub data Mooring {
   name: Text,

@@ -1,6 +1,6 @@
 import random
 import ./catalog { Stock }
-import ./parts { Kilograms, Length, Percent }
+import ./quantities { Kilograms, Meters, Percent }
 import ./samples { add_set, draw_heavy_rig, fitting, moored, mooring_of, rope, solid }
 import ./survey { Survey }
 

@@ -1,21 +1,7 @@
 // What a mooring is made of. Every figure is an exact decimal, so no sum of them is ever rounded.
 import json { Json }
 import unicode
-
-pub type Meters = Decimal(2)
-pub type Kilograms = Decimal(3)
-pub type Percent = Decimal(1)
-
-// Kilograms of force, with enough places to hold a weight per meter times a length.
-pub type Force = Decimal(5)
-
-// This is longer than the deepest ocean is deep.
-pub const max_length: Meters = 12_000
-
-pub type Length = Meters where 0 <= it <= max_length, "must be from 0 to 12,000 m"
-pub type Weight = Kilograms where -100_000 <= it <= 100_000, "must be within 100,000 kg of zero"
-pub type Strength = Int where 1 <= it <= 10_000_000, "must be from 1 to 10,000,000 kg"
-pub type Stretch = Percent where 0 <= it <= 500, "must be from 0 to 500%"
+import ./quantities { Force, Length, Strength, Stretch, Weight }
 
 // A line is cut to length, and is weighed by the meter.
 pub table Kind | label: Str   | is_line: Bool {

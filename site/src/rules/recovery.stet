@@ -1,6 +1,6 @@
 // What comes back if the mooring parts at a joint, and the crew then lets go of the anchor.
-import ./parts { Force, Part }
-import ./safety { Reserve }
+import ./parts { Part }
+import ./quantities { Force, Reserve }
 import ./statics { lift, tensions }
 
 // Each Force is the net buoyancy of the lower section, from the break down to the release.

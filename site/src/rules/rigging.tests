@@ -4,7 +4,8 @@ import ./assessment { Assessment }
 import ./hardware { Piece, Under }
 import ./mooring { Mooring }
 import ./packing { packing_list }
-import ./parts { Kilograms, Kind, Length, Meters }
+import ./parts { Kind }
+import ./quantities { Kilograms, Length, Meters }
 import ./samples { add_set, draw_heavy_rig, fitting, mooring_of, rope, solid }
 import ./stack { Stack }
 import ./survey { Survey }

@@ -1,11 +1,8 @@
 // The three checks that a mooring has to pass: it's taut, it's strong enough, and it stays put.
 import json { Json }
-import ./parts { Force, Kind, Part }
+import ./parts { Kind, Part }
+import ./quantities { Factor, Force, Reserve }
 import ./statics { lift, tensions }
-
-pub type Ratio = Decimal(1)
-pub type Factor = Ratio where 1 <= it <= 20, "must be from 1 to 20"
-pub type Reserve = Int where 0 <= it <= 100_000, "must be from 0 to 100,000 kg"
 
 // How much the crew wants to spare. No factor is under 1, so no margin can hide a real failure.
 pub data Margins {

@@ -1,9 +1,10 @@
 // Parts with round figures, so that the tests' answers can be worked out by hand.
 import random
 import ./hardware { HardwareSet, Piece, Pieces }
-import ./mooring { Mooring, WaterDepth }
+import ./mooring { Mooring }
+import ./quantities { Kilograms, Length, Meters, Percent, Strength, Stretch, WaterDepth, Weight }
 import ./stack { Stack }
-import ./parts { Kilograms, Kind, Length, Meters, Part, Percent, Strength, Stretch, Weight }
+import ./parts { Kind, Part }
 
 pub fn solid(kind: Kind, weight: Weight, strength: Strength = 9000) -> Part {
   Part { kind, name: kind.label, length: 1, weight, strength }

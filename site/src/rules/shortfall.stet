@@ -1,6 +1,6 @@
 // The breaks that would leave too little lift, and the worst of them.
 import ./flags/specification { is_only_tackle }
-import ./parts { Force }
+import ./quantities { Force }
 import ./recovery { lift_lacking }
 import ./survey { Row, Survey }
 

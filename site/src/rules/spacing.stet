@@ -1,6 +1,7 @@
 // Cuts the lines of a whole mooring to all its desired depths at once.
 import ./cutting { request_for }
-import ./parts { Length, Meters, Part }
+import ./parts { Part }
+import ./quantities { Length, Meters }
 import ./rigging { Rigging }
 import ./stack { Stack }
 

@@ -1,7 +1,8 @@
 // The rows of the table, from the top down, and the hardware that joins them.
 import json { Json }
 import ./hardware { Hardware, HardwareSet, Piece, Under }
-import ./parts { Length, Part }
+import ./parts { Part }
+import ./quantities { Length }
 import ./rigging { Rigging }
 import ./safety { base_of }
 

@@ -1,5 +1,6 @@
 // Tensions, stretch and depths in still water. Parts are always listed from the top down.
-import ./parts { Force, Meters, Part }
+import ./parts { Part }
+import ./quantities { Force, Meters }
 
 // The net buoyancy of some parts, which is negative if they'd sink.
 pub spec fn lift(parts: [Part]) -> Force { -parts.sum(part => part.wet_weight()) }

@@ -1,6 +1,7 @@
 // All that's worked out about a mooring, gathered by row for the page to show.
 import ./mooring { Mooring }
-import ./parts { Force, Length, Meters, Part }
+import ./parts { Part }
+import ./quantities { Force, Length, Meters }
 import ./recovery { Outcome, outcomes, release_of }
 import ./rigging { hangs_from }
 import ./safety { Hold, Loading, Margins, base_of, find_hold, find_loadings, find_slack }

@@ -1,4 +1,4 @@
-import ./parts { Kilograms }
+import ./quantities { Kilograms }
 import ./samples { add_set, around_release, fitting, joined, mooring_of, rope, solid }
 import ./stack { Stack }
 
