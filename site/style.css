@@ -74,6 +74,23 @@
   .row-buttons .hint { display: none; }
 }
 
+/* The banner, the flags and the accepted cautions look alike. */
+.list-of-flags { display: grid; flex: 1; gap: 0.25rem; min-width: 0; }
+.flag {
+  display: flex;
+  gap: 0.5rem;
+  margin: 0;
+  padding: 0.4rem 0.7rem;
+  border-radius: var(--radius);
+  background: var(--warning-soft);
+  color: var(--warning);
+  overflow-wrap: anywhere;
+}
+.flag svg { flex: none; margin-top: 0.15rem; }
+.flag.grave { background: var(--destructive-soft); color: var(--destructive); }
+.flag.clear { background: var(--success-soft); color: var(--success); }
+.flag.accepted { background: var(--accent); color: var(--foreground); }
+
 /* Every table on the page. */
 .figures { font-variant-numeric: tabular-nums; }
 .figures th, .figures th * { white-space: normal; line-height: 1.2; vertical-align: bottom; }

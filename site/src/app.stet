@@ -3,21 +3,25 @@ import widgets/shortcuts
 import widgets/tabs
 import widgets/toasts
 import widgets/tooltips
-import ./depths { Depths }
-import ./panels { Panel }
+import ./accepting { AcceptedOnPaper }
+import ./banner { Banner }
 import ./breaks { Breaks }
 import ./buttons { HistoryButtons, RowButtons }
 import ./checklist { Checklist }
 import ./commands
-import ./picker { Picker }
+import ./depths { Depths }
 import ./documents { DocumentButtons }
 import ./drawing { Drawing }
 import ./entries
+import ./flag_list { FlagList }
+import ./heading { Heading }
+import ./panels { Panel }
+import ./picker { Picker }
 import ./sets { Sets }
 import ./sheet
 import ./stack_table { StackTable }
-import ./summary { AcceptedOnPaper, Flags, Site, Totals, Verdict }
 import ./table
+import ./totals { Totals }
 
 view Page() {
   var listener = shortcuts.Listener()
@@ -42,11 +46,11 @@ view Page() {
             "The sheet that was saved here can't be read, so this is an example."
           </p>
         }
-        <Site/>
+        <Heading/>
         <Totals/>
-        <Verdict/>
+        <Banner/>
         <Panels/>
-        <Flags/>
+        <FlagList/>
         <AcceptedOnPaper/>
       </div>
     </main>
