@@ -1,18 +1,17 @@
 // Accepting a caution, and the lists of those that are accepted, on the screen and on paper.
 import icons { Icon }
 import widgets/dialog
+import ./entries { SeenButton }
 import ./flag_list { Words }
 import ./rules/acceptance { Caution, caution_of }
 import ./rules/flags { Flag }
 import ./sheet
 
 pub view AcceptButton(flag: Flag, caution: Caution) {
-  // Pressing this ends an entry, which may change the caution before the click. The key then
-  // replaces the button, so the click can't accept figures that weren't seen.
   <CautionButton
-    key={caution}
     label="Accept"
     flag={flag}
+    caution={caution}
     on.press={sheet.change(it => it.accept(caution))}
   />
 }
@@ -32,7 +31,12 @@ pub view AcceptedDialog(on.close) {
         <p class="flag accepted">
           <Icon name={icons.check}/>
           <Words flag={flag}/>
-          <CautionButton key={caution} label="Take back" flag={flag} on.press={take_back(caution)}/>
+          <CautionButton
+            label="Take back"
+            flag={flag}
+            caution={caution}
+            on.press={take_back(caution)}
+          />
         </p>
       }
       if sheet.accepted.is_empty() { <p class="empty">"None is accepted now."</p> }
@@ -50,16 +54,13 @@ pub view AcceptedOnPaper() {
   </div>
 }
 
-view CautionButton(label: Str, flag: Flag, on.press) {
-  // A finger's click goes to whatever is there when it lifts, even a button that's only just come.
-  var was_touched = false
-
-  <button
+view CautionButton(label: Str, flag: Flag, caution: Caution, on.press) {
+  <SeenButton
+    key={caution}
     class="small screen-only"
     aria-label="{label} “{flag.title}”"
-    on.pointerdown={@was_touched = true}
-    on.click={if @was_touched or not event.touch { on.press() }}
+    on.press={on.press()}
   >
     {label}
-  </button>
+  </SeenButton>
 }

@@ -109,17 +109,6 @@ test "what's always flagged has no Accept button" {
   expect tab.count(css(".flags .flag button")) == 0 and tab.count(css(".flags .always")) == 2
 }
 
-test "a click that ends an entry doesn't accept the figure that the entry brings" {
-  set_time_limit(120s)
-  tab = open_too_deep()
-  tab.type("Water depth", "503")
-  tab.hover("Accept “{too_deep}”")
-  tab.pointer_down()
-  tab.pointer_up()
-  expect flags(tab) == ["2. CTD is 3.0 m too deep."]
-  expect banner(tab) == "amber, 1 caution, none accepted"
-}
-
 test "a double click doesn't accept the next caution too" {
   set_time_limit(120s)
   tab = open_deep_with_hardware()

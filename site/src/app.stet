@@ -28,7 +28,7 @@ view Page() {
 
   <div
     class="app"
-    on.mount={entries.listen()}
+    on.mount={entries.listen_to_window()}
     on.keydown={
       if @listener.press(event, commands.with_keys) is some(action) { commands.run(action) }
     }
@@ -55,16 +55,9 @@ view Page() {
       </div>
     </main>
     if commands.is_adding { <Picker/> }
-    <toasts.ToastList on.mousedown={keep_focus(event)}/>
+    <toasts.ToastList on.mousedown={entries.keep_focus(event)}/>
     <tooltips.Tooltips/>
   </div>
-}
-
-// If a toast's button took the focus, that could end an entry, whose own toast would then push the
-// button out from under the click.
-fn keep_focus(press: PointerEvent) {
-  target = browser.event_of(press.handle)?.target?.as<browser.Element>() else return
-  if target.closest("button") is not none { press.prevent_default() }
 }
 
 view Panels() {
@@ -74,7 +67,7 @@ view Panels() {
     items={Panel.all}
     selected={panels.shown}
     on.select={
-      table.end_entry()
+      entries.end_cell()
       panels.show(value)
     }
   >

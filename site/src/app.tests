@@ -168,14 +168,6 @@ test "the flags fill the room that a short table leaves, and take no more than t
   expect 0.0 <= box.y + box.height - (last.y + last.height) < 10.0
 }
 
-test "a toast can be dismissed while an entry that would be refused is half typed" {
-  tab = open_tab("/")
-  fill_in(tab, "Water depth", "0")
-  tab.type("Water depth", "deep")
-  tab.click("Dismiss")
-  expect tab.count(css(".toast")) == 0 and tab.value("Water depth") == "deep"
-}
-
 test "README.md's example runs as shown" {
   set_time_limit(120s)
   tab = open_tab("/")

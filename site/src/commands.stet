@@ -1,5 +1,6 @@
 // What can be done to the rows, by a button or by the keys.
 import widgets/shortcuts { Command }
+import ./entries
 import ./panels
 import ./rules/hardware { Under }
 import ./rules/parts { Part }
@@ -38,7 +39,7 @@ pub fn can_run(action: Action) -> Bool {
 }
 
 pub fn run(action: Action) {
-  table.end_entry()
+  entries.end_cell()
   if not can_run(action) { return }
   match action {
     :add => @is_adding = true

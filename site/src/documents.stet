@@ -5,6 +5,7 @@ import json
 import uploads
 import widgets/menus { Menu, MenuItem }
 import widgets/toasts
+import ./entries
 import ./exports { packing_csv, table_csv }
 import ./rules/examples { Example }
 import ./rules/mooring { Mooring, read_mooring }
@@ -13,7 +14,7 @@ import ./table
 
 fn replace_sheet(opened: Mooring) {
   // The new sheet's rows have the same ids, so an unfinished edit would land on one of them.
-  table.end_entry()
+  entries.end_cell()
   if opened == sheet.current { return toasts.show("That's the sheet that's open.") }
   sheet.replace_with(opened)
   toasts.show("Opened “{opened.name}”. Undo brings back the last sheet.")

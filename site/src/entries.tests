@@ -2,8 +2,8 @@
 import json
 import test_tabs { BrowserTab, css, open_tab }
 import ./driver {
-  banner, carry_row, cell, choose_new, editor, enter, fill_in, flags, newest_toast, open_touch,
-  open_with, read_column, store_sheet, stored_sheet,
+  banner, carry_row, cell, choose_new, editor, enter, fill_in, flags, newest_toast, open_too_deep,
+  open_touch, open_with, read_column, store_sheet, stored_sheet,
 }
 import ./rules/examples { Example }
 import ./rules/mooring { Mooring }
@@ -261,4 +261,23 @@ test "a tap that ends an entry doesn't accept the caution that the entry brings"
   expect tab.has_text(css(".overall"), "2× on the anchor")
   tab.tap("Accept “The anchor is too light for its margin”")
   expect banner(tab) == "green, 1 accepted"
+}
+
+test "a toast can be dismissed while an entry that would be refused is half typed" {
+  tab = open_tab("/")
+  fill_in(tab, "Water depth", "0")
+  tab.type("Water depth", "deep")
+  tab.click("Dismiss")
+  expect tab.count(css(".toast")) == 0 and tab.value("Water depth") == "deep"
+}
+
+test "a click that ends an entry doesn't accept the figure that the entry brings" {
+  set_time_limit(120s)
+  tab = open_too_deep()
+  tab.type("Water depth", "503")
+  tab.hover("Accept “2. CTD is 2.0 m too deep”")
+  tab.pointer_down()
+  tab.pointer_up()
+  expect flags(tab) == ["2. CTD is 3.0 m too deep."]
+  expect banner(tab) == "amber, 1 caution, none accepted"
 }

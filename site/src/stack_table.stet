@@ -2,16 +2,16 @@
 import browser
 import icons { Icon }
 import extra/data_table/grid
+import ./entries
 import ./glyphs { Badge }
 import ./grips { Grip }
-import ./presses
 import ./rules/figures { exact, rounded }
 import ./rules/survey { Row, worst_trouble }
 import ./sheet
 import ./table
 
 pub view StackTable() {
-  <div role="presentation" on.mount={presses.listen(element)}>
+  <div role="presentation" on.mount={entries.listen_to_table(element)}>
     <grid.Grid
       table={table.state}
       cursor={table.cursor}

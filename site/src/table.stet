@@ -6,6 +6,7 @@ import extra/data_table { Column, Width }
 import extra/data_table/cells { Cell }
 import extra/data_table/grid
 import widgets/toasts
+import ./entries
 import ./rules/parts { Part }
 import ./rules/figures { plain }
 import ./panels
@@ -107,7 +108,7 @@ fn open(cells: Cells) {
 pub live selected: Row? = sheet.results.rows.get(@cursor.cell?.line else 0)
 
 pub fn select(at: Size) {
-  end_entry()
+  entries.end_cell()
   @cursor.go_to(Cell { line: at, column: @cursor.cell?.column else 0 })
 }
 
@@ -116,14 +117,6 @@ pub fn select(at: Size) {
 pub fn focus() {
   grid_box = document.get_element_by_id(@cursor.id)?.as<HTMLElement>() else return
   grid_box.focus(prevent_scroll: true)
-}
-
-// Keeps what's being typed in a cell, as Enter would, or else drops it and says why.
-pub fn end_entry() {
-  if @cursor.editing is none or @cursor.keep() { return }
-  refused = @cursor.editing else return
-  toasts.show("“{refused.text}” wasn't kept. {refused.problem else ""}", kind: :error)
-  @cursor.cancel()
 }
 
 // Only the cells that were edited are taken, since another tab may have changed the rest.
