@@ -10,13 +10,6 @@ data Line { at: Size, name: Text }
 
 Line is fields.Fields
 
-fn tick(lot: Lot, is_packed: Bool) {
-  sheet.change(mooring => {
-    mooring.packed.retain(other => other.part != lot.part)
-    if is_packed { mooring.packed.push(lot) }
-  })
-}
-
 pub view Checklist() {
   live columns = [
     column("name", "Part", sortable: false, width: 300, cell_class: "wrap"),
@@ -59,7 +52,7 @@ view Cell(lot: Lot, field: Str) {
         type="checkbox"
         aria-label="Packed {part.name}, {exact(part.length)} m"
         checked={sheet.current.packed.has(lot)}
-        on.change={tick(lot, checked)}
+        on.change={sheet.change(it => it.tick(lot, checked))}
       />
       <Badge kind={part.kind}/>
       <span class="name">{part.name}</span>

@@ -66,6 +66,12 @@ fn Mooring.drop_lapsed_acceptances(edit self) {
   @accepted.retain(caution => present.has(caution))
 }
 
+// Ticks a lot off the packing list, or takes its tick away.
+pub fn Mooring.tick(edit self, lot: Lot, is_packed: Bool) {
+  @packed.retain(other => other.part != lot.part)
+  if is_packed { @packed.push(lot) }
+}
+
 // This takes the caution as the crew saw it, so if that has changed since, it lapses at once.
 pub fn Mooring.accept(edit self, seen: Caution) {
   claim identical(self, Mooring { ..old self, accepted: @accepted })
