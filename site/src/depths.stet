@@ -3,9 +3,12 @@ import icons { Icon }
 import extra/data_table { column }
 import widgets/toasts
 import ./entries { Field }
+import ./rules/depth_order { first_out_of_order }
 import ./rules/figures { describe_miss, exact, meters }
 import ./rules/mooring { Mooring }
 import ./rules/quantities { Length, length_range, read_length }
+import ./rules/recutting { cut_needed, recut }
+import ./rules/spacing { recut_all }
 import ./rules/survey { Row }
 import ./sheet
 import ./stack_table { PartName }
@@ -32,7 +35,7 @@ fn change_cuts(make_change: fn(edit Mooring)) {
 fn aim(id: Int, desired: Length?) {
   change_cuts(mooring => {
     mooring.stack.set_desired(id, desired)
-    if mooring.stack.position(id) is some(at) { mooring.recut(at) }
+    if mooring.stack.position(id) is some(at) { recut(edit mooring, at) }
   })
 }
 
@@ -45,9 +48,9 @@ fn enter_desired(id: Int, typed: Str) {
   }
 }
 
-fn recut_all() {
-  change_cuts(mooring => mooring.recut_all())
-  if sheet.current.first_out_of_order() is some((upper, lower)) {
+fn recut_all_and_report() {
+  change_cuts(mooring => recut_all(edit mooring))
+  if first_out_of_order(sheet.current) is some((upper, lower)) {
     toasts.show(
       "Nothing was cut, since the depths are out of order: "
         + "{with_depth(upper)} is listed above {with_depth(lower)}.",
@@ -88,7 +91,7 @@ pub view Depths() {
       "Choose a line below an instrument and type a depth. The line's cut length is set to suit, "
       "allowing for its stretch. That moves everything above it too."
     </p>
-    <button class="primary" disabled={not is_any_off()} on.click={recut_all()}>
+    <button class="primary" disabled={not is_any_off()} on.click={recut_all_and_report()}>
       <Icon name={icons.scissors}/>"Recut all"
     </button>
   </div>
@@ -143,7 +146,7 @@ view LineChoice(row: Row, line_id: Int) {
 }
 
 view Result(row: Row) {
-  cut = if row.miss() is none { none } else { sheet.current.cut_needed(row.at) }
+  cut = if row.miss() is none { none } else { cut_needed(sheet.current, row.at) }
 
   if not sheet.can_stand {
     <span class="danger">"Mend the red flags"</span>

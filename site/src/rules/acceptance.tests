@@ -5,9 +5,11 @@ import ./examples { Example }
 import ./flags { flags_of }
 import ./parts { Part }
 import ./quantities { Kilograms, Meters, Ratio }
+import ./recutting { recut }
 import ./samples {
   add_set, around_release, ctd, fitting, joined, moored, mooring_of, rope, solid, wheel, with_ctd,
 }
+import ./spacing { recut_all }
 
 // As the page does, this reconciles the sheet after a change.
 fn change(edit mooring: Mooring, make_change: fn(edit Mooring)) {
@@ -36,7 +38,7 @@ fn sorted_out(take mooring: Mooring) -> (Text, Text) {
 fn too_deep() -> Mooring {
   var mooring = moored(with_ctd())
   mooring.stack.set_desired(2, 200)
-  mooring.recut(1)
+  recut(edit mooring, 1)
   mooring.water_depth = 502
   accept_all(edit mooring)
   mooring
@@ -233,7 +235,7 @@ fn edit_at_random(edit mooring: Mooring, edit rng: random.Rng) {
     8 => mooring.margins.anchor = Ratio(2 + few)
     9 => mooring.margins.strength = Ratio(3 + 6 * few)
     10 => mooring.stack.choose_under(row.id, if few == 0 { :standard } else { :bare })
-    else => mooring.recut_all()
+    else => recut_all(edit mooring)
   }
 }
 

@@ -2,6 +2,7 @@
 import ./catalog { Stock }
 import ./mooring { Mooring }
 import ./quantities { Length }
+import ./spacing { recut_all }
 import ./stack { Stack }
 
 pub table Example | label: Str {
@@ -26,7 +27,7 @@ fn with_depths(take mooring: Mooring, depths: [Length]) -> Mooring {
   instruments = aimed.stack.rows.filter(row => row.part.kind == :instrument)
   for at, row in instruments { aimed.stack.set_desired(row.id, depths[at]) }
 
-  aimed.recut_all()
+  recut_all(edit aimed)
   aimed
 }
 

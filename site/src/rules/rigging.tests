@@ -6,7 +6,9 @@ import ./mooring { Mooring }
 import ./packing { packing_list }
 import ./parts { Kind }
 import ./quantities { Kilograms, Length, Meters }
+import ./recutting { cut_needed, recut }
 import ./samples { add_set, draw_heavy_rig, fitting, mooring_of, rope, solid }
+import ./spacing { recut_all }
 import ./stack { Stack }
 import ./survey { Survey }
 
@@ -104,15 +106,15 @@ test "so is each cut, and Recut all" (seed: u64) {
   for at, row in mooring.stack.rows {
     var one = copy mooring, typed = typed_out(mooring)
     place = typed.stack.position(row.id) else panic("it kept its id")
-    expect one.cut_needed(at) == typed.cut_needed(place)
-    one.recut(at)
-    typed.recut(place)
+    expect cut_needed(one, at) == cut_needed(typed, place)
+    recut(edit one, at)
+    recut(edit typed, place)
     expect typed_out(one) == typed
   }
 
   var all = copy mooring, typed = typed_out(mooring)
-  all.recut_all()
-  typed.recut_all()
+  recut_all(edit all)
+  recut_all(edit typed)
   expect typed_out(all) == typed
 }
 
@@ -121,7 +123,7 @@ test "the drawn sheets have hardware, and many are cut" {
   for _ in 0..100 {
     before = draw_sheet(edit rng)
     var after = copy before
-    after.recut_all()
+    recut_all(edit after)
     if before.stack.all_parts().size == before.stack.rows.size { continue }
     cut += Int(after != before)
     standing += Int(Survey(after).can_stand())

@@ -117,10 +117,27 @@ pub fn moored(parts: [Part], water_depth: WaterDepth = 500) -> Mooring {
   mooring_of(Stack(parts), water_depth: water_depth)
 }
 
+pub fn in_deepest_water(parts: [Part]) -> Mooring { moored(parts, water_depth: 12_000) }
+
 // A mooring that stands, with instruments 3 m apart.
 pub fn instrument_string(count: Int) -> List<Part> {
   var parts: List<Part> = [solid(:float, -400)]
   for _ in 0..count { parts += [solid(:instrument, 1), rope(3, stretch: 0)] }
 
   parts + [solid(:float, -300), solid(:release, 22), solid(:anchor, 1500)]
+}
+
+// Each instrument has a desired depth, and a line of its own that's far too short.
+pub fn two_instruments() -> Mooring {
+  var stack = Stack([
+    solid(:float, -1000),
+    solid(:instrument, 0),
+    rope(10, weight: 1, stretch: 0),
+    solid(:instrument, 0),
+    rope(10),
+    solid(:anchor, 2000),
+  ])
+  stack.set_desired(2, 567.5)
+  stack.set_desired(4, 968.5)
+  mooring_of(stack, water_depth: 2000)
 }

@@ -1,9 +1,65 @@
-// Cuts the lines of a whole mooring to all its desired depths at once.
+// Recut all, which cuts the lines of a whole mooring to all its desired depths at once.
 import ./cutting { request_for }
+import ./depth_order { first_out_of_order, is_in_order }
+import ./mooring { Mooring }
 import ./parts { Part }
 import ./quantities { Length, Meters }
+import ./recutting { differ_only_in_length }
 import ./rigging { Rigging }
 import ./stack { Stack }
+import ./survey { Survey }
+
+// A redraft moves the lower lines a little, so it can take more than one, and needn't settle.
+const max_redrafts = 4
+
+// Makes every cut that's in reach, unless the depths are out of order.
+pub fn recut_all(edit mooring: Mooring) {
+  // Nothing changes but the lengths of the lines that are cut for desired depths.
+  claim identical(mooring, Mooring { ..old mooring, stack: mooring.stack })
+  claim mooring.stack.rows.size == old mooring.stack.rows.size
+    and mooring.stack.hardware == old mooring.stack.hardware
+  claim every at, row in mooring.stack.rows {
+    differ_only_in_length((old mooring.stack).rows[at], row)
+      and is_allowed(old mooring.stack, at, row.part)
+  }
+
+  // There's no telling which of them was mistyped.
+  claim if not is_in_order(old mooring, old mooring.stack.rows.size) {
+    identical(mooring, old mooring)
+  }
+
+  if first_out_of_order(mooring) is not none { return }
+
+  // If it doesn't stand, other cuts may give the same depths and spare a joint further down.
+  first = spaced(mooring, [])
+  var latest = copy first
+  for _ in 0..max_redrafts {
+    if Survey(latest).can_stand() { break }
+    next = spaced(mooring, latest.stack.all_parts())
+    if next == latest { break }
+    latest = next
+  }
+
+  (before, after) = (Survey(first), Survey(latest))
+  is_as_near = after.rows.all(row => row.miss() is none or before.rows[row.at].miss() is not none)
+  mooring = if after.can_stand() and is_as_near { latest } else { first }
+}
+
+fn spaced(mooring: Mooring, draft: [Part]) -> Mooring {
+  claim identical(result, Mooring { ..mooring, stack: result.stack })
+  claim result.stack.rows.size == mooring.stack.rows.size
+    and result.stack.hardware == mooring.stack.hardware
+  claim every at, row in result.stack.rows {
+    differ_only_in_length(mooring.stack.rows[at], row) and is_allowed(mooring.stack, at, row.part)
+  }
+
+  var stack = copy mooring.stack
+  for at, part in spaced_parts(mooring.stack, mooring.water_depth, draft) {
+    stack.set_part(stack.rows[at].id, part)
+  }
+
+  Mooring { ..mooring, stack }
+}
 
 // An instrument that has a desired depth, and a line to cut for it.
 data Aim { instrument: Size, line: Size, desired: Length } where instrument < line
@@ -32,7 +88,7 @@ fn Aim.is_free(self, aims: [Aim], out_of_reach: [Aim]) -> Bool {
 //
 // The lines further down haven't been cut yet, so a cut can only spare their joints if it's given a
 // draft of all the parts and their hardware, from an earlier try.
-pub fn spaced_parts(stack: Stack, water_depth: Meters, draft: [Part]) -> List<Part> {
+fn spaced_parts(stack: Stack, water_depth: Meters, draft: [Part]) -> List<Part> {
   claim result.size == stack.rows.size
   claim every at, part in result { is_allowed(stack, at, part) }
 
