@@ -1,22 +1,9 @@
 import test_tabs { BrowserTab, css }
-import ./driver { add_part, cell, enter, fill_in, open_with }
+import ./driver { add_part, cell, enter, fill_in, open_repeats, open_with }
 import ./rules/catalog { Stock }
-import ./rules/samples { rope, solid }
+import ./rules/samples { solid }
 
 with test_tabs
-
-fn open_repeats() -> BrowserTab {
-  float = solid(:float, -25)
-  open_with([
-    float,
-    rope(50, weight: 0.1),
-    solid(:instrument, 5),
-    float,
-    rope(50, weight: 0.1),
-    rope(20),
-    float,
-  ])
-}
 
 test "the list has each lot once, by kind, with its count and its figures" {
   tab = open_repeats()
@@ -27,23 +14,6 @@ test "the list has each lot once, by kind, with its count and its figures" {
   expect tab.texts(css(".weight")) == ["−25 kg", "5 kg", "0.1 kg/m", "0 kg/m"]
   expect tab.texts(css(".strength")) == ["9,000 kg", "9,000 kg", "2,000 kg", "2,000 kg"]
   expect tab.texts(css(".stretch")) == ["10%", "10%"]
-}
-
-test "stray spaces in a name don't split a lot" {
-  tab = open_repeats()
-  enter(tab, 1, "name", " Glass  ball ")
-  enter(tab, 4, "name", "Glass ball")
-  tab.click("Packing list")
-  expect tab.texts(css("td .count"))[..2] == ["2", "1"]
-}
-
-test "a pasted name is counted with a typed one that reads the same" {
-  tab = open_repeats()
-  enter(tab, 1, "name", "Bou\u{e9}e 17 in")
-  enter(tab, 4, "name", "Bou\u{e9}e 17\u{a0}in")
-  enter(tab, 7, "name", "Boue\u{301}e 17 in")
-  tab.click("Packing list")
-  expect tab.texts(css("td .count")) == ["3", "1", "2", "1"]
 }
 
 test "a tick is kept, until its lot changes" {

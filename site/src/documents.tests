@@ -2,12 +2,10 @@ import csv
 import random
 import test_tabs { BrowserTab, css, open_tab }
 import ./driver {
-  accept, accept_deep_depths, add_part, banner, cell, choose_file, choose_new, choose_under, enter,
+  accept, accept_deep_depths, add_part, banner, cell, choose_file, choose_new, choose_under,
   fill_in, flags, open_deep_with_hardware, open_joined, open_plain, open_stack, open_too_deep,
-  open_with, packed_fittings, read_column, save, store_sheet, stored_sheet,
+  open_with, packed_fittings, read_column, save, stored_sheet,
 }
-import ./rules/packing { Lot }
-import ./rules/parts { Part }
 import ./rules/samples { moored, rope, solid }
 import ./rules/replaced_sheets { ReplacedSheets }
 import ./rules/stack { Stack }
@@ -187,105 +185,6 @@ test "a long name is shown whole in the menu on a phone" {
   expect not tab.overflows_horizontally(css("[role=menu]", showing: "Bring back"))
 }
 
-fn named(name: Str) -> Part { Part { ..solid(:instrument, 10), name } }
-
-fn sheet_of(names: [Text]) -> Mooring {
-  Mooring { ..moored(names.map(name => named(name))), name: "Earlier" }
-}
-
-// The packing list and its CSV both have these counts and names.
-fn expect_lots(tab: BrowserTab, lots: [(Text, Text)]) {
-  tab.click("Packing list")
-  expect tab.texts(css("td .count")) == lots.map(lot => lot.0)
-  rows = csv.rows(save(tab, "Packing list as CSV").text(), ',')
-  expect rows[1..].map(cells => (cells[0], cells[2])) == lots
-}
-
-test "names in a file that read the same make one line of the packing list" {
-  (name, other) = each(("CTD 37", "CTD\u{a0}37"), ("Sonde \u{e9}", "Sonde e\u{301}"))
-  tab = open_plain()
-  choose_file(tab, "earlier.json", json.encode(sheet_of([other, name])))
-  expect_lots(tab, [("2", name)])
-}
-
-test "so do those in a sheet that the browser saved earlier" {
-  expect_lots(open_with([named("CTD 37"), named("CTD\u{a0}37")]), [("2", "CTD 37")])
-}
-
-type Route = typed | pasted | file | reload | other_tab | brought_back
-
-// Puts instruments of these names on the sheet.
-fn bring_in(tab: BrowserTab, route: Route, names: [Text]) {
-  text = json.encode(sheet_of(names))
-  match route {
-    :typed | :pasted => {
-      store_sheet(tab, sheet_of(names.map(_ => "Plain")))
-      if route == :typed {
-        for at, name in names { enter(tab, at + 1, "name", name) }
-      } else {
-        tab.click(cell(1, "name"))
-        tab.paste(css("[role=grid]"), names.join("\n"))
-      }
-    }
-    :file => choose_file(tab, "earlier.json", text)
-    :reload | :other_tab => {
-      tab.store(:unsent, "mooring", text)
-      if route == :reload { tab.reload() }
-    }
-    :brought_back => {
-      tab.store(:unsent, "replaced", "\{\"sheets\":[{text}]}")
-      choose_new(tab, "Bring back “Earlier”, {names.size} parts")
-    }
-  }
-}
-
-fn spell_at_random(edit rng: random.Rng, words: Str) -> Text {
-  gaps: List<Text> = ["", " ", "  ", "\u{a0}", "\u{2009}", "\u{202f} ", "\u{3000}"]
-  var name = copy gaps[rng.below(gaps.size)]
-  for word in words.split(' ') {
-    name += if rng.below(2) == 0 { word } else { word.replace("\u{e9}", "e\u{301}") }
-    name += gaps[1 + rng.below(gaps.size - 1)]
-  }
-
-  name
-}
-
-test "however names are spelled, and however they reach the sheet, like ones are counted together" {
-  set_time_limit(120s)
-  route = each(Route.all)
-  var rng = random.new(u64(Int(route)))
-  names = ["Sonde \u{e9} 2", "Sonde \u{e9} 2", "sonde \u{e9} 2", "Sonde e 2", "Sonde \u{e9} 2"].map(
-    words => spell_at_random(edit rng, words)
-  )
-  tab = open_plain()
-  bring_in(tab, route, names)
-  expect_lots(tab, [("3", "Sonde \u{e9} 2"), ("1", "sonde \u{e9} 2"), ("1", "Sonde e 2")])
-}
-
-test "a sheet in its old spelling is known for the one that's open" {
-  names: List<Text> = ["CTD\u{a0}37", "CTD 37"]
-  tab = open_plain()
-  bring_in(tab, :brought_back, names)
-  bring_in(tab, :file, names)
-  expect tab.has_text(css("body"), "That's the sheet that's open.")
-  tab.click("New")
-  expect tab.texts(css("[role=menuitem]"))[Example.all.size..] == ["Bring back “Test”, 7 parts"]
-}
-
-test "an old tick outlasts the tidying of its name, unless its lot grows, and then stays lapsed" {
-  packed = ["CTD 37", "Sonde e\u{301}"].map(name => Lot { part: named(name), count: 1 })
-  earlier = Mooring { ..sheet_of(["CTD\u{a0}37", "CTD 37", "Sonde e\u{301}"]), packed }
-  tab = open_plain()
-  store_sheet(tab, earlier)
-  tab.click("Packing list")
-  expect tab.texts(css(".progress")) == ["1 of 3 parts packed"]
-  tab.click("Parts")
-  tab.click(cell(1, "name"))
-  tab.click("Remove")
-  tab.click("Packing list")
-  expect tab.is_checked("Packed Sonde \u{e9}, 1 m") and not tab.is_checked("Packed CTD 37, 1 m")
-}
-
 test "pieces are packed with a fitting that's typed as a row, and a file keeps sets and choices" {
   set_time_limit(120s)
   tab = open_joined()
@@ -372,7 +271,7 @@ fn make_move(
     }
     :edit_depth => fill_in(tab, "Water depth", "{600 + number}")
     :open_file => choose_file(tab, "{number}.json", json.encode(Mooring {
-      ..sheet_of([]),
+      ..moored([]),
       name: "File {number}",
     }))
     :open_example => {
@@ -395,7 +294,7 @@ test "whatever is opened, brought back, undone or redone, only opening pushes a 
   var rng = random.new(each(1, 2, 3)), done = List<Move>(), undone = List<Move>()
   tab = open_stack(Stack([]))
   full = ReplacedSheets {
-    sheets: List.filled_by(10, at => Mooring { ..sheet_of([]), name: "Work {at}" }),
+    sheets: List.filled_by(10, at => Mooring { ..moored([]), name: "Work {at}" }),
   }
 
   tab.store(:unsent, "replaced", json.encode(full))

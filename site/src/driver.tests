@@ -3,7 +3,7 @@ import json
 import test_tabs { BrowserTab, TestFile, css, open_blank_tab, open_tab }
 import ./rules/mooring { Mooring }
 import ./rules/parts { Part }
-import ./rules/samples { around_release, joined, mooring_of, plain_stack, with_ctd }
+import ./rules/samples { around_release, joined, mooring_of, plain_stack, rope, solid, with_ctd }
 import ./rules/stack { Stack }
 
 // Opens the page on these parts, in 500 m of water.
@@ -18,6 +18,20 @@ pub fn open_stack(stack: Stack) -> BrowserTab {
 }
 
 pub fn open_plain() -> BrowserTab { open_with(plain_stack()) }
+
+// Three like floats, an instrument, two like ropes and a shorter one.
+pub fn open_repeats() -> BrowserTab {
+  float = solid(:float, -25)
+  open_with([
+    float,
+    rope(50, weight: 0.1),
+    solid(:instrument, 5),
+    float,
+    rope(50, weight: 0.1),
+    rope(20),
+    float,
+  ])
+}
 
 // A float, a rope, a float, a release and an anchor, with a shackle, a link and a shackle between.
 pub fn open_joined() -> BrowserTab { open_stack(joined(around_release([], []))) }
