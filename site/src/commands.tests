@@ -174,7 +174,7 @@ test "whichever command came last, and however it was given, typing a name only 
   }
 }
 
-test "so it does after the picker is left with nothing added" {
+test "typing a name only renames after the picker is left with nothing added" {
   tab = open_plain()
   tab.click("Add a part")
   if each(true, false) { tab.click("Cancel") } else { tab.press("escape") }

@@ -35,7 +35,7 @@ test "names in a file that read the same make one line of the packing list" {
   expect_lots(tab, [("2", name)])
 }
 
-test "so do those in a sheet that the browser saved earlier" {
+test "names in the browser's storage that read the same make one line of the packing list" {
   expect_lots(open_with([named("CTD 37"), named("CTD\u{a0}37")]), [("2", "CTD 37")])
 }
 

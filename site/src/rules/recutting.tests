@@ -94,7 +94,7 @@ test "a standing cut is found though the line's length makes almost no differenc
 }
 
 // Generated figures favor the ends of their ranges, where a line is seldom heavy enough to matter.
-test "so is any of a thousand moorings whose figures are spread evenly" {
+test "a standing cut is found for each of a thousand moorings whose figures are spread evenly" {
   set_time_limit(120s)
   var rng = random.new(1)
   for _ in 0..1000 {
@@ -110,7 +110,7 @@ test "so is any of a thousand moorings whose figures are spread evenly" {
   }
 }
 
-test "so is one with several parts below its line, whichever of them sets the limit" (seed: u64) {
+test "a standing cut is found whichever of the parts below the line sets the limit" (seed: u64) {
   set_time_limit(120s)
   var rng = random.new(seed)
   for _ in 0..20 {
@@ -149,7 +149,7 @@ test "of the cuts that give a depth, one that neither lifts nor breaks an anchor
   expect_stands_again(over(300, lines, anchors))
 }
 
-test "so is one that rounding hides from a search by halves" {
+test "a standing cut is found though rounding hides it from a search by halves" {
   lifting = over(
     626,
     [

@@ -56,7 +56,7 @@ fn draw_sheet(edit rng: random.Rng) -> Mooring {
   mooring_of(stack, water_depth: 12_000)
 }
 
-// Adds each piece as a crew would by hand, going by the ticket's words. The rows keep their ids.
+// Adds each piece as a crew would by hand, going by README.md's rules. The rows keep their ids.
 fn typed_out(mooring: Mooring) -> Mooring {
   (rows, hardware) = (mooring.stack.rows, mooring.stack.hardware)
   var stack = copy mooring.stack
@@ -99,7 +99,7 @@ test "tensions, depths, flags and the packing list are as with every piece typed
   }
 }
 
-test "so is each cut, and Recut all" (seed: u64) {
+test "each cut, and Recut all, is as with every piece typed" (seed: u64) {
   set_time_limit(120s)
   var rng = random.new(seed)
   mooring = draw_sheet(edit rng)

@@ -256,7 +256,7 @@ test "Recut all leaves a mooring standing if it can, with a heavy line between t
   expect_drawn_pairs_stand(seed)
 }
 
-test "so it does where that takes a second redraft" {
+test "Recut all leaves a mooring standing where that takes a second redraft" {
   expect_drawn_pairs_stand(7_191_272_363_015_260_511)
 }
 
