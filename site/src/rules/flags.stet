@@ -22,8 +22,8 @@ pub type Fault =
   | unrecoverable
   | off_depth(index: Size)
 
-// A flag is worded in these. A Literal can't have a hole, so no figure can slip into the fixed
-// words.
+// A flag that might be accepted is worded in these. A Literal can't have a hole, so no figure can
+// slip into the fixed words.
 pub type Phrase =
   | words(Literal)
   | figure(Text)
@@ -59,6 +59,22 @@ fn write_out(phrases: [Phrase], edit figures: List<Text>) -> Text {
   }
 
   text
+}
+
+// These kinds are never accepted, so their figures needn't be told from their other words.
+pub fn Flag.always_shown(
+  fault: Fault,
+  take title: Text,
+  take detail: Text,
+  is_grave: Bool = false,
+) -> Flag {
+  proved require fault is :slack(_, _)
+    | :overloaded(_)
+    | :no_anchor
+    | :at_surface
+    | :below_release(_)
+
+  Flag { fault, is_grave, title, detail, figures: [] }
 }
 
 // Returns the grave flags first.

@@ -7,14 +7,10 @@ import ./specification { are_due, covers }
 pub fn surface_flag(survey: Survey) -> Flag? {
   top = (try survey.all.first()).stance.top
   if top >= 0 { return none }
-  Flag(
+  Flag.always_shown(
     :at_surface,
-    [:words("The mooring would go slack at the surface")],
-    [
-      :words("It's "),
-      :figure(exact(-top)),
-      :words(" m taller than the water is deep, and a float can't lift in the air."),
-    ],
+    "The mooring would go slack at the surface",
+    "It's {exact(-top)} m taller than the water is deep, and a float can't lift in the air.",
     is_grave: true,
   )
 }

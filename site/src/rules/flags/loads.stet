@@ -15,32 +15,23 @@ pub fn load_flags(survey: Survey) -> List<Flag> {
 fn load_flag(survey: Survey, row: Row) -> Flag? {
   (load, grade, factor) = (row.loading.load, row.loading.grade, survey.margins.strength)
   if grade == :sound { return none }
-  is_grave = grade == :failing
-  Flag(
+
+  // A joint's two shackles have the same title.
+  subject = if row.piece > 0 { "Piece {row.piece} of that joint" } else { "It" }
+  Flag.always_shown(
     :overloaded(row.index),
-    [:name(row.title()), :words(if is_grave { " would break" } else { " is overloaded" })],
-    [
-      // A joint's two shackles have the same title.
-      if row.piece > 0 { :name("Piece {row.piece} of that joint") } else { :words("It") },
-      :words(" carries "),
-      :figure(kg(load)),
-      :words(" and breaks at "),
-      :figure(row.part.strength.with_commas()),
-      :words(" kg. A margin of "),
-      :figure(exact(factor)),
-      :words("× needs "),
-      :figure(exact(least_sound(load, factor))),
-      :words(" kg."),
-    ],
-    is_grave: is_grave,
+    "{row.title()} {if grade == :failing { "would break" } else { "is overloaded" }}",
+    "{subject} carries {kg(load)} and breaks at {row.part.strength.with_commas()} kg. "
+      + "A margin of {exact(factor)}× needs {exact(least_sound(load, factor))} kg.",
+    is_grave: grade == :failing,
   )
 }
 
 pub fn anchor_flag(survey: Survey) -> Flag? {
-  hold = survey.hold else return Flag(
+  hold = survey.hold else return Flag.always_shown(
     :no_anchor,
-    [:words("Nothing holds the mooring down")],
-    [:words("The last part has to be an anchor.")],
+    "Nothing holds the mooring down",
+    "The last part has to be an anchor.",
     is_grave: true,
   )
 

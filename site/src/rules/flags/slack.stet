@@ -1,6 +1,6 @@
 // The flag for each section that nothing holds up.
 import ../figures { kg }
-import ../flags { Flag, Phrase }
+import ../flags { Flag }
 import ../survey { Row, Survey }
 import ./specification { are_due, is_red_slack, is_section }
 
@@ -17,27 +17,22 @@ fn slack_flag(survey: Survey, first: Size, last: Size) -> Flag {
   lowest = survey.all[first..=last].map(row => row.stance.below).min()
     else panic("a section has at least one row")
   (top, bottom) = (survey.all[first], survey.all[last])
-  var detail: List<Phrase> = [
-    :words("Nothing holds this section up. It needs more than "),
-    :figure(kg(-lowest)),
-    :words(" of extra lift above it."),
-  ]
-  if top.piece > 0 {
-    detail.extend([:words(" It begins at "), :name("piece {top.piece}"), :words(" of its joint.")])
-  }
-
-  Flag(:slack(first, last), slack_title(top, bottom), detail, is_grave: true)
+  Flag.always_shown(
+    :slack(first, last),
+    slack_title(top, bottom),
+    "Nothing holds this section up. It needs more than {kg(-lowest)} of extra lift above it."
+      + if top.piece > 0 { " It begins at piece {top.piece} of its joint." } else { "" },
+    is_grave: true,
+  )
 }
 
-fn slack_title(top: Row, bottom: Row) -> List<Phrase> {
-  if top.index == bottom.index and top.piece > 0 {
-    [:name(top.title()), :words(" is slack")]
-  } else if top.index == bottom.index {
-    [:words("Slack under "), :name(top.title())]
+fn slack_title(top: Row, bottom: Row) -> Text {
+  if top.index == bottom.index {
+    if top.piece > 0 { "{top.title()} is slack" } else { "Slack under {top.title()}" }
   } else if top.piece > 0 or bottom.piece > 0 {
-    [:words("Slack from "), :name(top.title()), :words(" to "), :name(bottom.title())]
+    "Slack from {top.title()} to {bottom.title()}"
   } else {
-    [:words("Slack under "), :name("parts {top.at + 1} to {bottom.at + 1}")]
+    "Slack under parts {top.at + 1} to {bottom.at + 1}"
   }
 }
 

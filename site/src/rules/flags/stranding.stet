@@ -39,9 +39,9 @@ pub fn stranded_flags(survey: Survey) -> List<Flag> {
 
 fn stranded_flag(row: Row, release_index: Size) -> Flag? {
   if row.index <= release_index or row.part.kind is not :instrument | :float { return none }
-  Flag(
+  Flag.always_shown(
     :below_release(row.index),
-    [:name(row.title()), :words(" would stay on the seabed")],
-    [:words("It would be left behind with the anchor. Move it above the release.")],
+    "{row.title()} would stay on the seabed",
+    "It would be left behind with the anchor. Move it above the release.",
   )
 }
